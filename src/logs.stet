@@ -1,0 +1,74 @@
+// Turns the rows of flight logs into samples.
+import csv
+import time
+import vectors { vec2 }
+import ./earth { Latitude, Longitude, Point, Vector }
+
+pub type Phase = launch | cruise | landing
+
+// These ranges only catch what no drone can log, such as -9999 for a missing value.
+type Speed = F64 where -340.0 <= it <= 340.0, "must be from -340 to 340"
+pub type Altitude = F64 where -1000.0 <= it <= 11_000.0, "must be from -1000 to 11000"
+pub type Name = Text where not it.is_blank(), "can't be blank"
+
+pub data Row {
+  aircraft: Name,
+  flight: Name,
+  time: time.Timestamp,
+  phase: Phase?,
+  lat: Latitude,
+  lon: Longitude,
+  alt_m: Altitude,
+  east_mps: Speed,
+  north_mps: Speed,
+  up_mps: Speed?,
+  airspeed_mps: Speed?,
+}
+
+pub Row is csv.Csv
+
+pub const optional_columns: [Str; 2] = ["phase", "up_mps"]
+
+pub data Sample {
+  aircraft: Size,
+  flight: Size,
+  time: Moment,
+  phase: Phase?,
+  point: Point,
+  altitude: Altitude,
+  ground: Vector,
+  // The horizontal part of what the sensor read, or none if it gave no reading.
+  airspeed: F64?,
+}
+
+// Gathers samples, and numbers the aircraft and the flights in the order that they first appear.
+pub type Logbook {
+  pub readonly samples: List<Sample> = [],
+  aircraft: Map<Text, Size> = Map(),
+  flights: Map<(Size, Text), Size> = Map(),
+}
+
+pub fn Logbook.new() -> Logbook { Logbook {} }
+
+pub fn Logbook.aircraft_names(self) -> List<Text> { @aircraft.keys() }
+
+pub fn Logbook.add(edit self, row: Row) {
+  (next_aircraft, next_flight) = (@aircraft.size, @flights.size)
+  aircraft = @aircraft.get_or_insert(row.aircraft, next_aircraft)
+  flight = @flights.get_or_insert((aircraft, row.flight), next_flight)
+  @samples.push(Sample {
+    aircraft,
+    flight,
+    time: row.time.moment(),
+    phase: row.phase,
+    point: earth.point(row.lat, row.lon),
+    altitude: row.alt_m,
+    ground: vec2(row.east_mps, row.north_mps),
+    airspeed: row.airspeed_mps.map(speed => horizontal_part(speed, row.up_mps else 0.0)),
+  })
+}
+
+// A reading that's less than the climb alone, or is negative, shows no forward speed at all.
+fn horizontal_part(airspeed: F64, climb: F64) -> F64 {
+  if airspeed <= climb.abs() { 0.0 } else { (airspeed * airspeed - climb * climb).sqrt() }
+}
