@@ -3,13 +3,16 @@ import cli
 import io
 import system
 import ./csv_files { BadInput, each_record }
+import ./flights
 import ./logs { Logbook }
 
 type LogFiles = List<cli.FileOrDash> where it.size > 0
 
 // Recovers winds, and each aircraft's airspeed error, from delivery drones' logs.
 data Options {
-  logs: LogFiles,  // flight logs as CSV, or - for standard input
+  logs: LogFiles,           // flight logs as CSV, or - for standard input
+  launch: Duration = 60s,   // how long a launch lasts, where a log gives no phase
+  landing: Duration = 90s,  // how long a landing lasts, where a log gives no phase
 }
 
 Options is cli.Cli { logs as "LOG" }
@@ -25,7 +28,9 @@ fn read_logs(options: Options) -> Logbook {
 
 fn run(options: Options) {
   logbook = read_logs(options)
-  io.with_stdout(add => add("{logbook.samples.size} samples\n"))
+  windows = flights.Windows { launch: options.launch, landing: options.landing }
+  samples = flights.arrange(logbook.samples, windows)
+  io.with_stdout(add => add("{samples.size} samples\n"))
 }
 
 fn main() -> u8 {
