@@ -22,6 +22,11 @@ pub fn point(latitude: Latitude, longitude: Longitude) -> Point {
   vec3(north.cos() * east.cos(), north.cos() * east.sin(), north.sin()).scale(radius_m)
 }
 
+// The point on the surface that's this fraction of the way from one point to another.
+pub fn between(start: Point, end: Point, fraction: F64) -> Point {
+  start.mix(end, fraction).normalize_or_zero().scale(radius_m)
+}
+
 pub fn bearing(vector: Vector) -> Bearing {
   degrees = vector.x.atan2(vector.y).to_degrees().round().to_int() else panic("a vector is finite")
   degrees.floor_mod(360)

@@ -2,20 +2,31 @@
 import cli
 import io
 import system
-import ./csv_files { BadInput, each_record }
+import ./csv_files { BadInput, bad_input, each_record }
 import ./flights
 import ./logs { Logbook }
+import ./routes { Meters, Network, Waypoint }
 
 type LogFiles = List<cli.FileOrDash> where it.size > 0
 
 // Recovers winds, and each aircraft's airspeed error, from delivery drones' logs.
 data Options {
   logs: LogFiles,           // flight logs as CSV, or - for standard input
+  routes: cli.FileOrDash,   // the routes' waypoints as CSV
+  section: Meters = 2000,   // the length of a route section
   launch: Duration = 60s,   // how long a launch lasts, where a log gives no phase
   landing: Duration = 90s,  // how long a landing lasts, where a log gives no phase
 }
 
-Options is cli.Cli { logs as "LOG" }
+Options is cli.Cli {
+  logs as "LOG", routes as "--routes FILE", section as "--section METERS"
+}
+
+fn read_routes(options: Options) -> Network {
+  var waypoints = List<Waypoint>()
+  each_record<Waypoint>(options.routes, [], waypoint => waypoints.push(waypoint))
+  Network(waypoints, options.section) catch e { fail bad_input(options.routes, e.message()) }
+}
 
 fn read_logs(options: Options) -> Logbook {
   var logbook = Logbook()
@@ -27,10 +38,11 @@ fn read_logs(options: Options) -> Logbook {
 }
 
 fn run(options: Options) {
+  network = read_routes(options)
   logbook = read_logs(options)
   windows = flights.Windows { launch: options.launch, landing: options.landing }
   samples = flights.arrange(logbook.samples, windows)
-  io.with_stdout(add => add("{samples.size} samples\n"))
+  io.with_stdout(add => add("{samples.size} samples, {network.sections.size} sections\n"))
 }
 
 fn main() -> u8 {

@@ -1,0 +1,120 @@
+// Cuts routes into sections, and finds the section that a point belongs to.
+import csv
+import ./earth { Latitude, Longitude, Point }
+import ./logs { Name }
+
+// These two are in section lengths. A section shares the cells of an earlier one whose middle is
+// this near its own, so that flights on routes that cross or run together are fitted together.
+const sharing_distance = 0.75
+
+// How far from its middle a section takes samples. That covers all of a section that shares it.
+const reach = 1.5
+
+pub type Meters = Int where it >= 1
+
+pub data Waypoint { route: Name, lat: Latitude, lon: Longitude }
+
+pub Waypoint is csv.Csv
+
+pub data Section { name: Text, middle: Point }
+
+// A stretch of a route whose winds are those of another section.
+pub data Shared { name: Text, section: Size }
+
+pub type BadRoutes = no_routes | no_length(Text)
+
+pub fn BadRoutes.message(self) -> Text {
+  match self {
+    :no_routes => "there are no routes"
+    :no_length(route) => "the route {route} needs two different waypoints"
+  }
+}
+
+// Space is divided into cubes whose side is a section's reach.
+type Cube = (Int, Int, Int)
+
+pub type Network {
+  pub readonly sections: List<Section> = [],
+  pub readonly shared: List<Shared> = [],
+  section_length: F64,
+  // The sections that may reach into each cube, earliest first.
+  nearby: Map<Cube, List<Size>> = Map(),
+}
+
+pub fn Network.new(waypoints: [Waypoint], section_length: Meters) -> Network {
+  if waypoints.is_empty() { fail BadRoutes.no_routes }
+  var network = Network { section_length: F64(section_length) }
+  for route, stops in waypoints.group_by(waypoint => waypoint.route) {
+    network.add_route(route, stops.map(stop => earth.point(stop.lat, stop.lon)))
+  }
+
+  network
+}
+
+// The section whose middle is nearest, or the earliest of those that tie.
+pub fn Network.section_at(self, point: Point) -> Size? { @nearest_within(point, reach) }
+
+fn Network.nearest_within(self, point: Point, section_lengths: F64) -> Size? {
+  candidates = try @nearby.get(@cube_at(point))
+  nearest = try candidates.min_by(index => (@sections[index].middle - point).length_squared())
+  distance = (@sections[nearest].middle - point).length()
+  if distance <= section_lengths * @section_length { nearest } else { none }
+}
+
+fn Network.cube_at(self, point: Point) -> Cube {
+  corner = point.scale(1.0 / (reach * @section_length))
+  (floor(corner.x), floor(corner.y), floor(corner.z))
+}
+
+fn floor(x: F64) -> Int {
+  x.floor().to_int() else panic("distances on the earth fit an Int")
+}
+
+fn Network.add_route(edit self, route: Str, path: [Point]) {
+  // Rounding keeps a route that's a whole number of sections long from ending in a sliver.
+  length = length_of(path).round()
+  if length == 0.0 { fail BadRoutes.no_length(route) }
+  var start = 0.0
+  while start < length {
+    end = min(start + @section_length, length)
+    name = "{route} {(start / 1000.0).round_to(3)}-{(end / 1000.0).round_to(3)} km"
+    middle = point_along(path, (start + end) / 2.0)
+    match @nearest_within(middle, sharing_distance) {
+      some(section) => @shared.push(Shared { name, section })
+      none => @add_section(Section { name, middle })
+    }
+
+    start = end
+  }
+}
+
+fn Network.add_section(edit self, take section: Section) {
+  (x, y, z) = @cube_at(section.middle)
+  index = @sections.size
+  for dx in -1..=1 {
+    for dy in -1..=1 {
+      for dz in -1..=1 {
+        @nearby.get_or_insert((x + dx, y + dy, z + dz), []).push(index)
+      }
+    }
+  }
+
+  @sections.push(section)
+}
+
+fn length_of(path: [Point]) -> F64 {
+  var length = 0.0
+  for i in 1..path.size { length += (path[i] - path[i - 1]).length() }
+  length
+}
+
+fn point_along(path: [Point], distance: F64) -> Point {
+  var left = distance
+  for i in 1..path.size {
+    leg = (path[i] - path[i - 1]).length()
+    if left < leg { return earth.between(path[i - 1], path[i], left / leg) }
+    left -= leg
+  }
+
+  path[path.size - 1]
+}
