@@ -2,6 +2,7 @@
 import cli
 import io
 import system
+import ./cells
 import ./csv_files { BadInput, bad_input, each_record }
 import ./flights
 import ./logs { Logbook }
@@ -14,12 +15,13 @@ data Options {
   logs: LogFiles,           // flight logs as CSV, or - for standard input
   routes: cli.FileOrDash,   // the routes' waypoints as CSV
   section: Meters = 2000,   // the length of a route section
+  band: Meters = 100,       // the depth of a height band
   launch: Duration = 60s,   // how long a launch lasts, where a log gives no phase
   landing: Duration = 90s,  // how long a landing lasts, where a log gives no phase
 }
 
 Options is cli.Cli {
-  logs as "LOG", routes as "--routes FILE", section as "--section METERS"
+  logs as "LOG", routes as "--routes FILE", section as "--section METERS", band as "--band METERS"
 }
 
 fn read_routes(options: Options) -> Network {
@@ -42,7 +44,8 @@ fn run(options: Options) {
   logbook = read_logs(options)
   windows = flights.Windows { launch: options.launch, landing: options.landing }
   samples = flights.arrange(logbook.samples, windows)
-  io.with_stdout(add => add("{samples.size} samples, {network.sections.size} sections\n"))
+  sorting = cells.sort_samples(samples, network, options.band)
+  io.with_stdout(add => add("{samples.size} samples, {sorting.members.size} cells\n"))
 }
 
 fn main() -> u8 {

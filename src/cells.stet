@@ -1,0 +1,99 @@
+// Decides which samples are usable, and puts each of those in one cell.
+import ./logs { Sample }
+import ./routes { Meters, Network }
+
+// Below this many meters per second, a track has no clear direction, and a pitot tube reads noise.
+const lowest_speed = 5.0
+
+const ms_per_hour = 3_600_000
+
+// `hour` counts from 1970, and `floor` is the altitude at the bottom of the cell's band.
+pub data CellKey { section: Size, floor: Int, hour: Int }
+
+pub fn CellKey.start(self) -> Moment { Moment.from_ms(@hour * ms_per_hour) }
+
+pub table Unusable  | words: Str {
+  launch_or_landing | "in launch or landing"
+  too_slow          | "too slow"
+  no_airspeed       | "without airspeed"
+  off_route         | "off the routes"
+}
+
+pub type Placement = cell(CellKey) | unusable(Unusable)
+
+spec fn is_usable(sample: Sample) -> Bool {
+  sample.phase == :cruise
+    and not (sample.ground.length() < 5.0)
+    and sample.airspeed is some(speed)
+    and not (speed < 5.0)
+}
+
+// `section` is the one that the sample is in, if any.
+fn place(sample: Sample, section: Size?, band: Meters) -> Placement {
+  claim if sample.phase == :launch or sample.phase == :landing { result is :unusable(_) }
+  claim (result is :cell(_)) == (is_usable(sample) and section is not none)
+  claim if result is :cell(key) {
+    section == key.section and key.hour * 3_600_000 <= sample.time.ms() < (key.hour + 1) * 3_600_000
+  }
+
+  if sample.phase != :cruise { return :unusable(:launch_or_landing) }
+  if sample.ground.length() < lowest_speed { return :unusable(:too_slow) }
+  airspeed = sample.airspeed else return :unusable(:no_airspeed)
+  if airspeed < lowest_speed { return :unusable(:no_airspeed) }
+  index = section else return :unusable(:off_route)
+  meters = sample.altitude.floor().to_int() else panic("an altitude fits an Int")
+  :cell(CellKey {
+    section: index,
+    floor: meters - meters.floor_mod(band),
+    hour: sample.time.ms().floor_div(ms_per_hour),
+  })
+}
+
+// `placements` has an item for each sample, and `members` lists each cell's samples by index.
+pub data Sorting { placements: List<Placement>, members: Map<CellKey, List<Size>> }
+
+spec fn times_listed(members: Map<CellKey, List<Size>>, key: CellKey, sample: Int) -> Int {
+  if members.get(key) is some(indexes) { indexes.count(index => index == sample) } else { 0 }
+}
+
+pub fn sort_samples(samples: [Sample], network: Network, band: Meters) -> Sorting {
+  claim result.placements.size == samples.size
+
+  // A usable sample is listed once in its own cell, and no sample is listed in any other.
+  claim every i, placement in result.placements {
+    every key: CellKey {
+      times_listed(result.members, key, i) == if placement == :cell(key) { 1 } else { 0 }
+    }
+  }
+
+  claim every i, sample in samples {
+    if sample.phase == :launch or sample.phase == :landing {
+      every key: CellKey { times_listed(result.members, key, i) == 0 }
+    }
+  }
+
+  placements = samples.map(sample => place(sample, network.section_at(sample.point), band))
+  Sorting { members: gather(placements), placements }
+}
+
+fn gather(placements: [Placement]) -> Map<CellKey, List<Size>> {
+  claim every i: Int {
+    every key: CellKey {
+      times_listed(result, key, i) == if placements.get(i) == :cell(key) { 1 } else { 0 }
+    }
+  }
+
+  var members = Map<CellKey, List<Size>>()
+  for index, placement in placements {
+    invariant every i: Int {
+      every key: CellKey {
+        times_listed(members, key, i)
+          == if 0 <= i < index and placements[i] == :cell(key) { 1 } else { 0 }
+      }
+    }
+
+    if placement is :cell(key) { members.get_or_insert(key, []).push(index) }
+  }
+
+  members
+}
