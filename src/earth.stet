@@ -37,6 +37,9 @@ pub fn toward(degrees: F64) -> Vector {
   vec2(degrees.to_radians().sin(), degrees.to_radians().cos())
 }
 
+pub fn angle_between(a: Bearing, b: Bearing) -> Int { min((a - b).abs(), 360 - (a - b).abs()) }
+
+expect angle_between(350, 10) == 20
 expect bearing(vec2(0.0, 5.0)) == 0
 expect bearing(vec2(5.0, 0.0)) == 90
 expect bearing(vec2(-0.001, 5.0)) == 0

@@ -1,0 +1,44 @@
+import ./fixtures { cruising }
+
+fn leg(flight: Size, track: Int, samples: Size = 10) -> List<Sample> {
+  List.filled(samples, Sample {
+    ..cruising(),
+    flight,
+    ground: earth.toward(F64(track)).scale(25.0),
+  })
+}
+
+test "flights in one direction are one way, even on both sides of north" {
+  expect survey(leg(0, 340) + leg(1, 20) + leg(2, 0)).geometry == :one_way(0)
+}
+
+test "out and back is still one line" {
+  expect survey(leg(0, 280) + leg(0, 100)).geometry == :both_ways(100)
+}
+
+test "two tracks cross if they're from 45 to 135 degrees apart" (first: Bearing) {
+  for apart in [0, 44, 45, 90, 135, 136, 180] {
+    geometry = survey(leg(0, first) + leg(1, first + apart)).geometry
+    expect (geometry == :crossed) == (45 <= apart <= 135)
+  }
+}
+
+test "two stray samples are no direction, and their flight is no support" {
+  strayed = survey(leg(0, 90) + leg(1, each(0, 270), samples: 2))
+  expect strayed.geometry == :one_way(90)
+  expect strayed.flights().size == 1
+  expect survey(leg(0, 90) + leg(1, 0, samples: 3)).geometry == :crossed
+}
+
+test "a turn is one flight in two directions" {
+  turn = survey(leg(7, 90) + leg(7, 0))
+  expect turn.has_turn() and turn.flights().size == 1
+  crossing = survey(leg(7, 90) + leg(8, 0))
+  expect not crossing.has_turn() and crossing.flights().size == 2
+}
+
+test "one wild reading doesn't move a view" {
+  var samples = leg(0, 90)
+  samples[each(0..10)].airspeed = each(6.0, 99.0)
+  expect survey(samples).views.map(view => view.airspeed) == [28.0]
+}
