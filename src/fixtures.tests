@@ -32,3 +32,29 @@ pub fn cruising() -> Sample {
     airspeed: 28.0,
   }
 }
+
+// The east or north part of a wind that a drone would fly in.
+pub type WindPart = Int where -8 <= it <= 8
+
+pub const circle = [0, 30, 60, 90, 120, 150, 180, 210, 240, 270, 300, 330]
+
+// The ground velocity of an aircraft that holds a track at a true airspeed of 28 m/s, worked out as
+// a pilot would: crab into the crosswind, and add the tailwind to what's left.
+pub fn ground_velocity(track: F64, wind: earth.Vector) -> earth.Vector {
+  along = earth.toward(track)
+  along.scale((28.0 * 28.0 - along.cross(wind).powi(2)).sqrt() + along.dot(wind))
+}
+
+// Five samples on each track, from a sensor that reads `scale` times the truth.
+pub fn flown(
+  tracks: [Int],
+  wind: earth.Vector,
+  aircraft: Size = 0,
+  flight: Size = 0,
+  scale: F64 = 1.0,
+) -> List<Sample> {
+  tracks.flat_map(track => {
+    ground = ground_velocity(F64(track), wind)
+    List.filled(5, Sample { ..cruising(), aircraft, flight, ground, airspeed: 28.0 * scale })
+  })
+}

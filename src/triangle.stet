@@ -1,0 +1,127 @@
+// Fits one cell's wind, for given sensor scales.
+//
+// With no heading, a view only says that the wind lies on a circle, whose center is the ground
+// velocity and whose radius is the true airspeed. The wind is where the circles meet. Along one
+// line they don't fix a point, so there the two unknowns are the tailwind out (x) and back (y).
+import vectors { vec2 }
+import ./earth { Vector }
+import ./matrix { Symmetric2 }
+import ./views { Survey, View }
+
+// These three are standard deviations, in meters per second.
+pub const gust = 0.8  // how far the wind that one flight meets is from its cell's
+const sample_noise = 0.5
+const usual_crosswind = 5.0
+
+// Past this many standard deviations, a misfit pulls no harder as it grows (Huber's loss).
+const outlier_limit = 2.0
+
+// An aircraft is assumed not to fly in a wind above this share of its airspeed. That only serves
+// to choose between winds that fit equally well.
+const strongest_wind = 2.0 / 3.0
+
+// A wind is ruled out if its cost is this much higher than another's, which is 3 deviations.
+const decisive_cost = 9.0
+
+const most_steps = 100
+
+// What a view says about the unknowns. Moving them by d lowers the misfit by `slope.dot(d)`.
+pub data Equation { misfit: F64, slope: Vector, variance: F64 }
+
+pub fn robust_weight(misfit: F64, variance: F64) -> F64 {
+  limit = outlier_limit * variance.sqrt()
+  if misfit.abs() <= limit { 1.0 / variance } else { limit / misfit.abs() / variance }
+}
+
+pub fn Equation.weight(self) -> F64 { robust_weight(@misfit, @variance) }
+
+fn Equation.cost(self) -> F64 {
+  deviations = @misfit.abs() / @variance.sqrt()
+  within = min(deviations, outlier_limit)
+  within * (2.0 * deviations - within)
+}
+
+// `scales` has each aircraft's reading for a true airspeed of 1.
+fn true_airspeed(view: View, scales: [F64]) -> F64 { view.airspeed / scales[view.aircraft] }
+
+pub fn mean_airspeed(survey: Survey, scales: [F64]) -> F64 {
+  survey.views.sum(view => true_airspeed(view, scales)) / F64(survey.views.size)
+}
+
+pub fn equations(survey: Survey, scales: [F64], wind: Vector) -> List<Equation> {
+  survey.views.map(view => {
+    airspeed = true_airspeed(view, scales)
+    variance = gust * gust + sample_noise * sample_noise / F64(view.samples)
+    match survey.geometry {
+      :crossed => {
+        air = view.ground - wind
+        Equation { misfit: air.length() - airspeed, slope: air.normalize_or_zero(), variance }
+      }
+      :one_way(line) | :both_ways(line) => {
+        is_out = earth.angle_between(view.track, line) < 90
+        slope: Vector = if is_out { vec2(1.0, 0.0) } else { vec2(0.0, 1.0) }
+
+        // A track that's off the line picks up some of the crosswind, which is unknown.
+        leak = usual_crosswind * F64(view.track - line).to_radians().sin()
+        misfit = view.ground.length() - airspeed - slope.dot(wind)
+        Equation { misfit, slope, variance: variance + leak * leak }
+      }
+    }
+  })
+}
+
+// The inverse of the unknowns' covariance, if the scales were exact.
+pub fn information(equations: [Equation]) -> Symmetric2 {
+  // Starting above zero gives a direction that nothing observed a huge variance, and not a NaN.
+  var total = Symmetric2.diagonal(1e-8)
+  for equation in equations {
+    total.add_outer(equation.slope, equation.slope, equation.weight())
+  }
+
+  total
+}
+
+// Which way the misfits pull the unknowns. It's zero at the best fit.
+pub fn pull(equations: [Equation]) -> Vector {
+  var total: Vector = vec2(0.0, 0.0)
+  for equation in equations {
+    total += equation.slope.scale(equation.weight() * equation.misfit)
+  }
+
+  total
+}
+
+pub fn cost(equations: [Equation]) -> F64 { equations.sum(equation => equation.cost()) }
+
+// Goes downhill from `start` by Gauss-Newton steps.
+pub fn solve(survey: Survey, scales: [F64], start: Vector) -> Vector {
+  airspeed = mean_airspeed(survey, scales)
+  var wind = start
+  for _ in 0..most_steps {
+    current = equations(survey, scales, wind)
+
+    // The circles' curvature damps the step, which would be huge where they touch or don't meet.
+    curvature = current.sum(equation => equation.weight() * equation.misfit.abs()) / airspeed
+    step = information(current).plus(Symmetric2.diagonal(curvature)).inverse().times(pull(current))
+    wind += step
+    if step.length() < 1e-4 { break }
+  }
+
+  wind
+}
+
+// Two circles meet at two points. Usually one is a gale that nobody would fly in, but if both are
+// believable and fit about as well, the views can't tell which one blew.
+pub fn has_rival(survey: Survey, scales: [F64], wind: Vector) -> Bool {
+  believable = strongest_wind * mean_airspeed(survey, scales)
+  own_cost = cost(equations(survey, scales, wind))
+  for degrees in 0..360 by 60 {
+    rival = solve(survey, scales, earth.toward(F64(degrees)).scale(3.0 * believable))
+    if (rival - wind).length() < gust { continue }
+    excess = cost(equations(survey, scales, rival)) - own_cost
+    is_gale = wind.length() <= believable < rival.length()
+    if excess < if is_gale { -decisive_cost } else { decisive_cost } { return true }
+  }
+
+  false
+}

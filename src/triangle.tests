@@ -1,0 +1,45 @@
+import ./earth { Bearing }
+import ./fixtures { WindPart, flown }
+
+fn wind_from(survey: Survey, scales: [F64] = [1.0]) -> Vector {
+  solve(survey, scales, vec2(0.0, 0.0))
+}
+
+test "two tracks at a right angle give back the wind" (
+  track: Bearing,
+  east: WindPart,
+  north: WindPart,
+) {
+  wind = vec2(F64(east), F64(north))
+  survey = views.survey(flown([track, track + 90], wind))
+  expect (wind_from(survey) - wind).length() < 0.01
+  expect not has_rival(survey, [1.0], wind_from(survey))
+}
+
+test "a sensor's scale is taken out" {
+  survey = views.survey(flown([0, 90], vec2(3.0, -4.0), scale: 1.2))
+  expect (wind_from(survey, [1.2]) - vec2(3.0, -4.0)).length() < 0.01
+}
+
+test "a line gives the tailwind each way" {
+  survey = views.survey(flown([90, 270], vec2(3.0, 0.0)))
+  expect (wind_from(survey) - vec2(3.0, -3.0)).length() < 0.01
+}
+
+test "a strong crosswind on nearly opposite tracks has a mirror image" {
+  survey = views.survey(flown([23, 157], vec2(16.0, 0.0)))
+  expect survey.geometry == :crossed
+  expect (wind_from(survey) - vec2(16.0, 0.0)).length() > 5.0
+  expect has_rival(survey, [1.0], wind_from(survey))
+}
+
+test "a full circle shows even a gale" {
+  survey = views.survey(flown(fixtures.circle, vec2(22.0, 0.0)))
+  expect (wind_from(survey) - vec2(22.0, 0.0)).length() < 0.01
+  expect not has_rival(survey, [1.0], wind_from(survey))
+}
+
+test "one view that's wildly wrong hardly moves the wind" {
+  samples = flown(fixtures.circle, vec2(3.0, 4.0)) + flown([0], vec2(0.0, 40.0), flight: 1)
+  expect (wind_from(views.survey(samples)) - vec2(3.0, 4.0)).length() < 0.5
+}
