@@ -1,4 +1,5 @@
 // The linear algebra that the fit needs.
+import math
 import vectors { vec2 }
 import ./earth { Vector }
 
@@ -30,6 +31,62 @@ pub fn Symmetric2.times(self, v: Vector) -> Vector {
 
 pub fn Symmetric2.inverse(self) -> Symmetric2 {
   Symmetric2 { xx: @yy, xy: -@xy, yy: @xx }.scale(1.0 / (@xx * @yy - @xy * @xy))
+}
+
+// A square matrix of any size.
+pub data Matrix { rows: List<List<F64>> }
+
+pub fn Matrix.filled_by(size: Size, entry: fn(Int, Int) -> F64) -> Matrix {
+  Matrix { rows: List.filled_by(size, i => List.filled_by(size, j => entry(i, j))) }
+}
+
+pub fn Matrix.zero(size: Size) -> Matrix { Matrix.filled_by(size, (_, _) => 0.0) }
+
+// A matrix as a lower triangle times its transpose.
+pub type Cholesky { lower: List<List<F64>> }
+
+// The matrix has to be symmetric and positive definite.
+pub fn Matrix.cholesky(self) -> Cholesky {
+  var lower = List<List<F64>>()
+  for i, row in @rows {
+    var next = List<F64>()
+    for j, above in lower { next.push((row[j] - math.dot(next, above[..j])) / above[j]) }
+    pivot = row[i] - math.dot(next, next)
+    if not (pivot > 0.0) { panic("the matrix is positive definite") }
+    next.push(pivot.sqrt())
+    lower.push(next)
+  }
+
+  Cholesky { lower }
+}
+
+// Returns the x for which the matrix times x is `product`.
+pub fn Cholesky.solve(self, product: [F64]) -> List<F64> {
+  var x = List<F64>()
+  for i, row in @lower { x.push((product[i] - math.dot(x, row[..i])) / row[i]) }
+  for i, row in reverse @lower {
+    x[i] /= row[i]
+    for j in 0..i { x[j] -= row[j] * x[i] }
+  }
+
+  x
+}
+
+pub fn Cholesky.inverse(self) -> Matrix {
+  size = @lower.size
+  Matrix {
+    rows: List.filled_by(size, i => @solve(List.filled_by(size, j => if i == j {
+      1.0
+    } else {
+      0.0
+    }))),
+  }
+}
+
+test "a system of three equations is solved and inverted" {
+  factored = Matrix { rows: [[4.0, 2.0, 2.0], [2.0, 5.0, 3.0], [2.0, 3.0, 6.0]] }.cholesky()
+  expect factored.solve([14.0, 21.0, 26.0]) == [1.0, 2.0, 3.0]
+  expect factored.inverse().rows[2] == [-0.0625, -0.125, 0.25]
 }
 
 test "an inverse undoes its matrix" {

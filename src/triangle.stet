@@ -35,7 +35,7 @@ pub fn robust_weight(misfit: F64, variance: F64) -> F64 {
 
 pub fn Equation.weight(self) -> F64 { robust_weight(@misfit, @variance) }
 
-fn Equation.cost(self) -> F64 {
+pub fn Equation.cost(self) -> F64 {
   deviations = @misfit.abs() / @variance.sqrt()
   within = min(deviations, outlier_limit)
   within * (2.0 * deviations - within)
@@ -68,6 +68,27 @@ pub fn equations(survey: Survey, scales: [F64], wind: Vector) -> List<Equation> 
       }
     }
   })
+}
+
+// The same equations, with each heading worked out from the track alone. A gust changes a view's
+// ground speed, and so both its misfit and its heading. Over many cells, that link would drag the
+// scales even though two tracks say nothing about them.
+pub fn steady_equations(survey: Survey, scales: [F64], wind: Vector) -> List<Equation> {
+  var steady = equations(survey, scales, wind)
+  if survey.geometry != :crossed { return steady }
+  airspeed = mean_airspeed(survey, scales)
+  for i, view in survey.views {
+    along = view.ground.normalize_or_zero()
+    crab = along.cross(wind) / airspeed
+
+    // In a crosswind above the airspeed, no heading holds the track.
+    if crab.abs() < 1.0 {
+      steady[i].slope =
+        along.scale((1.0 - crab * crab).sqrt()) + vec2(along.y, -along.x).scale(crab)
+    }
+  }
+
+  steady
 }
 
 // The inverse of the unknowns' covariance, if the scales were exact.

@@ -43,3 +43,11 @@ test "one view that's wildly wrong hardly moves the wind" {
   samples = flown(fixtures.circle, vec2(3.0, 4.0)) + flown([0], vec2(0.0, 40.0), flight: 1)
   expect (wind_from(views.survey(samples)) - vec2(3.0, 4.0)).length() < 0.5
 }
+
+test "without gusts, the track gives the same heading as the ground velocity" {
+  survey = views.survey(flown(fixtures.circle, vec2(3.0, -7.0)))
+  steady = steady_equations(survey, [1.0], vec2(3.0, -7.0))
+  for i, equation in equations(survey, [1.0], vec2(3.0, -7.0)) {
+    expect (equation.slope - steady[i].slope).length() < 1e-9
+  }
+}

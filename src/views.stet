@@ -140,3 +140,8 @@ pub fn Survey.flights(self) -> Set<Size> {
 pub fn Survey.has_turn(self) -> Bool {
   @views.group_by(view => view.flight).any((_, own) => is_crossed(own))
 }
+
+// Whether one flight was headed into half of the compass, which is enough to measure its sensor.
+pub fn Survey.has_half_circle(self) -> Bool {
+  @views.group_by(view => view.flight).any((_, own) => own.size * sector_degrees >= 180)
+}

@@ -1,0 +1,177 @@
+// Fits every cell's wind and every aircraft's sensor scale together.
+//
+// Cells are tied to each other only through the scales. So each round solves the cells one by one,
+// eliminates their winds from the normal equations (a Schur complement), and solves what's left for
+// the scales. Its unknowns are the scales' logarithms, and last, an error that the fleet shares.
+import vectors { vec2 }
+import ./earth { Vector }
+import ./matrix { Matrix, Symmetric2 }
+import ./triangle { Equation }
+import ./views { Survey }
+
+// What's assumed of sensors where the logs say nothing, as standard deviations: how far one is from
+// the rest of its fleet, and how far the fleet is from the truth.
+const sensor_spread = 0.04
+const fleet_spread = 0.03
+
+// The limit on a step shrinks each round. So a scale stays within a factor of 7.4 even on a log
+// that makes no sense, and that log can't keep the rest of the fleet from being fitted.
+const first_step_limit = 0.2
+const step_limit_decay = 0.9
+const most_rounds = 80
+const settled_step = 1e-5
+
+pub data Fit {
+  scales: List<F64>,
+  // The covariance of the scales' logarithms.
+  covariance: Matrix,
+  // Each survey's two unknowns, as triangle.stet describes them.
+  winds: List<Vector>,
+}
+
+// The next step solves `information * step = pull`.
+type System { information: Matrix, pull: List<F64> }
+
+pub fn fit(surveys: [Survey], aircraft: Size) -> Fit {
+  shares = evidence_shares(surveys)
+  var logarithms = List.filled(aircraft + 1, 0.0), round = 0
+  loop {
+    scales = logarithms[..aircraft].map(logarithm => logarithm.exp())
+    winds = surveys.map(survey => triangle.solve(survey, scales, vec2(0.0, 0.0)))
+    var system = prior(logarithms)
+    for i, survey in surveys { system.add_cell(survey, scales, winds[i], shares[i]) }
+
+    factored = system.information.cholesky()
+    steps = factored.solve(system.pull)
+    if round == most_rounds or steps.all(step => step.abs() < settled_step) {
+      covariance = widened(factored.inverse(), scatters(surveys, scales, winds), steps)
+      return Fit { scales, covariance, winds }
+    }
+
+    limit = first_step_limit * step_limit_decay.powi(round)
+    for i, step in steps { logarithms[i] += step.clamp(-limit, limit) }
+    round += 1
+  }
+}
+
+// The scales' covariance, widened for each aircraft whose views fit badly or whose scale hadn't
+// settled. `steps` are those that the fit would have taken next.
+fn widened(covariance: Matrix, scatters: [F64], steps: [F64]) -> Matrix {
+  Matrix.filled_by(
+    scatters.size,
+    (i, j) => covariance.rows[i][j] * scatters[i] * scatters[j] + steps[i] * steps[j],
+  )
+}
+
+// For each aircraft, how many times larger its misfits are than gusts explain. It's at least 1.
+fn scatters(surveys: [Survey], scales: [F64], winds: [Vector]) -> List<F64> {
+  var costs = List.filled(scales.size, 0.0), expected = List.filled(scales.size, 0.0)
+  for cell, survey in surveys {
+    for i, equation in triangle.equations(survey, scales, winds[cell]) {
+      aircraft = survey.views[i].aircraft
+      costs[aircraft] += equation.cost()
+      expected[aircraft] += F64(spare_views(survey)) / F64(survey.views.size)
+    }
+  }
+
+  List.filled_by(scales.size, i => max(costs[i] / max(expected[i], 1.0), 1.0).sqrt())
+}
+
+// How much of each cell's evidence about the scales counts. A turn measures a sensor within
+// seconds, but elsewhere it's compared across flights, and the wind may have changed between them.
+// That error repeats all along a route, so all of a flight's cells of that kind together count as
+// one at most.
+fn evidence_shares(surveys: [Survey]) -> List<F64> {
+  var comparisons = Map<Size, Int>()
+  for survey in surveys {
+    if survey.has_half_circle() { continue }
+    for flight in survey.flights() { comparisons.increment(flight) }
+  }
+
+  surveys.map(survey => {
+    if survey.has_half_circle() { return 1.0 }
+    most =
+      survey.flights().map(flight => comparisons[flight]).max() else panic("a cell has a flight")
+    1.0 / F64(most)
+  })
+}
+
+fn prior(logarithms: [F64]) -> System {
+  fleet = logarithms.size - 1
+  var system = System {
+    information: Matrix.zero(logarithms.size),
+    pull: List.filled(logarithms.size, 0.0),
+  }
+
+  for i in 0..fleet {
+    // The weight is robust, so that one broken sensor doesn't cast doubt on the others.
+    offset = logarithms[i] - logarithms[fleet]
+    weight = triangle.robust_weight(offset, sensor_spread.powi(2))
+    for (row, sign) in [(i, 1.0), (fleet, -1.0)] {
+      system.information.rows[row][i] += sign * weight
+      system.information.rows[row][fleet] -= sign * weight
+      system.pull[row] -= sign * weight * offset
+    }
+  }
+
+  system.information.rows[fleet][fleet] += 1.0 / fleet_spread.powi(2)
+  system.pull[fleet] -= logarithms[fleet] / fleet_spread.powi(2)
+  system
+}
+
+// Adds what a cell says about the scales, less the part that a different wind would also explain.
+fn System.add_cell(edit self, survey: Survey, scales: [F64], wind: Vector, share: F64) {
+  equations = triangle.steady_equations(survey, scales, wind)
+
+  // With each view's own airspeed here, its noise would look like evidence about the scale.
+  airspeed = triangle.mean_airspeed(survey, scales)
+  for i, view in survey.views {
+    weight = share * equations[i].weight()
+    @information.rows[view.aircraft][view.aircraft] += weight * airspeed * airspeed
+    @pull[view.aircraft] -= weight * airspeed * equations[i].misfit
+  }
+
+  inverse = triangle.information(equations).inverse()
+  wind_pull = triangle.pull(equations)
+  links = couplings(survey, equations, airspeed)
+  for row, link in links {
+    shift = inverse.times(link).scale(share)
+    @pull[row] += shift.dot(wind_pull)
+    for column, other in links { @information.rows[row][column] -= shift.dot(other) }
+  }
+}
+
+// The terms of the normal equations that tie each aircraft's scale to the cell's wind.
+fn couplings(survey: Survey, equations: [Equation], airspeed: F64) -> Map<Size, Vector> {
+  var links = Map<Size, Vector>()
+  for i, view in survey.views {
+    links.get_or_insert(view.aircraft, vec2(0.0, 0.0)) += equations[i].slope.scale(
+      equations[i].weight() * airspeed
+    )
+  }
+
+  links
+}
+
+// The covariance of a cell's two unknowns, from its gusts and from the doubt about the scales.
+pub fn Fit.wind_covariance(self, survey: Survey, wind: Vector) -> Symmetric2 {
+  equations = triangle.equations(survey, @scales, wind)
+  inverse = triangle.information(equations).inverse()
+
+  // Views that disagree by more than the usual gusts widen it.
+  scatter = triangle.cost(equations) / F64(max(spare_views(survey), 1))
+  var total = inverse.scale(max(scatter, 1.0))
+  links = couplings(survey, equations, triangle.mean_airspeed(survey, @scales))
+  for row, link in links {
+    for column, other in links {
+      total.add_outer(inverse.times(link), inverse.times(other), @covariance.rows[row][column])
+    }
+  }
+
+  total
+}
+
+// How many more views a cell has than its wind needs.
+fn spare_views(survey: Survey) -> Int {
+  survey.views.size - if survey.geometry is :one_way(_) { 1 } else { 2 }
+}

@@ -1,0 +1,105 @@
+import random
+import ./fixtures { WindPart, circle, flown }
+import ./logs { Sample }
+
+type Percent = Int where 40 <= it <= 200
+
+fn fit_cells(cells: [List<Sample>], aircraft: Size) -> Fit {
+  fit(cells.map(cell => views.survey(cell)), aircraft)
+}
+
+fn Fit.deviation(self, aircraft: Size) -> F64 { @covariance.rows[aircraft][aircraft].sqrt() }
+
+test "circles give back both the wind and the scale" (
+  reads: Percent,
+  east: WindPart,
+  north: WindPart,
+) {
+  (wind, scale) = (vec2(F64(east), F64(north)), F64(reads) / 100.0)
+  fitted = fit_cells(List.filled(10, flown(circle, wind, scale: scale)), 1)
+  expect fitted.scales[0].is_near(scale, 0.001)
+  expect (fitted.winds[0] - wind).length() < 0.01
+}
+
+test "an aircraft that never turns is calibrated by one that does" {
+  wind = vec2(4.0, -3.0)
+  var cells = List<List<Sample>>()
+  for hour in 0..200 {
+    cells.push(flown(circle, wind, flight: 2 * hour))
+    cells.push(
+      flown([90], wind, flight: 2 * hour)
+        + flown([90], wind, aircraft: 1, flight: 2 * hour + 1, scale: 0.9)
+    )
+  }
+
+  fitted = fit_cells(cells, 2)
+  expect fitted.scales[0].is_near(1.0, 0.001) and fitted.scales[1].is_near(0.9, 0.001)
+}
+
+test "a turn in one cell corrects the wind at a crossing in another" {
+  wind = vec2(-2.0, 6.0)
+  crossing = flown([0, 90], wind, scale: 1.1)
+  fitted = fit_cells([crossing] + List.filled(10, flown(circle, vec2(5.0, 0.0), scale: 1.1)), 1)
+  expect (fitted.winds[0] - wind).length() < 0.02
+}
+
+test "a prevailing wind on one or two tracks says nothing about a sensor" {
+  var rng = random.new(1), cells = List<List<Sample>>()
+  second_track = each(0, 90, 180)
+  for hour in 0..500 {
+    var cell = List<Sample>()
+    for pass in 0..6 {
+      wind = vec2(-5.0 + 0.8 * rng.normal(), -5.0 + 0.8 * rng.normal())
+      cell += flown(
+        [pass % 2 * second_track],
+        wind,
+        flight: 6 * hour + pass,
+        scale: 1.0 + 0.01 * rng.normal(),
+      )
+    }
+
+    cells.push(cell)
+  }
+
+  fitted = fit_cells(cells, 1)
+  expect fitted.scales[0].is_near(1.0, 0.005)
+  expect fitted.deviation(0).is_near(0.05, 0.005)
+}
+
+test "a wind that changed between two flights isn't blamed on their sensors" {
+  tracks: List<Int> = each([90], [90, 30])
+  cell = flown(tracks, vec2(3.0, 0.0)) + flown(tracks, vec2(4.5, 0.0), aircraft: 1, flight: 1)
+  fitted = fit_cells(List.filled(30, cell) + List.filled(10, flown(circle, vec2(3.0, 0.0))), 2)
+  expect fitted.scales[1].is_near(1.0, 2.0 * fitted.deviation(1))
+}
+
+// A cell of views by aircraft 1 to 3, with random speeds of up to `fastest`.
+fn nonsense(edit rng: random.Rng, fastest: F64) -> List<Sample> {
+  var cell = List<Sample>()
+  for _ in 0..rng.between(1, 12) {
+    flight = rng.between(1, 6)
+    ground = earth.toward(360.0 * rng.float()).scale(5.0 + (fastest - 5.0) * rng.float())
+    airspeed = 5.0 + (fastest - 5.0) * rng.float()
+    cell += List.filled(3, Sample {
+      ..fixtures.cruising(),
+      aircraft: 1 + flight % 3,
+      flight,
+      ground,
+      airspeed,
+    })
+  }
+
+  cell
+}
+
+test "logs that make no sense don't spoil the fit of an aircraft elsewhere" {
+  var rng = random.new(2)
+  fastest = each(40.0, 340.0)
+  for _ in 0..300 {
+    var cells = List.filled(10, flown(circle, vec2(3.0, 0.0), scale: 1.05))
+    for _ in 0..rng.between(1, 4) { cells.push(nonsense(edit rng, fastest)) }
+    fitted = fit_cells(cells, 4)
+    expect fitted.scales[0].is_near(1.05, 0.001) and fitted.deviation(0) < 0.01
+    expect fitted.covariance.rows.all(row => row.all(entry => entry.is_finite()))
+  }
+}
