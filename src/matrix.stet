@@ -33,6 +33,12 @@ pub fn Symmetric2.inverse(self) -> Symmetric2 {
   Symmetric2 { xx: @yy, xy: -@xy, yy: @xx }.scale(1.0 / (@xx * @yy - @xy * @xy))
 }
 
+pub fn Symmetric2.largest_eigenvalue(self) -> F64 {
+  (@xx + @yy) / 2.0 + @xy.hypot((@xx - @yy) / 2.0)
+}
+
+expect Symmetric2 { xx: 5.0, xy: 4.0, yy: -1.0 }.largest_eigenvalue() == 7.0
+
 // A square matrix of any size.
 pub data Matrix { rows: List<List<F64>> }
 

@@ -1,0 +1,118 @@
+// Decides what can be said about the wind in each cell.
+import vectors { vec2 }
+import ./calibration { Fit }
+import ./cells { CellKey, Sorting }
+import ./earth { Bearing, Vector }
+import ./logs { Sample }
+import ./views { Survey, is_along_one_line }
+import ./triangle
+
+// A wind with a wider margin than this, in meters per second, tells a pilot nothing.
+const widest_margin = 5.0
+
+// Crabbing into a crosswind slows an aircraft, which on a one-way track looks like a headwind. This
+// is the usual loss, in meters per second.
+const crab_loss = 0.5
+
+pub type Cell {
+  pub readonly key: CellKey,
+  pub readonly samples: List<Sample>,
+  pub readonly survey: Survey,
+}
+  claim if is_along_one_line(@samples) { @survey.geometry != :crossed }
+  claim every view in @survey.views {
+    any sample in @samples { sample.flight == view.flight }
+  }
+
+pub fn Cell.new(key: CellKey, take samples: List<Sample>) -> Cell {
+  Cell { key, survey: views.survey(samples), samples }
+}
+
+// The cells in order of section, height and hour.
+pub fn cells_of(samples: [Sample], sorting: Sorting) -> List<Cell> {
+  var found = sorting.members.map((key, indexes) => Cell(key, indexes.map(index => samples[index])))
+  found.sort_by(cell => (cell.key.section, cell.key.floor, cell.key.hour))
+  found
+}
+
+// A margin is two standard deviations, in the direction that's least certain.
+pub type Wind =
+  | full(velocity: Vector, margin: F64)
+  | tailwind(track: Bearing, speed: F64, margin: F64)
+  | unresolved
+
+pub table Seen | words: Str {
+  turn         | "turn"
+  crossing     | "crossing"
+  both_ways    | "both ways"
+  one_way      | "one way"
+}
+
+pub data Estimate { key: CellKey, wind: Wind, seen: Seen, flights: Set<Size>, samples: Size }
+
+// `unknowns` are those that the fit found for this cell.
+pub fn estimate(cell: Cell, fit: Fit, unknowns: Vector) -> Estimate {
+  claim if is_along_one_line(cell.samples) { result.wind is not :full(_, _) }
+
+  // The flights that are counted are those that the fit used, and each of them was really there.
+  claim every flight: Size {
+    result.flights.has(flight) == cell.survey.views.any(view => view.flight == flight)
+  }
+
+  claim every flight: Size {
+    if result.flights.has(flight) {
+      any sample in cell.samples { sample.flight == flight }
+    }
+  }
+
+  survey = cell.survey
+  wind = match survey.geometry {
+    :crossed => full_wind(survey, fit, unknowns)
+    :one_way(track) =>
+      tailwind(track, unknowns.x, fit.wind_covariance(survey, unknowns).xx + crab_loss.powi(2))
+    :both_ways(track) => {
+      // The loss to crabbing is the same both ways, so it cancels.
+      blend: Vector = vec2(0.5, -0.5)
+      variance = blend.dot(fit.wind_covariance(survey, unknowns).times(blend))
+      tailwind(track, blend.dot(unknowns), variance)
+    }
+  }
+
+  Estimate {
+    key: cell.key,
+    wind,
+    seen: how_seen(survey),
+    flights: survey.flights(),
+    samples: cell.samples.size,
+  }
+}
+
+fn full_wind(survey: Survey, fit: Fit, velocity: Vector) -> Wind {
+  // However long one flight circles, it only sees a few minutes of the hour.
+  least_variance = triangle.gust.powi(2) / F64(survey.flights().size)
+  variance = max(fit.wind_covariance(survey, velocity).largest_eigenvalue(), least_variance)
+  margin = useful_margin(variance) else return :unresolved
+  if triangle.has_rival(survey, fit.scales, velocity) {
+    :unresolved
+  } else {
+    :full(velocity, margin)
+  }
+}
+
+fn tailwind(track: Bearing, speed: F64, variance: F64) -> Wind {
+  margin = useful_margin(variance) else return :unresolved
+  :tailwind(track, speed, margin)
+}
+
+fn useful_margin(variance: F64) -> F64? {
+  margin = 2.0 * variance.sqrt()
+  if margin <= widest_margin { margin } else { none }
+}
+
+fn how_seen(survey: Survey) -> Seen {
+  match survey.geometry {
+    :crossed => if survey.has_turn() { :turn } else { :crossing }
+    :both_ways(_) => :both_ways
+    :one_way(_) => :one_way
+  }
+}

@@ -1,0 +1,69 @@
+import ./fixtures { WindPart, circle, flown }
+
+fn estimate_alone(take samples: List<Sample>) -> Estimate {
+  cell = Cell(CellKey { section: 0, floor: 0, hour: 0 }, samples)
+  fit = calibration.fit([cell.survey], 1)
+  estimate(cell, fit, fit.winds[0])
+}
+
+type Wobble = Int where 0 <= it < 45
+type Flight = Int where 0 <= it < 4
+
+test "no number of flights along one line gives a full wind" (
+  line: Bearing,
+  passes: List<(Wobble, Bool)>,
+  east: WindPart,
+) {
+  wind = vec2(F64(east), 3.0)
+  var samples = flown([line], wind)
+  for flight, (wobble, is_back) in passes {
+    samples += flown([line + wobble + if is_back { 180 } else { 0 }], wind, flight: flight)
+  }
+
+  found = estimate_alone(samples)
+  expect found.wind is not :full(_, _)
+  expect found.flights.size == max(passes.size, 1)
+}
+
+test "each flight counts once, however often it comes through" (passes: List<(Flight, Bearing)>) {
+  if passes.is_empty() { return }
+  samples = passes.flat_map(((flight, track)) => flown([track], vec2(3.0, 1.0), flight: flight))
+  expect estimate_alone(samples).flights.size
+    == [0, 1, 2, 3].count(flight => passes.any(pass => pass.0 == flight))
+}
+
+test "out and back gives the tailwind, whatever the crosswind" (north: WindPart) {
+  found = estimate_alone(flown([270, 90], vec2(-4.0, F64(north))))
+  expect found.seen == :both_ways
+  expect found.wind is :tailwind(90, speed, _) and speed.is_near(-4.0, 0.01)
+}
+
+test "one way gives a tailwind whose margin allows for the unknown sensor" {
+  found = estimate_alone(flown([90], vec2(4.0, 0.0), scale: 1.08))
+  expect found.wind is :tailwind(90, speed, margin) and speed.is_near(4.0, margin) and margin < 4.0
+}
+
+test "one flight's circle gives a full wind, with the margin of one gust" {
+  found = estimate_alone(flown(circle, vec2(4.0, -2.0)))
+  expect found.seen == :turn
+  :full(velocity, margin) = found.wind else panic("the wind isn't full")
+  expect (velocity - vec2(4.0, -2.0)).length() < 0.01 and margin.is_near(1.6, 0.001)
+}
+
+test "flights that disagree widely leave the wind unresolved" {
+  samples = flown([0, 90], vec2(8.0, 8.0)) + flown([0, 90], vec2(-8.0, -8.0), flight: 1)
+  expect estimate_alone(samples).wind == :unresolved
+}
+
+test "a wind that can't be told from its mirror image is unresolved" {
+  var samples = List<Sample>()
+  for flight in 0..30 { samples += flown([23, 157], vec2(17.0, 0.0), flight: flight) }
+  cell = Cell(CellKey { section: 0, floor: 0, hour: 0 }, samples)
+  turns = List.filled(50, views.survey(flown(circle, vec2(0.0, 0.0))))
+  fit = calibration.fit([cell.survey] + turns, 1)
+
+  // The margin alone wouldn't have stopped it.
+  variance = fit.wind_covariance(cell.survey, fit.winds[0]).largest_eigenvalue()
+  expect useful_margin(variance) is not none
+  expect estimate(cell, fit, fit.winds[0]).wind == :unresolved
+}
