@@ -1,0 +1,124 @@
+// Decides which airspeed sensors need servicing.
+import ./calibration { Fit }
+import ./cells { Placement }
+import ./logs { Sample }
+import ./views { Survey }
+
+pub type Percent = Decimal(1)
+pub type Tolerance = Percent where it > 0, "must be above 0"
+
+// What's assumed of sensors gives a margin of 6% or more by itself. A pass needs a narrower one, so
+// that it rests on the logs.
+const widest_passing_margin: Percent = 5.0
+
+// A sensor drops out if it misses at least this many readings, and more than one in this many.
+const fewest_dropouts = 10
+const dropout_ratio = 10
+
+// How much too high a sensor reads, give or take two standard deviations.
+pub data Bias { error: Percent, margin: Percent } where margin >= 0
+
+pub table Verdict | words: Str {
+  ok              | "ok"
+  unsure          | "unsure"
+  reads_high      | "SERVICE: reads high"
+  reads_low       | "SERVICE: reads low"
+  drops_out       | "SERVICE: drops out"
+}
+
+// The samples in which an aircraft was cruising, and those of them that had no airspeed.
+pub data Readings { due: Size = 0, missed: Size = 0 }
+
+pub data Sensor {
+  aircraft: Text,
+  bias: Bias?,
+  readings: Readings,
+  flights: Set<Size>,
+  verdict: Verdict,
+}
+
+fn judge(bias: Bias?, readings: Readings, tolerance: Tolerance) -> Verdict {
+  claim (result == :drops_out) == (readings.missed >= 10 and 10 * readings.missed > readings.due)
+  claim if bias is none { result is :unsure | :drops_out }
+  claim if bias is some(found) and result != :drops_out {
+    (result == :reads_high) == (found.error - found.margin > tolerance)
+      and (result == :reads_low) == (found.error + found.margin < -tolerance)
+  }
+
+  // No sensor passes if an error that's within its margin would be out of tolerance.
+  claim if bias is some(found) and result == :ok {
+    every truth: Percent {
+      if found.error - found.margin <= truth <= found.error + found.margin {
+        -tolerance <= truth <= tolerance
+      }
+    }
+  }
+
+  if readings.missed >= fewest_dropouts and readings.missed * dropout_ratio > readings.due {
+    return :drops_out
+  }
+
+  Bias { error, margin } = bias else return :unsure
+  if error.abs() - margin > tolerance {
+    return if error > 0 { :reads_high } else { :reads_low }
+  }
+
+  if error.abs() + margin <= tolerance and margin <= widest_passing_margin { :ok } else { :unsure }
+}
+
+// Counts each aircraft's readings. `placements` has an item for each sample.
+pub fn count_readings(
+  aircraft: Size,
+  samples: [Sample],
+  placements: [Placement],
+) -> List<Readings> {
+  var counts = List.filled(aircraft, Readings {})
+  for i, sample in samples {
+    edit count = counts[sample.aircraft]
+    match placements[i] {
+      :unusable(:launch_or_landing) | :unusable(:too_slow) => {}
+      :cell(_) | :unusable(:off_route) => count.due += 1
+      :unusable(:no_airspeed) => {
+        count.due += 1
+        count.missed += 1
+      }
+    }
+  }
+
+  counts
+}
+
+// Each aircraft's sensor, in order of name.
+pub fn assess(
+  names: [Text],
+  readings: [Readings],
+  surveys: [Survey],
+  fit: Fit,
+  tolerance: Tolerance,
+) -> List<Sensor> {
+  var flights = List.filled(names.size, Set<Size>())
+  for survey in surveys {
+    for view in survey.views { flights[view.aircraft].add(view.flight) }
+  }
+
+  var found = List.filled_by(names.size, i => {
+    bias = if flights[i].is_empty() { none } else { bias_of(fit, i) }
+    verdict = judge(bias, readings[i], tolerance)
+    Sensor { aircraft: names[i], bias, readings: readings[i], flights: flights[i], verdict }
+  })
+
+  found.sort_by(sensor => sensor.aircraft[..])
+  found
+}
+
+// This is none if the margin is too large to write down.
+fn bias_of(fit: Fit, aircraft: Size) -> Bias? {
+  scale = fit.scales[aircraft]
+
+  // The fit's margin is a factor, which reaches further up than down.
+  margin = scale * (2.0 * fit.covariance.rows[aircraft][aircraft].sqrt()).expm1()
+  Bias {
+    error: try Percent.from_float(100.0 * (scale - 1.0), :half_even),
+    margin: try Percent.from_float(100.0 * margin, :up),
+  }
+}
