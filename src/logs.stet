@@ -52,6 +52,8 @@ pub fn Logbook.new() -> Logbook { Logbook {} }
 
 pub fn Logbook.aircraft_names(self) -> List<Text> { @aircraft.keys() }
 
+pub fn Logbook.into_samples(take self) -> List<Sample> { @samples }
+
 pub fn Logbook.add(edit self, row: Row) {
   (next_aircraft, next_flight) = (@aircraft.size, @flights.size)
   aircraft = @aircraft.get_or_insert(row.aircraft, next_aircraft)

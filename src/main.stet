@@ -2,26 +2,33 @@
 import cli
 import io
 import system
-import ./cells
+import ./analysis
 import ./csv_files { BadInput, bad_input, each_record }
 import ./flights
 import ./logs { Logbook }
+import ./report
 import ./routes { Meters, Network, Waypoint }
+import ./sensors { Tolerance }
 
 type LogFiles = List<cli.FileOrDash> where it.size > 0
 
 // Recovers winds, and each aircraft's airspeed error, from delivery drones' logs.
 data Options {
-  logs: LogFiles,           // flight logs as CSV, or - for standard input
-  routes: cli.FileOrDash,   // the routes' waypoints as CSV
-  section: Meters = 2000,   // the length of a route section
-  band: Meters = 100,       // the depth of a height band
-  launch: Duration = 60s,   // how long a launch lasts, where a log gives no phase
-  landing: Duration = 90s,  // how long a landing lasts, where a log gives no phase
+  logs: LogFiles,              // flight logs as CSV, or - for standard input
+  routes: cli.FileOrDash,      // the routes' waypoints as CSV
+  section: Meters = 2000,      // the length of a route section
+  band: Meters = 100,          // the depth of a height band
+  tolerance: Tolerance = 3.0,  // how far off a sensor may read
+  launch: Duration = 60s,      // how long a launch lasts, where a log gives no phase
+  landing: Duration = 90s,     // how long a landing lasts, where a log gives no phase
 }
 
 Options is cli.Cli {
-  logs as "LOG", routes as "--routes FILE", section as "--section METERS", band as "--band METERS"
+  logs as "LOG",
+  routes as "--routes FILE",
+  section as "--section METERS",
+  band as "--band METERS",
+  tolerance as "--tolerance PERCENT"
 }
 
 fn read_routes(options: Options) -> Network {
@@ -41,11 +48,14 @@ fn read_logs(options: Options) -> Logbook {
 
 fn run(options: Options) {
   network = read_routes(options)
-  logbook = read_logs(options)
-  windows = flights.Windows { launch: options.launch, landing: options.landing }
-  samples = flights.arrange(logbook.samples, windows)
-  sorting = cells.sort_samples(samples, network, options.band)
-  io.with_stdout(add => add("{samples.size} samples, {sorting.members.size} cells\n"))
+  settings = analysis.Settings {
+    windows: flights.Windows { launch: options.launch, landing: options.landing },
+    band: options.band,
+    tolerance: options.tolerance,
+  }
+
+  findings = analysis.analyze(read_logs(options), network, settings)
+  io.with_stdout(add => add(report.text(findings)))
 }
 
 fn main() -> u8 {

@@ -45,3 +45,67 @@ test "routes that are missing or go nowhere are refused" with scenarios {
     }
   })
 }
+
+// Three rows of a flight in a wind of 7 m/s from the west. At a true airspeed of 25 m/s, its ground
+// speed is 32 going east, 18 going west and 24 going north. A row at each end is launch and
+// landing.
+fn flight(aircraft: Str, name: Str, hour: Str, place: Str, speeds: Str) -> Text {
+  times = ["00:00", "02:00", "02:01", "02:02", "05:00"]
+  times.map(at => "{aircraft},{name},2027-01-05T{hour}:{at}Z,{place},{speeds}\n").join("")
+}
+
+fn small_log() -> Text {
+  "{header}\n"
+    + flight("A", "1", "08", "-2,30.027,1850", "32,0,25")
+    + flight("A", "2", "08", "-2,30.009,1850", "32,0,25")
+    + flight("B", "1", "08", "-2,30.009,1899", "0,24,25")
+    + flight("B", "2", "09", "-2,30.009,1850", "-18,0,25")
+    + flight("B", "3", "08", "-2,30.027,1850", "-18,0,25")
+    + flight("C", "1", "08", "-2,30.027,1850", "32,0,")
+    + flight("C", "2", "08", "-3,30.027,1850", "32,0,25")
+}
+
+test "the report has each kind of cell, and accounts for every sample" with scenarios {
+  expected = """
+    Section      Height (m)  Hour (UTC)        Wind (m/s)                     Seen       Flights  Samples
+    East 0-2 km  1800-1900   2027-01-05 08:00  7.0 ±4.0 from 270°             crossing         2        6
+    East 0-2 km  1800-1900   2027-01-05 09:00  7.0 ±3.2 headwind flying 270°  one way          1        3
+    East 2-4 km  1800-1900   2027-01-05 08:00  7.0 ±1.9 tailwind flying 090°  both ways        2        6
+
+    Aircraft  Sensor error (%)  Flights  Dropouts  Verdict
+    A                0.0 ±10.6        2       0/6  unsure
+    B                0.0 ±10.6        3       0/9  unsure
+    C                  unknown        0       3/6  unsure
+
+    Shared section   Listed under
+    East 4-4.001 km  East 2-4 km
+
+    35 samples: 15 in 3 cells, 14 in launch or landing, 3 without airspeed, 3 off the routes
+
+    """
+  with_tool(() => {
+    expect run_command("--routes routes.csv -", input: small_log())
+      == CommandResult { stdout: expected }
+  })
+}
+
+fn last_line(options: Str) -> Text {
+  run_command("--routes routes.csv {options}").stdout.lines().last() else panic("there's no output")
+}
+
+test "the options decide what's a cell, and what's launch and landing" with scenarios {
+  with_tool(() => {
+    write_file("log", small_log())
+    write_file("empty", "")
+    expect last_line("empty") == "0 samples: 0 in 0 cells"
+    expect last_line("log log").starts_with("70 samples: 15 in 3 cells")
+    expect last_line("log log").ends_with(", 35 repeated")
+    expect last_line("log --band 25").starts_with("35 samples: 15 in 4 cells")
+    expect last_line("log --section 4000").starts_with("35 samples: 15 in 2 cells")
+    expect last_line("log --launch 121s").starts_with("35 samples: 10 in 3 cells")
+    expect last_line("log --landing 181s") == "35 samples: 0 in 0 cells, 35 in launch or landing"
+    for bad in ["--band 0", "--section 0", "--tolerance 0", "--launch=-1s"] {
+      expect run_command("--routes routes.csv log {bad}").exit_code == 2
+    }
+  })
+}

@@ -1,0 +1,89 @@
+// Writes the findings for a person to read.
+import time
+import unicode { format_table }
+import ./analysis { Findings }
+import ./cells { Unusable }
+import ./estimates { Estimate, Wind }
+import ./sensors { Sensor }
+import ./earth
+
+pub fn text(findings: Findings) -> Text {
+  var parts: List<Text> = [winds_table(findings), sensors_table(findings.sensors)]
+  if not findings.network.shared.is_empty() { parts.push(shared_table(findings)) }
+  parts.push(summary(findings))
+  parts.join("\n")
+}
+
+fn winds_table(findings: Findings) -> Text {
+  var rows: List<List<Text>> = [
+    ["Section", "Height (m)", "Hour (UTC)", "Wind (m/s)", "Seen", "Flights", "Samples"],
+  ]
+  for estimate in findings.estimates { rows.push(wind_row(findings, estimate)) }
+  format_table(rows, [:left, :left, :left, :left, :left, :right, :right])
+}
+
+fn wind_row(findings: Findings, estimate: Estimate) -> List<Text> {
+  key = estimate.key
+  [
+    findings.network.sections[key.section].name,
+    "{key.floor}-{key.floor + findings.band}",
+    "{time.date(key.start())} {time.time_of_day(key.start()).hour.zero_pad(2)}:00",
+    describe(estimate.wind),
+    estimate.seen.words,
+    "{estimate.flights.size}",
+    "{estimate.samples}",
+  ]
+}
+
+fn describe(wind: Wind) -> Text {
+  match wind {
+    :full(velocity, margin) =>
+      "{with_margin(velocity.length(), margin)} from {earth.bearing(-velocity).zero_pad(3)}°"
+    :tailwind(track, speed, margin) => {
+      kind = if speed < 0.0 { "headwind" } else { "tailwind" }
+      "{with_margin(speed.abs(), margin)} {kind} flying {track.zero_pad(3)}°"
+    }
+    :unresolved => "unresolved"
+  }
+}
+
+fn with_margin(speed: F64, margin: F64) -> Text { "{speed.to_fixed(1)} ±{margin.to_fixed(1)}" }
+
+fn sensors_table(sensors: [Sensor]) -> Text {
+  var rows: List<List<Text>> = [["Aircraft", "Sensor error (%)", "Flights", "Dropouts", "Verdict"]]
+  for sensor in sensors {
+    error = match sensor.bias {
+      some(bias) => "{if bias.error > 0 { "+" } else { "" }}{bias.error} ±{bias.margin}"
+      none => "unknown"
+    }
+
+    dropouts = "{sensor.readings.missed}/{sensor.readings.due}"
+    rows.push([sensor.aircraft, error, "{sensor.flights.size}", dropouts, sensor.verdict.words])
+  }
+
+  format_table(rows, [:left, :right, :right, :right])
+}
+
+fn shared_table(findings: Findings) -> Text {
+  var rows: List<List<Text>> = [["Shared section", "Listed under"]]
+  for stretch in findings.network.shared {
+    rows.push([stretch.name, findings.network.sections[stretch.section].name])
+  }
+
+  format_table(rows, [])
+}
+
+// Accounts for every row of the logs.
+fn summary(findings: Findings) -> Text {
+  total = findings.placements.size + findings.repeats
+  used = findings.estimates.sum(estimate => estimate.samples)
+  var line = "{total.with_noun("sample", "samples")}: {used.with_commas()} in "
+  line += findings.estimates.size.with_noun("cell", "cells")
+  for reason in Unusable.all {
+    count = findings.placements.count(placement => placement == :unusable(reason))
+    if count > 0 { line += ", {count.with_commas()} {reason.words}" }
+  }
+
+  if findings.repeats > 0 { line += ", {findings.repeats.with_commas()} repeated" }
+  line + "\n"
+}
