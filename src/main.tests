@@ -3,10 +3,10 @@ import server/scenarios { CommandResult, run_command, write_file }
 
 const header = "aircraft,flight,time,lat,lon,alt_m,east_mps,north_mps,airspeed_mps"
 const good_row = "A,1,2027-01-05T08:00:00Z,-2,30,1850,25,0,28"
-const east_route = "route,lat,lon\nEast,-2,30\nEast,-2,30.036\n"
+const two_routes = "route,lat,lon\nEast,-2,30\nEast,-2,30.035995\nNear,-2,30\nNear,-2,30.018\n"
 
 fn with_tool(scene: fn()) {
-  scenarios.run(main, autostart: false, files: [("routes.csv", east_route)], scene)
+  scenarios.run(main, autostart: false, files: [("routes.csv", two_routes)], scene)
 }
 
 fn complaint(log: Str) -> Text {
@@ -77,8 +77,8 @@ test "the report has each kind of cell, and accounts for every sample" with scen
     B                0.0 ±10.6        3       0/9  unsure
     C                  unknown        0       3/6  unsure
 
-    Shared section   Listed under
-    East 4-4.001 km  East 2-4 km
+    Shared section  Listed under
+    Near 0-2 km     East 0-2 km
 
     35 samples: 15 in 3 cells, 14 in launch or landing, 3 without airspeed, 3 off the routes
 

@@ -3,8 +3,12 @@ import csv
 import ./earth { Latitude, Longitude, Point }
 import ./logs { Name }
 
-// These two are in section lengths. A section shares the cells of an earlier one whose middle is
-// this near its own, so that flights on routes that cross or run together are fitted together.
+// These three are in section lengths. The end of a route that's shorter than this joins the section
+// before it.
+const shortest_section = 0.25
+
+// A section shares the cells of an earlier one whose middle is this near its own, so that flights
+// on routes that cross or run together are fitted together.
 const sharing_distance = 0.75
 
 // How far from its middle a section takes samples. That covers all of a section that shares it.
@@ -71,12 +75,12 @@ fn floor(x: F64) -> Int {
 }
 
 fn Network.add_route(edit self, route: Str, path: [Point]) {
-  // Rounding keeps a route that's a whole number of sections long from ending in a sliver.
   length = length_of(path).round()
   if length == 0.0 { fail BadRoutes.no_length(route) }
   var start = 0.0
   while start < length {
-    end = min(start + @section_length, length)
+    full_end = start + @section_length
+    end = if length - full_end < shortest_section * @section_length { length } else { full_end }
     name = "{route} {(start / 1000.0).round_to(3)}-{(end / 1000.0).round_to(3)} km"
     middle = point_along(path, (start + end) / 2.0)
     match @nearest_within(middle, sharing_distance) {

@@ -15,6 +15,12 @@ test "sections follow a route around its bends" {
   expect name_at(network, 1.0, -3.1) is none
 }
 
+test "a route doesn't end in a sliver" {
+  network = Network(route("East", [(0.0, 0.0), (4.1, 0.0)]), 2000)
+  expect network.sections.map(section => section.name) == ["East 0-2 km", "East 2-4.1 km"]
+  expect network.shared.is_empty()
+}
+
 test "routes share a section where they cross" {
   waypoints = route("East", [(0.0, 0.0), (6.0, 0.0)]) + route("North", [(3.0, -3.0), (3.0, 3.0)])
   network = Network(waypoints, 2000)
