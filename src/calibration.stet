@@ -14,6 +14,9 @@ import ./views { Survey }
 const sensor_spread = 0.04
 const fleet_spread = 0.03
 
+// A gust lasts for about three views of a turn, so they're worth one.
+const turn_share = 1.0 / 3.0
+
 // The limit on a step shrinks each round. So a scale stays within a factor of 7.4 even on a log
 // that makes no sense, and that log can't keep the rest of the fleet from being fitted.
 const first_step_limit = 0.2
@@ -27,6 +30,8 @@ pub data Fit {
   covariance: Matrix,
   // Each survey's two unknowns, as triangle.stet describes them.
   winds: List<Vector>,
+  // How many times the usual variance the wind showed from one pass to the next. It's at least 1.
+  roughness: F64,
 }
 
 // The next step solves `information * step = pull`.
@@ -45,7 +50,7 @@ pub fn fit(surveys: [Survey], aircraft: Size) -> Fit {
     steps = factored.solve(system.pull)
     if round == most_rounds or steps.all(step => step.abs() < settled_step) {
       covariance = widened(factored.inverse(), scatters(surveys, scales, winds), steps)
-      return Fit { scales, covariance, winds }
+      return Fit { scales, covariance, winds, roughness: roughness(surveys, scales, winds) }
     }
 
     limit = first_step_limit * step_limit_decay.powi(round)
@@ -77,6 +82,18 @@ fn scatters(surveys: [Survey], scales: [F64], winds: [Vector]) -> List<F64> {
   List.filled_by(scales.size, i => max(costs[i] / max(expected[i], 1.0), 1.0).sqrt())
 }
 
+// Cells with a long turn are left out, as most of their views are only seconds apart.
+fn roughness(surveys: [Survey], scales: [F64], winds: [Vector]) -> F64 {
+  var cost = 0.0, expected = 0
+  for i, survey in surveys {
+    if survey.has_half_circle() { continue }
+    cost += triangle.cost(triangle.equations(survey, scales, winds[i]))
+    expected += spare_views(survey)
+  }
+
+  max(cost / F64(max(expected, 1)), 1.0)
+}
+
 // How much of each cell's evidence about the scales counts. A turn measures a sensor within
 // seconds, but elsewhere it's compared across flights, and the wind may have changed between them.
 // That error repeats all along a route, so all of a flight's cells of that kind together count as
@@ -89,7 +106,7 @@ fn evidence_shares(surveys: [Survey]) -> List<F64> {
   }
 
   surveys.map(survey => {
-    if survey.has_half_circle() { return 1.0 }
+    if survey.has_half_circle() { return turn_share }
     most =
       survey.flights().map(flight => comparisons[flight]).max() else panic("a cell has a flight")
     1.0 / F64(most)
@@ -158,9 +175,9 @@ pub fn Fit.wind_covariance(self, survey: Survey, wind: Vector) -> Symmetric2 {
   equations = triangle.equations(survey, @scales, wind)
   inverse = triangle.information(equations).inverse()
 
-  // Views that disagree by more than the usual gusts widen it.
+  // Views that disagree by more than the usual gusts widen it, here or across the logs.
   scatter = triangle.cost(equations) / F64(max(spare_views(survey), 1))
-  var total = inverse.scale(max(scatter, 1.0))
+  var total = inverse.scale(max(scatter, @roughness))
   links = couplings(survey, equations, triangle.mean_airspeed(survey, @scales))
   for row, link in links {
     for column, other in links {

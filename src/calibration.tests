@@ -16,7 +16,7 @@ test "circles give back both the wind and the scale" (
   north: WindPart,
 ) {
   (wind, scale) = (vec2(F64(east), F64(north)), F64(reads) / 100.0)
-  fitted = fit_cells(List.filled(10, flown(circle, wind, scale: scale)), 1)
+  fitted = fit_cells(List.filled(30, flown(circle, wind, scale: scale)), 1)
   expect fitted.scales[0].is_near(scale, 0.001)
   expect (fitted.winds[0] - wind).length() < 0.01
 }
@@ -39,7 +39,7 @@ test "an aircraft that never turns is calibrated by one that does" {
 test "a turn in one cell corrects the wind at a crossing in another" {
   wind = vec2(-2.0, 6.0)
   crossing = flown([0, 90], wind, scale: 1.1)
-  fitted = fit_cells([crossing] + List.filled(10, flown(circle, vec2(5.0, 0.0), scale: 1.1)), 1)
+  fitted = fit_cells([crossing] + List.filled(30, flown(circle, vec2(5.0, 0.0), scale: 1.1)), 1)
   expect (fitted.winds[0] - wind).length() < 0.02
 }
 
@@ -69,7 +69,7 @@ test "a prevailing wind on one or two tracks says nothing about a sensor" {
 test "a wind that changed between two flights isn't blamed on their sensors" {
   tracks: List<Int> = each([90], [90, 30])
   cell = flown(tracks, vec2(3.0, 0.0)) + flown(tracks, vec2(4.5, 0.0), aircraft: 1, flight: 1)
-  fitted = fit_cells(List.filled(30, cell) + List.filled(10, flown(circle, vec2(3.0, 0.0))), 2)
+  fitted = fit_cells(List.filled(30, cell) + List.filled(30, flown(circle, vec2(3.0, 0.0))), 2)
   expect fitted.scales[1].is_near(1.0, 2.0 * fitted.deviation(1))
 }
 
@@ -96,7 +96,7 @@ test "logs that make no sense don't spoil the fit of an aircraft elsewhere" {
   var rng = random.new(2)
   fastest = each(40.0, 340.0)
   for _ in 0..300 {
-    var cells = List.filled(10, flown(circle, vec2(3.0, 0.0), scale: 1.05))
+    var cells = List.filled(30, flown(circle, vec2(3.0, 0.0), scale: 1.05))
     for _ in 0..rng.between(1, 4) { cells.push(nonsense(edit rng, fastest)) }
     fitted = fit_cells(cells, 4)
     expect fitted.scales[0].is_near(1.05, 0.001) and fitted.deviation(0) < 0.01

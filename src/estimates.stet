@@ -89,7 +89,7 @@ pub fn estimate(cell: Cell, fit: Fit, unknowns: Vector) -> Estimate {
 
 fn full_wind(survey: Survey, fit: Fit, velocity: Vector) -> Wind {
   // However long one flight circles, it only sees a few minutes of the hour.
-  least_variance = triangle.gust.powi(2) / F64(survey.flights().size)
+  least_variance = fit.roughness * triangle.gust.powi(2) / F64(survey.flights().size)
   variance = max(fit.wind_covariance(survey, velocity).largest_eigenvalue(), least_variance)
   margin = useful_margin(variance) else return :unresolved
   if triangle.has_rival(survey, fit.scales, velocity) {

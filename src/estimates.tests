@@ -50,6 +50,15 @@ test "one flight's circle gives a full wind, with the margin of one gust" {
   expect (velocity - vec2(4.0, -2.0)).length() < 0.01 and margin.is_near(1.6, 0.001)
 }
 
+test "a lone flight's margin is wider when other cells show that the air is rough" {
+  cell = Cell(CellKey { section: 0, floor: 0, hour: 0 }, flown(circle, vec2(4.0, 0.0)))
+  rough = flown([90], vec2(3.0, 0.0), flight: 1) + flown([90], vec2(5.0, 0.0), flight: 2)
+  fit = calibration.fit([cell.survey, views.survey(rough)], 1)
+
+  // The standard deviation of 3 and 5 is the square root of 2.
+  expect estimate(cell, fit, fit.winds[0]).wind is :full(_, margin) and margin.is_near(2.8, 0.1)
+}
+
 test "flights that disagree widely leave the wind unresolved" {
   samples = flown([0, 90], vec2(8.0, 8.0)) + flown([0, 90], vec2(-8.0, -8.0), flight: 1)
   expect estimate_alone(samples).wind == :unresolved

@@ -25,7 +25,7 @@ test "a reading is only due in cruise" {
 
 test "each aircraft gets its own error, flights and verdict" {
   wind = vec2(2.0, 5.0)
-  surveys = List.filled_by(7, flight => {
+  surveys = List.filled_by(21, flight => {
     aircraft = flight % 2
     views.survey(flown(circle, wind, aircraft, flight, scale: [0.9, 1.0][aircraft]))
   })
@@ -33,7 +33,7 @@ test "each aircraft gets its own error, flights and verdict" {
   readings = [Readings { due: 240 }, Readings { due: 180 }, Readings { due: 60, missed: 60 }]
   found = assess(["low", "good", "blocked"], readings, surveys, calibration.fit(surveys, 3), 3.0)
   expect found.map(sensor => "{sensor.aircraft} {sensor.flights.size} {sensor.verdict.name}")
-    == ["blocked 0 drops_out", "good 3 ok", "low 4 reads_low"]
+    == ["blocked 0 drops_out", "good 10 ok", "low 11 reads_low"]
   expect found[0].bias is none
   expect found[2].bias is some(bias) and -10.1 <= bias.error <= -9.9
 }
