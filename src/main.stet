@@ -4,6 +4,7 @@ import io
 import system
 import ./analysis
 import ./csv_files { BadInput, bad_input, each_record }
+import ./export
 import ./flights
 import ./logs { Logbook }
 import ./report
@@ -21,6 +22,7 @@ data Options {
   tolerance: Tolerance = 3.0,  // how far off a sensor may read
   launch: Duration = 60s,      // how long a launch lasts, where a log gives no phase
   landing: Duration = 90s,     // how long a landing lasts, where a log gives no phase
+  csv: export.Table?,          // print just this table, as CSV
 }
 
 Options is cli.Cli {
@@ -28,7 +30,8 @@ Options is cli.Cli {
   routes as "--routes FILE",
   section as "--section METERS",
   band as "--band METERS",
-  tolerance as "--tolerance PERCENT"
+  tolerance as "--tolerance PERCENT",
+  csv as "--csv"
 }
 
 fn read_routes(options: Options) -> Network {
@@ -55,7 +58,12 @@ fn run(options: Options) {
   }
 
   findings = analysis.analyze(read_logs(options), network, settings)
-  io.with_stdout(add => add(report.text(findings)))
+  output = match options.csv {
+    some(which) => export.text(findings, which)
+    none => report.text(findings)
+  }
+
+  io.with_stdout(add => add(output))
 }
 
 fn main() -> u8 {

@@ -109,3 +109,23 @@ test "the options decide what's a cell, and what's launch and landing" with scen
     }
   })
 }
+
+test "as CSV, only a cell that was seen from two directions has a vector" with scenarios {
+  with_tool(() => {
+    winds = run_command("--routes routes.csv --csv winds -", input: small_log()).stdout
+    expect winds == """
+      section,low_m,high_m,hour,seen,flights,samples,east_mps,north_mps,speed_mps,from_deg,track_deg,tailwind_mps,margin_mps
+      East 0-2 km,1800,1900,2027-01-05T08:00:00Z,crossing,2,6,7.0,0.0,7.0,270,,,4.0
+      East 0-2 km,1800,1900,2027-01-05T09:00:00Z,one_way,1,3,,,,,270,-7.0,3.2
+      East 2-4 km,1800,1900,2027-01-05T08:00:00Z,both_ways,2,6,,,,,90,7.0,1.9
+
+      """
+    expect run_command("--routes routes.csv --csv sensors -", input: small_log()).stdout == """
+      aircraft,error_pct,margin_pct,flights,readings_missed,readings_due,verdict
+      A,0.0,10.6,2,0,6,unsure
+      B,0.0,10.6,3,0,9,unsure
+      C,,,0,3,6,unsure
+
+      """
+  })
+}

@@ -1,0 +1,73 @@
+// Writes one table of the findings as CSV, for another program to read.
+import csv
+import time
+import ./analysis { Findings }
+import ./earth
+import ./estimates { Estimate, Wind }
+import ./sensors { Sensor }
+
+pub table Table | header: Str {
+  winds         | "section,low_m,high_m,hour,seen,flights,samples,{wind_header}"
+  sensors       | "aircraft,error_pct,margin_pct,flights,readings_missed,readings_due,verdict"
+}
+
+const wind_header = "east_mps,north_mps,speed_mps,from_deg,track_deg,tailwind_mps,margin_mps"
+
+pub fn text(findings: Findings, which: Table) -> Text {
+  var writer = csv.Writer.for_programs(',', line_ending: :lf)
+  writer.write_row(which.header.split(',').map(name => "{name}"))
+  match which {
+    :winds => for estimate in findings.estimates { writer.write_row(wind_row(findings, estimate)) }
+    :sensors => for sensor in findings.sensors { writer.write_row(sensor_row(sensor)) }
+  }
+
+  writer.take_text()
+}
+
+fn wind_row(findings: Findings, estimate: Estimate) -> List<Text> {
+  key = estimate.key
+  cell: List<Text> = [
+    findings.network.sections[key.section].name,
+    "{key.floor}",
+    "{key.floor + findings.band}",
+    time.Timestamp.of(key.start()).format_fixed(0),
+    estimate.seen.name,
+    "{estimate.flights.size}",
+    "{estimate.samples}",
+  ]
+  cell + wind_columns(estimate.wind)
+}
+
+fn wind_columns(wind: Wind) -> List<Text> {
+  match wind {
+    :full(velocity, margin) => [
+      tenths(velocity.x),
+      tenths(velocity.y),
+      tenths(velocity.length()),
+      "{earth.bearing(-velocity)}",
+      "",
+      "",
+      tenths(margin),
+    ]
+    :tailwind(track, speed, margin) => ["", "", "", "", "{track}", tenths(speed), tenths(margin)]
+    :unresolved => List.filled(7, "")
+  }
+}
+
+fn tenths(speed: F64) -> Text {
+  if speed.abs() < 0.05 { "0.0" } else { speed.to_fixed(1) }
+}
+
+expect tenths(-0.01) == "0.0"
+
+fn sensor_row(sensor: Sensor) -> List<Text> {
+  [
+    sensor.aircraft,
+    sensor.bias.map(bias => "{bias.error}") else "",
+    sensor.bias.map(bias => "{bias.margin}") else "",
+    "{sensor.flights.size}",
+    "{sensor.readings.missed}",
+    "{sensor.readings.due}",
+    sensor.verdict.name,
+  ]
+}
