@@ -2,6 +2,7 @@
 import csv
 import time
 import vectors { vec2 }
+import ./air
 import ./earth { Latitude, Longitude, Point, Vector }
 
 pub type Phase = launch | cruise | landing
@@ -9,6 +10,7 @@ pub type Phase = launch | cruise | landing
 // These ranges only catch what no drone can log, such as -9999 for a missing value.
 type Speed = F64 where -340.0 <= it <= 340.0, "must be from -340 to 340"
 pub type Altitude = F64 where -1000.0 <= it <= 11_000.0, "must be from -1000 to 11000"
+type Celsius = F64 where -100.0 <= it <= 100.0, "must be from -100 to 100"
 pub type Name = Text where not it.is_blank(), "can't be blank"
 
 pub data Row {
@@ -23,11 +25,12 @@ pub data Row {
   north_mps: Speed,
   up_mps: Speed?,
   airspeed_mps: Speed?,
+  temp_c: Celsius?,
 }
 
 pub Row is csv.Csv
 
-pub const optional_columns: [Str; 2] = ["phase", "up_mps"]
+pub const optional_columns: [Str; 3] = ["phase", "up_mps", "temp_c"]
 
 pub data Sample {
   aircraft: Size,
@@ -37,18 +40,19 @@ pub data Sample {
   point: Point,
   altitude: Altitude,
   ground: Vector,
-  // The horizontal part of what the sensor read, or none if it gave no reading.
+  // The horizontal part of the true airspeed by its sensor, or none if it gave no reading.
   airspeed: F64?,
 }
 
 // Gathers samples, and numbers the aircraft and the flights in the order that they first appear.
 pub type Logbook {
+  is_indicated: Bool,
   pub readonly samples: List<Sample> = [],
   aircraft: Map<Text, Size> = Map(),
   flights: Map<(Size, Text), Size> = Map(),
 }
 
-pub fn Logbook.new() -> Logbook { Logbook {} }
+pub fn Logbook.new(is_indicated: Bool) -> Logbook { Logbook { is_indicated } }
 
 pub fn Logbook.aircraft_names(self) -> List<Text> { @aircraft.keys() }
 
@@ -58,6 +62,7 @@ pub fn Logbook.add(edit self, row: Row) {
   (next_aircraft, next_flight) = (@aircraft.size, @flights.size)
   aircraft = @aircraft.get_or_insert(row.aircraft, next_aircraft)
   flight = @flights.get_or_insert((aircraft, row.flight), next_flight)
+  to_true = if @is_indicated { air.true_per_indicated(row.alt_m, row.temp_c) } else { 1.0 }
   @samples.push(Sample {
     aircraft,
     flight,
@@ -66,7 +71,7 @@ pub fn Logbook.add(edit self, row: Row) {
     point: earth.point(row.lat, row.lon),
     altitude: row.alt_m,
     ground: vec2(row.east_mps, row.north_mps),
-    airspeed: row.airspeed_mps.map(speed => horizontal_part(speed, row.up_mps else 0.0)),
+    airspeed: row.airspeed_mps.map(speed => horizontal_part(speed * to_true, row.up_mps else 0.0)),
   })
 }
 

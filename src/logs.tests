@@ -1,8 +1,9 @@
 const header = "aircraft,flight,time,phase,lat,lon,alt_m,east_mps,north_mps,up_mps,airspeed_mps"
 
 fn samples_of(lines: [Str]) -> List<Sample> {
-  var logbook = Logbook()
-  for row in csv.decode<Row>("{header}\n{lines.join("\n")}", ',') { logbook.add(row) }
+  var logbook = Logbook(is_indicated: false)
+  options = csv.RecordOptions { allow_missing: optional_columns }
+  for row in csv.decode<Row>("{header}\n{lines.join("\n")}", ',', options) { logbook.add(row) }
   logbook.samples
 }
 

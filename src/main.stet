@@ -22,6 +22,7 @@ data Options {
   tolerance: Tolerance = 3.0,  // how far off a sensor may read
   launch: Duration = 60s,      // how long a launch lasts, where a log gives no phase
   landing: Duration = 90s,     // how long a landing lasts, where a log gives no phase
+  indicated: Bool,             // the logs give indicated airspeed, not true airspeed
   csv: export.Table?,          // print just this table, as CSV
 }
 
@@ -41,7 +42,7 @@ fn read_routes(options: Options) -> Network {
 }
 
 fn read_logs(options: Options) -> Logbook {
-  var logbook = Logbook()
+  var logbook = Logbook(is_indicated: options.indicated)
   for file in options.logs {
     each_record<logs.Row>(file, logs.optional_columns, row => logbook.add(row))
   }

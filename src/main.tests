@@ -129,3 +129,11 @@ test "as CSV, only a cell that was seen from two directions has a vector" with s
       """
   })
 }
+
+test "thin air isn't taken for a tailwind, if the airspeed is said to be indicated" with scenarios {
+  with_tool(() => {
+    log = "{header},temp_c\n" + flight("A", "1", "08", "-2,30.009,2000", "30.47,0,25,20")
+    expect run_command("--routes routes.csv -", input: log).stdout.contains("  5.5 ±")
+    expect run_command("--routes routes.csv --indicated -", input: log).stdout.contains("  2.0 ±")
+  })
+}
