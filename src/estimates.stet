@@ -8,11 +8,11 @@ import ./views { Survey, is_along_one_line }
 import ./triangle
 
 // A wind with a wider margin than this, in meters per second, tells a pilot nothing.
-const widest_margin = 5.0
+const widest_margin = 6.0
 
-// Crabbing into a crosswind slows an aircraft, which on a one-way track looks like a headwind. This
-// is the usual loss, in meters per second.
-const crab_loss = 0.5
+// How many standard deviations hold 95% of the errors in a number, and in a vector.
+const number_deviations = 2.0
+const vector_deviations = 2.45
 
 pub type Cell {
   pub readonly key: CellKey,
@@ -35,7 +35,7 @@ pub fn cells_of(samples: [Sample], sorting: Sorting) -> List<Cell> {
   found
 }
 
-// A margin is two standard deviations, in the direction that's least certain.
+// A margin is meant to hold the truth 19 times in 20.
 pub type Wind =
   | full(velocity: Vector, margin: F64)
   | tailwind(track: Bearing, speed: F64, margin: F64)
@@ -68,8 +68,10 @@ pub fn estimate(cell: Cell, fit: Fit, unknowns: Vector) -> Estimate {
   survey = cell.survey
   wind = match survey.geometry {
     :crossed => full_wind(survey, fit, unknowns)
-    :one_way(track) =>
-      tailwind(track, unknowns.x, fit.wind_covariance(survey, unknowns).xx + crab_loss.powi(2))
+    :one_way(track) => {
+      crabbing = crab_variance(triangle.mean_airspeed(survey, fit.scales))
+      tailwind(track, unknowns.x, fit.wind_covariance(survey, unknowns).xx + crabbing)
+    }
     :both_ways(track) => {
       // The loss to crabbing is the same both ways, so it cancels.
       blend: Vector = vec2(0.5, -0.5)
@@ -91,7 +93,7 @@ fn full_wind(survey: Survey, fit: Fit, velocity: Vector) -> Wind {
   // However long one flight circles, it only sees a few minutes of the hour.
   least_variance = fit.roughness * triangle.gust.powi(2) / F64(survey.flights().size)
   variance = max(fit.wind_covariance(survey, velocity).largest_eigenvalue(), least_variance)
-  margin = useful_margin(variance) else return :unresolved
+  margin = useful_margin(variance, vector_deviations) else return :unresolved
   if triangle.has_rival(survey, fit.scales, velocity) {
     :unresolved
   } else {
@@ -99,13 +101,19 @@ fn full_wind(survey: Survey, fit: Fit, velocity: Vector) -> Wind {
   }
 }
 
+// Crabbing into a crosswind c costs about c² / (2 * airspeed) of ground speed, which on a one-way
+// track looks like a headwind. This is the mean square of that loss, for a normally distributed c.
+fn crab_variance(airspeed: F64) -> F64 {
+  3.0 * (triangle.usual_crosswind.powi(2) / (2.0 * airspeed)).powi(2)
+}
+
 fn tailwind(track: Bearing, speed: F64, variance: F64) -> Wind {
-  margin = useful_margin(variance) else return :unresolved
+  margin = useful_margin(variance, number_deviations) else return :unresolved
   :tailwind(track, speed, margin)
 }
 
-fn useful_margin(variance: F64) -> F64? {
-  margin = 2.0 * variance.sqrt()
+fn useful_margin(variance: F64, deviations: F64) -> F64? {
+  margin = deviations * variance.sqrt()
   if margin <= widest_margin { margin } else { none }
 }
 

@@ -47,7 +47,7 @@ test "one flight's circle gives a full wind, with the margin of one gust" {
   found = estimate_alone(flown(circle, vec2(4.0, -2.0)))
   expect found.seen == :turn
   :full(velocity, margin) = found.wind else panic("the wind isn't full")
-  expect (velocity - vec2(4.0, -2.0)).length() < 0.01 and margin.is_near(1.6, 0.001)
+  expect (velocity - vec2(4.0, -2.0)).length() < 0.01 and margin.is_near(2.45 * 0.8, 0.001)
 }
 
 test "a lone flight's margin is wider when other cells show that the air is rough" {
@@ -55,8 +55,9 @@ test "a lone flight's margin is wider when other cells show that the air is roug
   rough = flown([90], vec2(3.0, 0.0), flight: 1) + flown([90], vec2(5.0, 0.0), flight: 2)
   fit = calibration.fit([cell.survey, views.survey(rough)], 1)
 
-  // The standard deviation of 3 and 5 is the square root of 2.
-  expect estimate(cell, fit, fit.winds[0]).wind is :full(_, margin) and margin.is_near(2.8, 0.1)
+  // The variance of 3 and 5 is 2. Gusts make up 0.64 of a view's usual 0.69, and noise the rest.
+  expect estimate(cell, fit, fit.winds[0]).wind is :full(_, margin)
+    and margin.is_near(2.45 * (2.0 * 0.64 / 0.69).sqrt(), 0.001)
 }
 
 test "flights that disagree widely leave the wind unresolved" {
@@ -73,6 +74,6 @@ test "a wind that can't be told from its mirror image is unresolved" {
 
   // The margin alone wouldn't have stopped it.
   variance = fit.wind_covariance(cell.survey, fit.winds[0]).largest_eigenvalue()
-  expect useful_margin(variance) is not none
+  expect useful_margin(variance, vector_deviations) is not none
   expect estimate(cell, fit, fit.winds[0]).wind == :unresolved
 }

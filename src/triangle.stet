@@ -11,7 +11,7 @@ import ./views { Survey, View }
 // These three are standard deviations, in meters per second.
 pub const gust = 0.8  // how far the wind that one flight meets is from its cell's
 const sample_noise = 0.5
-const usual_crosswind = 5.0
+pub const usual_crosswind = 5.0
 
 // Past this many standard deviations, a misfit pulls no harder as it grows (Huber's loss).
 const outlier_limit = 2.0

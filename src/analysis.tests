@@ -1,0 +1,72 @@
+// Flies a fleet through a known wind, with gusts and noise, and checks what's recovered.
+import random
+import time
+import vectors { vec2 }
+import ./earth { Vector }
+import ./fixtures { eight_oclock, route }
+
+const true_airspeed = 28.0
+
+// The heading at each second: east, one and a half circles over the delivery, and back west.
+fn heading_at(second: Int) -> F64 { 90.0 + 6.0 * F64((second - 300).clamp(0, 90)) }
+
+fn fly(edit logbook: Logbook, edit rng: random.Rng, flight: Int, scales: [F64], wind: Vector) {
+  aircraft = flight % scales.size
+  var position: Vector = vec2(0.0, 0.0), gust: Vector = vec2(0.0, 0.0)
+  for second in 0..690 {
+    // These gusts are about 0.6 m/s, and last for about 20 seconds.
+    gust = gust.scale(0.95) + vec2(rng.normal(), rng.normal()).scale(0.2)
+
+    // The catapult's speed would spoil any fit that it got into.
+    speed = if second < 10 { 60.0 } else { true_airspeed }
+    ground = earth.toward(heading_at(second)).scale(speed) + wind + gust
+    position += ground
+    logbook.add(logs.Row {
+      aircraft: "RW-{aircraft}",
+      flight: "{flight}",
+      time: time.Timestamp.of(eight_oclock + 1h * (flight / 8) + 5m * (flight % 8) + 1s * second),
+      phase: none,
+      lat: position.y / 111_195.0,
+      lon: 30.0 + position.x / 111_195.0,
+      alt_m: 1850.0,
+      east_mps: ground.x,
+      north_mps: ground.y,
+      up_mps: none,
+      airspeed_mps: true_airspeed * scales[aircraft] + 0.3 * rng.normal(),
+      temp_c: none,
+    })
+  }
+}
+
+test "each hour's wind and each sensor's fault are recovered" {
+  var rng = random.new(u64(each(0..12))), logbook = Logbook(is_indicated: false)
+  winds = List.filled_by(3, _ => earth.toward(360.0 * rng.float()).scale(7.0 * rng.float()))
+  for flight in 0..24 {
+    fly(edit logbook, edit rng, flight, [1.0, 1.08, 0.7, 0.0], winds[flight / 8])
+  }
+
+  network = Network(route("East", [(0.0, 0.0), (10.0, 0.0)]), 2000)
+  settings = Settings { windows: Windows { launch: 60s, landing: 90s }, band: 100, tolerance: 3.0 }
+  findings = analyze(logbook, network, settings)
+  expect findings.sensors.map(sensor => sensor.verdict)
+    == [:ok, :reads_high, :reads_low, :drops_out]
+  errors: List<sensors.Percent> = [0.0, 8.0, -30.0]
+  for i, error in errors {
+    expect findings.sensors[i].bias is some(bias) and (bias.error - error).abs() <= bias.margin
+  }
+
+  expect findings.placements.count(placement => placement == :unusable(:launch_or_landing))
+    == 24 * 150
+  expect findings.estimates.sum(estimate => estimate.samples)
+    == findings.placements.count(placement => placement is :cell(_))
+  expect findings.estimates.count(estimate => estimate.wind is :full(_, _)) >= 3
+  for estimate in findings.estimates {
+    wind = winds[time.time_of_day(estimate.key.start()).hour - 8]
+    expect 1 <= estimate.flights.size <= 6
+    expect match estimate.wind {
+      :full(velocity, margin) => (velocity - wind).length() <= margin
+      :tailwind(track, speed, margin) => speed.is_near(wind.dot(earth.toward(F64(track))), margin)
+      :unresolved => false
+    }
+  }
+}
