@@ -58,6 +58,10 @@ spec fn times_listed(members: Map<CellKey, List<Size>>, key: CellKey, sample: In
 
 pub fn sort_samples(samples: [Sample], network: Network, band: Meters) -> Sorting {
   claim result.placements.size == samples.size
+  claim every i, sample in samples {
+    (result.placements[i] is :cell(_))
+      == (is_usable(sample) and network.section_at(sample.point) is not none)
+  }
 
   // A usable sample is listed once in its own cell, and no sample is listed in any other.
   claim every i, placement in result.placements {
