@@ -8,6 +8,8 @@
 - **Is an hour one hour of one day, or that hour of every day?** It's one hour of one day, in UTC,
   since flights on different days don't see the same wind.
 - **How wrong may a sensor be before it needs servicing?** 3%, unless the user says otherwise.
+- **How gusty is the real air?** Margins assume gusts of 0.8 m/s, or more if the logs show more, and
+  crosswinds of about 5 m/s. Those are guesses.
 
 ## Rules that must always hold
 1. A cell that was flown in only one direction never gets a full wind. Nor does one that was only
@@ -16,4 +18,30 @@
 3. Launch and landing samples belong to no cell.
 4. Every estimate says how many separate flights support it, and no flight is counted twice.
 5. A faulty sensor isn't mistaken for wind, and wind isn't mistaken for a faulty sensor.
-6. A sensor is flagged, or passed, only when its whole margin of error is on that side of the limit.
+6. A sensor is flagged as reading high or low, or passed, only when its whole margin of error is on
+   that side of the tolerance.
+
+## Other rules
+- A sample is usable if it's in cruise, its ground speed and horizontal airspeed are at least 5 m/s,
+  and it's within 1.5 section lengths of a section's middle. It goes to the nearest middle.
+- A sample on a boundary goes to the higher band, the later hour and the section that's listed first.
+- A section whose middle is within 0.75 lengths of an earlier one's shares that one's cells.
+- The end of a route joins the section before it, if it's under a quarter of a section long.
+- Rows may be in any order, and in any of the files. Of those with the same aircraft, flight and
+  time, only the first counts. Logs with no rows give an empty report.
+- Where a log gives no phase, a pause of over 10 minutes has a landing before it and a launch after.
+- One or two samples in another direction are taken for a glitch. They don't make a turn, a crossing
+  or a way back, and they add no supporting flight to a headwind or a tailwind.
+- A wind whose margin is over 6 m/s is unresolved.
+- If two winds fit equally well and just one is over two thirds of the airspeed, the other is chosen.
+- A one-way tailwind is what the aircraft gained over the ground, so it includes the speed that was
+  lost to crabbing. In a crosswind of over about 10 m/s, that loss is more than the margin allows.
+- The air is taken to move horizontally.
+- A sensor has one scale for the whole run, so logs from before and after a repair need separate runs.
+- Where the logs don't measure sensors, they're assumed right to within a standard deviation of 5%,
+  which widens the winds' margins.
+- A sensor drops out if it gives no usable airspeed in at least 10, and over a tenth, of the samples
+  in which its aircraft was cruising at 5 m/s or more.
+- With `--indicated` and no temperature, the standard atmosphere is used. Air that's 15 °C warmer
+  than that makes sensors seem 2.5% low.
+- A flagged sensor doesn't change the exit code.
