@@ -30,8 +30,9 @@
 - Rows may be in any order, and in any of the files. Of those with the same aircraft, flight and
   time, only the first counts. Logs with no rows give an empty report.
 - Where a log gives no phase, a pause of over 10 minutes has a landing before it and a launch after.
-- One or two samples in another direction are taken for a glitch. They don't make a turn, a crossing
-  or a way back, and they add no supporting flight to a headwind or a tailwind.
+- Samples in another direction are taken for glitches, however many a cell has, unless one flight has
+  three among four in a row there. They don't make a turn, a crossing or a way back, and they add no
+  supporting flight to a headwind or a tailwind.
 - A wind whose margin is over 6 m/s is unresolved.
 - If two winds fit equally well and just one is over two thirds of the airspeed, the other is chosen.
 - A one-way tailwind is what the aircraft gained over the ground, so it includes the speed that was

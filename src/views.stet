@@ -27,13 +27,94 @@ pub type Geometry =
   | both_ways(Bearing)
   | crossed  // by a turn, or by flights on different lines
 
-pub data Survey { views: List<View>, geometry: Geometry }
+// `has_turn` says whether one flight alone saw the wind from different directions.
+pub data Survey { views: List<View>, geometry: Geometry, has_turn: Bool = false }
 
-// The samples were all flown within 45 degrees of each other, or on the way back along those
-// tracks.
+// The tracks of three samples among four in a row of one flight, which is the least that makes a
+// direction. Glitches that are scattered over a cell don't make a run, however many there are. One
+// sample may be skipped, since a circle that's logged slowly lands on any line at every third.
+data Run { flight: Size, tracks: [Bearing; 3] }
+
+// The positions of three samples.
+spec data Three { first: Int, middle: Int, last: Int }
+
+spec fn is_run(samples: [Sample], at: Three, flight: Int) -> Bool {
+  0 <= at.first < at.middle < at.last < samples.size
+    and at.last <= at.first + 3
+    and samples[at.first].flight == flight
+    and samples[at.middle].flight == flight
+    and samples[at.last].flight == flight
+}
+
+// The sample is neither in the fan of 45 degrees that starts at `left`, nor in the one opposite.
+spec fn is_outside(sample: Sample, left: Int) -> Bool {
+  (bearing(sample.ground) - left).floor_mod(180) >= 45
+}
+
+spec fn leaves_fan(samples: [Sample], flight: Int, left: Int) -> Bool {
+  any at: Three {
+    is_run(samples, at, flight)
+      and is_outside(samples[at.first], left)
+      and is_outside(samples[at.middle], left)
+      and is_outside(samples[at.last], left)
+  }
+}
+
+// The samples were flown within 45 degrees of each other, or on the way back along those tracks.
+// Any number of them may be glitches, as long as no flight has three of those among four in a row.
 pub spec fn is_along_one_line(samples: [Sample]) -> Bool {
   any left in 0..180 {
-    every sample in samples { (bearing(sample.ground) - left).floor_mod(180) < 45 }
+    every sample in samples { not leaves_fan(samples, sample.flight, left) }
+  }
+}
+
+// That includes every cell with no more than two strays, wherever they are.
+pub proof fn two_strays_are_no_direction(samples: [Sample], left: Int) {
+  require 0 <= left < 180, samples.count(sample => is_outside(sample, left)) <= 2
+  claim is_along_one_line(samples)
+
+  prove every at: Three {
+    if 0 <= at.first < at.middle < at.last < samples.size {
+      not (is_outside(samples[at.first], left)
+        and is_outside(samples[at.middle], left)
+        and is_outside(samples[at.last], left))
+    }
+  } by {
+    count_three(samples, at, sample => is_outside(sample, left))
+  }
+
+  prove every sample in samples { not leaves_fan(samples, sample.flight, left) }
+}
+
+proof fn count_three(samples: [Sample], at: Three, test: fn(Sample) -> Bool) {
+  require 0 <= at.first < at.middle < at.last < samples.size
+  claim if test(samples[at.first]) and test(samples[at.middle]) and test(samples[at.last]) {
+    samples.count(test) >= 3
+  }
+
+  (before, after) = (samples[..at.middle], samples[at.middle + 1..])
+  prove identical(samples, before + [samples[at.middle]] + after)
+  prove if test(before[at.first]) { before.count(test) >= 1 }
+  prove if test(after[at.last - at.middle - 1]) { after.count(test) >= 1 }
+}
+
+// Some flight had a run whose samples were each from `least` to `most` degrees off `track`.
+spec fn is_flown(samples: [Sample], track: Bearing, least: Int, most: Int) -> Bool {
+  any at: Three {
+    0 <= at.last < samples.size
+      and is_run(samples, at, samples[at.last].flight)
+      and least <= earth.angle_between(bearing(samples[at.first].ground), track) <= most
+      and least <= earth.angle_between(bearing(samples[at.middle].ground), track) <= most
+      and least <= earth.angle_between(bearing(samples[at.last].ground), track) <= most
+  }
+}
+
+spec fn is_run_of(run: Run, samples: [Sample]) -> Bool {
+  any at: Three {
+    is_run(samples, at, run.flight)
+      and run.tracks[0] == bearing(samples[at.first].ground)
+      and run.tracks[1] == bearing(samples[at.middle].ground)
+      and run.tracks[2] == bearing(samples[at.last].ground)
   }
 }
 
@@ -43,15 +124,72 @@ spec fn comes_from(view: View, samples: [Sample]) -> Bool {
   }
 }
 
-// `samples` are those of one cell.
+// `samples` are those of one cell, in order of flight and time.
 pub fn survey(samples: [Sample]) -> Survey {
   claim if is_along_one_line(samples) { result.geometry != :crossed }
+  claim if result.has_turn {
+    any sample in samples {
+      every left in 0..180 { leaves_fan(samples, sample.flight, left) }
+    }
+  }
+
+  claim if result.geometry is :both_ways(_) {
+    any track: Bearing {
+      is_flown(samples, track, 0, 44) and is_flown(samples, track, 136, 180)
+    }
+  }
+
   claim every view in result.views {
     any sample in samples { sample.flight == view.flight }
   }
 
-  views = views_of(samples)
-  if is_crossed(views) { Survey { views, geometry: :crossed } } else { survey_line(views) }
+  (views, runs) = (views_of(samples), runs_of(samples))
+  if not is_crossed(views, runs) { return survey_line(views, runs) }
+  Survey { geometry: :crossed, has_turn: has_turn(views, runs), views }
+}
+
+fn has_turn(views: [View], runs: [Run]) -> Bool {
+  claim if result {
+    any view in views {
+      every left in 0..180 {
+        any run in runs { run.flight == view.flight and is_off_line(run, left) }
+      }
+    }
+  }
+
+  runs_by_flight = runs.group_by(run => run.flight)
+  for flight, own_views in views.group_by(view => view.flight) {
+    own_runs = runs_by_flight.get(flight) else continue
+    if is_crossed(own_views, own_runs) { return true }
+  }
+
+  false
+}
+
+fn runs_of(samples: [Sample]) -> List<Run> {
+  claim every run in result { is_run_of(run, samples) }
+
+  tracks = samples.map(sample => bearing(sample.ground))
+  var runs = List<Run>()
+  for last in 2..samples.size {
+    invariant every run in runs { is_run_of(run, samples) }
+
+    flight = samples[last].flight
+    for first in max(last - 3, 0)..last - 1 {
+      invariant every run in runs { is_run_of(run, samples) }
+
+      for middle in first + 1..last {
+        invariant every run in runs { is_run_of(run, samples) }
+
+        if samples[first].flight == flight and samples[middle].flight == flight {
+          prove is_run(samples, Three { first, middle, last }, flight)
+          runs.push(Run { flight, tracks: [tracks[first], tracks[middle], tracks[last]] })
+        }
+      }
+    }
+  }
+
+  runs
 }
 
 fn views_of(samples: [Sample]) -> List<View> {
@@ -83,10 +221,17 @@ fn median_view(samples: [Sample]) -> View {
 
 fn airspeed_of(sample: Sample) -> F64 { sample.airspeed else panic("a cell's samples are usable") }
 
-fn is_crossed(views: [View]) -> Bool {
+// The runs show that no one fan was flown, and the views that the fit will have that to go on.
+fn is_crossed(views: [View], runs: [Run]) -> Bool {
   claim if result {
     every left in 0..180 {
       any view in views { (view.track - left).floor_mod(180) >= 45 }
+    }
+  }
+
+  claim if result {
+    every left in 0..180 {
+      any run in runs { is_off_line(run, left) }
     }
   }
 
@@ -95,28 +240,50 @@ fn is_crossed(views: [View]) -> Bool {
     if outside <= stray_samples { return false }
   }
 
+  for left in 0..180 {
+    if not runs.any(run => is_off_line(run, left)) { return false }
+  }
+
   true
 }
+
+fn is_off_line(run: Run, left: Int) -> Bool { run.tracks.all(track => not is_in_fan(track, left)) }
 
 fn is_in_fan(track: Bearing, left: Int) -> Bool { (track - left).floor_mod(180) < fan_degrees }
 
 // Finds the line that the views lie along, and leaves out the strays.
-fn survey_line(views: [View]) -> Survey {
-  claim result.geometry != :crossed
+fn survey_line(views: [View], runs: [Run]) -> Survey {
+  claim result.geometry != :crossed and not result.has_turn
+  claim if result.geometry is :both_ways(_) {
+    any view in views {
+      runs.any(run => run.tracks.all(track => is_same_way(track, view.track)))
+        and runs.any(run => run.tracks.all(track => is_way_back(track, view.track)))
+    }
+  }
+
   claim every kept in result.views {
     any view in views { view.flight == kept.flight }
   }
 
   longest = views.max_by(view => view.samples) else panic("a cell has a sample")
-  out = views.filter(view => earth.angle_between(view.track, longest.track) < fan_degrees)
-  back = views.filter(view => earth.angle_between(view.track, longest.track) > 180 - fan_degrees)
-  if back.sum(view => view.samples) <= stray_samples {
-    return Survey { geometry: :one_way(bearing(total_direction(out))), views: out }
-  }
+  out = views.filter(view => is_same_way(view.track, longest.track))
+  back = views.filter(view => is_way_back(view.track, longest.track))
+  is_flown_out = runs.any(run => run.tracks.all(track => is_same_way(track, longest.track)))
+  is_flown_back = runs.any(run => run.tracks.all(track => is_way_back(track, longest.track)))
+  if not is_flown_back or back.sum(view => view.samples) <= stray_samples { return one_way(out) }
+  if not is_flown_out { return one_way(back) }
 
   // Either end would name the line. Taking the eastern one lets the hours be compared.
   line = bearing(total_direction(out) - total_direction(back)) % 180
   Survey { geometry: :both_ways(line), views: out + back }
+}
+
+fn is_same_way(a: Bearing, b: Bearing) -> Bool { earth.angle_between(a, b) < fan_degrees }
+
+fn is_way_back(a: Bearing, b: Bearing) -> Bool { earth.angle_between(a, b) > 180 - fan_degrees }
+
+fn one_way(take views: List<View>) -> Survey {
+  Survey { geometry: :one_way(bearing(total_direction(views))), views }
 }
 
 fn total_direction(views: [View]) -> Vector {
@@ -134,11 +301,6 @@ pub fn Survey.flights(self) -> Set<Size> {
   }
 
   Set.of(@views.map(view => view.flight))
-}
-
-// Whether one flight alone saw the wind from different directions.
-pub fn Survey.has_turn(self) -> Bool {
-  @views.group_by(view => view.flight).any((_, own) => is_crossed(own))
 }
 
 // Whether one flight was headed into half of the compass, which is enough to measure its sensor.

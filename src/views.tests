@@ -32,13 +32,55 @@ test "two stray samples are no direction, and their flight is no support" {
 
 test "a turn is one flight in two directions" {
   turn = survey(leg(7, 90) + leg(7, 0))
-  expect turn.has_turn() and turn.flights().size == 1
+  expect turn.has_turn and turn.flights().size == 1
   crossing = survey(leg(7, 90) + leg(8, 0))
-  expect not crossing.has_turn() and crossing.flights().size == 2
+  expect not crossing.has_turn and crossing.flights().size == 2
 }
 
 test "one wild reading doesn't move a view" {
   var samples = leg(0, 90)
   samples[each(0..10)].airspeed = each(6.0, 99.0)
   expect survey(samples).views.map(view => view.airspeed) == [28.0]
+}
+
+// Three samples of one flight, of which the middle one has the median tailwind.
+fn twitch(flight: Size) -> List<Sample> {
+  [(30.0, 28.2), (40.0, 28.0), (30.0, 27.8)].map(((track, airspeed)) => Sample {
+    ..cruising(),
+    flight,
+    ground: earth.toward(track).scale(28.0),
+    airspeed,
+  })
+}
+
+test "one stray doesn't make a crossing or a turn by speaking for its neighbors" {
+  expect survey(leg(0, 350) + twitch(each(0, 1))).geometry is :one_way(_)
+  crossing = survey(leg(0, 350) + twitch(0) + leg(1, 80))
+  expect crossing.geometry == :crossed and not crossing.has_turn
+}
+
+test "scattered glitches add up to no direction" (glitches: List<(Bool, Bearing, Bearing)>) {
+  var samples = leg(0, 90), flight = 0
+  for (is_new_flight, first, second) in glitches {
+    if is_new_flight { flight += 1 }
+    samples += leg(flight, 90, samples: 3) + leg(flight, first, 1) + leg(flight, second, 1)
+  }
+
+  expect survey(samples).geometry is :one_way(_)
+}
+
+test "strays that end one flight and begin the next aren't in a row" {
+  stray = each(0, 270)
+  samples = leg(0, 90) + leg(0, stray, samples: 2) + leg(1, stray, samples: 2) + leg(1, 90)
+  expect survey(samples).geometry == :one_way(90)
+}
+
+test "two strays aren't the way out, even if no view is longer" {
+  samples = leg(0, 285, samples: 2) + leg(1, 104, samples: 2) + leg(1, 107, samples: 1)
+  expect survey(samples).geometry == :one_way(105)
+}
+
+test "a circle is a turn even if it's logged only every 60 degrees" (first: Bearing) {
+  circle = [60, 120, 180, 240, 300].flat_map(turned => leg(0, first + turned, samples: 1))
+  expect survey(leg(0, first) + circle + leg(0, first)).has_turn
 }
