@@ -33,6 +33,8 @@
 - Samples in another direction are taken for glitches, however many a cell has, unless one flight has
   three among four in a row there. They don't make a turn, a crossing or a way back, and they add no
   supporting flight to a headwind or a tailwind.
+- A sample whose ground velocity jumps away from its neighbors' stays in its cell, and is counted
+  there, but isn't fitted. If no three of a flight's samples in a cell change smoothly, all are fitted.
 - A wind whose margin is over 6 m/s is unresolved.
 - If two winds fit equally well and just one is over two thirds of the airspeed, the other is chosen.
 - A one-way tailwind is what the aircraft gained over the ground, so it includes the speed that was

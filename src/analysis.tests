@@ -63,10 +63,93 @@ test "each hour's wind and each sensor's fault are recovered" {
   for estimate in findings.estimates {
     wind = winds[time.time_of_day(estimate.key.start()).hour - 8]
     expect 1 <= estimate.flights.size <= 6
-    expect match estimate.wind {
-      :full(velocity, margin) => (velocity - wind).length() <= margin
-      :tailwind(track, speed, margin) => speed.is_near(wind.dot(earth.toward(F64(track))), margin)
-      :unresolved => false
-    }
+    expect holds_truth(estimate.wind, wind)
+  }
+}
+
+const day_scales = [1.0, 1.08, 0.94, 1.0]
+
+// The heading that holds a track, by crabbing into the wind.
+fn heading_for(track: F64, wind: Vector) -> F64 {
+  air = fixtures.ground_velocity(track, wind) - wind
+  air.x.atan2(air.y).to_degrees()
+}
+
+// Out along `track` for 9 km, one and a half circles, and back along the same line. On two of the
+// four routes it comes back a band higher, which leaves cells that were flown one way.
+fn deliver(edit rng: random.Rng, flight: Int, wind: Vector) -> List<logs.Row> {
+  (track, aircraft) = (90.0 * F64(flight % 4), flight / 2 % 4)
+  (along, out) = (earth.toward(track), heading_for(track, wind))
+  var position: Vector = vec2(0.0, 0.0), gust: Vector = vec2(0.0, 0.0)
+  var rows = List<logs.Row>(), circled = 0
+  while circled < 90 or position.dot(along) > 0.0 {
+    is_back = circled == 90
+    if not is_back and (circled > 0 or position.dot(along) > 9000.0) { circled += 1 }
+    heading = if is_back { heading_for(track + 180.0, wind) } else { out + 6.0 * F64(circled) }
+    gust = gust.scale(0.95) + vec2(rng.normal(), rng.normal()).scale(0.2)
+    ground = earth.toward(heading).scale(true_airspeed) + wind + gust
+    position += ground
+    rows.push(logs.Row {
+      aircraft: "RW-{aircraft}",
+      flight: "{flight}",
+      time: time.Timestamp.of(eight_oclock + 8m * flight + 1s * rows.size),
+      phase: none,
+      lat: position.y / 111_195.0,
+      lon: 30.0 + position.x / 111_195.0,
+      alt_m: if is_back and flight % 4 < 2 { 1950.0 } else { 1850.0 },
+      east_mps: ground.x,
+      north_mps: ground.y,
+      up_mps: none,
+      airspeed_mps: true_airspeed * day_scales[aircraft] + 0.3 * rng.normal(),
+      temp_c: none,
+    })
+  }
+
+  rows
+}
+
+// Twenty deliveries, on routes to the north, east, south and west.
+fn day_of_flights(edit rng: random.Rng, wind: Vector) -> List<logs.Row> {
+  var rows = List<logs.Row>()
+  for flight in 0..20 { rows += deliver(edit rng, flight, wind) }
+  rows
+}
+
+fn analyze_day(rows: [logs.Row]) -> Findings {
+  var logbook = Logbook(is_indicated: false)
+  for row in rows { logbook.add(row) }
+  ends = [(0.0, 10.0), (10.0, 0.0), (0.0, -10.0), (-10.0, 0.0)]
+  network = Network(ends.flat_map(end => route("To {end}", [(0.0, 0.0), end])), 2000)
+  windows = Windows { launch: 60s, landing: 90s }
+  analyze(logbook, network, Settings { windows, band: 100, tolerance: 3.0 })
+}
+
+fn holds_truth(found: estimates.Wind, wind: Vector) -> Bool {
+  match found {
+    :full(velocity, margin) => (velocity - wind).length() <= margin
+    :tailwind(track, speed, margin) => speed.is_near(wind.dot(earth.toward(F64(track))), margin)
+    :unresolved => false
+  }
+}
+
+test "a random ground velocity in one sample of 200 changes no finding" {
+  var rng = random.new(u64(each(0..4)))
+  wind = earth.toward(360.0 * rng.float()).scale(5.0)
+  var rows = day_of_flights(edit rng, wind)
+  clean = analyze_day(rows)
+  for edit row in rows {
+    if rng.below(200) > 0 { continue }
+    glitch = earth.toward(360.0 * rng.float()).scale(6.0 + 40.0 * rng.float())
+    row.east_mps = glitch.x
+    row.north_mps = glitch.y
+  }
+
+  found = analyze_day(rows)
+  expect found.estimates.map(estimate => (estimate.key, estimate.seen))
+    == clean.estimates.map(estimate => (estimate.key, estimate.seen))
+  expect found.estimates.all(estimate => holds_truth(estimate.wind, wind))
+  for i, sensor in found.sensors {
+    (some(bias), some(before)) = (sensor.bias, clean.sensors[i].bias) else panic("it was measured")
+    expect (bias.error - before.error).abs() <= 0.2 and (bias.margin - before.margin).abs() <= 0.1
   }
 }

@@ -1,6 +1,7 @@
 // Works out which directions a cell's wind was seen from, and by which flights.
 import vectors { vec2 }
 import ./earth { Bearing, Vector, bearing }
+import ./glitches { without_glitches }
 import ./logs { Sample }
 
 // Tracks that all fit in a fan of this many degrees, or in the fan opposite, are along one line.
@@ -143,7 +144,7 @@ pub fn survey(samples: [Sample]) -> Survey {
     any sample in samples { sample.flight == view.flight }
   }
 
-  (views, runs) = (views_of(samples), runs_of(samples))
+  (views, runs) = (views_of(without_glitches(samples)), runs_of(samples))
   if not is_crossed(views, runs) { return survey_line(views, runs) }
   Survey { geometry: :crossed, has_turn: has_turn(views, runs), views }
 }

@@ -84,3 +84,8 @@ test "a circle is a turn even if it's logged only every 60 degrees" (first: Bear
   circle = [60, 120, 180, 240, 300].flat_map(turned => leg(0, first + turned, samples: 1))
   expect survey(leg(0, first) + circle + leg(0, first)).has_turn
 }
+
+test "a glitch isn't a view of the wind" {
+  samples = leg(0, 90) + leg(0, 200, samples: 1) + leg(0, 90) + leg(1, 0) + leg(1, 30, samples: 2)
+  expect survey(samples).views.map(view => Int(view.track)) == [90, 0]
+}
