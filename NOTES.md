@@ -9,7 +9,7 @@
   since flights on different days don't see the same wind.
 - **How wrong may a sensor be before it needs servicing?** 3%, unless the user says otherwise.
 - **How gusty is the real air?** Margins assume gusts of 0.8 m/s, or more if the logs show more, and
-  crosswinds of about 5 m/s. Those are guesses.
+  crosswinds of about 5 m/s, or more if a full wind shows more. Those are guesses.
 
 ## Rules that must always hold
 1. A cell that was flown in only one direction never gets a full wind. Nor does one that was only
@@ -38,7 +38,9 @@
 - A wind whose margin is over 6 m/s is unresolved.
 - If two winds fit equally well and just one is over two thirds of the airspeed, the other is chosen.
 - A one-way tailwind is what the aircraft gained over the ground, so it includes the speed that was
-  lost to crabbing. In a crosswind of over about 10 m/s, that loss is more than the margin allows.
+  lost to crabbing.
+- If a full wind anywhere, in the same hour or the one before or after, is over 7.5 m/s across a
+  cell's line, the margin of its headwind or tailwind takes in the error that such a wind would cause.
 - The air is taken to move horizontally.
 - A sensor has one scale for the whole run, so logs from before and after a repair need separate runs.
 - Where the logs don't measure sensors, they're assumed right to within a standard deviation of 5%,

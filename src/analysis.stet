@@ -30,10 +30,7 @@ pub fn analyze(take logbook: Logbook, take network: Network, settings: Settings)
   Findings {
     network,
     band: settings.band,
-    estimates: List.filled_by(
-      observed.size,
-      i => estimates.estimate(observed[i], fit, fit.winds[i]),
-    ),
+    estimates: estimates.estimate_all(observed, fit),
     sensors: sensors.assess(names, readings, surveys, fit, settings.tolerance),
     placements: sorting.placements,
     repeats: rows - samples.size,

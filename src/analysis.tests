@@ -153,3 +153,27 @@ test "a random ground velocity in one sample of 200 changes no finding" {
     expect (bias.error - before.error).abs() <= 0.2 and (bias.margin - before.margin).abs() <= 0.1
   }
 }
+
+test "in any strength of wind, each kind of margin holds the truth 19 times in 20" {
+  strength = each(3.0, 9.0, 13.0, 16.0)
+  var rng = random.new(7), stated = Map<estimates.Seen, List<Bool>>(), cells = 0
+  for direction in 0..360 by 50 {
+    wind = earth.toward(F64(direction)).scale(strength)
+    findings = analyze_day(day_of_flights(edit rng, wind))
+    cells += findings.estimates.size
+    for estimate in findings.estimates {
+      if estimate.wind == :unresolved { continue }
+      stated.get_or_insert(estimate.seen, []).push(holds_truth(estimate.wind, wind))
+    }
+
+    // Nor is the wind mistaken for a faulty sensor.
+    expect findings.sensors.map(sensor => sensor.verdict) == [:ok, :reads_high, :reads_low, :ok]
+  }
+
+  for seen in [estimates.Seen.turn, :both_ways, :one_way] { expect stated[seen].size >= 50 }
+  for _, held in stated { expect 20 * held.count(is_held => is_held) >= 19 * held.size }
+
+  // Margins that are too wide to print would hold anything.
+  unresolved = cells - stated.values().sum(held => held.size)
+  expect unresolved <= if strength <= 13.0 { cells / 50 } else { cells / 4 }
+}

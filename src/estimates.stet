@@ -10,6 +10,9 @@ import ./triangle
 // A wind with a wider margin than this, in meters per second, tells a pilot nothing.
 const widest_margin = 6.0
 
+// The usual margin of a headwind or a tailwind already allows for a crosswind up to this.
+const allowed_crosswind = 1.5 * triangle.usual_crosswind
+
 // How many standard deviations hold 95% of the errors in a number, and in a vector.
 const number_deviations = 2.0
 const vector_deviations = 2.45
@@ -50,8 +53,33 @@ pub table Seen | words: Str {
 
 pub data Estimate { key: CellKey, wind: Wind, seen: Seen, flights: Set<Size>, samples: Size }
 
-// `unknowns` are those that the fit found for this cell.
-pub fn estimate(cell: Cell, fit: Fit, unknowns: Vector) -> Estimate {
+// An estimate for each cell. The full winds come first, since they show what crosswind the other
+// cells may have had.
+pub fn estimate_all(cells: [Cell], fit: Fit) -> List<Estimate> {
+  alone = List.filled_by(cells.size, i => estimate(cells[i], fit, fit.winds[i]))
+  by_hour = full_winds_around(alone)
+  List.filled_by(cells.size, i => {
+    if cells[i].survey.geometry == :crossed { return alone[i] }
+    nearby = by_hour.get(cells[i].key.hour) else return alone[i]
+    estimate(cells[i], fit, fit.winds[i], nearby)
+  })
+}
+
+// For each hour, the full winds that were found anywhere in it, or in the hour before or after.
+fn full_winds_around(found: [Estimate]) -> Map<Int, List<Vector>> {
+  var by_hour = Map<Int, List<Vector>>()
+  for each in found {
+    :full(velocity, _) = each.wind else continue
+    for hour in each.key.hour - 1..=each.key.hour + 1 {
+      by_hour.get_or_insert(hour, []).push(velocity)
+    }
+  }
+
+  by_hour
+}
+
+// `unknowns` are those that the fit found for this cell, and `nearby` are other cells' full winds.
+fn estimate(cell: Cell, fit: Fit, unknowns: Vector, nearby: [Vector] = []) -> Estimate {
   claim if is_along_one_line(cell.samples) { result.wind is not :full(_, _) }
 
   // The flights that are counted are those that the fit used, and each of them was really there.
@@ -70,14 +98,12 @@ pub fn estimate(cell: Cell, fit: Fit, unknowns: Vector) -> Estimate {
     :crossed => full_wind(survey, fit, unknowns)
     :one_way(track) => {
       crabbing = crab_variance(triangle.mean_airspeed(survey, fit.scales))
-      tailwind(track, unknowns.x, fit.wind_covariance(survey, unknowns).xx + crabbing)
+      tailwind(survey, fit, unknowns, Line { track, blend: vec2(1.0, 0.0), crabbing }, nearby)
     }
-    :both_ways(track) => {
-      // The loss to crabbing is the same both ways, so it cancels.
-      blend: Vector = vec2(0.5, -0.5)
-      variance = blend.dot(fit.wind_covariance(survey, unknowns).times(blend))
-      tailwind(track, blend.dot(unknowns), variance)
-    }
+
+    // The loss to crabbing is the same both ways, so it cancels.
+    :both_ways(track) =>
+      tailwind(survey, fit, unknowns, Line { track, blend: vec2(0.5, -0.5), crabbing: 0.0 }, nearby)
   }
 
   Estimate {
@@ -107,9 +133,32 @@ fn crab_variance(airspeed: F64) -> F64 {
   3.0 * (triangle.usual_crosswind.powi(2) / (2.0 * airspeed)).powi(2)
 }
 
-fn tailwind(track: Bearing, speed: F64, variance: F64) -> Wind {
-  margin = useful_margin(variance, number_deviations) else return :unresolved
-  :tailwind(track, speed, margin)
+// The tailwind on `track` is `blend.dot(unknowns)`, and a usual crosswind adds `crabbing` to its
+// variance.
+data Line { track: Bearing, blend: Vector, crabbing: F64 }
+
+fn tailwind(survey: Survey, fit: Fit, unknowns: Vector, line: Line, nearby: [Vector]) -> Wind {
+  variance = line.blend.dot(fit.wind_covariance(survey, unknowns).times(line.blend))
+  usual = useful_margin(variance + line.crabbing, number_deviations) else return :unresolved
+
+  // A strong crosswind that other cells have shown is no matter of chance, so all of its error is
+  // added.
+  shown = number_deviations * variance.sqrt() + crosswind_error(survey, fit, line, nearby)
+  if shown <= widest_margin {
+    :tailwind(line.track, line.blend.dot(unknowns), max(usual, shown))
+  } else {
+    :unresolved
+  }
+}
+
+// How far off the tailwind would be if the cell had the one of `winds` that's most across its line.
+fn crosswind_error(survey: Survey, fit: Fit, line: Line, winds: [Vector]) -> F64 {
+  along = earth.toward(F64(line.track))
+  worst = winds.max_by(wind => along.cross(wind).abs()) else return 0.0
+  if along.cross(worst).abs() <= allowed_crosswind { return 0.0 }
+  unknowns =
+    triangle.solve(triangle.flown_in(survey, fit.scales, worst), fit.scales, vec2(0.0, 0.0))
+  (line.blend.dot(unknowns) - along.dot(worst)).abs()
 }
 
 fn useful_margin(variance: F64, deviations: F64) -> F64? {

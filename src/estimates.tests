@@ -77,3 +77,40 @@ test "a wind that can't be told from its mirror image is unresolved" {
   expect useful_margin(variance, vector_deviations) is not none
   expect estimate(cell, fit, fit.winds[0]).wind == :unresolved
 }
+
+// What's found for `samples` in hour 0, if flights circled in `wind` elsewhere in another hour.
+fn wind_beside_circles(take samples: List<Sample>, wind: Vector, hour: Int) -> Wind {
+  line = Cell(CellKey { section: 0, floor: 0, hour: 0 }, samples)
+  turn = Cell(CellKey { section: 1, floor: 0, hour }, flown(circle, wind))
+  cells = [line] + List.filled(30, turn)
+  estimate_all(cells, calibration.fit(cells.map(cell => cell.survey), 1))[0].wind
+}
+
+test "a one-way margin holds the loss to a crosswind that was seen within an hour" {
+  wind = vec2(2.0, each(-13.0, 13.0))
+  loss = 28.0 - (28.0 * 28.0 - 13.0 * 13.0).sqrt()
+  for hour in -2..=2 {
+    :tailwind(90, speed, margin) =
+      wind_beside_circles(flown([90], wind), wind, hour) else panic("it's flown one way")
+    expect speed.is_near(2.0 - loss, 0.01)
+    expect margin.is_near(if hour.abs() <= 1 { 1.67 + loss } else { 2.28 }, 0.02)
+  }
+}
+
+test "a strong wind along the track doesn't widen the margin" {
+  wind = vec2(13.0, 0.0)
+  expect wind_beside_circles(flown([90], wind), wind, 0) is :tailwind(90, _, margin)
+    and margin.is_near(2.28, 0.02)
+}
+
+test "a gale across a one-way track leaves it unresolved" {
+  wind = vec2(0.0, 18.0)
+  expect wind_beside_circles(flown([90], wind), wind, 0) == :unresolved
+}
+
+test "the margin holds a strong crosswind that leaks into a bent line" {
+  wind = vec2(0.0, 17.0)
+  samples = flown([80, 80, 80, 80, 280], wind)
+  expect wind_beside_circles(samples, wind, 0) is :tailwind(track, speed, margin)
+    and speed.is_near(wind.dot(earth.toward(F64(track))), margin)
+}

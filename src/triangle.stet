@@ -91,6 +91,17 @@ pub fn steady_equations(survey: Survey, scales: [F64], wind: Vector) -> List<Equ
   steady
 }
 
+// The survey that the same tracks and airspeeds would have given in a steady wind.
+pub fn flown_in(survey: Survey, scales: [F64], wind: Vector) -> Survey {
+  views = survey.views.map(view => {
+    along = view.ground.normalize_or_zero()
+    forward = max(true_airspeed(view, scales).powi(2) - along.cross(wind).powi(2), 0.0).sqrt()
+    View { ..view, ground: along.scale(forward + along.dot(wind)) }
+  })
+
+  Survey { views, geometry: survey.geometry, has_turn: survey.has_turn }
+}
+
 // The inverse of the unknowns' covariance, if the scales were exact.
 pub fn information(equations: [Equation]) -> Symmetric2 {
   // Starting above zero gives a direction that nothing observed a huge variance, and not a NaN.
