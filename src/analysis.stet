@@ -20,6 +20,9 @@ pub data Findings {
 }
 
 pub fn analyze(take logbook: Logbook, take network: Network, settings: Settings) -> Findings {
+  claim result.sensors.size == logbook.aircraft_names().size
+  claim every sensor in result.sensors { sensor.tolerance == settings.tolerance }
+
   (names, rows) = (logbook.aircraft_names(), logbook.samples.size)
   samples = flights.arrange(logbook.into_samples(), settings.windows)
   sorting = cells.sort_samples(samples, network, settings.band)

@@ -4,7 +4,7 @@ import time
 import ./analysis { Findings }
 import ./earth
 import ./estimates { Estimate, Wind }
-import ./sensors { Sensor }
+import ./sensors { Sensor, Verdict, is_earned }
 
 pub table Table | header: Str {
   winds         | "section,low_m,high_m,hour,seen,flights,samples,{wind_header}"
@@ -61,6 +61,17 @@ fn tenths(speed: F64) -> Text {
 expect tenths(-0.01) == "0.0"
 
 fn sensor_row(sensor: Sensor) -> List<Text> {
+  claim result.size == 7 and result[0] == sensor.aircraft
+  claim result[4] == "{sensor.readings.missed}" and result[5] == "{sensor.readings.due}"
+  claim match sensor.bias {
+    some(bias) => result[1] == "{bias.error}" and result[2] == "{bias.margin}"
+    none => result[1] == "" and result[2] == ""
+  }
+
+  // The word beside those figures is the verdict on those figures.
+  claim Verdict.from_name(result[6]) is some(verdict)
+    and is_earned(verdict, sensor.bias, sensor.readings, sensor.tolerance)
+
   [
     sensor.aircraft,
     sensor.bias.map(bias => "{bias.error}") else "",

@@ -4,7 +4,7 @@ import unicode { format_table }
 import ./analysis { Findings }
 import ./cells { Unusable }
 import ./estimates { Estimate, Wind }
-import ./sensors { Sensor }
+import ./sensors { Sensor, Verdict, is_earned }
 import ./earth
 
 pub fn text(findings: Findings) -> Text {
@@ -51,17 +51,44 @@ fn with_margin(speed: F64, margin: F64) -> Text { "{speed.to_fixed(1)} ±{margin
 
 fn sensors_table(sensors: [Sensor]) -> Text {
   var rows: List<List<Text>> = [["Aircraft", "Sensor error (%)", "Flights", "Dropouts", "Verdict"]]
-  for sensor in sensors {
-    error = match sensor.bias {
-      some(bias) => "{if bias.error > 0 { "+" } else { "" }}{bias.error} ±{bias.margin}"
-      none => "unknown"
-    }
+  for sensor in sensors { rows.push(sensor_row(sensor)) }
+  format_table(rows, [:left, :right, :right, :right])
+}
 
-    dropouts = "{sensor.readings.missed}/{sensor.readings.due}"
-    rows.push([sensor.aircraft, error, "{sensor.flights.size}", dropouts, sensor.verdict.words])
+fn sensor_row(sensor: Sensor) -> List<Text> {
+  claim result.size == 5 and result[0] == sensor.aircraft
+  claim result[3] == "{sensor.readings.missed}/{sensor.readings.due}"
+  claim match sensor.bias {
+    some(bias) => if bias.error > 0 {
+      result[1] == "+{bias.error} ±{bias.margin}"
+    } else {
+      result[1] == "{bias.error} ±{bias.margin}"
+    }
+    none => result[1] == "unknown"
   }
 
-  format_table(rows, [:left, :right, :right, :right])
+  // The words beside those figures are the verdict on those figures.
+  claim verdict_meant(result[4]) is some(verdict)
+    and is_earned(verdict, sensor.bias, sensor.readings, sensor.tolerance)
+
+  error = match sensor.bias {
+    some(bias) => "{if bias.error > 0 { "+" } else { "" }}{bias.error} ±{bias.margin}"
+    none => "unknown"
+  }
+
+  dropouts = "{sensor.readings.missed}/{sensor.readings.due}"
+  [sensor.aircraft, error, "{sensor.flights.size}", dropouts, sensor.verdict.words]
+}
+
+spec fn verdict_meant(words: Str) -> Verdict? {
+  match words {
+    "ok" => :ok
+    "unsure" => :unsure
+    "SERVICE: reads high" => :reads_high
+    "SERVICE: reads low" => :reads_low
+    "SERVICE: drops out" => :drops_out
+    else => none
+  }
 }
 
 fn shared_table(findings: Findings) -> Text {

@@ -29,15 +29,37 @@ pub table Verdict | words: Str {
 // The samples in which an aircraft was cruising, and those of them that had no airspeed.
 pub data Readings { due: Size = 0, missed: Size = 0 }
 
-pub data Sensor {
-  aircraft: Text,
+// `verdict` is the one that the error and the readings call for. So it's also wrong to be unsure of
+// a sensor that should pass or be flagged.
+pub spec fn is_earned(
+  verdict: Verdict,
   bias: Bias?,
   readings: Readings,
-  flights: Set<Size>,
-  verdict: Verdict,
+  tolerance: Percent,
+) -> Bool {
+  if readings.missed >= 10 and 10 * readings.missed > readings.due { return verdict == :drops_out }
+  Bias { error, margin } = bias else return verdict == :unsure
+  if error - margin > tolerance { return verdict == :reads_high }
+  if error + margin < -tolerance { return verdict == :reads_low }
+  if -tolerance <= error - margin and error + margin <= tolerance and margin <= 5.0 {
+    verdict == :ok
+  } else {
+    verdict == :unsure
+  }
 }
 
+pub type Sensor {
+  pub readonly aircraft: Text,
+  pub readonly bias: Bias?,
+  pub readonly readings: Readings,
+  pub readonly flights: Set<Size>,
+  pub readonly tolerance: Tolerance,
+  pub readonly verdict: Verdict,
+}
+  claim is_earned(@verdict, @bias, @readings, @tolerance)
+
 fn judge(bias: Bias?, readings: Readings, tolerance: Tolerance) -> Verdict {
+  claim is_earned(result, bias, readings, tolerance)
   claim (result == :drops_out) == (readings.missed >= 10 and 10 * readings.missed > readings.due)
   claim if bias is none { result is :unsure | :drops_out }
   claim if bias is some(found) and result != :drops_out {
@@ -96,6 +118,22 @@ pub fn assess(
   fit: Fit,
   tolerance: Tolerance,
 ) -> List<Sensor> {
+  claim result.size == names.size
+  claim every sensor in result { sensor.tolerance == tolerance }
+
+  // Every aircraft is listed, with its own readings and its own error.
+  claim every i, name in names {
+    any sensor in result {
+      sensor.aircraft == name
+        and readings.get(i) == sensor.readings
+        and if sensor.flights.is_empty() {
+          sensor.bias is none
+        } else {
+          sensor.bias == bias_of(fit, i)
+        }
+    }
+  }
+
   var flights = List.filled(names.size, Set<Size>())
   for survey in surveys {
     for view in survey.views { flights[view.aircraft].add(view.flight) }
@@ -104,7 +142,14 @@ pub fn assess(
   var found = List.filled_by(names.size, i => {
     bias = if flights[i].is_empty() { none } else { bias_of(fit, i) }
     verdict = judge(bias, readings[i], tolerance)
-    Sensor { aircraft: names[i], bias, readings: readings[i], flights: flights[i], verdict }
+    Sensor {
+      aircraft: names[i],
+      bias,
+      readings: readings[i],
+      flights: flights[i],
+      tolerance,
+      verdict,
+    }
   })
 
   found.sort_by(sensor => sensor.aircraft[..])
