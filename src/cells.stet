@@ -1,5 +1,5 @@
 // Decides which samples are usable, and puts each of those in one cell.
-import ./logs { Sample }
+import ./logs { Altitude, Sample }
 import ./routes { Meters, Network }
 
 // Below this many meters per second, a track has no clear direction, and a pitot tube reads noise.
@@ -28,6 +28,14 @@ spec fn is_usable(sample: Sample) -> Bool {
     and not (speed < 5.0)
 }
 
+// The bands are `band` meters deep, counting from sea level, and `altitude` is in the one that
+// starts at `floor`. A band whose top is above 11,000 m is higher than any altitude.
+pub spec fn is_in_band(altitude: Altitude, floor: Int, band: Meters) -> Bool {
+  floor.floor_mod(band) == 0
+    and F64(floor) <= altitude
+    and (floor + band > 11_000 or altitude < F64(floor + band))
+}
+
 // `section` is the one that the sample is in, if any.
 fn place(sample: Sample, section: Size?, band: Meters) -> Placement {
   claim if sample.phase == :launch or sample.phase == :landing { result is :unusable(_) }
@@ -36,17 +44,31 @@ fn place(sample: Sample, section: Size?, band: Meters) -> Placement {
     section == key.section and key.hour * 3_600_000 <= sample.time.ms() < (key.hour + 1) * 3_600_000
   }
 
+  claim if result is :cell(key) { is_in_band(sample.altitude, key.floor, band) }
+
   if sample.phase != :cruise { return :unusable(:launch_or_landing) }
   if sample.ground.length() < lowest_speed { return :unusable(:too_slow) }
   airspeed = sample.airspeed else return :unusable(:no_airspeed)
   if airspeed < lowest_speed { return :unusable(:no_airspeed) }
   index = section else return :unusable(:off_route)
-  meters = sample.altitude.floor().to_int() else panic("an altitude fits an Int")
   :cell(CellKey {
     section: index,
-    floor: meters - meters.floor_mod(band),
+    floor: band_floor(sample.altitude, band),
     hour: sample.time.ms().floor_div(ms_per_hour),
   })
+}
+
+fn band_floor(altitude: Altitude, band: Meters) -> Int {
+  claim is_in_band(altitude, result, band)
+
+  whole = altitude.to_int() else panic("an altitude fits an Int")
+  meters = if F64(whole) > altitude { whole - 1 } else { whole }
+  prove -1000 <= meters <= 11_000
+  prove F64(meters) <= altitude < F64(meters + 1)
+  floor = meters - meters.floor_mod(band)
+  prove F64(floor) <= F64(meters)
+  prove floor + band > 11_000 or F64(meters + 1) <= F64(floor + band)
+  floor
 }
 
 // `placements` has an item for each sample, and `members` lists each cell's samples by index.

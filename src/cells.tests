@@ -10,6 +10,8 @@ test "a sample on a boundary goes in the higher band and the later hour" {
   expect key_of(Sample { ..cruising(), altitude: 1800.0 }).floor == 1800
   expect key_of(Sample { ..cruising(), altitude: 1799.99 }).floor == 1700
   expect key_of(Sample { ..cruising(), altitude: -0.5 }).floor == -100
+  expect key_of(Sample { ..cruising(), altitude: -100.0 }).floor == -100
+  expect key_of(Sample { ..cruising(), altitude: -100.5 }).floor == -200
   expect key_of(cruising()).start() == eight_oclock
   expect key_of(Sample { ..cruising(), time: eight_oclock - 1ms }).start() == eight_oclock - 1h
 }
