@@ -78,8 +78,37 @@ spec fn times_listed(members: Map<CellKey, List<Size>>, key: CellKey, sample: In
   if members.get(key) is some(indexes) { indexes.count(index => index == sample) } else { 0 }
 }
 
+// The indexes under `end` of the samples that are placed in a cell, in order.
+pub spec fn placed_in(placements: [Placement], key: CellKey, end: Int) -> [Int] {
+  range_list(0, end).filter(i => placements.get(i) == :cell(key))
+}
+
+// There's a list for just those cells that have a sample, and it has just their samples.
+pub spec fn is_gathered(members: Map<CellKey, List<Size>>, placements: [Placement]) -> Bool {
+  (every placement in placements {
+    if placement is :cell(key) { members.has(key) }
+  })
+    and every key, indexes in members {
+      indexes.size > 0 and indexes == placed_in(placements, key, placements.size)
+    }
+}
+
+// What becomes of a sample. Being a function of the sample alone, it can't give one two cells.
+pub fn placement_of(sample: Sample, network: Network, band: Meters) -> Placement {
+  claim (result is :cell(_)) == (is_usable(sample) and network.section_at(sample.point) is not none)
+  claim if result is :cell(key) {
+    network.section_at(sample.point) == key.section
+      and is_in_band(sample.altitude, key.floor, band)
+      and key.hour * 3_600_000 <= sample.time.ms() < (key.hour + 1) * 3_600_000
+  }
+
+  place(sample, network.section_at(sample.point), band)
+}
+
 pub fn sort_samples(samples: [Sample], network: Network, band: Meters) -> Sorting {
   claim result.placements.size == samples.size
+  claim every i, sample in samples { result.placements[i] == placement_of(sample, network, band) }
+  claim is_gathered(result.members, result.placements)
   claim every i, sample in samples {
     (result.placements[i] is :cell(_))
       == (is_usable(sample) and network.section_at(sample.point) is not none)
@@ -98,7 +127,7 @@ pub fn sort_samples(samples: [Sample], network: Network, band: Meters) -> Sortin
     }
   }
 
-  placements = samples.map(sample => place(sample, network.section_at(sample.point), band))
+  placements = samples.map(sample => placement_of(sample, network, band))
   Sorting { members: gather(placements), placements }
 }
 
@@ -109,8 +138,21 @@ fn gather(placements: [Placement]) -> Map<CellKey, List<Size>> {
     }
   }
 
+  claim is_gathered(result, placements)
+
   var members = Map<CellKey, List<Size>>()
   for index, placement in placements {
+    invariant every key: CellKey {
+      match members.get(key) {
+        some(indexes) => indexes.size > 0 and indexes == placed_in(placements, key, index)
+        none => placed_in(placements, key, index).size == 0
+      }
+    }
+
+    invariant every i in 0..index {
+      if placements[i] is :cell(key) { members.has(key) }
+    }
+
     invariant every i: Int {
       every key: CellKey {
         times_listed(members, key, i)

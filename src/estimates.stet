@@ -33,6 +33,24 @@ pub fn Cell.new(key: CellKey, take samples: List<Sample>) -> Cell {
 
 // The cells in order of section, height and hour.
 pub fn cells_of(samples: [Sample], sorting: Sorting) -> List<Cell> {
+  // Each list makes one cell, which is handed just the samples that are listed, in their order.
+  claim result.size == sorting.members.size
+  claim every key, _ in sorting.members {
+    any cell in result { cell.key == key }
+  }
+
+  claim every i in 0..result.size {
+    every j in 0..i { result[i].key != result[j].key }
+  }
+
+  claim every cell in result {
+    sorting.members.get(cell.key) is some(indexes)
+      and cell.samples.size == indexes.size
+      and every i, index in indexes {
+        index < samples.size and identical(cell.samples[i], samples[index])
+      }
+  }
+
   var found = sorting.members.map((key, indexes) => Cell(key, indexes.map(index => samples[index])))
   found.sort_by(cell => (cell.key.section, cell.key.floor, cell.key.hour))
   found
