@@ -45,3 +45,13 @@ test "a phase in the log overrides the windows" {
 test "a log that's given twice counts once" {
   expect phases(unmarked(0, [0, 100, 200, 0, 100, 200])) == "launch cruise landing"
 }
+
+test "a pause of just 10 minutes is no landing" {
+  expect phases(unmarked(0, [0, 100, 700, 800])) == "launch cruise cruise landing"
+}
+
+test "of the rows with the same flight and time, the first counts" {
+  rows = List.filled_by(90, i => Sample { ..cruising(), flight: i % 3, altitude: F64(i) })
+  arranged = arrange(rows, Windows { launch: 60s, landing: 90s })
+  expect arranged.map(sample => F64(sample.altitude)) == [0.0, 1.0, 2.0]
+}
