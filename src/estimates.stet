@@ -23,6 +23,7 @@ pub type Cell {
   pub readonly survey: Survey,
 }
   claim if is_along_one_line(@samples) { @survey.geometry != :crossed }
+  claim @survey.views.size > 0
   claim every view in @survey.views {
     any sample in @samples { sample.flight == view.flight }
   }
@@ -71,9 +72,32 @@ pub table Seen | words: Str {
 
 pub data Estimate { key: CellKey, wind: Wind, seen: Seen, flights: Set<Size>, samples: Size }
 
+// What has to be true of an estimate that was made from `samples`.
+pub spec fn is_supported(estimate: Estimate, samples: [Sample]) -> Bool {
+  estimate.samples == samples.size
+    and (if is_along_one_line(samples) { estimate.wind is not :full(_, _) })
+    and estimate.flights.size > 0
+    and every flight: Size {
+      if estimate.flights.has(flight) {
+        any sample in samples { sample.flight == flight }
+      }
+    }
+}
+
 // An estimate for each cell. The full winds come first, since they show what crosswind the other
 // cells may have had.
 pub fn estimate_all(cells: [Cell], fit: Fit) -> List<Estimate> {
+  claim result.size == cells.size
+  claim every i, cell in cells {
+    result[i].key == cell.key and is_supported(result[i], cell.samples)
+  }
+
+  claim every i, cell in cells {
+    every flight: Size {
+      result[i].flights.has(flight) == cell.survey.views.any(view => view.flight == flight)
+    }
+  }
+
   alone = List.filled_by(cells.size, i => estimate(cells[i], fit, fit.winds[i]))
   by_hour = full_winds_around(alone)
   List.filled_by(cells.size, i => {
@@ -98,6 +122,7 @@ fn full_winds_around(found: [Estimate]) -> Map<Int, List<Vector>> {
 
 // `unknowns` are those that the fit found for this cell, and `nearby` are other cells' full winds.
 fn estimate(cell: Cell, fit: Fit, unknowns: Vector, nearby: [Vector] = []) -> Estimate {
+  claim result.key == cell.key and is_supported(result, cell.samples)
   claim if is_along_one_line(cell.samples) { result.wind is not :full(_, _) }
 
   // The flights that are counted are those that the fit used, and each of them was really there.

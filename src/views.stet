@@ -140,6 +140,7 @@ pub fn survey(samples: [Sample]) -> Survey {
     }
   }
 
+  claim result.views.size > 0
   claim every view in result.views {
     any sample in samples { sample.flight == view.flight }
   }
@@ -254,7 +255,7 @@ fn is_in_fan(track: Bearing, left: Int) -> Bool { (track - left).floor_mod(180) 
 
 // Finds the line that the views lie along, and leaves out the strays.
 fn survey_line(views: [View], runs: [Run]) -> Survey {
-  claim result.geometry != :crossed and not result.has_turn
+  claim result.geometry != :crossed and not result.has_turn and result.views.size > 0
   claim if result.geometry is :both_ways(_) {
     any view in views {
       runs.any(run => run.tracks.all(track => is_same_way(track, view.track)))
