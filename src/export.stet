@@ -25,6 +25,16 @@ pub fn text(findings: Findings, which: Table) -> Text {
 }
 
 fn wind_row(findings: Findings, estimate: Estimate) -> List<Text> {
+  claim result.size == 14
+  claim result[0] == findings.network.sections[estimate.key.section].name
+  claim result[1] == "{estimate.key.floor}" and result[2] == "{estimate.key.floor + findings.band}"
+  claim result[5] == "{estimate.flights.size}" and result[6] == "{estimate.samples}"
+
+  // Only a full wind has an east part, a north part, a speed or a direction.
+  claim if estimate.wind is not :full(_, _) {
+    every i in 7..11 { result[i] == "" }
+  }
+
   key = estimate.key
   cell: List<Text> = [
     findings.network.sections[key.section].name,

@@ -1,5 +1,6 @@
 // These tests run the real main on a simulated machine.
 import server/scenarios { CommandResult, run_command, write_file }
+import ./earth
 
 const header = "aircraft,flight,time,lat,lon,alt_m,east_mps,north_mps,airspeed_mps"
 const good_row = "A,1,2027-01-05T08:00:00Z,-2,30,1850,25,0,28"
@@ -135,5 +136,27 @@ test "thin air isn't taken for a tailwind, if the airspeed is said to be indicat
     log = "{header},temp_c\n" + flight("A", "1", "08", "-2,30.009,2000", "30.47,0,25,20")
     expect run_command("--routes routes.csv -", input: log).stdout.contains("  5.5 ±")
     expect run_command("--routes routes.csv --indicated -", input: log).stdout.contains("  2.0 ±")
+  })
+}
+
+// A row each second, with the phase given, for each track and airspeed.
+fn cruise(aircraft: Str, name: Int, tracks: [(Int, F64)]) -> Text {
+  var rows = ""
+  for second, (track, airspeed) in tracks {
+    ground = earth.toward(F64(track)).scale(28.0)
+    at = "2027-01-05T08:{name.zero_pad(2)}:{second.zero_pad(2)}Z"
+    rows += "{aircraft},{name},{at},-2,30.009,1850,{ground.x},{ground.y},{airspeed},cruise\n"
+  }
+
+  rows
+}
+
+test "a cell with one stray sample is printed with no direction" with scenarios {
+  log = "{header},phase\n"
+    + cruise("A", 1, List.filled(10, (350, 28.0)))
+    + cruise("A", 2, [(30, 28.2), (40, 28.0), (30, 27.8)])
+  with_tool(() => {
+    expect run_command("--routes routes.csv --csv winds -", input: log).stdout.lines()[1]
+      == "East 0-2 km,1800,1900,2027-01-05T08:00:00Z,one_way,1,13,,,,,350,0.0,3.6"
   })
 }

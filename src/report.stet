@@ -23,6 +23,18 @@ fn winds_table(findings: Findings) -> Text {
 }
 
 fn wind_row(findings: Findings, estimate: Estimate) -> List<Text> {
+  claim result.size == 7
+  claim result[0] == findings.network.sections[estimate.key.section].name
+  claim result[1] == "{estimate.key.floor}-{estimate.key.floor + findings.band}"
+  claim result[5] == "{estimate.flights.size}" and result[6] == "{estimate.samples}"
+
+  // Only a full wind is said to blow from anywhere.
+  claim match estimate.wind {
+    :full(_, _) => true
+    :tailwind(track, _, _) => result[3].ends_with("wind flying {track.zero_pad(3)}°")
+    :unresolved => result[3] == "unresolved"
+  }
+
   key = estimate.key
   [
     findings.network.sections[key.section].name,
