@@ -51,6 +51,9 @@ pub type Logbook {
   aircraft: Map<Text, Size> = Map(),
   flights: Map<(Size, Text), Size> = Map(),
 }
+  // No two aircraft share a number, and nor do two flights.
+  claim every i, entry in @aircraft.entry_list() { entry.value == i }
+  claim every i, entry in @flights.entry_list() { entry.value == i }
 
 pub fn Logbook.new(is_indicated: Bool) -> Logbook { Logbook { is_indicated } }
 
@@ -59,6 +62,17 @@ pub fn Logbook.aircraft_names(self) -> List<Text> { @aircraft.keys() }
 pub fn Logbook.into_samples(take self) -> List<Sample> { @samples }
 
 pub fn Logbook.add(edit self, row: Row) {
+  spec count = (old @samples).size
+  claim @samples.size == count + 1 and identical(@samples[..count], (old @samples)[..])
+  claim @samples[count].phase == row.phase and @samples[count].time == row.time.moment()
+  claim identical(@samples[count].altitude, row.alt_m)
+
+  // The sample has the numbers of its row's names, and no name ever gets another.
+  claim @aircraft.get(row.aircraft) == @samples[count].aircraft
+  claim @flights.get((@samples[count].aircraft, row.flight)) == @samples[count].flight
+  claim every name, number in old @aircraft { @aircraft.get(name) == number }
+  claim every name, number in old @flights { @flights.get(name) == number }
+
   (next_aircraft, next_flight) = (@aircraft.size, @flights.size)
   aircraft = @aircraft.get_or_insert(row.aircraft, next_aircraft)
   flight = @flights.get_or_insert((aircraft, row.flight), next_flight)
