@@ -103,3 +103,11 @@ test "logs that make no sense don't spoil the fit of an aircraft elsewhere" {
     expect fitted.covariance.rows.all(row => row.all(entry => entry.is_finite()))
   }
 }
+
+test "a sensor whose readings scatter is less certain than gusts alone would leave it" {
+  wind = vec2(3.0, 0.0)
+  steady = fit_cells(List.filled(10, flown(circle, wind)), 1)
+  erratic =
+    circle.flat_map(track => flown([track], wind, scale: if track % 60 == 0 { 0.95 } else { 1.05 }))
+  expect fit_cells(List.filled(10, erratic), 1).deviation(0) > 1.5 * steady.deviation(0)
+}

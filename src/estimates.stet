@@ -205,6 +205,8 @@ fn crosswind_error(survey: Survey, fit: Fit, line: Line, winds: [Vector]) -> F64
 }
 
 fn useful_margin(variance: F64, deviations: F64) -> F64? {
+  claim if result is some(margin) { margin <= 6.0 }
+
   margin = deviations * variance.sqrt()
   if margin <= widest_margin { margin } else { none }
 }

@@ -114,3 +114,26 @@ test "the margin holds a strong crosswind that leaks into a bent line" {
   expect wind_beside_circles(samples, wind, 0) is :tailwind(track, speed, margin)
     and speed.is_near(wind.dot(earth.toward(F64(track))), margin)
 }
+
+test "the margin allows for the strongest crosswind that was seen, if it's over 7.5 m/s" {
+  (crosswind, is_widened) = each((7.4, false), (7.6, true))
+  key = CellKey { section: 0, floor: 0, hour: 0 }
+  calm = Cell(key, flown(circle, vec2(0.0, 0.0)))
+  windy = Cell(key, flown(circle, vec2(0.0, crosswind)))
+  cells = [Cell(key, flown([90], vec2(0.0, 0.0))), calm, windy] + List.filled(30, calm)
+  found = estimate_all(cells, calibration.fit(cells.map(cell => cell.survey), 1))
+  expect found[0].wind is :tailwind(90, _, margin) and (margin > 2.5) == is_widened
+}
+
+test "the cells are in order of section, height and hour" {
+  keys = [(0, 0, 5), (0, 0, 6), (0, 100, 4), (1, -100, 3)].map(((section, floor, hour)) => CellKey {
+    section,
+    floor,
+    hour,
+  })
+
+  var members = Map<CellKey, List<Size>>()
+  for key in keys.reversed() { members[key] = [0] }
+  found = cells_of([fixtures.cruising()], Sorting { placements: [], members })
+  expect found.map(cell => cell.key) == keys
+}

@@ -1,6 +1,7 @@
 // These tests run the real main on a simulated machine.
 import server/scenarios { CommandResult, run_command, write_file }
 import ./earth
+import ./fixtures
 
 const header = "aircraft,flight,time,lat,lon,alt_m,east_mps,north_mps,airspeed_mps"
 const good_row = "A,1,2027-01-05T08:00:00Z,-2,30,1850,25,0,28"
@@ -158,5 +159,59 @@ test "a cell with one stray sample is printed with no direction" with scenarios 
   with_tool(() => {
     expect run_command("--routes routes.csv --csv winds -", input: log).stdout.lines()[1]
       == "East 0-2 km,1800,1900,2027-01-05T08:00:00Z,one_way,1,13,,,,,350,0.0,3.6"
+  })
+}
+
+test "a flight's first 60 s and last 90 s are left out, unless the log gives a phase"
+    with scenarios {
+  with_tool(() => {
+    for (phase, ending) in [
+      ("", "151 in 1 cell, 150 in launch or landing"),
+      ("cruise", "301 in 1 cell"),
+      ("launch", "0 in 0 cells, 301 in launch or landing"),
+      ("landing", "0 in 0 cells, 301 in launch or landing"),
+    ] {
+      rows = List.filled_by(301, second => {
+        "A,1,{fixtures.eight_oclock + 1s * second},-2,30.009,1850,25,0,28,{phase}\n"
+      })
+
+      write_file("log", "{header},phase\n{rows.join("")}")
+      expect last_line("log") == "301 samples: {ending}"
+    }
+  })
+}
+
+// Each aircraft circles 20 times in a wind of 5 m/s, which blows to the east at 3 and the north
+// at 4.
+fn circling_log(scales: [F64]) -> Text {
+  var log = "{header},phase\n"
+  for aircraft, scale in scales {
+    for flight in 0..20 {
+      for step in 0..12 {
+        air = earth.toward(30.0 * F64(step)).scale(28.0)
+        at = fixtures.eight_oclock + 1h * flight + 5s * step
+        log += "A{aircraft},{flight},{at},-2,30.009,1850,{air.x + 3.0},{air.y + 4.0},{28.0 * scale},cruise\n"
+      }
+    }
+  }
+
+  log
+}
+
+test "sensors are judged against 3%, and don't bend the wind" with scenarios {
+  with_tool(() => {
+    write_file("log", circling_log([1.022, 1.023, 1.038, 1.039, 0.9]))
+    expect run_command("--routes routes.csv --csv sensors log").stdout == """
+      aircraft,error_pct,margin_pct,flights,readings_missed,readings_due,verdict
+      A0,2.2,0.8,20,0,240,ok
+      A1,2.3,0.8,20,0,240,unsure
+      A2,3.8,0.8,20,0,240,unsure
+      A3,3.9,0.8,20,0,240,reads_high
+      A4,-9.9,0.7,20,0,240,reads_low
+
+      """
+    winds = run_command("--routes routes.csv --csv winds log").stdout.lines().map(line => "{line}")
+    expect winds.size == 21
+    expect winds[1..].all(row => row.ends_with(",turn,5,60,3.0,4.0,5.0,217,,,0.9"))
   })
 }

@@ -54,3 +54,9 @@ test "sharing leaves no waypoint without a section" (stops: [Spot; 6]) {
   network = Network(route("Any", [(9.0, 9.0)]) + route("Any", stops.map(in_km)), 2000)
   for (east, north) in stops.map(in_km) { expect name_at(network, east, north) is not none }
 }
+
+test "a section is shared if its middle is within three quarters of a length of another's" {
+  (apart, shared) = each((1.49, 1), (1.51, 0))
+  waypoints = route("A", [(0.0, 0.0), (2.0, 0.0)]) + route("B", [(0.0, apart), (2.0, apart)])
+  expect Network(waypoints, 2000).shared.size == shared
+}

@@ -89,3 +89,9 @@ test "a glitch isn't a view of the wind" {
   samples = leg(0, 90) + leg(0, 200, samples: 1) + leg(0, 90) + leg(1, 0) + leg(1, 30, samples: 2)
   expect survey(samples).views.map(view => Int(view.track)) == [90, 0]
 }
+
+test "a wild burst doesn't make a direction of another flight's two strays" {
+  (stray, burst) = each((0, [10, 160, 340]), (270, [240, 300, 250]))
+  wild = burst.flat_map(track => leg(0, track, samples: 1))
+  expect survey(leg(0, 90) + wild + leg(1, stray, samples: 2)).geometry == :one_way(90)
+}
