@@ -64,10 +64,11 @@ fn band_floor(altitude: Altitude, band: Meters) -> Int {
   whole = altitude.to_int() else panic("an altitude fits an Int")
   meters = if F64(whole) > altitude { whole - 1 } else { whole }
   prove -1000 <= meters <= 11_000
+
+  // `meters` is the altitude rounded down, which the prover can't show of `floor()`.
   prove F64(meters) <= altitude < F64(meters + 1)
   floor = meters - meters.floor_mod(band)
   prove F64(floor) <= F64(meters)
-  prove floor + band > 11_000 or F64(meters + 1) <= F64(floor + band)
   floor
 }
 
@@ -147,10 +148,6 @@ fn gather(placements: [Placement]) -> Map<CellKey, List<Size>> {
         some(indexes) => indexes.size > 0 and indexes == placed_in(placements, key, index)
         none => placed_in(placements, key, index).size == 0
       }
-    }
-
-    invariant every i in 0..index {
-      if placements[i] is :cell(key) { members.has(key) }
     }
 
     invariant every i: Int {

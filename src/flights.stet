@@ -85,8 +85,6 @@ pub fn arrange(take samples: List<Sample>, windows: Windows) -> List<Sample> {
   mark_trips(edit samples, windows)
   prove every sample in ordered {
     is_cruising(ordered, sample, windows) == is_cruising(log, sample, windows)
-  } by {
-    order_is_ignored(ordered, log, sample, windows)
   }
 
   samples
@@ -110,11 +108,11 @@ fn mark_trips(edit samples: [Sample], windows: Windows) {
   spec log = samples
   var start = 0
   for end in 1..samples.size + 1 {
-    invariant 0 <= start < end
     invariant every i in 0..start { is_marked(samples[i], log[i], log, windows) }
     invariant every i in start..samples.size { identical(samples[i], log[i]) }
-    invariant if end > samples.size { start == samples.size }
     invariant start == 0 or start == log.size or is_gap(log[start - 1], log[start])
+
+    // So the samples from `start` on are all of one trip.
     invariant every i in start + 1..min(end, log.size) { not is_gap(log[i - 1], log[i]) }
 
     if end == samples.size or is_break(samples[end - 1], samples[end]) {

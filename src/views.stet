@@ -83,8 +83,6 @@ pub proof fn two_strays_are_no_direction(samples: [Sample], left: Int) {
   } by {
     count_three(samples, at, sample => is_outside(sample, left))
   }
-
-  prove every sample in samples { not leaves_fan(samples, sample.flight, left) }
 }
 
 proof fn count_three(samples: [Sample], at: Three, test: fn(Sample) -> Bool) {
@@ -94,7 +92,6 @@ proof fn count_three(samples: [Sample], at: Three, test: fn(Sample) -> Bool) {
   }
 
   (before, after) = (samples[..at.middle], samples[at.middle + 1..])
-  prove identical(samples, before + [samples[at.middle]] + after)
   prove if test(before[at.first]) { before.count(test) >= 1 }
   prove if test(after[at.last - at.middle - 1]) { after.count(test) >= 1 }
 }
@@ -174,15 +171,9 @@ fn runs_of(samples: [Sample]) -> List<Run> {
   tracks = samples.map(sample => bearing(sample.ground))
   var runs = List<Run>()
   for last in 2..samples.size {
-    invariant every run in runs { is_run_of(run, samples) }
-
     flight = samples[last].flight
     for first in max(last - 3, 0)..last - 1 {
-      invariant every run in runs { is_run_of(run, samples) }
-
       for middle in first + 1..last {
-        invariant every run in runs { is_run_of(run, samples) }
-
         if samples[first].flight == flight and samples[middle].flight == flight {
           prove is_run(samples, Three { first, middle, last }, flight)
           runs.push(Run { flight, tracks: [tracks[first], tracks[middle], tracks[last]] })

@@ -1,11 +1,6 @@
 // Why marking each trip by its own ends gives the phases that the whole log calls for.
 part of flights
 
-proof fn order_is_ignored(a: [Sample], b: [Sample], sample: Sample, windows: Windows) {
-  require covers(a, b), covers(b, a)
-  claim is_cruising(a, sample, windows) == is_cruising(b, sample, windows)
-}
-
 spec fn is_gap(before: Sample, after: Sample) -> Bool {
   after.flight != before.flight or after.time - before.time > 10m
 }
@@ -21,20 +16,5 @@ proof fn trip_has_the_edges(log: [Sample], start: Int, end: Int, at: Int, window
   claim is_landing(log, log[at], windows.landing)
     == (log[end - 1].time - log[at].time < windows.landing)
 
-  prove every i in start..end { log[i].flight == log[start].flight } by {
-    is_one_flight(log, start, i)
-  }
-
-  prove is_first(log, log[start])
-  prove is_last(log, log[end - 1])
-  prove every i in start + 1..end { not is_first(log, log[i]) and not is_last(log, log[i - 1]) }
-}
-
-proof fn is_one_flight(log: [Sample], start: Int, at: Int) {
-  require 0 <= start <= at < log.size
-  require every i in start + 1..=at { not is_gap(log[i - 1], log[i]) }
-  decreases at
-  claim log[at].flight == log[start].flight
-
-  if at > start { is_one_flight(log, start, at - 1) }
+  prove every i in start..end { log[i].flight == log[start].flight }
 }
