@@ -94,6 +94,17 @@ pub fn count_readings(
   samples: [Sample],
   placements: [Placement],
 ) -> List<Readings> {
+  claim result.size == aircraft
+  claim every own, count in result {
+    count.missed == range_list(0, samples.size).count(
+      i => samples.get(i)?.aircraft == own and placements.get(i) == :unusable(:no_airspeed)
+    )
+      and count.due == range_list(0, samples.size).count(
+        i => samples.get(i)?.aircraft == own
+          and placements.get(i) is some(:cell(_) | :unusable(:off_route) | :unusable(:no_airspeed))
+      )
+  }
+
   var counts = List.filled(aircraft, Readings {})
   for i, sample in samples {
     edit count = counts[sample.aircraft]
@@ -110,6 +121,15 @@ pub fn count_readings(
   counts
 }
 
+// These are just the flights in which the aircraft had a view of some cell.
+spec fn are_flights_of(flights: Set<Size>, aircraft: Int, surveys: [Survey]) -> Bool {
+  every flight: Size {
+    flights.has(flight) == any survey in surveys {
+      any view in survey.views { view.aircraft == aircraft and view.flight == flight }
+    }
+  }
+}
+
 // Each aircraft's sensor, in order of name.
 pub fn assess(
   names: [Text],
@@ -121,11 +141,13 @@ pub fn assess(
   claim result.size == names.size
   claim every sensor in result { sensor.tolerance == tolerance }
 
-  // Every aircraft is listed, with its own readings and its own error.
+  // Every aircraft is listed, with its own readings and flights, and its own error if it has a
+  // flight.
   claim every i, name in names {
     any sensor in result {
       sensor.aircraft == name
         and readings.get(i) == sensor.readings
+        and are_flights_of(sensor.flights, i, surveys)
         and if sensor.flights.is_empty() {
           sensor.bias is none
         } else {
@@ -134,11 +156,7 @@ pub fn assess(
     }
   }
 
-  var flights = List.filled(names.size, Set<Size>())
-  for survey in surveys {
-    for view in survey.views { flights[view.aircraft].add(view.flight) }
-  }
-
+  flights = flights_by_aircraft(names.size, surveys)
   var found = List.filled_by(names.size, i => {
     bias = if flights[i].is_empty() { none } else { bias_of(fit, i) }
     verdict = judge(bias, readings[i], tolerance)
@@ -154,6 +172,32 @@ pub fn assess(
 
   found.sort_by(sensor => sensor.aircraft[..])
   found
+}
+
+fn flights_by_aircraft(aircraft: Size, surveys: [Survey]) -> List<Set<Size>> {
+  claim result.size == aircraft
+  claim every i, own in result { are_flights_of(own, i, surveys) }
+
+  var flights = List.filled(aircraft, Set<Size>())
+  for done, survey in surveys {
+    invariant every i, own in flights { are_flights_of(own, i, surveys[..done]) }
+
+    spec before = flights
+    for seen, view in survey.views {
+      invariant every i, own in flights {
+        every flight: Size {
+          own.has(flight)
+            == (before[i].has(flight) or any other in survey.views[..seen] {
+              other.aircraft == i and other.flight == flight
+            })
+        }
+      }
+
+      flights[view.aircraft].add(view.flight)
+    }
+  }
+
+  flights
 }
 
 // This is none if the margin is too large to write down.
