@@ -10,6 +10,8 @@
 - **How wrong may a sensor be before it needs servicing?** 3%, unless the user says otherwise.
 - **How gusty is the real air?** Margins assume gusts of 0.8 m/s, or more if the logs show more, and
   crosswinds of about 5 m/s, or more if a full wind shows more. Those are guesses.
+- **How long does a real navigation glitch last?** It's taken to last one or two samples. A longer one
+  can look like a turn.
 
 ## Rules that must always hold
 1. A cell that was flown in only one direction never gets a full wind. Nor does one that was only
@@ -19,7 +21,8 @@
 4. Every estimate says how many separate flights support it, and no flight is counted twice.
 5. A faulty sensor isn't mistaken for wind, and wind isn't mistaken for a faulty sensor.
 6. A sensor is flagged as reading high or low, or passed, only when its whole margin of error is on
-   that side of the tolerance.
+   that side of the tolerance. When it is, the sensor gets that verdict, unless it drops out, or it
+   would pass with a margin of over 5%.
 
 ## Other rules
 - A sample is usable if it's in cruise, its ground speed and horizontal airspeed are at least 5 m/s,
