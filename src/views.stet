@@ -90,10 +90,6 @@ proof fn count_three(samples: [Sample], at: Three, test: fn(Sample) -> Bool) {
   claim if test(samples[at.first]) and test(samples[at.middle]) and test(samples[at.last]) {
     samples.count(test) >= 3
   }
-
-  (before, after) = (samples[..at.middle], samples[at.middle + 1..])
-  prove if test(before[at.first]) { before.count(test) >= 1 }
-  prove if test(after[at.last - at.middle - 1]) { after.count(test) >= 1 }
 }
 
 // Some flight had a run whose samples were each from `least` to `most` degrees off `track`.
