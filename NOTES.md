@@ -1,17 +1,7 @@
 # Notes
 
 ## Open questions
-- **What do the real logs look like?** The spec gives no format, so the command reads CSV.
-- **Is the logged airspeed true or indicated?** They differ by about a tenth at Rwanda's altitudes.
-  It's taken as true unless the user says otherwise.
-- **Is height above the sea or the ground?** It's above the sea, as there's no terrain to go by.
-- **Is an hour one hour of one day, or that hour of every day?** It's one hour of one day, in UTC,
-  since flights on different days don't see the same wind.
-- **How wrong may a sensor be before it needs servicing?** 3%, unless the user says otherwise.
-- **How gusty is the real air?** Margins assume gusts of 0.8 m/s, or more if the logs show more, and
-  crosswinds of about 5 m/s, or more if a full wind shows more. Those are guesses.
-- **How long does a real navigation glitch last?** It's taken to last one or two samples. A longer one
-  can look like a turn.
+None.
 
 ## Rules that must always hold
 1. A cell that was flown in only one direction never gets a full wind. Nor does one that was only
@@ -23,8 +13,21 @@
 6. A sensor is flagged as reading high or low, or passed, only when its whole margin of error is on
    that side of the tolerance. When it is, the sensor gets that verdict, unless it drops out, or it
    would pass with a margin of over 5%.
+7. A sensor's margin holds the truth about 19 times in 20, on 800 flights as on 60.
+8. Readings that scatter evenly around the truth push neither a sensor's error nor a wind to one side.
 
 ## Other rules
+The owner has decided these:
+- Logs are CSV.
+- The logged airspeed is true, unless the user says that it's indicated.
+- Height is above the sea.
+- An hour is one hour of one day, in UTC.
+- A sensor needs servicing if it's over 3% off, unless the user says otherwise.
+- Margins assume gusts of 0.8 m/s, or more if the logs show more, and crosswinds of about 5 m/s, or
+  more if a full wind shows more.
+- A navigation glitch is taken to last one or two samples. A longer one can look like a turn.
+
+The rest:
 - A sample is usable if it's in cruise, its ground speed and horizontal airspeed are at least 5 m/s,
   and it's within 1.5 section lengths of a section's middle. It goes to the nearest middle.
 - A sample on a boundary goes to the higher band, the later hour and the section that's listed first.
