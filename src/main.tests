@@ -215,3 +215,58 @@ test "sensors are judged against 3%, and don't bend the wind" with scenarios {
     expect winds[1..].all(row => row.ends_with(",turn,5,60,3.0,4.0,5.0,217,,,0.9"))
   })
 }
+
+// A circle each hour at 28 m/s, in a wind that blows to the east. It's read as `readings` by turns.
+fn circles(flights: Int, readings: [F64], samples: Int = 24, wind: F64 = 0.0) -> Text {
+  var log = "{header},phase\n"
+  for flight in 0..flights {
+    for step in 0..samples {
+      air = earth.toward(5.0 + 360.0 * F64(step) / F64(samples)).scale(28.0)
+      at = fixtures.eight_oclock + 1h * flight + 2s * step
+      ground = "{(air.x + wind).to_fixed(2)},{air.y.to_fixed(2)}"
+      log += "A,{flight},{at},-2,30.009,1850,{ground},{readings[step % readings.size]},cruise\n"
+    }
+  }
+
+  log
+}
+
+fn first_row(options: Str, log: Str) -> Text {
+  run_command("--routes routes.csv {options} -", input: log).stdout.lines()[1]
+}
+
+test "on a long log, a sound sensor passes and a faulty one is flagged" with scenarios {
+  with_tool(() => {
+    expect first_row("--csv sensors", circles(100, [27.7, 26.9])) == "A,-2.5,0.4,100,0,2400,ok"
+    expect first_row("--csv sensors", circles(100, [29.52, 28.72]))
+      == "A,4.0,0.4,100,0,2400,reads_high"
+  })
+}
+
+test "a circle's readings that are high and low by turns show no error" with scenarios {
+  (samples, margin) = each((24, "3.1"), (36, "3.0"), (48, "3.0"))
+  with_tool(() => {
+    expect first_row("--tolerance 4 --csv sensors", circles(1, [28.4, 27.6], samples))
+      == "A,0.0,{margin},1,0,{samples},ok"
+  })
+}
+
+test "a circle's exact readings give back the sensor and the whole wind" with scenarios {
+  log = circles(1, [28.0], wind: 6.0)
+  with_tool(() => {
+    expect first_row("--tolerance 4 --csv sensors", log) == "A,0.0,3.1,1,0,24,ok"
+    expect first_row("--csv winds", log).ends_with(",turn,1,24,6.0,0.0,6.0,270,,,2.0")
+  })
+}
+
+test "neither even scatter nor a wild reading moves a tailwind" with scenarios {
+  readings: List<F64> = each([28.4, 27.6, 28.4, 27.6], [28.0, 28.0, 45.0, 28.0, 28.0, 28.0])
+  var log = "{header},phase\n"
+  for step, reading in readings {
+    log += "A,1,{fixtures.eight_oclock + 2s * step},-2,30.009,1850,0,30,{reading},cruise\n"
+  }
+
+  with_tool(() => {
+    expect first_row("--csv winds", log).ends_with(",one_way,1,{readings.size},,,,,0,2.0,3.6")
+  })
+}
