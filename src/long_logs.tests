@@ -1,0 +1,148 @@
+// Looks for errors that lean to one side, which only show once many flights have narrowed the
+// margins.
+import random
+import vectors { vec2 }
+import ./calibration { Fit }
+import ./cells
+import ./earth { Bearing, Vector }
+import ./estimates
+import ./fixtures { WindPart, at_km, cruising, eight_oclock, ground_velocity }
+import ./logs { Sample }
+import ./routes { Network }
+import ./sensors { Bias, Percent }
+import ./views
+
+type SampleCount = Int where 8 <= it <= 60
+type Degrees = Int where 0 <= it <= 540
+
+// Fits one cell, in which a sound sensor turns steadily from `first` and reads off by `offsets`.
+fn fit_turn(first: Bearing, turned: Degrees, wind: Vector, offsets: [F64]) -> Fit {
+  samples = List.filled_by(offsets.size, i => {
+    heading = F64(first) + F64(turned * i) / F64(offsets.size)
+    Sample {
+      ..cruising(),
+      ground: earth.toward(heading).scale(28.0) + wind,
+      airspeed: 28.0 + offsets[i],
+    }
+  })
+
+  calibration.fit([views.survey(samples)], 1)
+}
+
+test "any scatter and its mirror image move a sensor and a wind by opposite amounts" (
+  first: Bearing,
+  count: SampleCount,
+  east: WindPart,
+  seed: u64,
+) {
+  var rng = random.new(seed)
+  offsets = List.filled_by(count, _ => rng.float() - 0.5)
+  for turned in [0, 360, 540] {
+    [up, exact, down] = [1.0, 0.0, -1.0].map(
+      sign => fit_turn(first, turned, vec2(F64(east), 0.0), offsets.map(offset => sign * offset))
+    ) else panic("there are three")
+    expect ((up.scales[0] + down.scales[0]) / 2.0).is_near(1.0, 0.0002)
+    expect (up.winds[0].mix(down.winds[0], 0.5) - exact.winds[0]).length() < 0.01
+  }
+}
+
+test "scatter that keeps step with a circle moves neither the sensor nor the wind" (
+  first: Bearing,
+  east: WindPart,
+) {
+  wind = vec2(F64(east), 0.0)
+  patterns: List<List<F64>> = [[0.4, -0.4], [0.0, 0.4, -0.4], [0.4, -0.4, -0.4, 0.4]]
+  for pattern in patterns {
+    fitted =
+      fit_turn(first, 360, wind, List.filled_by(12 * pattern.size, i => pattern[i % pattern.size]))
+    expect fitted.scales[0].is_near(1.0, 0.001)
+    expect (fitted.winds[0] - wind).length() < 0.1
+  }
+}
+
+// The errors of the fleet's eight sensors.
+const errors: List<Percent> = [0.0, 2.0, -2.0, 4.0, -4.0, 0.0, 2.5, -2.5]
+
+// An autopilot either lets a gust push it off its track, or crabs into it.
+type Holding = heading | track
+
+// Ten flights an hour, at 28 m/s in a wind of 6 m/s. Each flies `leg_seconds` to the north, turns
+// by `turn` degrees at 7 a second, and flies straight again. Gusts last about 30 seconds.
+data Fleet {
+  flights: Int,
+  logged_every: Int,
+  gusts: F64,
+  holding: Holding,
+  turn: F64 = 540.0,
+  leg_seconds: F64 = 90.0,
+}
+
+fn Fleet.fly(self, edit rng: random.Rng, flight: Size, wind: Vector) -> List<Sample> {
+  aircraft = flight % errors.size
+  kept = (-F64(@logged_every) / 30.0).exp()
+  turn_start = @leg_seconds + F64(@logged_every) * rng.float()
+  var gust = vec2(rng.normal(), rng.normal()).scale(@gusts), km = Vector.zero()
+  var samples = List<Sample>(), second = 0
+  while F64(second) < turn_start + @turn / 7.0 + @leg_seconds {
+    gust =
+      gust.scale(kept) + vec2(rng.normal(), rng.normal()).scale(@gusts * (1.0 - kept * kept).sqrt())
+    track = (7.0 * (F64(second) - turn_start)).clamp(0.0, @turn)
+    ground = match @holding {
+      :heading => ground_velocity(track, wind) + gust
+      :track => ground_velocity(track, wind + gust)
+    }
+
+    samples.push(Sample {
+      ..cruising(),
+      aircraft,
+      flight,
+      time: eight_oclock + 6m * flight + 1s * second,
+      point: at_km(km.x, km.y),
+      ground,
+      airspeed: 0.28 * (100.0 + F64(errors[aircraft])) + 0.4 * rng.normal(),
+    })
+
+    km += ground.scale(F64(@logged_every) / 1000.0)
+    second += @logged_every
+  }
+
+  samples
+}
+
+// Over four runs in different winds, 30 of the 32 margins hold, and none is over `widest`.
+fn Fleet.expect_margins_hold(self, widest: Percent) {
+  network = Network(fixtures.route("North", [(0.0, 0.0), (0.0, 10.0)]), 2000)
+  var rng = random.new(1), held = 0
+  for direction in [45.0, 110.0, 225.0, 340.0] {
+    var samples = List<Sample>()
+    for flight in 0..@flights {
+      samples += @fly(edit rng, flight, earth.toward(direction).scale(6.0))
+    }
+
+    sorting = cells.sort_samples(samples, network, 100)
+    surveys = estimates.cells_of(samples, sorting).map(cell => cell.survey)
+    readings = sensors.count_readings(errors.size, samples, sorting.placements)
+    names = List.filled_by(errors.size, i => "RW-{i}")
+    for i, sensor in sensors.assess(
+      names,
+      readings,
+      surveys,
+      calibration.fit(surveys, errors.size),
+      3.0,
+    ) {
+      Bias { error, margin } = sensor.bias else panic("it was measured")
+      if (error - errors[i]).abs() <= margin { held += 1 }
+      expect margin <= widest
+    }
+  }
+
+  expect held >= 30
+}
+
+test "a sensor's margin holds on 800 flights as on 60, however often they're logged" {
+  set_time_limit(120s)
+  (flights, gusts, widest): (Int, F64, Percent) =
+    each((60, 0.8, 1.6), (60, 1.8, 3.2), (800, 0.8, 0.5), (800, 1.8, 1.1))
+  fleet = Fleet { flights, logged_every: each(1, 2, 4, 10), gusts, holding: each(Holding.all) }
+  fleet.expect_margins_hold(widest)
+}
