@@ -41,6 +41,10 @@ The rest:
   supporting flight to a headwind or a tailwind.
 - A sample whose ground velocity jumps away from its neighbors' stays in its cell, and is counted
   there, but isn't fitted. If no three of a flight's samples in a cell change smoothly, all are fitted.
+- A flight's samples in a cell are averaged within each 30° of the compass. Those whose reading is over
+  2 m/s from the median there, or whose ground speed is over 5 m/s from it, are counted but not
+  averaged. Of just two readings, one is left out if it's over 2 m/s further than the other from the
+  flight's usual reading in the cell, or from its ground speed if it has no others there.
 - A wind whose margin is over 6 m/s is unresolved.
 - If two winds fit equally well and just one is over two thirds of the airspeed, the other is chosen.
 - A one-way tailwind is what the aircraft gained over the ground, so it includes the speed that was

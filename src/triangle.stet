@@ -6,6 +6,7 @@
 import vectors { vec2 }
 import ./earth { Vector }
 import ./matrix { Symmetric2 }
+import ./speeds { Speeds }
 import ./views { Survey, View }
 
 // These three are standard deviations, in meters per second.
@@ -42,7 +43,7 @@ pub fn Equation.cost(self) -> F64 {
 }
 
 // `scales` has each aircraft's reading for a true airspeed of 1.
-fn true_airspeed(view: View, scales: [F64]) -> F64 { view.airspeed / scales[view.aircraft] }
+fn true_airspeed(view: View, scales: [F64]) -> F64 { view.speeds.airspeed / scales[view.aircraft] }
 
 pub fn mean_airspeed(survey: Survey, scales: [F64]) -> F64 {
   survey.views.sum(view => true_airspeed(view, scales)) / F64(survey.views.size)
@@ -54,16 +55,17 @@ pub fn equations(survey: Survey, scales: [F64], wind: Vector) -> List<Equation> 
     variance = gust * gust + sample_noise * sample_noise / F64(view.samples)
     match survey.geometry {
       :crossed => {
-        air = view.ground - wind
-        Equation { misfit: air.length() - airspeed, slope: air.normalize_or_zero(), variance }
+        slope = (view.speeds.ground - wind).normalize_or_zero()
+        Equation { misfit: view.speeds.through(wind) - airspeed, slope, variance }
       }
       :one_way(line) | :both_ways(line) => {
         is_out = earth.angle_between(view.track, line) < 90
         slope: Vector = if is_out { vec2(1.0, 0.0) } else { vec2(0.0, 1.0) }
 
         // A track that's off the line picks up some of the crosswind, which is unknown.
-        leak = usual_crosswind * F64(view.track - line).to_radians().sin()
-        misfit = view.ground.length() - airspeed - slope.dot(wind)
+        leak =
+          usual_crosswind * view.speeds.ground.normalize_or_zero().cross(earth.toward(F64(line)))
+        misfit = view.speeds.through(vec2(0.0, 0.0)) - airspeed - slope.dot(wind)
         Equation { misfit, slope, variance: variance + leak * leak }
       }
     }
@@ -78,7 +80,7 @@ pub fn steady_equations(survey: Survey, scales: [F64], wind: Vector) -> List<Equ
   if survey.geometry != :crossed { return steady }
   airspeed = mean_airspeed(survey, scales)
   for i, view in survey.views {
-    along = view.ground.normalize_or_zero()
+    along = view.speeds.ground.normalize_or_zero()
     crab = along.cross(wind) / airspeed
 
     // In a crosswind above the airspeed, no heading holds the track.
@@ -94,9 +96,10 @@ pub fn steady_equations(survey: Survey, scales: [F64], wind: Vector) -> List<Equ
 // The survey that the same tracks and airspeeds would have given in a steady wind.
 pub fn flown_in(survey: Survey, scales: [F64], wind: Vector) -> Survey {
   views = survey.views.map(view => {
-    along = view.ground.normalize_or_zero()
+    along = view.speeds.ground.normalize_or_zero()
     forward = max(true_airspeed(view, scales).powi(2) - along.cross(wind).powi(2), 0.0).sqrt()
-    View { ..view, ground: along.scale(forward + along.dot(wind)) }
+    ground = along.scale(forward + along.dot(wind))
+    View { ..view, speeds: Speeds { ground, airspeed: view.speeds.airspeed } }
   })
 
   Survey { views, geometry: survey.geometry, has_turn: survey.has_turn }

@@ -3,6 +3,7 @@ import vectors { vec2 }
 import ./earth { Bearing, Vector, bearing }
 import ./glitches { without_glitches }
 import ./logs { Sample }
+import ./speeds { Speeds, airspeed_of }
 
 // Tracks that all fit in a fan of this many degrees, or in the fan opposite, are along one line.
 const fan_degrees = 45
@@ -18,9 +19,9 @@ pub data View {
   aircraft: Size,
   flight: Size,
   samples: Size,
+  // The track of a typical sample, which decides how the cell was seen. The fit goes by `speeds`.
   track: Bearing,
-  ground: Vector,
-  airspeed: F64,
+  speeds: Speeds,
 }
 
 pub type Geometry =
@@ -185,30 +186,30 @@ fn views_of(samples: [Sample]) -> List<View> {
   claim every view in result { comes_from(view, samples) }
 
   groups = samples.group_by(sample => (sample.flight, sector(bearing(sample.ground))))
-  groups.values().map(group => median_view(group))
+  var usual = Map<Size, F64>()
+  for flight, own in samples.group_by(sample => sample.flight) {
+    usual[flight] = speeds.usual_reading(own)
+  }
+
+  groups.values().map(group => view_of(group, usual[group[0].flight]))
 }
 
 // Sectors are centered on north, east and so on, so that a wobble doesn't split those tracks.
 fn sector(track: Bearing) -> Int { (track + sector_degrees / 2) % 360 / sector_degrees }
 
-// Uses the sample with the median tailwind. A mean would be moved by one wild reading, and in a
-// turn it would shorten the ground velocity, which looks like a sensor that reads high.
-fn median_view(samples: [Sample]) -> View {
+fn view_of(samples: [Sample], usual_reading: F64) -> View {
   claim comes_from(result, samples)
 
   ordered = samples.sorted_by(sample => sample.ground.length() - airspeed_of(sample))
-  median = ordered[ordered.size / 2]
+  typical = ordered[ordered.size / 2]
   View {
-    aircraft: median.aircraft,
-    flight: median.flight,
+    aircraft: typical.aircraft,
+    flight: typical.flight,
     samples: samples.size,
-    track: bearing(median.ground),
-    ground: median.ground,
-    airspeed: airspeed_of(median),
+    track: bearing(typical.ground),
+    speeds: speeds.average(samples, usual_reading),
   }
 }
-
-fn airspeed_of(sample: Sample) -> F64 { sample.airspeed else panic("a cell's samples are usable") }
 
 // The runs show that no one fan was flown, and the views that the fit will have that to go on.
 fn is_crossed(views: [View], runs: [Run]) -> Bool {
@@ -278,7 +279,7 @@ fn one_way(take views: List<View>) -> Survey {
 fn total_direction(views: [View]) -> Vector {
   var total: Vector = vec2(0.0, 0.0)
   for view in views {
-    total += earth.toward(F64(view.track)).scale(F64(view.samples))
+    total += view.speeds.ground.normalize_or_zero().scale(F64(view.samples))
   }
 
   total

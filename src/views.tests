@@ -40,7 +40,18 @@ test "a turn is one flight in two directions" {
 test "one wild reading doesn't move a view" {
   var samples = leg(0, 90)
   samples[each(0..10)].airspeed = each(6.0, 99.0)
-  expect survey(samples).views.map(view => view.airspeed) == [28.0]
+  expect survey(samples).views.map(view => view.speeds.airspeed) == [28.0]
+}
+
+test "one wild reading doesn't move a circle that has two samples in each view" {
+  var samples = List<Sample>()
+  for track in 5..360 by 15 { samples += leg(0, track, samples: 1) }
+  samples[each(0..24)].airspeed = each(6.0, 25.0, 31.0, 99.0)
+  expect survey(samples).views.map(view => view.speeds.airspeed) == List.filled(12, 28.0)
+}
+
+test "a line is named by the mean of its tracks, as its tailwind is their mean" {
+  expect survey(leg(0, 80) + leg(0, 100)).geometry == :one_way(90)
 }
 
 // Three samples of one flight, of which the middle one has the median tailwind.
