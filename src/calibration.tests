@@ -111,3 +111,21 @@ test "a sensor whose readings scatter is less certain than gusts alone would lea
     circle.flat_map(track => flown([track], wind, scale: if track % 60 == 0 { 0.95 } else { 1.05 }))
   expect fit_cells(List.filled(10, erratic), 1).deviation(0) > 1.5 * steady.deviation(0)
 }
+
+test "gusts that push crossing flights off their tracks don't measure a sensor" {
+  var rng = random.new(1)
+  cells = List.filled_by(80, hour => {
+    var cell = List<Sample>()
+    for pass in 0..10 {
+      gust = vec2(rng.normal(), rng.normal()).scale(1.8)
+      steady = flown([pass % 2 * 90], vec2(-4.0, -4.0), flight: 10 * hour + pass)
+      cell += steady.map(sample => Sample { ..sample, ground: sample.ground + gust })
+    }
+
+    cell
+  })
+
+  fitted = fit_cells(cells, 1)
+  expect fitted.scales[0].is_near(1.0, 2.0 * fitted.deviation(0))
+  expect fitted.deviation(0) > 0.05
+}
