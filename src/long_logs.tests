@@ -66,7 +66,7 @@ const errors: List<Percent> = [0.0, 2.0, -2.0, 4.0, -4.0, 0.0, 2.5, -2.5]
 // An autopilot either lets a gust push it off its track, or crabs into it.
 type Holding = heading | track
 
-// Ten flights an hour, at 28 m/s in a wind of 6 m/s. Each flies `leg_seconds` to the north, turns
+// Ten flights an hour, at 28 m/s in a wind of 6 m/s. Each flies straight for `leg_seconds`, turns
 // by `turn` degrees at 7 a second, and flies straight again. Gusts last about 30 seconds.
 data Fleet {
   flights: Int,
@@ -75,18 +75,21 @@ data Fleet {
   holding: Holding,
   turn: F64 = 540.0,
   leg_seconds: F64 = 90.0,
+  // Each flight sets out on one of these tracks.
+  tracks: List<F64> = [0.0],
 }
 
 fn Fleet.fly(self, edit rng: random.Rng, flight: Size, wind: Vector) -> List<Sample> {
   aircraft = flight % errors.size
   kept = (-F64(@logged_every) / 30.0).exp()
   turn_start = @leg_seconds + F64(@logged_every) * rng.float()
+  first_track = @tracks[rng.below(@tracks.size)]
   var gust = vec2(rng.normal(), rng.normal()).scale(@gusts), km = Vector.zero()
   var samples = List<Sample>(), second = 0
   while F64(second) < turn_start + @turn / 7.0 + @leg_seconds {
     gust =
       gust.scale(kept) + vec2(rng.normal(), rng.normal()).scale(@gusts * (1.0 - kept * kept).sqrt())
-    track = (7.0 * (F64(second) - turn_start)).clamp(0.0, @turn)
+    track = first_track + (7.0 * (F64(second) - turn_start)).clamp(0.0, @turn)
     ground = match @holding {
       :heading => ground_velocity(track, wind) + gust
       :track => ground_velocity(track, wind + gust)
@@ -145,4 +148,20 @@ test "a sensor's margin holds on 800 flights as on 60, however often they're log
     each((60, 0.8, 1.6), (60, 1.8, 3.2), (800, 0.8, 0.5), (800, 1.8, 1.1))
   fleet = Fleet { flights, logged_every: each(1, 2, 4, 10), gusts, holding: each(Holding.all) }
   fleet.expect_margins_hold(widest)
+}
+
+test "a sensor's margin holds on a long log of flights that cross and never turn" {
+  set_time_limit(120s)
+  fleet = Fleet {
+    flights: 4000,
+    logged_every: 4,
+    gusts: each(0.8, 1.8),
+    holding: each(Holding.all),
+    turn: 0.0,
+    leg_seconds: 20.0,
+    tracks: each([0.0, 90.0], [15.0, 75.0], [0.0, 120.0], [0.0, 120.0, 240.0]),
+  }
+
+  // It takes a third direction to measure a sensor.
+  fleet.expect_margins_hold(if fleet.tracks.size == 2 { 15.0 } else { 1.1 })
 }
