@@ -53,6 +53,8 @@ The rest:
   cell's line, the margin of its headwind or tailwind takes in the error that such a wind would cause.
 - The air is taken to move horizontally.
 - A sensor has one scale for the whole run, so logs from before and after a repair need separate runs.
+- It takes three directions in a cell to tell a sensor's error from the wind. Tracks within 20° of each
+  other count as one direction, since gusts can push them that far apart.
 - Where the logs don't measure sensors, they're assumed right to within a standard deviation of 5%,
   which widens the winds' margins.
 - A sensor drops out if it gives no usable airspeed in at least 10, and over a tenth, of the samples

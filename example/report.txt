@@ -1,7 +1,7 @@
 Section             Height (m)  Hour (UTC)        Wind (m/s)                     Seen       Flights  Samples
 Ruhango 0-2 km      1900-2000   2027-01-05 08:00  1.2 ±2.5 tailwind flying 219°  one way          4       12
 Ruhango 2-4 km      1900-2000   2027-01-05 08:00  5.8 ±1.0 from 110°             turn             4      213
-Ruhango 4-6 km      1900-2000   2027-01-05 08:00  5.9 ±1.7 from 107°             turn             2       61
+Ruhango 4-6 km      1900-2000   2027-01-05 08:00  5.8 ±1.7 from 107°             turn             2       61
 Ruhango 6-8 km      1900-2000   2027-01-05 08:00  3.7 ±0.9 headwind flying 161°  both ways        2       54
 Ruhango 8-9.352 km  1900-2000   2027-01-05 08:00  5.6 ±1.4 from 112°             turn             2       73
 Kamonyi 0-2 km      1900-2000   2027-01-05 08:00  4.0 ±2.0 headwind flying 059°  one way          2       11

@@ -24,6 +24,9 @@ const strongest_wind = 2.0 / 3.0
 // A wind is ruled out if its cost is this much higher than another's, which is 3 deviations.
 const decisive_cost = 9.0
 
+// Tracks that are less than this far apart may differ only by gusts.
+const wobble_degrees = 20.0
+
 const most_steps = 100
 
 // What a view says about the unknowns. Moving them by d lowers the misfit by `slope.dot(d)`.
@@ -79,8 +82,7 @@ pub fn steady_equations(survey: Survey, scales: [F64], wind: Vector) -> List<Equ
   var steady = equations(survey, scales, wind)
   if survey.geometry != :crossed { return steady }
   airspeed = mean_airspeed(survey, scales)
-  for i, view in survey.views {
-    along = view.speeds.ground.normalize_or_zero()
+  for i, along in steady_tracks(survey.views) {
     crab = along.cross(wind) / airspeed
 
     // In a crosswind above the airspeed, no heading holds the track.
@@ -91,6 +93,22 @@ pub fn steady_equations(survey: Survey, scales: [F64], wind: Vector) -> List<Equ
   }
 
   steady
+}
+
+// Each view's direction, averaged with those that are nearly the same. Gusts also push an aircraft
+// off its track, and over many cells that wobble would pass for a turn, and measure the sensor.
+fn steady_tracks(views: [View]) -> List<Vector> {
+  least_cosine = wobble_degrees.to_radians().cos()
+  var totals = List<Vector>(), groups = List<Size>()
+  for view in views {
+    along = view.speeds.ground.normalize_or_zero()
+    group =
+      totals.find_where(total => total.dot(along) > least_cosine * total.length()) else totals.size
+    if group == totals.size { totals.push(along) } else { totals[group] += along }
+    groups.push(group)
+  }
+
+  groups.map(group => totals[group].normalize_or_zero())
 }
 
 // The survey that the same tracks and airspeeds would have given in a steady wind.
