@@ -165,3 +165,18 @@ test "a sensor's margin holds on a long log of flights that cross and never turn
   // It takes a third direction to measure a sensor.
   fleet.expect_margins_hold(if fleet.tracks.size == 2 { 15.0 } else { 1.1 })
 }
+
+test "a sensor's margin holds the error that's left when chance has averaged away" {
+  set_time_limit(120s)
+  (turn, widest): (F64, Percent) = each((540.0, 0.9), (360.0, 0.9), (180.0, 2.0), (90.0, 6.0))
+  fleet = Fleet {
+    flights: 5000,
+    logged_every: if turn >= 360.0 { 10 } else { 4 },
+    gusts: 1.8,
+    holding: each(Holding.all),
+    turn,
+    leg_seconds: 20.0,
+  }
+
+  fleet.expect_margins_hold(widest)
+}
