@@ -55,6 +55,8 @@ The rest:
 - A sensor has one scale for the whole run, so logs from before and after a repair need separate runs.
 - It takes three directions in a cell to tell a sensor's error from the wind. Tracks within 20° of each
   other count as one direction, since gusts can push them that far apart.
+- A sensor's margin includes an error from gusts that no number of flights removes, so it stops
+  narrowing. That carries into the winds' margins. It's zero for logs that fit exactly.
 - Where the logs don't measure sensors, they're assumed right to within a standard deviation of 5%,
   which widens the winds' margins.
 - A sensor drops out if it gives no usable airspeed in at least 10, and over a tenth, of the samples

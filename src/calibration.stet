@@ -35,7 +35,24 @@ pub data Fit {
 }
 
 // The next step solves `information * step = pull`.
-type System { information: Matrix, pull: List<F64> }
+type System { information: Matrix, pull: List<F64>, leverage: Leverage = Leverage {} }
+
+// How many times over a steady error in the views can show in the fleet's scales. It's about 1 for
+// circles, and more for a bend, where the scale hangs on the slight curve of a short arc.
+data Leverage { pull: F64 = 0.0, information: F64 = 1.0 / (fleet_spread * fleet_spread) }
+
+// `seen` is what a cell would say of the fleet's scale if its wind were known, and `explained` is
+// the part that a different wind would also explain. Only rounding can make that the greater.
+fn Leverage.add_cell(edit self, seen: F64, explained: F64) {
+  left = max(seen - explained, 0.0)
+  @pull += (seen * left).sqrt()
+  @information += left
+}
+
+// This is the worst case, in which every view is off in just the way that moves the scales most.
+// Lone flights need all of it, since their gusts pass for the cell's wind and hardly show as
+// misfits.
+fn Leverage.factor(self) -> F64 { @pull / @information }
 
 pub fn fit(surveys: [Survey], aircraft: Size) -> Fit {
   shares = evidence_shares(surveys)
@@ -49,7 +66,12 @@ pub fn fit(surveys: [Survey], aircraft: Size) -> Fit {
     factored = system.information.cholesky()
     steps = factored.solve(system.pull)
     if round == most_rounds or steps.all(step => step.abs() < settled_step) {
-      covariance = widened(factored.inverse(), scatters(surveys, scales, winds), steps)
+      covariance = widened(
+        factored.inverse(),
+        scatters(surveys, scales, winds),
+        system.leverage.factor(),
+        steps,
+      )
       return Fit { scales, covariance, winds, roughness: roughness(surveys, scales, winds) }
     }
 
@@ -59,27 +81,44 @@ pub fn fit(surveys: [Survey], aircraft: Size) -> Fit {
   }
 }
 
-// The scales' covariance, widened for each aircraft whose views fit badly or whose scale hadn't
-// settled. `steps` are those that the fit would have taken next.
-fn widened(covariance: Matrix, scatters: [F64], steps: [F64]) -> Matrix {
-  Matrix.filled_by(
-    scatters.size,
-    (i, j) => covariance.rows[i][j] * scatters[i] * scatters[j] + steps[i] * steps[j],
-  )
+// How badly an aircraft's views fit.
+data Scatter {
+  // How many times larger its misfits are than the usual gusts explain. It's at least 1.
+  factor: F64,
+  // The standard deviation of the error in its scale that no number of flights averages away.
+  lasting: F64,
 }
 
-// For each aircraft, how many times larger its misfits are than gusts explain. It's at least 1.
-fn scatters(surveys: [Survey], scales: [F64], winds: [Vector]) -> List<F64> {
+// The scales' covariance, widened for each aircraft whose views fit badly or whose scale hadn't
+// settled. `steps` are those that the fit would have taken next.
+fn widened(covariance: Matrix, scatters: [Scatter], leverage: F64, steps: [F64]) -> Matrix {
+  Matrix.filled_by(scatters.size, (i, j) => {
+    covariance.rows[i][j] * scatters[i].factor * scatters[j].factor
+      + scatters[i].lasting * scatters[j].lasting * leverage.powi(2)
+      + steps[i] * steps[j]
+  })
+}
+
+// A gust from either side speeds up an aircraft that holds its heading, and slows one that crabs to
+// hold its track. It also decides which sector a sample is in, and whether it passes for a glitch.
+// Those errors go as (gust / airspeed)², and with no heading the logs can't show their sign.
+fn scatters(surveys: [Survey], scales: [F64], winds: [Vector]) -> List<Scatter> {
   var costs = List.filled(scales.size, 0.0), expected = List.filled(scales.size, 0.0)
+  var squared_gusts = List.filled(scales.size, 0.0)
   for cell, survey in surveys {
+    airspeed = triangle.mean_airspeed(survey, scales)
     for i, equation in triangle.equations(survey, scales, winds[cell]) {
       aircraft = survey.views[i].aircraft
       costs[aircraft] += equation.cost()
+      squared_gusts[aircraft] += equation.cost() * equation.variance / airspeed.powi(2)
       expected[aircraft] += F64(spare_views(survey)) / F64(survey.views.size)
     }
   }
 
-  List.filled_by(scales.size, i => max(costs[i] / max(expected[i], 1.0), 1.0).sqrt())
+  List.filled_by(scales.size, i => {
+    spare = max(expected[i], 1.0)
+    Scatter { factor: max(costs[i] / spare, 1.0).sqrt(), lasting: squared_gusts[i] / spare }
+  })
 }
 
 // Cells with a long turn are left out, as most of their views are only seconds apart.
@@ -142,8 +181,10 @@ fn System.add_cell(edit self, survey: Survey, scales: [F64], wind: Vector, share
 
   // With each view's own airspeed here, its noise would look like evidence about the scale.
   airspeed = triangle.mean_airspeed(survey, scales)
+  var seen = 0.0, explained = 0.0
   for i, view in survey.views {
     weight = share * equations[i].weight()
+    seen += weight * airspeed * airspeed
     @information.rows[view.aircraft][view.aircraft] += weight * airspeed * airspeed
     @pull[view.aircraft] -= weight * airspeed * equations[i].misfit
   }
@@ -154,8 +195,13 @@ fn System.add_cell(edit self, survey: Survey, scales: [F64], wind: Vector, share
   for row, link in links {
     shift = inverse.times(link).scale(share)
     @pull[row] += shift.dot(wind_pull)
-    for column, other in links { @information.rows[row][column] -= shift.dot(other) }
+    for column, other in links {
+      explained += shift.dot(other)
+      @information.rows[row][column] -= shift.dot(other)
+    }
   }
+
+  @leverage.add_cell(seen, explained)
 }
 
 // The terms of the normal equations that tie each aircraft's scale to the cell's wind.
