@@ -112,18 +112,23 @@ fn Fleet.fly(self, edit rng: random.Rng, flight: Size, wind: Vector) -> List<Sam
   samples
 }
 
+fn Fleet.fly_all(self, edit rng: random.Rng, wind: Vector) -> (List<Sample>, cells.Sorting) {
+  network = Network(fixtures.route("North", [(0.0, 0.0), (0.0, 10.0)]), 2000)
+  var samples = List<Sample>()
+  for flight in 0..@flights { samples += @fly(edit rng, flight, wind) }
+  sorting = cells.sort_samples(samples, network, 100)
+  (samples, sorting)
+}
+
+fn wind_of(run: Int) -> Vector {
+  earth.toward([45.0, 110.0, 225.0, 340.0][run % 4]).scale(6.0)
+}
+
 // Over runs in different winds, at least 30 in 32 margins hold, and none is over `widest`.
 fn Fleet.expect_margins_hold(self, widest: Percent, runs: Int = 4) {
-  network = Network(fixtures.route("North", [(0.0, 0.0), (0.0, 10.0)]), 2000)
   var rng = random.new(1), held = 0
   for run in 0..runs {
-    direction = [45.0, 110.0, 225.0, 340.0][run % 4]
-    var samples = List<Sample>()
-    for flight in 0..@flights {
-      samples += @fly(edit rng, flight, earth.toward(direction).scale(6.0))
-    }
-
-    sorting = cells.sort_samples(samples, network, 100)
+    (samples, sorting) = @fly_all(edit rng, wind_of(run))
     surveys = estimates.cells_of(samples, sorting).map(cell => cell.survey)
     readings = sensors.count_readings(errors.size, samples, sorting.placements)
     names = List.filled_by(errors.size, i => "RW-{i}")
@@ -185,4 +190,27 @@ test "a sensor's margin holds the error that's left when chance has averaged awa
   }
 
   fleet.expect_margins_hold(widest)
+}
+
+test "a full wind's margin holds 19 times in 20 in such fleets too" {
+  set_time_limit(120s)
+  fleet = Fleet {
+    flights: 400,
+    logged_every: each(1, 4, 10),
+    gusts: each(0.8, 1.8),
+    holding: each(Holding.all),
+  }
+
+  var rng = random.new(1), held = List<Bool>()
+  for run in 0..8 {
+    (samples, sorting) = fleet.fly_all(edit rng, wind_of(run))
+    observed = estimates.cells_of(samples, sorting)
+    fit = calibration.fit(observed.map(cell => cell.survey), errors.size)
+    for estimate in estimates.estimate_all(observed, fit) {
+      :full(velocity, margin) = estimate.wind else continue
+      held.push((velocity - wind_of(run)).length() <= margin)
+    }
+  }
+
+  expect held.size >= 320 and 20 * held.count(is_held => is_held) >= 19 * held.size
 }
