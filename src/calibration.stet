@@ -24,6 +24,9 @@ const step_limit_decay = 0.9
 const most_rounds = 80
 const settled_step = 1e-5
 
+// The median of a normally distributed error's square, as a share of its variance.
+const median_square = 0.455
+
 pub data Fit {
   scales: List<F64>,
   // The covariance of the scales' logarithms.
@@ -32,6 +35,8 @@ pub data Fit {
   winds: List<Vector>,
   // How many times the usual variance the wind showed from one pass to the next. It's at least 1.
   roughness: F64,
+  // The variance that long turns showed beyond the usual. A straight pass averages some of it out.
+  excess_gusts: F64,
 }
 
 // The next step solves `information * step = pull`.
@@ -72,7 +77,13 @@ pub fn fit(surveys: [Survey], aircraft: Size) -> Fit {
         system.leverage.factor(),
         steps,
       )
-      return Fit { scales, covariance, winds, roughness: roughness(surveys, scales, winds) }
+      return Fit {
+        scales,
+        covariance,
+        winds,
+        roughness: roughness(surveys, scales, winds),
+        excess_gusts: excess_gusts(surveys, scales, winds),
+      }
     }
 
     limit = first_step_limit * step_limit_decay.powi(round)
@@ -131,6 +142,22 @@ fn roughness(surveys: [Survey], scales: [F64], winds: [Vector]) -> F64 {
   }
 
   max(cost / F64(max(expected, 1)), 1.0)
+}
+
+// This goes by the median misfit, so that a wild reading in one cell doesn't widen the others.
+fn excess_gusts(surveys: [Survey], scales: [F64], winds: [Vector]) -> F64 {
+  var excesses = List<F64>()
+  for i, survey in surveys {
+    if not survey.has_half_circle() { continue }
+    spare_share = F64(spare_views(survey)) / F64(survey.views.size)
+    for equation in triangle.equations(survey, scales, winds[i]) {
+      excesses.push(equation.misfit.powi(2) / (spare_share * median_square) - equation.variance)
+    }
+  }
+
+  if excesses.is_empty() { return 0.0 }
+  excesses.sort_by(excess => excess)
+  max(excesses[excesses.size / 2], 0.0)
 }
 
 // How much of each cell's evidence about the scales counts. A turn measures a sensor within

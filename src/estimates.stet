@@ -162,7 +162,11 @@ fn full_wind(survey: Survey, fit: Fit, velocity: Vector) -> Wind {
   // However long one flight circles, it only sees a few minutes of the hour.
   least_variance = fit.roughness * triangle.gust.powi(2) / F64(survey.flights().size)
   variance = max(fit.wind_covariance(survey, velocity).largest_eigenvalue(), least_variance)
-  margin = useful_margin(variance, vector_deviations) else return :unresolved
+
+  // A flight's views of a turn share one gust, and so agree better than they should. The usual
+  // margin has room for that with the usual gusts, and what's beyond those is added.
+  excess = fit.excess_gusts / F64(survey.flights().size)
+  margin = useful_margin(variance + excess, vector_deviations) else return :unresolved
   if triangle.has_rival(survey, fit.scales, velocity) {
     :unresolved
   } else {
