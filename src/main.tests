@@ -270,3 +270,11 @@ test "neither even scatter nor a wild reading moves a tailwind" with scenarios {
     expect first_row("--csv winds", log).ends_with(",one_way,1,{readings.size},,,,,0,2.0,3.6")
   })
 }
+
+test "two stray samples don't take a cell from six flights" with scenarios {
+  var log = "{header},phase\n" + cruise("A", 0, [(0, 16.0), (0, 16.0)])
+  for name in 1..=6 { log += cruise("A", name, [(90, 25.0)]) }
+  with_tool(() => {
+    expect first_row("--csv winds", log).contains(",one_way,6,8,,,,,90,3.0,")
+  })
+}
