@@ -255,10 +255,21 @@ fn survey_line(views: [View], runs: [Run]) -> Survey {
     any view in views { view.flight == kept.flight }
   }
 
+  // If any view's direction was really flown, then all the views in such a direction are kept.
+  claim if views.any(view => has_run_along(runs, view.track)) {
+    any flown in views {
+      has_run_along(runs, flown.track) and every view in views {
+        if is_same_way(view.track, flown.track) {
+          any kept in result.views { identical(kept, view) }
+        }
+      }
+    }
+  }
+
   longest = views.max_by(view => view.samples) else panic("a cell has a sample")
   out = views.filter(view => is_same_way(view.track, longest.track))
   back = views.filter(view => is_way_back(view.track, longest.track))
-  is_flown_out = runs.any(run => run.tracks.all(track => is_same_way(track, longest.track)))
+  is_flown_out = has_run_along(runs, longest.track)
   is_flown_back = runs.any(run => run.tracks.all(track => is_way_back(track, longest.track)))
   if not is_flown_back or back.sum(view => view.samples) <= stray_samples { return one_way(out) }
   if not is_flown_out { return one_way(back) }
@@ -266,6 +277,10 @@ fn survey_line(views: [View], runs: [Run]) -> Survey {
   // Either end would name the line. Taking the eastern one lets the hours be compared.
   line = bearing(total_direction(out) - total_direction(back)) % 180
   Survey { geometry: :both_ways(line), views: out + back }
+}
+
+fn has_run_along(runs: [Run], way: Bearing) -> Bool {
+  runs.any(run => run.tracks.all(track => is_same_way(track, way)))
 }
 
 fn is_same_way(a: Bearing, b: Bearing) -> Bool { earth.angle_between(a, b) < fan_degrees }

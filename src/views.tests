@@ -106,3 +106,21 @@ test "a wild burst doesn't make a direction of another flight's two strays" {
   wild = burst.flat_map(track => leg(0, track, samples: 1))
   expect survey(leg(0, 90) + wild + leg(1, stray, samples: 2)).geometry == :one_way(90)
 }
+
+type Off = Int where 50 <= it <= 310
+type Few = Int where 1 <= it <= 3
+
+test "the flights along a line all count, however few samples each has beside two strays" (
+  line: Bearing,
+  off: Off,
+  passes: [Few; 3],
+) {
+  var samples = leg(0, line + off, samples: 2)
+  for i, count in passes {
+    for step in 0..count { samples += leg(1 + i, line + step, samples: 1) }
+  }
+
+  found = survey(samples)
+  expect found.geometry is :one_way(track) and earth.angle_between(track, line) <= 2
+  expect found.flights().keys().sorted() == [1, 2, 3]
+}
