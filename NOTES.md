@@ -38,7 +38,8 @@ The rest:
 - Where a log gives no phase, a pause of over 10 minutes has a landing before it and a launch after.
 - Samples in another direction are taken for glitches, however many a cell has, unless one flight has
   three among four in a row there. They don't make a turn, a crossing or a way back, and they add no
-  supporting flight to a headwind or a tailwind.
+  supporting flight to a headwind or a tailwind. If no direction has such a three, the cell goes by
+  the one with the most samples.
 - A sample whose ground velocity jumps away from its neighbors' stays in its cell, and is counted
   there, but isn't fitted. If no three of a flight's samples in a cell change smoothly, all are fitted.
 - A flight's samples in a cell are averaged within each 30° of the compass. Those whose reading is over

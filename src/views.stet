@@ -266,17 +266,33 @@ fn survey_line(views: [View], runs: [Run]) -> Survey {
     }
   }
 
-  longest = views.max_by(view => view.samples) else panic("a cell has a sample")
-  out = views.filter(view => is_same_way(view.track, longest.track))
-  back = views.filter(view => is_way_back(view.track, longest.track))
-  is_flown_out = has_run_along(runs, longest.track)
-  is_flown_back = runs.any(run => run.tracks.all(track => is_way_back(track, longest.track)))
+  way = main_way(views, runs)
+  out = views.filter(view => is_same_way(view.track, way))
+  back = views.filter(view => is_way_back(view.track, way))
+  is_flown_out = has_run_along(runs, way)
+  is_flown_back = runs.any(run => run.tracks.all(track => is_way_back(track, way)))
   if not is_flown_back or back.sum(view => view.samples) <= stray_samples { return one_way(out) }
   if not is_flown_out { return one_way(back) }
 
   // Either end would name the line. Taking the eastern one lets the hours be compared.
   line = bearing(total_direction(out) - total_direction(back)) % 180
   Survey { geometry: :both_ways(line), views: out + back }
+}
+
+// The track of the longest view whose direction has a run. A log that's too slow to have one goes
+// by the direction with the most samples.
+fn main_way(views: [View], runs: [Run]) -> Bearing {
+  claim any view in views { view.track == result }
+  claim if views.any(view => has_run_along(runs, view.track)) { has_run_along(runs, result) }
+
+  flown = views.filter(view => has_run_along(runs, view.track))
+  if flown.max_by(view => view.samples) is some(longest) { return longest.track }
+  busiest = views.max_by(view => samples_along(views, view.track)) else panic("a cell has a sample")
+  busiest.track
+}
+
+fn samples_along(views: [View], way: Bearing) -> Int {
+  views.sum(view => if is_same_way(view.track, way) { view.samples } else { 0 })
 }
 
 fn has_run_along(runs: [Run], way: Bearing) -> Bool {
