@@ -278,3 +278,12 @@ test "two stray samples don't take a cell from six flights" with scenarios {
     expect first_row("--csv winds", log).contains(",one_way,6,8,,,,,90,3.0,")
   })
 }
+
+test "one flight out and back has the same margin to the northeast as to the east" with scenarios {
+  line = each(90, 45)
+  tracks = List.filled_by(40, i => (line + i / 20 * 180 + i % 2 * 2 - 1, 28.0))
+  with_tool(() => {
+    expect first_row("--csv winds", "{header},phase\n" + cruise("A", 0, tracks))
+      .ends_with(",both_ways,1,40,,,,,{line},0.0,1.1")
+  })
+}
