@@ -124,3 +124,13 @@ test "the flights along a line all count, however few samples each has beside tw
   expect found.geometry is :one_way(track) and earth.angle_between(track, line) <= 2
   expect found.flights().keys().sorted() == [1, 2, 3]
 }
+
+type Wobble = Int where -7 <= it <= 7
+
+test "a straight pass is one view, whichever way it's flown" (wobbles: List<Wobble>) {
+  for line in 0..360 {
+    samples =
+      leg(0, line, samples: 1) + wobbles.flat_map(wobble => leg(0, line + wobble, samples: 3))
+    expect survey(samples).views.size == 1
+  }
+}
