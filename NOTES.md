@@ -46,6 +46,7 @@ The rest:
   2 m/s from the median there, or whose ground speed is over 5 m/s from it, are counted but not
   averaged. Of just two readings, one is left out if it's over 2 m/s further than the other from the
   flight's usual reading in the cell, or from its ground speed if it has no others there.
+- A straight pass counts once, even if its track wobbles from one 30° into the next.
 - If the log's turns show stronger gusts than usual, every full wind's margin is widened for them.
 - A wind whose margin is over 6 m/s is unresolved.
 - If two winds fit equally well and just one is over two thirds of the airspeed, the other is chosen.

@@ -185,7 +185,8 @@ fn runs_of(samples: [Sample]) -> List<Run> {
 fn views_of(samples: [Sample]) -> List<View> {
   claim every view in result { comes_from(view, samples) }
 
-  groups = samples.group_by(sample => (sample.flight, sector(bearing(sample.ground))))
+  joined = joined_sectors(samples)
+  groups = samples.group_by(sample => joined[sector_of(sample)])
   var usual = Map<Size, F64>()
   for flight, own in samples.group_by(sample => sample.flight) {
     usual[flight] = speeds.usual_reading(own)
@@ -194,8 +195,32 @@ fn views_of(samples: [Sample]) -> List<View> {
   groups.values().map(group => view_of(group, usual[group[0].flight]))
 }
 
-// Sectors are centered on north, east and so on, so that a wobble doesn't split those tracks.
-fn sector(track: Bearing) -> Int { (track + sector_degrees / 2) % 360 / sector_degrees }
+// One flight's sector of the compass. They're centered on north, east and so on.
+data Sector { flight: Size, middle: Int }
+
+fn sector_of(sample: Sample) -> Sector {
+  index = (bearing(sample.ground) + sector_degrees / 2) % 360 / sector_degrees
+  Sector { flight: sample.flight, middle: index * sector_degrees }
+}
+
+// The sector that each one's samples count toward. A straight pass along the edge of a sector
+// wobbles into the next, and would count twice. So neighbors are joined if their mean tracks are
+// under half a sector apart, which can't be true on both sides of one.
+fn joined_sectors(samples: [Sample]) -> Map<Sector, Sector> {
+  var totals = Map<Sector, Vector>(), joined = Map<Sector, Sector>()
+  for sample in samples {
+    totals.get_or_insert(sector_of(sample), Vector.zero()) += sample.ground
+  }
+
+  for own, total in totals {
+    next = Sector { ..own, middle: (own.middle + sector_degrees) % 360 }
+    is_one_pass = totals.get(next) is some(other)
+      and earth.angle_between(bearing(total), bearing(other)) < sector_degrees / 2
+    joined[own] = if is_one_pass { next } else { own }
+  }
+
+  joined
+}
 
 fn view_of(samples: [Sample], usual_reading: F64) -> View {
   claim comes_from(result, samples)
