@@ -287,3 +287,12 @@ test "one flight out and back has the same margin to the northeast as to the eas
       .ends_with(",both_ways,1,40,,,,,{line},0.0,1.1")
   })
 }
+
+test "the order of the files doesn't choose which way a cell was flown" with scenarios {
+  with_tool(() => {
+    write_file("east", "{header},phase\n" + cruise("A", 1, [(90, 25.0), (90, 25.0)]))
+    write_file("north", "{header},phase\n" + cruise("B", 2, [(0, 30.0), (0, 30.0)]))
+    expect run_command("--routes routes.csv east north")
+      == run_command("--routes routes.csv north east")
+  })
+}
