@@ -4,6 +4,7 @@ import time
 import vectors { vec2 }
 import ./earth { Vector }
 import ./fixtures { eight_oclock, route }
+import ./report
 
 const true_airspeed = 28.0
 
@@ -176,4 +177,14 @@ test "in any strength of wind, each kind of margin holds the truth 19 times in 2
   // Margins that are too wide to print would hold anything.
   unresolved = cells - stated.values().sum(held => held.size)
   expect unresolved <= if strength <= 13.0 { cells / 50 } else { cells / 4 }
+}
+
+test "no order of the rows changes a finding" {
+  var rng = random.new(u64(each(0..6)))
+  logged_every = each(5, 50)
+  day = day_of_flights(edit rng, earth.toward(360.0 * rng.float()).scale(7.0))
+  var rows = List.filled_by(day.size / logged_every, i => day[i * logged_every])
+  expected = report.text(analyze_day(rows))
+  rng.shuffle(edit rows)
+  expect report.text(analyze_day(rows)) == expected
 }
