@@ -186,13 +186,20 @@ fn views_of(samples: [Sample]) -> List<View> {
   claim every view in result { comes_from(view, samples) }
 
   joined = joined_sectors(samples)
-  groups = samples.group_by(sample => joined[sector_of(sample)])
+  var groups = samples.group_by(sample => joined[sector_of(sample)]).values()
+
+  // The views' order breaks ties, so it can't be that of the flights, which the files decide.
+  groups.sort_by(group => {
+    first = group[0]
+    (first.time, -group.size, first.ground.x, first.ground.y, airspeed_of(first))
+  })
+
   var usual = Map<Size, F64>()
   for flight, own in samples.group_by(sample => sample.flight) {
     usual[flight] = speeds.usual_reading(own)
   }
 
-  groups.values().map(group => view_of(group, usual[group[0].flight]))
+  groups.map(group => view_of(group, usual[group[0].flight]))
 }
 
 // One flight's sector of the compass. They're centered on north, east and so on.
