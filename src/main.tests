@@ -296,3 +296,26 @@ test "the order of the files doesn't choose which way a cell was flown" with sce
       == run_command("--routes routes.csv north east")
   })
 }
+
+// A flight east with these speeds, a second apart. Only its last `late` samples are after 09:00.
+fn across_the_hour(speeds: [Str], late: Int) -> Text {
+  var log = "{header},phase\n"
+  for i, own in speeds {
+    at = fixtures.eight_oclock + 1h + 1s * (i + late - speeds.size)
+    log += "A,1,{at},-2,30.009,1850,{own},cruise\n"
+  }
+
+  log
+}
+
+fn last_wind(log: Str) -> Text {
+  rows = run_command("--routes routes.csv --csv winds -", input: log).stdout
+  rows.lines().last() else panic("there's no output")
+}
+
+test "a glitch that has a cell to itself isn't printed as a wind" with scenarios {
+  log = across_the_hour(["30,0,28", "30,0,28", "30,0,28", "30,0,28", "0,45,28"], late: 1)
+  with_tool(() => {
+    expect last_wind(log).ends_with("09:00:00Z,one_way,1,1,,,,,,,")
+  })
+}
