@@ -188,3 +188,60 @@ test "no order of the rows changes a finding" {
   rng.shuffle(edit rows)
   expect report.text(analyze_day(rows)) == expected
 }
+
+// A flight at 28 m/s that's logged every 5 seconds, and starts east. It turns by `turn` degrees
+// between samples, and is a band higher where `is_high`.
+fn flight_in_two_bands(is_high: [Bool], turn: Int, wind: Vector) -> List<logs.Row> {
+  List.filled_by(is_high.size, i => {
+    ground = earth.toward(F64(90 + turn * i)).scale(true_airspeed) + wind
+    logs.Row {
+      aircraft: "A",
+      flight: "1",
+      time: time.Timestamp.of(eight_oclock + 5s * i),
+      phase: :cruise,
+      lat: 0.0,
+      lon: 30.045,
+      alt_m: if is_high[i] { 1900.0 } else { 1899.0 },
+      east_mps: ground.x,
+      north_mps: ground.y,
+      up_mps: none,
+      airspeed_mps: true_airspeed,
+      temp_c: none,
+    }
+  })
+}
+
+// The sensor is exact, and so is every wind but one that had only the `faults` to go by.
+fn expect_unharmed(rows: [logs.Row], wind: Vector, faults: Int) {
+  found = analyze_day(rows)
+  expect found.sensors[0].bias is some(bias) and bias.error == 0.0 and bias.margin <= 10.6
+  for estimate in found.estimates {
+    match estimate.wind {
+      :full(velocity, _) => expect (velocity - wind).length() < 0.01
+      :tailwind(track, speed, _) => expect track == 90 and speed.is_near(wind.x, 0.01)
+      :unresolved => expect estimate.samples <= faults
+    }
+  }
+}
+
+type Step = Int where 0 <= it < 10
+type Jump = Int where 7 <= it <= 14
+
+test "wherever a cell's edge cuts a flight, a glitch moves nothing" (
+  is_high: [Bool; 10],
+  first: Step,
+  way: earth.Bearing,
+  size: Jump,
+  east: fixtures.WindPart,
+) {
+  (wind, jump) = (vec2(F64(east), 0.0), earth.toward(F64(way)).scale(F64(size)))
+  for faults in 1..=2 {
+    var rows = flight_in_two_bands(is_high, 0, wind)
+    for edit row in rows[first..min(first + faults, 10)] {
+      row.east_mps += jump.x
+      row.north_mps += jump.y
+    }
+
+    expect_unharmed(rows, wind, faults)
+  }
+}
