@@ -41,7 +41,9 @@ The rest:
   supporting flight to a headwind or a tailwind. If no direction has such a three, the cell goes by
   the one with the most samples.
 - A sample whose ground velocity jumps away from its neighbors' stays in its cell, and is counted
-  there, but isn't fitted. If no three of a flight's samples in a cell change smoothly, all are fitted.
+  there, but isn't fitted. If no three of a flight's samples in a cell change smoothly, all are fitted
+  but those that jump by over 5 m/s from smooth neighbors in other cells, within two samples and 30 s.
+- A cell that has no sample left to fit is unresolved.
 - A flight's samples in a cell are averaged within each 30° of the compass. Those whose reading is over
   2 m/s from the median there, or whose ground speed is over 5 m/s from it, are counted but not
   averaged. Of just two readings, one is left out if it's over 2 m/s further than the other from the

@@ -6,6 +6,7 @@ part proofs/analysis
 import ./cells { CellKey, Placement, placement_of }
 import ./estimates { Estimate, is_supported }
 import ./flights { Windows, is_cruising }
+import ./glitches
 import ./logs { Logbook, Sample }
 import ./routes { Meters, Network }
 import ./sensors { Sensor, Tolerance }
@@ -29,7 +30,7 @@ spec fn samples_in(key: CellKey, samples: [Sample], network: Network, band: Mete
 
 pub fn analyze(take logbook: Logbook, take network: Network, settings: Settings) -> Findings {
   spec log = (old logbook).samples
-  spec arranged = flights.arrange(log, settings.windows)
+  spec arranged = glitches.mark_faults(flights.arrange(log, settings.windows))
   claim identical(result.network, network) and result.band == settings.band
 
   // Each usable sample's cell has one estimate, which was made from just that cell's samples.
@@ -61,7 +62,7 @@ pub fn analyze(take logbook: Logbook, take network: Network, settings: Settings)
   claim every sensor in result.sensors { sensor.tolerance == settings.tolerance }
 
   (names, rows) = (logbook.aircraft_names(), logbook.samples.size)
-  samples = flights.arrange(logbook.into_samples(), settings.windows)
+  samples = glitches.mark_faults(flights.arrange(logbook.into_samples(), settings.windows))
   sorting = cells.sort_samples(samples, network, settings.band)
   observed = estimates.cells_of(samples, sorting)
   prove every cell in observed {
@@ -72,12 +73,13 @@ pub fn analyze(take logbook: Logbook, take network: Network, settings: Settings)
 
   surveys = observed.map(cell => cell.survey)
   fit = calibration.fit(surveys, names.size)
+  fitted = surveys.filter(survey => survey.is_sound)
   readings = sensors.count_readings(names.size, samples, sorting.placements)
   Findings {
     network,
     band: settings.band,
     estimates: estimates.estimate_all(observed, fit),
-    sensors: sensors.assess(names, readings, surveys, fit, settings.tolerance),
+    sensors: sensors.assess(names, readings, fitted, fit, settings.tolerance),
     placements: sorting.placements,
     repeats: rows - samples.size,
   }

@@ -59,7 +59,8 @@ fn Leverage.add_cell(edit self, seen: F64, explained: F64) {
 // misfits.
 fn Leverage.factor(self) -> F64 { @pull / @information }
 
-pub fn fit(surveys: [Survey], aircraft: Size) -> Fit {
+pub fn fit(all_surveys: [Survey], aircraft: Size) -> Fit {
+  surveys = all_surveys.filter(survey => survey.is_sound)
   shares = evidence_shares(surveys)
   var logarithms = List.filled(aircraft + 1, 0.0), round = 0
   loop {
@@ -80,7 +81,7 @@ pub fn fit(surveys: [Survey], aircraft: Size) -> Fit {
       return Fit {
         scales,
         covariance,
-        winds,
+        winds: all_surveys.map(survey => triangle.solve(survey, scales, vec2(0.0, 0.0))),
         roughness: roughness(surveys, scales, winds),
         excess_gusts: excess_gusts(surveys, scales, winds),
       }

@@ -124,6 +124,7 @@ fn full_winds_around(found: [Estimate]) -> Map<Int, List<Vector>> {
 fn estimate(cell: Cell, fit: Fit, unknowns: Vector, nearby: [Vector] = []) -> Estimate {
   claim result.key == cell.key and is_supported(result, cell.samples)
   claim if is_along_one_line(cell.samples) { result.wind is not :full(_, _) }
+  claim if not cell.survey.is_sound { result.wind is :unresolved }
 
   // The flights that are counted are those that the fit used, and each of them was really there.
   claim every flight: Size {
@@ -138,6 +139,7 @@ fn estimate(cell: Cell, fit: Fit, unknowns: Vector, nearby: [Vector] = []) -> Es
 
   survey = cell.survey
   wind = match survey.geometry {
+    _ if not survey.is_sound => Wind.unresolved
     :crossed => full_wind(survey, fit, unknowns)
     :one_way(track) => {
       crabbing = crab_variance(triangle.mean_airspeed(survey, fit.scales))

@@ -10,29 +10,79 @@ const jitter = 1.0
 // from one sample to the next. It has to be under a half, which is what a sudden jump gives.
 const bend = 1.0 / 3.0
 
-// Keeps the samples that are among three in a row that change smoothly. A flight with no such three
-// has nothing to judge its samples by, so it keeps them all. `samples` are in order of flight and
+// A sample is compared with this many on each side of it, if they were logged within `nearby`.
+const neighbors_each_side = 2
+const nearby = 30s
+
+// Gusts don't move a velocity by this many meters per second between neighbors.
+const least_jump = 5.0
+
+// Marks the samples that their neighbors show to be wrong. This looks at whole flights, since the
+// edge of a cell can leave a sample with no neighbors in it. `samples` are in order of flight and
 // time.
+pub fn mark_faults(take samples: List<Sample>) -> List<Sample> {
+  claim result.size == (old samples).size
+  claim every i, sample in old samples {
+    identical(result[i], Sample { ..sample, is_faulty: result[i].is_faulty })
+  }
+
+  is_smooth = smoothness(samples)
+  faults = List.filled_by(samples.size, i => is_jump(samples, is_smooth, i))
+  for i in 0..samples.size { samples[i].is_faulty = faults[i] }
+  samples
+}
+
+// The sample has neighbors that change smoothly, and it's far from all of those.
+fn is_jump(samples: [Sample], is_smooth: [Bool], at: Int) -> Bool {
+  if is_smooth[at] { return false }
+  sound = around(samples, at).filter(i => is_smooth[i])
+  not sound.is_empty()
+    and sound.all(i => (samples[i].ground - samples[at].ground).length() > least_jump)
+}
+
+// The positions of a sample and its neighbors.
+fn around(samples: [Sample], at: Int) -> List<Int> {
+  var found = List<Int>()
+  for i in max(at - neighbors_each_side, 0)..min(at + neighbors_each_side + 1, samples.size) {
+    is_near = samples[max(i, at)].time - samples[min(i, at)].time <= nearby
+    if samples[i].flight == samples[at].flight and is_near { found.push(i) }
+  }
+
+  found
+}
+
+// Keeps a cell's samples that are among three in a row that change smoothly. A flight with no such
+// three has nothing to judge its samples by, so it keeps them all. `samples` are in order of flight
+// and time.
 pub fn without_glitches(samples: [Sample]) -> List<Sample> {
   claim every kept in result {
     any sample in samples { identical(sample, kept) }
   }
 
-  var is_smooth = List.filled(samples.size, false), smooth_flights = Set<Size>()
-  for last in 2..samples.size {
-    (before, middle, after) = (samples[last - 2], samples[last - 1], samples[last])
-    if before.flight == after.flight and is_between(before.ground, middle.ground, after.ground) {
-      for i in last - 2..=last { is_smooth[i] = true }
-      smooth_flights.add(middle.flight)
-    }
+  is_smooth = smoothness(samples)
+  var smooth_flights = Set<Size>(), kept = List<Sample>()
+  for i, sample in samples {
+    if is_smooth[i] { smooth_flights.add(sample.flight) }
   }
 
-  var kept = List<Sample>()
   for i, sample in samples {
     if is_smooth[i] or not smooth_flights.has(sample.flight) { kept.push(sample) }
   }
 
   kept
+}
+
+// Whether each sample is among three in a row of its flight that change smoothly.
+fn smoothness(samples: [Sample]) -> List<Bool> {
+  var is_smooth = List.filled(samples.size, false)
+  for last in 2..samples.size {
+    (before, middle, after) = (samples[last - 2], samples[last - 1], samples[last])
+    if before.flight == after.flight and is_between(before.ground, middle.ground, after.ground) {
+      for i in last - 2..=last { is_smooth[i] = true }
+    }
+  }
+
+  is_smooth
 }
 
 fn is_between(before: Vector, middle: Vector, after: Vector) -> Bool {

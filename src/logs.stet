@@ -42,6 +42,8 @@ pub data Sample {
   ground: Vector,
   // The horizontal part of the true airspeed by its sensor, or none if it gave no reading.
   airspeed: F64?,
+  // Its flight's other samples show that it's wrong, so it's counted in its cell, but isn't fitted.
+  is_faulty: Bool = false,
 }
 
 // Gathers samples, and numbers the aircraft and the flights in the order that they first appear.

@@ -120,7 +120,7 @@ pub fn flown_in(survey: Survey, scales: [F64], wind: Vector) -> Survey {
     View { ..view, speeds: Speeds { ground, airspeed: view.speeds.airspeed } }
   })
 
-  Survey { views, geometry: survey.geometry, has_turn: survey.has_turn }
+  Survey { ..survey, views }
 }
 
 // The inverse of the unknowns' covariance, if the scales were exact.

@@ -29,8 +29,14 @@ pub type Geometry =
   | both_ways(Bearing)
   | crossed  // by a turn, or by flights on different lines
 
-// `has_turn` says whether one flight alone saw the wind from different directions.
-pub data Survey { views: List<View>, geometry: Geometry, has_turn: Bool = false }
+// `has_turn` says whether one flight alone saw the wind from different directions. A survey isn't
+// sound if it had only faulty samples to go by, and then it says nothing about a wind or a sensor.
+pub data Survey {
+  views: List<View>,
+  geometry: Geometry,
+  has_turn: Bool = false,
+  is_sound: Bool = true,
+}
 
 // The tracks of three samples among four in a row of one flight, which is the least that makes a
 // direction. Glitches that are scattered over a cell don't make a run, however many there are. One
@@ -139,7 +145,20 @@ pub fn survey(samples: [Sample]) -> Survey {
     any sample in samples { sample.flight == view.flight }
   }
 
-  (views, runs) = (views_of(without_glitches(samples)), runs_of(samples))
+  // Each view that's fitted has a sample behind it that isn't faulty.
+  claim if result.is_sound {
+    every view in result.views {
+      any sample in samples { sample.flight == view.flight and not sample.is_faulty }
+    }
+  }
+
+  sound = without_glitches(samples).filter(sample => not sample.is_faulty)
+  runs = runs_of(samples)
+  if sound.is_empty() {
+    return Survey { ..survey_line(views_of(samples), runs), is_sound: false }
+  }
+
+  views = views_of(sound)
   if not is_crossed(views, runs) { return survey_line(views, runs) }
   Survey { geometry: :crossed, has_turn: has_turn(views, runs), views }
 }
