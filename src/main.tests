@@ -319,3 +319,16 @@ test "a glitch that has a cell to itself isn't printed as a wind" with scenarios
     expect last_wind(log).ends_with("09:00:00Z,one_way,1,1,,,,,,,")
   })
 }
+
+test "a wild reading isn't kept for being nearer the ground speed" with scenarios {
+  log = across_the_hour(["18,0,28", "18,0,28", "18,0,28", "18,0,28", "18,0,14"], late: 2)
+  with_tool(() => {
+    expect last_wind(log).ends_with(",one_way,1,2,,,,,90,-10.0,3.7")
+  })
+}
+
+test "a pair of readings that straddle the truth doesn't weaken the wind" with scenarios {
+  with_tool(() => {
+    expect last_wind(across_the_hour(["34,0,26.8", "34,0,29.2"], late: 2)).contains(",90,6.0,")
+  })
+}
