@@ -245,3 +245,31 @@ test "wherever a cell's edge cuts a flight, a glitch moves nothing" (
     expect_unharmed(rows, wind, faults)
   }
 }
+
+test "wherever a cell's edge cuts a flight, a wild reading moves nothing" (
+  is_high: [Bool; 10],
+  at: Step,
+  east: fixtures.WindPart,
+) {
+  wind = vec2(F64(east), 0.0)
+  for reading in [6.0, 21.0, 25.5, 30.5, 35.0, 99.0] {
+    var rows = flight_in_two_bands(is_high, 0, wind)
+    rows[at].airspeed_mps = reading
+    expect_unharmed(rows, wind, faults: 1)
+  }
+}
+
+type Turn = Int where 30 <= it <= 60
+
+test "a wild reading moves nothing in a circle, however slowly it's logged" (
+  turn: Turn,
+  at: Step,
+  east: fixtures.WindPart,
+) {
+  wind = vec2(F64(east), 3.0)
+  for reading in [6.0, 25.5, 30.5, 99.0] {
+    var rows = flight_in_two_bands(List.filled(12, false), turn, wind)
+    rows[at].airspeed_mps = reading
+    expect_unharmed(rows, wind, faults: 1)
+  }
+}
