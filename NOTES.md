@@ -47,7 +47,9 @@ The rest:
 - A flight's samples in a cell are averaged within each 30° of the compass. Those whose reading is over
   2 m/s from the median there, or whose ground speed is over 5 m/s from it, are counted but not
   averaged. Of just two readings, one is left out if it's over 2 m/s further than the other from the
-  flight's usual reading in the cell, or from its ground speed if it has no others there.
+  flight's usual reading in the cell. If it has no others there, both count.
+- A reading is counted but not fitted if it's over 2 m/s from the ones before and after it in its
+  flight, and from the median of the five around it.
 - A straight pass counts once, even if its track wobbles from one 30° into the next.
 - If the log's turns show stronger gusts than usual, every full wind's margin is widened for them.
 - A wind whose margin is over 6 m/s is unresolved.

@@ -3,7 +3,7 @@ import ./logs { Altitude, Sample }
 import ./routes { Meters, Network }
 
 // Below this many meters per second, a track has no clear direction, and a pitot tube reads noise.
-const lowest_speed = 5.0
+pub const lowest_speed = 5.0
 
 const ms_per_hour = 3_600_000
 

@@ -1,6 +1,8 @@
-// Finds the samples whose ground velocity doesn't follow on from their neighbors'.
+// Finds the samples whose ground velocity or airspeed doesn't follow on from their neighbors'.
+import ./cells { lowest_speed }
 import ./earth { Vector }
 import ./logs { Sample }
+import ./speeds { middle_of, wild_reading }
 
 // How far gusts and noise may put a velocity from halfway between its neighbors, in meters per
 // second.
@@ -10,12 +12,12 @@ const jitter = 1.0
 // from one sample to the next. It has to be under a half, which is what a sudden jump gives.
 const bend = 1.0 / 3.0
 
-// A sample is compared with this many on each side of it, if they were logged within `nearby`.
+// A sample is compared with this many on each side of it.
 const neighbors_each_side = 2
-const nearby = 30s
 
-// Gusts don't move a velocity by this many meters per second between neighbors.
+// Gusts seldom move a velocity by this many meters per second within this time.
 const least_jump = 5.0
+const jump_time = 30s
 
 // Marks the samples that their neighbors show to be wrong. This looks at whole flights, since the
 // edge of a cell can leave a sample with no neighbors in it. `samples` are in order of flight and
@@ -27,7 +29,7 @@ pub fn mark_faults(take samples: List<Sample>) -> List<Sample> {
   }
 
   is_smooth = smoothness(samples)
-  faults = List.filled_by(samples.size, i => is_jump(samples, is_smooth, i))
+  faults = List.filled_by(samples.size, i => is_jump(samples, is_smooth, i) or is_wild(samples, i))
   for i in 0..samples.size { samples[i].is_faulty = faults[i] }
   samples
 }
@@ -35,17 +37,38 @@ pub fn mark_faults(take samples: List<Sample>) -> List<Sample> {
 // The sample has neighbors that change smoothly, and it's far from all of those.
 fn is_jump(samples: [Sample], is_smooth: [Bool], at: Int) -> Bool {
   if is_smooth[at] { return false }
-  sound = around(samples, at).filter(i => is_smooth[i])
+  sound = around(samples, at).filter(i => {
+    is_smooth[i] and samples[max(i, at)].time - samples[min(i, at)].time <= jump_time
+  })
+
   not sound.is_empty()
     and sound.all(i => (samples[i].ground - samples[at].ground).length() > least_jump)
+}
+
+// The reading is far from the median of those around it. One that agrees with the one before or
+// after is spared, since an aircraft can really slow down for a moment.
+fn is_wild(samples: [Sample], at: Int) -> Bool {
+  own = usable_reading(samples[at]) else return false
+  for i in [at - 1, at + 1] {
+    next = samples.get(i) else continue
+    reading = usable_reading(next) else continue
+    if next.flight == samples[at].flight and (reading - own).abs() <= wild_reading { return false }
+  }
+
+  (low, high) = middle_of(around(samples, at).filter_map(i => usable_reading(samples[i])))
+  own < low - wild_reading or own > high + wild_reading
+}
+
+fn usable_reading(sample: Sample) -> F64? {
+  reading = try sample.airspeed
+  if reading < lowest_speed { none } else { reading }
 }
 
 // The positions of a sample and its neighbors.
 fn around(samples: [Sample], at: Int) -> List<Int> {
   var found = List<Int>()
   for i in max(at - neighbors_each_side, 0)..min(at + neighbors_each_side + 1, samples.size) {
-    is_near = samples[max(i, at)].time - samples[min(i, at)].time <= nearby
-    if samples[i].flight == samples[at].flight and is_near { found.push(i) }
+    if samples[i].flight == samples[at].flight { found.push(i) }
   }
 
   found

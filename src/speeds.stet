@@ -5,7 +5,7 @@ import ./matrix { Symmetric2 }
 
 // A reading or a ground speed is wild if it's more than this many meters per second from the
 // median. Gusts and turns move only the ground speed, so it's allowed more.
-const wild_reading = 2.0
+pub const wild_reading = 2.0
 const wild_ground_speed = 5.0
 
 // `ground` and `airspeed` are means, and `spread` is the covariance of the ground velocities.
@@ -22,7 +22,7 @@ pub fn Speeds.through(self, wind: Vector) -> F64 {
 
 // Every sample that isn't wild counts equally. If one were chosen to speak for the rest, the choice
 // could lean the same way in every flight. `usual` is their flight's `usual_reading`.
-pub fn average(samples: [Sample], usual: F64) -> Speeds {
+pub fn average(samples: [Sample], usual: F64?) -> Speeds {
   steady = near_median(samples, wild_ground_speed, sample => sample.ground.length())
   kept = without_wild_readings(steady, usual)
   share = 1.0 / F64(kept.size)
@@ -35,32 +35,36 @@ pub fn average(samples: [Sample], usual: F64) -> Speeds {
   Speeds { ground, airspeed: kept.sum(airspeed_of) / F64(kept.size), spread }
 }
 
-// The mean of the middle half of one flight's readings in a cell. Under three readings have no
-// middle, so the ground speed stands in for it.
-pub fn usual_reading(samples: [Sample]) -> F64 {
-  if samples.size < 3 { return samples[0].ground.length() }
+// The mean of the middle half of one flight's readings in a cell. Under three readings have none.
+pub fn usual_reading(samples: [Sample]) -> F64? {
+  if samples.size < 3 { return none }
   readings = samples.map(airspeed_of).sorted_by(reading => reading)
   quarter = max(readings.size / 4, 1)
   middle = readings[quarter..readings.size - quarter]
   middle.sum() / F64(middle.size)
 }
 
-fn without_wild_readings(samples: [Sample], usual: F64) -> List<Sample> {
+fn without_wild_readings(samples: [Sample], usual: F64?) -> List<Sample> {
   if samples.size != 2 { return near_median(samples, wild_reading, airspeed_of) }
 
   // Neither of two can outvote the other, so the wild one is the one that's much further from
   // usual. Both may be far from it, since an aircraft can really slow down in a turn.
-  excess = (airspeed_of(samples[0]) - usual).abs() - (airspeed_of(samples[1]) - usual).abs()
+  norm = usual else return samples
+  excess = (airspeed_of(samples[0]) - norm).abs() - (airspeed_of(samples[1]) - norm).abs()
   if excess > wild_reading { return [samples[1]] }
   if excess < -wild_reading { return [samples[0]] }
   samples
 }
 
-// An even count has two samples in the middle, and neither is favored.
 fn near_median(samples: [Sample], limit: F64, speed: fn(Sample) -> F64) -> List<Sample> {
-  ordered = samples.map(speed).sorted_by(value => value)
-  (low, high) = (ordered[(ordered.size - 1) / 2], ordered[ordered.size / 2])
+  (low, high) = middle_of(samples.map(speed))
   samples.filter(sample => low - limit <= speed(sample) <= high + limit)
+}
+
+// An even count has two values in the middle, and neither is favored.
+pub fn middle_of(values: [F64]) -> (F64, F64) {
+  ordered = values.sorted_by(value => value)
+  (ordered[(ordered.size - 1) / 2], ordered[ordered.size / 2])
 }
 
 pub fn airspeed_of(sample: Sample) -> F64 {

@@ -20,8 +20,8 @@ test "averaging a turn doesn't shorten its speed through any wind" (
   expect average(samples, 28.0).through(wind).is_near(28.0, 0.011)
 }
 
-test "one wild reading is left out, whether it's high or low, and however few there are" {
-  count = each(2..8)
+test "one wild reading is left out, whether it's high or low, among as few as three" {
+  count = each(3..8)
   var samples = List.filled(count, cruising())
   samples[each(0..count)].airspeed = each(6.0, 18.0, 30.5, 45.0, 99.0)
   expect average(samples, usual_reading(samples)).airspeed == 28.0

@@ -213,7 +213,7 @@ fn views_of(samples: [Sample]) -> List<View> {
     (first.time, -group.size, first.ground.x, first.ground.y, airspeed_of(first))
   })
 
-  var usual = Map<Size, F64>()
+  var usual = Map<Size, F64?>()
   for flight, own in samples.group_by(sample => sample.flight) {
     usual[flight] = speeds.usual_reading(own)
   }
@@ -248,7 +248,7 @@ fn joined_sectors(samples: [Sample]) -> Map<Sector, Sector> {
   joined
 }
 
-fn view_of(samples: [Sample], usual_reading: F64) -> View {
+fn view_of(samples: [Sample], usual_reading: F64?) -> View {
   claim comes_from(result, samples)
 
   ordered = samples.sorted_by(sample => sample.ground.length() - airspeed_of(sample))
