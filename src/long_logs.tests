@@ -66,13 +66,14 @@ const errors: List<Percent> = [0.0, 2.0, -2.0, 4.0, -4.0, 0.0, 2.5, -2.5]
 // An autopilot either lets a gust push it off its track, or crabs into it.
 type Holding = heading | track
 
-// Ten flights an hour, at 28 m/s in a wind of 6 m/s. Each flies straight for `leg_seconds`, turns
+// Flights are at 28 m/s in a wind of 6 m/s. Each flies straight for `leg_seconds`, turns
 // by `turn` degrees at 7 a second, and flies straight again. Gusts last about 30 seconds.
 data Fleet {
   flights: Int,
   logged_every: Int,
   gusts: F64,
   holding: Holding,
+  apart: Duration = 6m,
   turn: F64 = 540.0,
   leg_seconds: F64 = 90.0,
   // Each flight sets out on one of these tracks.
@@ -99,7 +100,7 @@ fn Fleet.fly(self, edit rng: random.Rng, flight: Size, wind: Vector) -> List<Sam
       ..cruising(),
       aircraft,
       flight,
-      time: eight_oclock + 6m * flight + 1s * second,
+      time: eight_oclock + @apart * flight + 1s * second,
       point: at_km(km.x, km.y),
       ground,
       airspeed: 0.28 * (100.0 + F64(errors[aircraft])) + 0.4 * rng.normal(),
@@ -213,4 +214,42 @@ test "a full wind's margin holds 19 times in 20 in such fleets too" {
   }
 
   expect held.size >= 320 and 20 * held.count(is_held => is_held) >= 19 * held.size
+}
+
+// Each kind of cell that the fleet often has gets a wind, whose margin holds 19 times in 20.
+fn Fleet.expect_winds_hold(self) {
+  var rng = random.new(1), stated = Map<estimates.Seen, List<Bool>>(), unresolved = 0
+  for run in 0..8 {
+    wind = wind_of(run)
+    (samples, sorting) = @fly_all(edit rng, wind)
+    observed = estimates.cells_of(samples, sorting)
+    fit = calibration.fit(observed.map(cell => cell.survey), errors.size)
+    for estimate in estimates.estimate_all(observed, fit) {
+      edit held = stated.get_or_insert(estimate.seen, [])
+      match estimate.wind {
+        :full(velocity, margin) => held.push((velocity - wind).length() <= margin)
+        :tailwind(track, speed, margin) =>
+          held.push(speed.is_near(wind.dot(earth.toward(F64(track))), margin))
+        :unresolved => unresolved += 1
+      }
+    }
+  }
+
+  expect 20 * unresolved <= stated.values().sum(held => held.size)
+  for _, held in stated {
+    if held.size >= 100 { expect 20 * held.count(is_held => is_held) >= 19 * held.size }
+  }
+}
+
+test "winds' margins hold in rough air with one flight an hour" {
+  fleet = Fleet {
+    flights: 60,
+    logged_every: 2,
+    gusts: 1.8,
+    holding: :track,
+    apart: 1h,
+    leg_seconds: 200.0,
+  }
+
+  fleet.expect_winds_hold()
 }
