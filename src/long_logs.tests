@@ -74,6 +74,8 @@ data Fleet {
   gusts: F64,
   holding: Holding,
   apart: Duration = 6m,
+  // Only one hour in this many has those gusts, and the others have 0.5 m/s.
+  gusty_every: Int = 1,
   turn: F64 = 540.0,
   leg_seconds: F64 = 90.0,
   // Each flight sets out on one of these tracks.
@@ -82,14 +84,15 @@ data Fleet {
 
 fn Fleet.fly(self, edit rng: random.Rng, flight: Size, wind: Vector) -> List<Sample> {
   aircraft = flight % errors.size
+  gusts = if (@apart * flight).seconds() / 3600 % @gusty_every == 0 { @gusts } else { 0.5 }
   kept = (-F64(@logged_every) / 30.0).exp()
   turn_start = @leg_seconds + F64(@logged_every) * rng.float()
   first_track = @tracks[rng.below(@tracks.size)]
-  var gust = vec2(rng.normal(), rng.normal()).scale(@gusts), km = Vector.zero()
+  var gust = vec2(rng.normal(), rng.normal()).scale(gusts), km = Vector.zero()
   var samples = List<Sample>(), second = 0
   while F64(second) < turn_start + @turn / 7.0 + @leg_seconds {
     gust =
-      gust.scale(kept) + vec2(rng.normal(), rng.normal()).scale(@gusts * (1.0 - kept * kept).sqrt())
+      gust.scale(kept) + vec2(rng.normal(), rng.normal()).scale(gusts * (1.0 - kept * kept).sqrt())
     track = first_track + (7.0 * (F64(second) - turn_start)).clamp(0.0, @turn)
     ground = match @holding {
       :heading => ground_velocity(track, wind) + gust
@@ -248,6 +251,22 @@ test "winds' margins hold in rough air with one flight an hour" {
     gusts: 1.8,
     holding: :track,
     apart: 1h,
+    leg_seconds: 200.0,
+  }
+
+  fleet.expect_winds_hold()
+}
+
+test "winds' margins hold however sparse the flights are, and however few hours are rough" {
+  set_time_limit(120s)
+  fleet = Fleet {
+    flights: 120,
+    logged_every: each(2, 10),
+    gusts: each(0.8, 1.8),
+    holding: each(Holding.all),
+    apart: each(6m, 30m, 1h),
+    gusty_every: each(1, 3),
+    turn: each(180.0, 360.0, 540.0),
     leg_seconds: 200.0,
   }
 
