@@ -52,6 +52,9 @@ The rest:
   flight, and from the median of the five around it.
 - A straight pass counts once, even if its track wobbles from one 30° into the next.
 - If the log's turns show stronger gusts than usual, every full wind's margin is widened for them.
+- If the tailwind varies along straight passes by more than the usual gusts explain, winds' margins are
+  widened for that. It goes by the median of three or more passes of at least 15 s, in the cell's hour
+  or in all the logs, whichever is rougher.
 - A wind whose margin is over 6 m/s is unresolved.
 - If two winds fit equally well and just one is over two thirds of the airspeed, the other is chosen.
 - A one-way tailwind is what the aircraft gained over the ground, so it includes the speed that was

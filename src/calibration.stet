@@ -245,13 +245,14 @@ fn couplings(survey: Survey, equations: [Equation], airspeed: F64) -> Map<Size, 
 }
 
 // The covariance of a cell's two unknowns, from its gusts and from the doubt about the scales.
-pub fn Fit.wind_covariance(self, survey: Survey, wind: Vector) -> Symmetric2 {
+// `shown_gusts` is the variance that straight passes showed.
+pub fn Fit.wind_covariance(self, survey: Survey, wind: Vector, shown_gusts: F64) -> Symmetric2 {
   equations = triangle.equations(survey, @scales, wind)
   inverse = triangle.information(equations).inverse()
 
   // Views that disagree by more than the usual gusts widen it, here or across the logs.
   scatter = triangle.cost(equations) / F64(max(spare_views(survey), 1))
-  var total = inverse.scale(max(scatter, @roughness))
+  var total = inverse.scale(max(max(scatter, @roughness), shown_gusts / triangle.gust.powi(2)))
   links = couplings(survey, equations, triangle.mean_airspeed(survey, @scales))
   for row, link in links {
     for column, other in links {

@@ -3,6 +3,7 @@ import vectors { vec2 }
 import ./calibration { Fit }
 import ./cells { CellKey, Sorting }
 import ./earth { Bearing, Vector }
+import ./gusts
 import ./logs { Sample }
 import ./views { Survey, is_along_one_line }
 import ./triangle
@@ -84,6 +85,9 @@ pub spec fn is_supported(estimate: Estimate, samples: [Sample]) -> Bool {
     }
 }
 
+// What other cells show of the air around one: the gusts' variance, and the full winds.
+data Weather { gusts: F64 = 0.0, winds: [Vector] = [] }
+
 // An estimate for each cell. The full winds come first, since they show what crosswind the other
 // cells may have had.
 pub fn estimate_all(cells: [Cell], fit: Fit) -> List<Estimate> {
@@ -98,13 +102,33 @@ pub fn estimate_all(cells: [Cell], fit: Fit) -> List<Estimate> {
     }
   }
 
-  alone = List.filled_by(cells.size, i => estimate(cells[i], fit, fit.winds[i]))
+  shown = gusts_around(cells)
+  alone = List.filled_by(cells.size, i => estimate(cells[i], fit, fit.winds[i], Weather {
+    gusts: shown[i],
+  }))
+
   by_hour = full_winds_around(alone)
   List.filled_by(cells.size, i => {
     if cells[i].survey.geometry == :crossed { return alone[i] }
     nearby = by_hour.get(cells[i].key.hour) else return alone[i]
-    estimate(cells[i], fit, fit.winds[i], nearby)
+    estimate(cells[i], fit, fit.winds[i], Weather { gusts: shown[i], winds: nearby })
   })
+}
+
+// For each cell, the gusts' variance on the straight passes of its hour, or of all the logs if
+// that's more.
+fn gusts_around(cells: [Cell]) -> List<F64> {
+  var passes = Map<Int, List<F64>>()
+  for cell in cells {
+    edit shown = passes.get_or_insert(cell.key.hour, [])
+    if cell.survey.geometry != :crossed {
+      shown += cell.survey.views.filter_map(view => view.speeds.gusts)
+    }
+  }
+
+  overall = gusts.typical(passes.values().flat_map(shown => shown))
+  by_hour = Map.of_pairs(passes.map((hour, shown) => (hour, max(gusts.typical(shown), overall))))
+  cells.map(cell => by_hour[cell.key.hour])
 }
 
 // For each hour, the full winds that were found anywhere in it, or in the hour before or after.
@@ -120,8 +144,8 @@ fn full_winds_around(found: [Estimate]) -> Map<Int, List<Vector>> {
   by_hour
 }
 
-// `unknowns` are those that the fit found for this cell, and `nearby` are other cells' full winds.
-fn estimate(cell: Cell, fit: Fit, unknowns: Vector, nearby: [Vector] = []) -> Estimate {
+// `unknowns` are those that the fit found for this cell.
+fn estimate(cell: Cell, fit: Fit, unknowns: Vector, weather: Weather = Weather {}) -> Estimate {
   claim result.key == cell.key and is_supported(result, cell.samples)
   claim if is_along_one_line(cell.samples) { result.wind is not :full(_, _) }
   claim if not cell.survey.is_sound { result.wind is :unresolved }
@@ -140,15 +164,20 @@ fn estimate(cell: Cell, fit: Fit, unknowns: Vector, nearby: [Vector] = []) -> Es
   survey = cell.survey
   wind = match survey.geometry {
     _ if not survey.is_sound => Wind.unresolved
-    :crossed => full_wind(survey, fit, unknowns)
+    :crossed => full_wind(survey, fit, unknowns, weather)
     :one_way(track) => {
       crabbing = crab_variance(triangle.mean_airspeed(survey, fit.scales))
-      tailwind(survey, fit, unknowns, Line { track, blend: vec2(1.0, 0.0), crabbing }, nearby)
+      tailwind(survey, fit, unknowns, Line { track, blend: vec2(1.0, 0.0), crabbing }, weather)
     }
 
     // The loss to crabbing is the same both ways, so it cancels.
-    :both_ways(track) =>
-      tailwind(survey, fit, unknowns, Line { track, blend: vec2(0.5, -0.5), crabbing: 0.0 }, nearby)
+    :both_ways(track) => tailwind(
+      survey,
+      fit,
+      unknowns,
+      Line { track, blend: vec2(0.5, -0.5), crabbing: 0.0 },
+      weather,
+    )
   }
 
   Estimate {
@@ -160,20 +189,24 @@ fn estimate(cell: Cell, fit: Fit, unknowns: Vector, nearby: [Vector] = []) -> Es
   }
 }
 
-fn full_wind(survey: Survey, fit: Fit, velocity: Vector) -> Wind {
-  // However long one flight circles, it only sees a few minutes of the hour.
-  least_variance = fit.roughness * triangle.gust.powi(2) / F64(survey.flights().size)
-  variance = max(fit.wind_covariance(survey, velocity).largest_eigenvalue(), least_variance)
-
+fn full_wind(survey: Survey, fit: Fit, velocity: Vector, weather: Weather) -> Wind {
   // A flight's views of a turn share one gust, and so agree better than they should. The usual
   // margin has room for that with the usual gusts, and what's beyond those is added.
-  excess = fit.excess_gusts / F64(survey.flights().size)
-  margin = useful_margin(variance + excess, vector_deviations) else return :unresolved
+  by_misfits =
+    full_variance(survey, fit, velocity, 0.0) + fit.excess_gusts / F64(survey.flights().size)
+  by_passes = full_variance(survey, fit, velocity, weather.gusts)
+  margin = useful_margin(max(by_misfits, by_passes), vector_deviations) else return :unresolved
   if triangle.has_rival(survey, fit.scales, velocity) {
     :unresolved
   } else {
     :full(velocity, margin)
   }
+}
+
+fn full_variance(survey: Survey, fit: Fit, velocity: Vector, shown_gusts: F64) -> F64 {
+  // However long one flight circles, it only sees a few minutes of the hour.
+  least = max(fit.roughness * triangle.gust.powi(2), shown_gusts) / F64(survey.flights().size)
+  max(fit.wind_covariance(survey, velocity, shown_gusts).largest_eigenvalue(), least)
 }
 
 // Crabbing into a crosswind c costs about c² / (2 * airspeed) of ground speed, which on a one-way
@@ -186,13 +219,13 @@ fn crab_variance(airspeed: F64) -> F64 {
 // variance.
 data Line { track: Bearing, blend: Vector, crabbing: F64 }
 
-fn tailwind(survey: Survey, fit: Fit, unknowns: Vector, line: Line, nearby: [Vector]) -> Wind {
-  variance = line.blend.dot(fit.wind_covariance(survey, unknowns).times(line.blend))
+fn tailwind(survey: Survey, fit: Fit, unknowns: Vector, line: Line, weather: Weather) -> Wind {
+  variance = line.blend.dot(fit.wind_covariance(survey, unknowns, weather.gusts).times(line.blend))
   usual = useful_margin(variance + line.crabbing, number_deviations) else return :unresolved
 
   // A strong crosswind that other cells have shown is no matter of chance, so all of its error is
   // added.
-  shown = number_deviations * variance.sqrt() + crosswind_error(survey, fit, line, nearby)
+  shown = number_deviations * variance.sqrt() + crosswind_error(survey, fit, line, weather.winds)
   if shown <= widest_margin {
     :tailwind(line.track, line.blend.dot(unknowns), max(usual, shown))
   } else {

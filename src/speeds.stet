@@ -1,5 +1,6 @@
 // Averages the speeds of samples that one flight flew in about the same direction.
 import ./earth { Vector }
+import ./gusts
 import ./logs { Sample }
 import ./matrix { Symmetric2 }
 
@@ -9,7 +10,13 @@ pub const wild_reading = 2.0
 const wild_ground_speed = 5.0
 
 // `ground` and `airspeed` are means, and `spread` is the covariance of the ground velocities.
-pub data Speeds { ground: Vector, airspeed: F64, spread: Symmetric2 = Symmetric2.diagonal(0.0) }
+pub data Speeds {
+  ground: Vector,
+  airspeed: F64,
+  spread: Symmetric2 = Symmetric2.diagonal(0.0),
+  // The gusts' variance, if these samples were flown straight and for long enough to show it.
+  gusts: F64? = none,
+}
 
 // The mean of the samples' speeds through air that moves with `wind`. In a turn their mean velocity
 // is shorter than that, which would look like a sensor that reads high. Adding the spread across
@@ -32,7 +39,12 @@ pub fn average(samples: [Sample], usual: F64?) -> Speeds {
     spread.add_outer(sample.ground - ground, sample.ground - ground, share)
   }
 
-  Speeds { ground, airspeed: kept.sum(airspeed_of) / F64(kept.size), spread }
+  Speeds {
+    ground,
+    airspeed: kept.sum(airspeed_of) / F64(kept.size),
+    spread,
+    gusts: gusts.shown_by(kept),
+  }
 }
 
 // The mean of the middle half of one flight's readings in a cell. Under three readings have none.
