@@ -1,3 +1,4 @@
+import random
 import ./fixtures { WindPart, circle, flown }
 
 fn estimate_alone(take samples: List<Sample>) -> Estimate {
@@ -136,4 +137,31 @@ test "the cells are in order of section, height and hour" {
   for key in keys.reversed() { members[key] = [0] }
   found = cells_of([fixtures.cruising()], Sorting { placements: [], members })
   expect found.map(cell => cell.key) == keys
+}
+
+// Flights through one cell, on each of `headings` in turn, in a wind from the east. A gust pushes
+// each off its track.
+fn buffeted(
+  edit rng: random.Rng,
+  flights: Int,
+  headings: [F64],
+  airspeed: F64,
+  wind: F64,
+  gust: F64,
+) -> Wind {
+  var samples = List<Sample>()
+  for flight in 0..flights {
+    air = earth.toward(headings[flight % headings.size]).scale(airspeed)
+    ground = air + vec2(gust * rng.normal() - wind, gust * rng.normal())
+    if ground.length() >= 5.0 {
+      samples += List.filled(5, Sample { ..fixtures.cruising(), flight, ground, airspeed })
+    }
+  }
+
+  estimate_alone(samples).wind
+}
+
+test "slow flights straight into a gusty wind get no full wind" {
+  var rng = random.new(u64(each(0..8)))
+  expect buffeted(edit rng, 60, [90.0], 12.0, 4.0, 1.8) is not :full(_, _)
 }
