@@ -165,3 +165,13 @@ test "slow flights straight into a gusty wind get no full wind" {
   var rng = random.new(u64(each(0..8)))
   expect buffeted(edit rng, 60, [90.0], 12.0, 4.0, 1.8) is not :full(_, _)
 }
+
+test "no gusts on one line make a full wind, at any speed or in any traffic" {
+  var rng = random.new(1)
+  headings: List<F64> = each([90.0], [90.0, 270.0], [70.0])
+  (airspeed, share, gust) = (each(12.0, 16.0, 28.0), each(0.3, 0.45, 0.6), each(0.8, 1.8, 3.0))
+  for flights in 20..=400 by 20 {
+    expect buffeted(edit rng, flights, headings, airspeed, share * airspeed, gust)
+      is not :full(_, _)
+  }
+}
