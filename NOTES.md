@@ -56,6 +56,9 @@ The rest:
   widened for that. It goes by the median of three or more passes of at least 15 s, in the cell's hour
   or in all the logs, whichever is rougher.
 - A wind whose margin is over 6 m/s is unresolved.
+- A turn or a crossing is unresolved if gusts could have made it out of one line: if no flight moved
+  across that line at over five times the gusts, which is 4 m/s in the usual ones. That limit doubles
+  if a ground speed in the cell is within one gust of being too slow to use.
 - If two winds fit equally well and just one is over two thirds of the airspeed, the other is chosen.
 - A one-way tailwind is what the aircraft gained over the ground, so it includes the speed that was
   lost to crabbing.

@@ -6,6 +6,7 @@
 import vectors { vec2 }
 import ./earth { Vector }
 import ./matrix { Matrix, Symmetric2 }
+import ./speeds
 import ./triangle { Equation }
 import ./views { Survey }
 
@@ -261,6 +262,12 @@ pub fn Fit.wind_covariance(self, survey: Survey, wind: Vector, shown_gusts: F64)
   }
 
   total
+}
+
+// The variance of a cell's misfits. It goes by their median, so that a wild view hardly adds to it.
+pub fn Fit.misfit_variance(self, survey: Survey, wind: Vector) -> F64 {
+  squares = triangle.equations(survey, @scales, wind).map(equation => equation.misfit.powi(2))
+  speeds.middle_of(squares).0 / median_square
 }
 
 // How many more views a cell has than its wind needs.

@@ -1,7 +1,7 @@
 // Decides what can be said about the wind in each cell.
 import vectors { vec2 }
 import ./calibration { Fit }
-import ./cells { CellKey, Sorting }
+import ./cells { CellKey, Sorting, lowest_speed }
 import ./earth { Bearing, Vector }
 import ./gusts
 import ./logs { Sample }
@@ -17,6 +17,9 @@ const allowed_crosswind = 1.5 * triangle.usual_crosswind
 // How many standard deviations hold 95% of the errors in a number, and in a vector.
 const number_deviations = 2.0
 const vector_deviations = 2.45
+
+// Gusts don't push a velocity this many of their standard deviations off its line.
+const wobble_deviations = 5.0
 
 pub type Cell {
   pub readonly key: CellKey,
@@ -190,6 +193,8 @@ fn estimate(cell: Cell, fit: Fit, unknowns: Vector, weather: Weather = Weather {
 }
 
 fn full_wind(survey: Survey, fit: Fit, velocity: Vector, weather: Weather) -> Wind {
+  if may_be_wobble(survey, fit, velocity, weather.gusts) { return :unresolved }
+
   // A flight's views of a turn share one gust, and so agree better than they should. The usual
   // margin has room for that with the usual gusts, and what's beyond those is added.
   by_misfits =
@@ -203,10 +208,23 @@ fn full_wind(survey: Survey, fit: Fit, velocity: Vector, weather: Weather) -> Wi
   }
 }
 
+// At a low ground speed, gusts alone can swing a track far enough to pass for a turn.
+fn may_be_wobble(survey: Survey, fit: Fit, velocity: Vector, shown_gusts: F64) -> Bool {
+  seen = max(gust_variance(fit, shown_gusts), fit.misfit_variance(survey, velocity)).sqrt()
+
+  // Where flights were almost too slow to be usable, the gusts against them left no samples.
+  is_half_seen = survey.views.any(view => view.speeds.ground.length() < lowest_speed + seen)
+  survey.is_near_one_line(wobble_deviations * if is_half_seen { 2.0 * seen } else { seen })
+}
+
 fn full_variance(survey: Survey, fit: Fit, velocity: Vector, shown_gusts: F64) -> F64 {
   // However long one flight circles, it only sees a few minutes of the hour.
-  least = max(fit.roughness * triangle.gust.powi(2), shown_gusts) / F64(survey.flights().size)
+  least = gust_variance(fit, shown_gusts) / F64(survey.flights().size)
   max(fit.wind_covariance(survey, velocity, shown_gusts).largest_eigenvalue(), least)
+}
+
+fn gust_variance(fit: Fit, shown_gusts: F64) -> F64 {
+  max(fit.roughness * triangle.gust.powi(2), shown_gusts)
 }
 
 // Crabbing into a crosswind c costs about c² / (2 * airspeed) of ground speed, which on a one-way

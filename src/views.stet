@@ -375,6 +375,16 @@ pub fn Survey.flights(self) -> Set<Size> {
   Set.of(@views.map(view => view.flight))
 }
 
+// Whether there's a line that no view moved across at more than `speed`.
+pub fn Survey.is_near_one_line(self, speed: F64) -> Bool {
+  for degrees in 0..180 {
+    line = earth.toward(F64(degrees))
+    if @views.all(view => view.speeds.ground.cross(line).abs() <= speed) { return true }
+  }
+
+  false
+}
+
 // Whether one flight was headed into half of the compass, which is enough to measure its sensor.
 pub fn Survey.has_half_circle(self) -> Bool {
   @views.group_by(view => view.flight).any((_, own) => own.size * sector_degrees >= 180)
