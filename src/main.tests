@@ -332,3 +332,19 @@ test "a pair of readings that straddle the truth doesn't weaken the wind" with s
     expect last_wind(across_the_hour(["34,0,26.8", "34,0,29.2"], late: 2)).contains(",90,6.0,")
   })
 }
+
+test "a crossing doesn't lose its wind for being busy" with scenarios {
+  var log = "{header},phase\n"
+  for name in 0..32 {
+    speed = if name % 4 < 2 { 27.2 } else { 28.8 }
+    ground = if name % 2 == 0 { "{speed},0" } else { "0,{speed}" }
+    for second in 0..3 {
+      at = fixtures.eight_oclock + 1m * name + 1s * second
+      log += "A,{name},{at},-2,30.009,1850,{ground},28,cruise\n"
+    }
+  }
+
+  with_tool(() => {
+    expect last_wind(log).contains(",crossing,32,96,0.0,0.0,0.0,")
+  })
+}
