@@ -175,3 +175,11 @@ test "no gusts on one line make a full wind, at any speed or in any traffic" {
       is not :full(_, _)
   }
 }
+
+test "flights that really cross get a full wind in those gusts" {
+  var rng = random.new(1)
+  (airspeed, gust) = each((12.0, 0.8), (20.0, 1.8), (28.0, 3.0))
+  for flights in 20..=400 by 20 {
+    expect buffeted(edit rng, flights, [90.0, 0.0], airspeed, 3.0, gust) is :full(_, _)
+  }
+}

@@ -1,5 +1,7 @@
+import random
 import ./earth { Bearing }
 import ./fixtures { WindPart, flown }
+import ./logs { Sample }
 
 fn wind_from(survey: Survey, scales: [F64] = [1.0]) -> Vector {
   solve(survey, scales, vec2(0.0, 0.0))
@@ -50,4 +52,37 @@ test "without gusts, the track gives the same heading as the ground velocity" {
   for i, equation in equations(survey, [1.0], vec2(3.0, -7.0)) {
     expect (equation.slope - steady[i].slope).length() < 1e-9
   }
+}
+
+// Flights that hold each of `tracks` in turn, each in a gust of its own.
+fn in_gusts(edit rng: random.Rng, flights: Int, tracks: [Int], wind: Vector, size: F64) -> Survey {
+  var samples = List<Sample>()
+  for flight in 0..flights {
+    met = wind + vec2(rng.normal(), rng.normal()).scale(size)
+    samples += flown([tracks[flight % tracks.size]], met, flight: flight)
+  }
+
+  views.survey(samples)
+}
+
+type Apart = Int where 60 <= it <= 120
+type Flights = Int where 8 <= it <= 200
+
+test "gusts on two tracks never make a gale the rival of a light wind" (
+  track: Bearing,
+  apart: Apart,
+  flights: Flights,
+  seed: u64,
+) {
+  var rng = random.new(seed)
+  for size in [0.8, 1.8] {
+    survey = in_gusts(edit rng, flights, [track, track + apart], vec2(2.0, 1.0), size)
+    expect not has_rival(survey, [1.0], wind_from(survey))
+  }
+}
+
+test "gusts on two tracks never rule out a mirror image" (flights: Flights, seed: u64) {
+  var rng = random.new(seed)
+  survey = in_gusts(edit rng, flights, [23, 157], vec2(16.0, 0.0), 0.8)
+  expect has_rival(survey, [1.0], wind_from(survey))
 }
