@@ -60,6 +60,7 @@ The rest:
   across that line at over five times the gusts, which is 4 m/s in the usual ones. That limit doubles
   if a ground speed in the cell is within one gust of being too slow to use.
 - If two winds fit equally well and just one is over two thirds of the airspeed, the other is chosen.
+  That goes by the mean speeds in each direction, and not by how flights on one track differ.
 - A one-way tailwind is what the aircraft gained over the ground, so it includes the speed that was
   lost to crabbing.
 - If a full wind anywhere, in the same hour or the one before or after, is over 7.5 m/s across a

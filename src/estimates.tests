@@ -148,7 +148,7 @@ fn buffeted(
   airspeed: F64,
   wind: F64,
   gust: F64,
-) -> Wind {
+) -> List<Sample> {
   var samples = List<Sample>()
   for flight in 0..flights {
     air = earth.toward(headings[flight % headings.size]).scale(airspeed)
@@ -158,12 +158,13 @@ fn buffeted(
     }
   }
 
-  estimate_alone(samples).wind
+  samples
 }
 
 test "slow flights straight into a gusty wind get no full wind" {
   var rng = random.new(u64(each(0..8)))
-  expect buffeted(edit rng, 60, [90.0], 12.0, 4.0, 1.8) is not :full(_, _)
+  samples = buffeted(edit rng, 60, [90.0], 12.0, 4.0, 1.8)
+  expect estimate_alone(samples).wind is not :full(_, _)
 }
 
 test "no gusts on one line make a full wind, at any speed or in any traffic" {
@@ -171,8 +172,8 @@ test "no gusts on one line make a full wind, at any speed or in any traffic" {
   headings: List<F64> = each([90.0], [90.0, 270.0], [70.0])
   (airspeed, share, gust) = (each(12.0, 16.0, 28.0), each(0.3, 0.45, 0.6), each(0.8, 1.8, 3.0))
   for flights in 20..=400 by 20 {
-    expect buffeted(edit rng, flights, headings, airspeed, share * airspeed, gust)
-      is not :full(_, _)
+    samples = buffeted(edit rng, flights, headings, airspeed, share * airspeed, gust)
+    expect estimate_alone(samples).wind is not :full(_, _)
   }
 }
 
@@ -180,6 +181,7 @@ test "flights that really cross get a full wind in those gusts" {
   var rng = random.new(1)
   (airspeed, gust) = each((12.0, 0.8), (20.0, 1.8), (28.0, 3.0))
   for flights in 20..=400 by 20 {
-    expect buffeted(edit rng, flights, [90.0, 0.0], airspeed, 3.0, gust) is :full(_, _)
+    samples = buffeted(edit rng, flights, [90.0, 0.0], airspeed, 3.0, gust)
+    expect wind_beside_circles(samples, vec2(0.0, 0.0), 5) is :full(_, _)
   }
 }

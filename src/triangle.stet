@@ -82,33 +82,40 @@ pub fn steady_equations(survey: Survey, scales: [F64], wind: Vector) -> List<Equ
   var steady = equations(survey, scales, wind)
   if survey.geometry != :crossed { return steady }
   airspeed = mean_airspeed(survey, scales)
-  for i, along in steady_tracks(survey.views) {
+  for way in directions(survey.views) {
+    along = way.total.normalize_or_zero()
     crab = along.cross(wind) / airspeed
 
     // In a crosswind above the airspeed, no heading holds the track.
     if crab.abs() < 1.0 {
-      steady[i].slope =
-        along.scale((1.0 - crab * crab).sqrt()) + vec2(along.y, -along.x).scale(crab)
+      heading = along.scale((1.0 - crab * crab).sqrt()) + vec2(along.y, -along.x).scale(crab)
+      for i in way.members { steady[i].slope = heading }
     }
   }
 
   steady
 }
 
-// Each view's direction, averaged with those that are nearly the same. Gusts also push an aircraft
-// off its track, and over many cells that wobble would pass for a turn, and measure the sensor.
-fn steady_tracks(views: [View]) -> List<Vector> {
+// Views whose tracks are nearly the same, by their positions, and the sum of their directions.
+data Direction { members: List<Size>, total: Vector }
+
+// Gusts also push an aircraft off its track, and over many cells that wobble would pass for a turn,
+// and measure the sensor.
+fn directions(views: [View]) -> List<Direction> {
   least_cosine = wobble_degrees.to_radians().cos()
-  var totals = List<Vector>(), groups = List<Size>()
-  for view in views {
+  var found = List<Direction>()
+  for i, view in views {
     along = view.speeds.ground.normalize_or_zero()
-    group =
-      totals.find_where(total => total.dot(along) > least_cosine * total.length()) else totals.size
-    if group == totals.size { totals.push(along) } else { totals[group] += along }
-    groups.push(group)
+    match found.find_where(way => way.total.dot(along) > least_cosine * way.total.length()) {
+      some(at) => {
+        found[at].members.push(i)
+        found[at].total += along
+      }
+      none => found.push(Direction { members: [i], total: along })
+    }
   }
 
-  groups.map(group => totals[group].normalize_or_zero())
+  found
 }
 
 // The survey that the same tracks and airspeeds would have given in a steady wind.
@@ -167,14 +174,42 @@ pub fn solve(survey: Survey, scales: [F64], start: Vector) -> Vector {
 // believable and fit about as well, the views can't tell which one blew.
 pub fn has_rival(survey: Survey, scales: [F64], wind: Vector) -> Bool {
   believable = strongest_wind * mean_airspeed(survey, scales)
-  own_cost = cost(equations(survey, scales, wind))
+
+  // How views on one track differ is up to the gusts and the autopilot, so it mustn't choose.
+  steady = pooled(survey, scales, wind)
+  own = solve(steady, scales, wind)
+  own_cost = cost(equations(steady, scales, own))
+
+  // The more they differ, the likelier it is that a gust made one direction favor a gale.
+  scatter = (cost(equations(survey, scales, wind)) - own_cost) / F64(survey.views.size)
+  gale_cost = decisive_cost * max(scatter, 1.0)
   for degrees in 0..360 by 60 {
-    rival = solve(survey, scales, earth.toward(F64(degrees)).scale(3.0 * believable))
-    if (rival - wind).length() < gust { continue }
-    excess = cost(equations(survey, scales, rival)) - own_cost
+    rival = solve(steady, scales, earth.toward(F64(degrees)).scale(3.0 * believable))
+    if (rival - own).length() < gust { continue }
+    excess = cost(equations(steady, scales, rival)) - own_cost
     is_gale = wind.length() <= believable < rival.length()
-    if excess < if is_gale { -decisive_cost } else { decisive_cost } { return true }
+    if excess < if is_gale { -gale_cost } else { decisive_cost } { return true }
   }
 
   false
+}
+
+// Gives each view the mean speeds of its direction, weighted as they were in fitting `wind`.
+fn pooled(take survey: Survey, scales: [F64], wind: Vector) -> Survey {
+  weights = equations(survey, scales, wind).map(equation => equation.weight())
+  for way in directions(survey.views) {
+    total = way.members.sum(i => weights[i])
+    var ground = Vector.zero(), airspeed = 0.0
+    for i in way.members {
+      ground += survey.views[i].speeds.ground.scale(weights[i] / total)
+      airspeed += true_airspeed(survey.views[i], scales) * weights[i] / total
+    }
+
+    for i in way.members {
+      edit view = survey.views[i]
+      view.speeds = Speeds { ground, airspeed: airspeed * scales[view.aircraft] }
+    }
+  }
+
+  survey
 }

@@ -83,6 +83,17 @@ test "gusts on two tracks never make a gale the rival of a light wind" (
 
 test "gusts on two tracks never rule out a mirror image" (flights: Flights, seed: u64) {
   var rng = random.new(seed)
-  survey = in_gusts(edit rng, flights, [23, 157], vec2(16.0, 0.0), 0.8)
+
+  // Each gust has its opposite, or their mean could carry one of the two winds over the limit for a
+  // gale.
+  var samples = List<Sample>()
+  for pair in 0..flights / 2 {
+    puff = vec2(rng.normal(), rng.normal()).scale(0.8)
+    for i, met in [vec2(16.0, 0.0) + puff, vec2(16.0, 0.0) - puff] {
+      samples += flown([[23, 157][pair % 2]], met, flight: 2 * pair + i)
+    }
+  }
+
+  survey = views.survey(samples)
   expect has_rival(survey, [1.0], wind_from(survey))
 }
