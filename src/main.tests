@@ -348,3 +348,16 @@ test "a crossing doesn't lose its wind for being busy" with scenarios {
     expect last_wind(log).contains(",crossing,32,96,0.0,0.0,0.0,")
   })
 }
+
+test "a sound sensor isn't flagged for disagreeing with the only other one" with scenarios {
+  var log = "{header},phase\n"
+  for name in 0..3 {
+    log += cruise("Sound", name, List.filled(5, (90, 28.0)))
+    log += cruise("Worn", 10 + name, List.filled(5, (90, 0.7 * 28.0)))
+  }
+
+  with_tool(() => {
+    expect first_row("--csv sensors", log).ends_with(",unsure")
+    expect first_row("--csv winds", log).ends_with(",one_way,6,30,,,,,,,")
+  })
+}
