@@ -129,3 +129,24 @@ test "gusts that push crossing flights off their tracks don't measure a sensor" 
   expect fitted.scales[0].is_near(1.0, 2.0 * fitted.deviation(0))
   expect fitted.deviation(0) > 0.05
 }
+
+type Several = Int where 1 <= it <= 3
+
+test "however sensors disagree on one line, their margins hold the truth" (
+  reads: Percent,
+  sound: Several,
+  faulty: Several,
+) {
+  // Nothing on one line could show that the majority is the one that's wrong.
+  scales = List.filled(sound, 1.0) + List.filled(min(faulty, sound), F64(reads) / 100.0)
+  var cell = List<Sample>()
+  for flight in 0..4 * scales.size {
+    aircraft = flight % scales.size
+    cell += flown([90], vec2(3.0, 0.0), aircraft, flight, scales[aircraft])
+  }
+
+  fitted = fit_cells([cell], scales.size)
+  for i, scale in scales {
+    expect (fitted.scales[i] / scale).ln().abs() <= 2.0 * fitted.deviation(i)
+  }
+}
