@@ -72,7 +72,7 @@ The rest:
 - A sensor's margin includes an error from gusts that no number of flights removes, so it stops
   narrowing. That carries into the winds' margins. It's zero for logs that fit exactly.
 - Where the logs don't measure sensors, they're assumed right to within a standard deviation of 5%,
-  which widens the winds' margins.
+  which widens the winds' margins. Margins assume less of a sensor that seems over 4% from its fleet.
 - A sensor drops out if it gives no usable airspeed in at least 10, and over a tenth, of the samples
   in which its aircraft was cruising at 5 m/s or more.
 - With `--indicated` and no temperature, the standard atmosphere is used. Air that's 15 °C warmer

@@ -13,7 +13,7 @@ Kinazi 8-10.418 km  1900-2000   2027-01-05 08:00  5.9 ±1.4 from 112°          
 
 Aircraft  Sensor error (%)  Flights  Dropouts  Verdict
 RW-01            -0.2 ±1.8        2     0/248  ok
-RW-02            +7.7 ±1.9        2     0/264  SERVICE: reads high
+RW-02            +7.7 ±2.0        2     0/264  SERVICE: reads high
 RW-03            -1.1 ±1.8        2     0/260  ok
 
 Shared section  Listed under

@@ -67,21 +67,15 @@ pub fn fit(all_surveys: [Survey], aircraft: Size) -> Fit {
   loop {
     scales = logarithms[..aircraft].map(logarithm => logarithm.exp())
     winds = surveys.map(survey => triangle.solve(survey, scales, vec2(0.0, 0.0)))
-    var system = prior(logarithms)
+    var system = prior(logarithms, fitting_weight)
     for i, survey in surveys { system.add_cell(survey, scales, winds[i], shares[i]) }
-
-    factored = system.information.cholesky()
-    steps = factored.solve(system.pull)
+    steps = system.information.cholesky().solve(system.pull)
     if round == most_rounds or steps.all(step => step.abs() < settled_step) {
-      covariance = widened(
-        factored.inverse(),
-        scatters(surveys, scales, winds),
-        system.leverage.factor(),
-        steps,
-      )
+      var doubting = prior(logarithms, doubting_weight)
+      for i, survey in surveys { doubting.add_cell(survey, scales, winds[i], shares[i]) }
       return Fit {
         scales,
-        covariance,
+        covariance: doubting.covariance(scatters(surveys, scales, winds)),
         winds: all_surveys.map(survey => triangle.solve(survey, scales, vec2(0.0, 0.0))),
         roughness: roughness(surveys, scales, winds),
         excess_gusts: excess_gusts(surveys, scales, winds),
@@ -102,9 +96,11 @@ data Scatter {
   lasting: F64,
 }
 
-// The scales' covariance, widened for each aircraft whose views fit badly or whose scale hadn't
-// settled. `steps` are those that the fit would have taken next.
-fn widened(covariance: Matrix, scatters: [Scatter], leverage: F64, steps: [F64]) -> Matrix {
+// The scales' covariance, widened for each aircraft whose views fit badly, or whose scale this
+// system would still move.
+fn System.covariance(self, scatters: [Scatter]) -> Matrix {
+  factored = @information.cholesky()
+  (covariance, steps, leverage) = (factored.inverse(), factored.solve(@pull), @leverage.factor())
   Matrix.filled_by(scatters.size, (i, j) => {
     covariance.rows[i][j] * scatters[i].factor * scatters[j].factor
       + scatters[i].lasting * scatters[j].lasting * leverage.powi(2)
@@ -181,7 +177,17 @@ fn evidence_shares(surveys: [Survey]) -> List<F64> {
   })
 }
 
-fn prior(logarithms: [F64]) -> System {
+// How hard a sensor is pulled toward its fleet. It's robust, so that one broken sensor doesn't drag
+// the others with it.
+fn fitting_weight(offset: F64) -> F64 { triangle.robust_weight(offset, sensor_spread.powi(2)) }
+
+// The margins can't rest on a sensor's being near its fleet, once it's been found further off. The
+// fit splits a disagreement that it can't settle, so the truth may be twice as far.
+fn doubting_weight(offset: F64) -> F64 {
+  1.0 / (sensor_spread + 2.0 * max(offset.abs() - sensor_spread, 0.0)).powi(2)
+}
+
+fn prior(logarithms: [F64], weight_at: fn(F64) -> F64) -> System {
   fleet = logarithms.size - 1
   var system = System {
     information: Matrix.zero(logarithms.size),
@@ -189,9 +195,8 @@ fn prior(logarithms: [F64]) -> System {
   }
 
   for i in 0..fleet {
-    // The weight is robust, so that one broken sensor doesn't cast doubt on the others.
     offset = logarithms[i] - logarithms[fleet]
-    weight = triangle.robust_weight(offset, sensor_spread.powi(2))
+    weight = weight_at(offset)
     for (row, sign) in [(i, 1.0), (fleet, -1.0)] {
       system.information.rows[row][i] += sign * weight
       system.information.rows[row][fleet] -= sign * weight
