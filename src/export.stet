@@ -72,6 +72,7 @@ expect tenths(-0.01) == "0.0"
 
 fn sensor_row(sensor: Sensor) -> List<Text> {
   claim result.size == 7 and result[0] == sensor.aircraft
+  claim result[3] == "{sensor.flights.size}"
   claim result[4] == "{sensor.readings.missed}" and result[5] == "{sensor.readings.due}"
   claim match sensor.bias {
     some(bias) => result[1] == "{bias.error}" and result[2] == "{bias.margin}"

@@ -69,6 +69,7 @@ fn sensors_table(sensors: [Sensor]) -> Text {
 
 fn sensor_row(sensor: Sensor) -> List<Text> {
   claim result.size == 5 and result[0] == sensor.aircraft
+  claim result[2] == "{sensor.flights.size}"
   claim result[3] == "{sensor.readings.missed}/{sensor.readings.due}"
   claim match sensor.bias {
     some(bias) => if bias.error > 0 {
