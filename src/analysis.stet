@@ -52,7 +52,7 @@ pub fn analyze(take logbook: Logbook, take network: Network, settings: Settings)
   claim every estimate in result.estimates {
     every sample in samples_in(estimate.key, arranged, network, settings.band) {
       any logged in log {
-        identical(sample, Sample { ..logged, phase: :cruise })
+        identical(sample, Sample { ..logged, phase: :cruise, is_faulty: sample.is_faulty })
           and is_cruising(log, logged, settings.windows)
       }
     }
@@ -63,6 +63,15 @@ pub fn analyze(take logbook: Logbook, take network: Network, settings: Settings)
 
   (names, rows) = (logbook.aircraft_names(), logbook.samples.size)
   samples = glitches.mark_faults(flights.arrange(logbook.into_samples(), settings.windows))
+  prove every sample in samples {
+    if sample.phase == :cruise {
+      any logged in log {
+        identical(sample, Sample { ..logged, phase: :cruise, is_faulty: sample.is_faulty })
+          and is_cruising(log, logged, settings.windows)
+      }
+    }
+  }
+
   sorting = cells.sort_samples(samples, network, settings.band)
   observed = estimates.cells_of(samples, sorting)
   prove every cell in observed {

@@ -159,6 +159,10 @@ pub fn survey(samples: [Sample]) -> Survey {
   }
 
   views = views_of(sound)
+  prove every view in views {
+    any sample in samples { sample.flight == view.flight }
+  }
+
   if not is_crossed(views, runs) { return survey_line(views, runs) }
   Survey { geometry: :crossed, has_turn: has_turn(views, runs), views }
 }
@@ -204,6 +208,22 @@ fn runs_of(samples: [Sample]) -> List<Run> {
 fn views_of(samples: [Sample]) -> List<View> {
   claim every view in result { comes_from(view, samples) }
 
+  var usual = Map<Size, F64?>()
+  for flight, own in samples.group_by(sample => sample.flight) {
+    usual[flight] = speeds.usual_reading(own)
+  }
+
+  groups_of(samples).map(group => view_of(group, usual[group[0].flight]))
+}
+
+// The samples of each view.
+fn groups_of(samples: [Sample]) -> List<List<Sample>> {
+  claim every group in result {
+    every member in group {
+      any sample in samples { identical(sample, member) }
+    }
+  }
+
   joined = joined_sectors(samples)
   var groups = samples.group_by(sample => joined[sector_of(sample)]).values()
 
@@ -213,12 +233,7 @@ fn views_of(samples: [Sample]) -> List<View> {
     (first.time, -group.size, first.ground.x, first.ground.y, airspeed_of(first))
   })
 
-  var usual = Map<Size, F64?>()
-  for flight, own in samples.group_by(sample => sample.flight) {
-    usual[flight] = speeds.usual_reading(own)
-  }
-
-  groups.map(group => view_of(group, usual[group[0].flight]))
+  groups
 }
 
 // One flight's sector of the compass. They're centered on north, east and so on.
