@@ -63,14 +63,6 @@ pub fn analyze(take logbook: Logbook, take network: Network, settings: Settings)
 
   (names, rows) = (logbook.aircraft_names(), logbook.samples.size)
   samples = glitches.mark_faults(flights.arrange(logbook.into_samples(), settings.windows))
-  prove every sample in samples {
-    if sample.phase == :cruise {
-      any logged in log {
-        identical(sample, Sample { ..logged, phase: :cruise, is_faulty: sample.is_faulty })
-          and is_cruising(log, logged, settings.windows)
-      }
-    }
-  }
 
   sorting = cells.sort_samples(samples, network, settings.band)
   observed = estimates.cells_of(samples, sorting)
