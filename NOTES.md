@@ -1,7 +1,19 @@
 # Notes
 
 ## Open questions
-None.
+- **Do logs start while the aircraft is still on the ground?** Without a phase, launch is a log's first
+  60 s. If it waits two minutes on the launcher, the real launch gets into a cell. The windows could
+  count from when the aircraft first and last moves.
+- **Do aircraft change height as they turn back?** A cell is taken to have one wind. If every flight
+  comes back higher in the same band, wind shear passes for a sensor's error, against rule 5. A smaller
+  `--band` is the remedy today. The fit could have a term for shear, at the cost of wider margins.
+- **May a sensor that the logs hardly measure be assumed right to about 5%?** It is now, so one that's
+  25% off can be outside its margin, and so can its winds. Assuming less would leave most one-way cells
+  unresolved.
+- **Is it enough that a fleet that never turns past a right angle stays `unsure` in rough air?** Its
+  margins allow for either kind of autopilot. Knowing which it has could narrow them.
+- **Should a log with no rows be refused if its header is wrong, and `Phase` be read as `phase`?** The
+  first gives an empty report now, and the second is ignored like any other column.
 
 ## Rules that must always hold
 1. A cell that was flown in only one direction never gets a full wind. Nor does one that was only
