@@ -97,3 +97,10 @@ test "gusts on two tracks never rule out a mirror image" (flights: Flights, seed
   survey = views.survey(samples)
   expect has_rival(survey, [1.0], wind_from(survey))
 }
+
+test "gusts on a wide crossing don't carry its fit to the gale" {
+  var rng = random.new(11)
+  for size in [0.8, 1.8] {
+    expect wind_from(in_gusts(edit rng, 9, [0, 120], vec2(2.0, 1.0), size)).length() < 7.0
+  }
+}
