@@ -63,7 +63,6 @@ pub fn analyze(take logbook: Logbook, take network: Network, settings: Settings)
 
   (names, rows) = (logbook.aircraft_names(), logbook.samples.size)
   samples = glitches.mark_faults(flights.arrange(logbook.into_samples(), settings.windows))
-
   sorting = cells.sort_samples(samples, network, settings.band)
   observed = estimates.cells_of(samples, sorting)
   prove every cell in observed {

@@ -66,7 +66,7 @@ pub fn fit(all_surveys: [Survey], aircraft: Size) -> Fit {
   var logarithms = List.filled(aircraft + 1, 0.0), round = 0
   loop {
     scales = logarithms[..aircraft].map(logarithm => logarithm.exp())
-    winds = surveys.map(survey => triangle.solve(survey, scales, vec2(0.0, 0.0)))
+    winds = surveys.map(survey => triangle.best_fit(survey, scales))
     var system = prior(logarithms, fitting_weight)
     for i, survey in surveys { system.add_cell(survey, scales, winds[i], shares[i]) }
     steps = system.information.cholesky().solve(system.pull)
@@ -76,7 +76,7 @@ pub fn fit(all_surveys: [Survey], aircraft: Size) -> Fit {
       return Fit {
         scales,
         covariance: doubting.covariance(scatters(surveys, scales, winds)),
-        winds: all_surveys.map(survey => triangle.solve(survey, scales, vec2(0.0, 0.0))),
+        winds: all_surveys.map(survey => triangle.best_fit(survey, scales)),
         roughness: roughness(surveys, scales, winds),
         excess_gusts: excess_gusts(surveys, scales, winds),
       }

@@ -256,8 +256,7 @@ fn crosswind_error(survey: Survey, fit: Fit, line: Line, winds: [Vector]) -> F64
   along = earth.toward(F64(line.track))
   worst = winds.max_by(wind => along.cross(wind).abs()) else return 0.0
   if along.cross(worst).abs() <= allowed_crosswind { return 0.0 }
-  unknowns =
-    triangle.solve(triangle.flown_in(survey, fit.scales, worst), fit.scales, vec2(0.0, 0.0))
+  unknowns = triangle.best_fit(triangle.flown_in(survey, fit.scales, worst), fit.scales)
   (line.blend.dot(unknowns) - along.dot(worst)).abs()
 }
 

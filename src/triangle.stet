@@ -154,7 +154,7 @@ pub fn pull(equations: [Equation]) -> Vector {
 pub fn cost(equations: [Equation]) -> F64 { equations.sum(equation => equation.cost()) }
 
 // Goes downhill from `start` by Gauss-Newton steps.
-pub fn solve(survey: Survey, scales: [F64], start: Vector) -> Vector {
+fn solve(survey: Survey, scales: [F64], start: Vector) -> Vector {
   airspeed = mean_airspeed(survey, scales)
   var wind = start
   for _ in 0..most_steps {
@@ -168,6 +168,20 @@ pub fn solve(survey: Survey, scales: [F64], start: Vector) -> Vector {
   }
 
   wind
+}
+
+// The unknowns that fit best. Gusts can carry the search past a believable wind to a gale that fits
+// each direction no better, and then it's the believable one.
+pub fn best_fit(survey: Survey, scales: [F64]) -> Vector {
+  found = solve(survey, scales, vec2(0.0, 0.0))
+  believable = strongest_wind * mean_airspeed(survey, scales)
+  if survey.geometry != :crossed or found.length() <= believable { return found }
+  nearer = solve(pooled(survey, scales, found), scales, vec2(0.0, 0.0))
+  if nearer.length() <= believable and not has_rival(survey, scales, nearer) {
+    nearer
+  } else {
+    found
+  }
 }
 
 // Two circles meet at two points. Usually one is a gale that nobody would fly in, but if both are

@@ -3,9 +3,7 @@ import ./earth { Bearing }
 import ./fixtures { WindPart, flown }
 import ./logs { Sample }
 
-fn wind_from(survey: Survey, scales: [F64] = [1.0]) -> Vector {
-  solve(survey, scales, vec2(0.0, 0.0))
-}
+fn wind_from(survey: Survey, scales: [F64] = [1.0]) -> Vector { best_fit(survey, scales) }
 
 test "two tracks at a right angle give back the wind" (
   track: Bearing,
