@@ -31,6 +31,11 @@ pub type Cell {
   claim every view in @survey.views {
     any sample in @samples { sample.flight == view.flight }
   }
+  claim if @survey.is_sound {
+    every view in @survey.views {
+      any sample in @samples { sample.flight == view.flight and not sample.is_faulty }
+    }
+  }
 
 pub fn Cell.new(key: CellKey, take samples: List<Sample>) -> Cell {
   Cell { key, survey: views.survey(samples), samples }
@@ -83,7 +88,9 @@ pub spec fn is_supported(estimate: Estimate, samples: [Sample]) -> Bool {
     and estimate.flights.size > 0
     and every flight: Size {
       if estimate.flights.has(flight) {
-        any sample in samples { sample.flight == flight }
+        any sample in samples {
+          sample.flight == flight and (estimate.wind is :unresolved or not sample.is_faulty)
+        }
       }
     }
 }
