@@ -30,6 +30,7 @@ spec fn samples_in(key: CellKey, samples: [Sample], network: Network, band: Mete
 
 pub fn analyze(take logbook: Logbook, take network: Network, settings: Settings) -> Findings {
   spec log = (old logbook).samples
+  spec kept = flights.in_order(log)
   spec arranged = glitches.mark_faults(flights.arrange(log, settings.windows))
   claim identical(result.network, network) and result.band == settings.band
 
@@ -51,9 +52,9 @@ pub fn analyze(take logbook: Logbook, take network: Network, settings: Settings)
   // No launch or landing is among those, whether or not the log gives a phase.
   claim every estimate in result.estimates {
     every sample in samples_in(estimate.key, arranged, network, settings.band) {
-      any logged in log {
+      any at, logged in kept {
         identical(sample, Sample { ..logged, phase: :cruise, is_faulty: sample.is_faulty })
-          and is_cruising(log, logged, settings.windows)
+          and is_cruising(kept, at, settings.windows)
       }
     }
   }

@@ -116,12 +116,13 @@ fn day_of_flights(edit rng: random.Rng, wind: Vector) -> List<logs.Row> {
   rows
 }
 
-fn analyze_day(rows: [logs.Row]) -> Findings {
+const usual_windows = Windows { launch: 60s, landing: 90s }
+
+fn analyze_day(rows: [logs.Row], windows: Windows = usual_windows) -> Findings {
   var logbook = Logbook(is_indicated: false)
   for row in rows { logbook.add(row) }
   ends = [(0.0, 10.0), (10.0, 0.0), (0.0, -10.0), (-10.0, 0.0)]
   network = Network(ends.flat_map(end => route("To {end}", [(0.0, 0.0), end])), 2000)
-  windows = Windows { launch: 60s, landing: 90s }
   analyze(logbook, network, Settings { windows, band: 100, tolerance: 3.0 })
 }
 
@@ -271,5 +272,57 @@ test "a wild reading moves nothing in a circle, however slowly it's logged" (
     var rows = flight_in_two_bands(List.filled(12, false), turn, wind)
     rows[at].airspeed_mps = reading
     expect_unharmed(rows, wind, faults: 1)
+  }
+}
+
+type Rows = Int where 0 <= it <= 150
+type Length = Int where 1 <= it <= 40
+
+// A flight that turns as it goes, with a glitch or a wild reading in some of its rows.
+fn rough_flight(edit rng: random.Rng, length: Length, phase: logs.Phase?) -> List<logs.Row> {
+  var rows = flight_in_two_bands(List.filled(length, false), rng.below(90), vec2(3.0, 1.0))
+  for edit row in rows {
+    row.phase = phase
+    if rng.below(5) == 0 { row.east_mps += 9.0 }
+    if rng.below(5) == 0 { row.airspeed_mps = 22.0 }
+  }
+
+  rows
+}
+
+// Rows on the ground, `step` apart from `edge` on. A breeze may give the sensor a reading.
+fn standing(edge: logs.Row, rows: Rows, step: Duration, reading: F64) -> List<logs.Row> {
+  List.filled_by(rows, i => logs.Row {
+    ..edge,
+    time: time.Timestamp.of(edge.time.moment() + step * (i + 1)),
+    east_mps: 0.3,
+    north_mps: 0.0,
+    airspeed_mps: reading,
+  })
+}
+
+// The winds and the sensors, without the line that counts the samples.
+fn tables(rows: [logs.Row], windows: Windows) -> Text {
+  found = report.text(analyze_day(rows, windows))
+  found.trim_end().cut_last('\n').0
+}
+
+test "time spent standing before or after a flight changes no wind and no sensor" (
+  length: Length,
+  before: Rows,
+  after: Rows,
+  seed: u64,
+) {
+  var rng = random.new(seed)
+  phases: List<(logs.Phase?, logs.Phase?)> = [(none, none), (:cruise, :launch), (:cruise, :cruise)]
+  for (flying, waiting) in phases {
+    flown = rough_flight(edit rng, length, flying)
+    reading = 9.0 * rng.float()
+    var waits = standing(flown[0], before, -5s, reading)
+    waits += standing(flown[length - 1], after, 5s, reading)
+    for edit row in waits { row.phase = waiting }
+    for windows in [usual_windows, Windows { launch: 0s, landing: 0s }] {
+      expect tables(waits + flown, windows) == tables(flown, windows)
+    }
   }
 }
