@@ -1,9 +1,6 @@
 # Notes
 
 ## Open questions
-- **Do logs start while the aircraft is still on the ground?** Without a phase, launch is a log's first
-  60 s. If it waits two minutes on the launcher, the real launch gets into a cell. The windows could
-  count from when the aircraft first and last moves.
 - **Do aircraft change height as they turn back?** A cell is taken to have one wind. If every flight
   comes back higher in the same band, wind shear passes for a sensor's error, against rule 5. A smaller
   `--band` is the remedy today. The fit could have a term for shear, at the cost of wider margins.
@@ -27,6 +24,7 @@
    would pass with a margin of over 5%.
 7. A sensor's margin holds the truth about 19 times in 20, on 800 flights as on 60.
 8. Readings that scatter evenly around the truth push neither a sensor's error nor a wind to one side.
+9. Time spent standing before or after a flight changes no wind and no sensor's figures.
 
 ## Other rules
 The owner has decided these:
@@ -47,7 +45,6 @@ The rest:
 - The end of a route joins the section before it, if it's under a quarter of a section long.
 - Rows may be in any order, and in any of the files. Of those with the same aircraft, flight and
   time, only the first counts. Logs with no rows give an empty report.
-- Where a log gives no phase, a pause of over 10 minutes has a landing before it and a launch after.
 - Samples in another direction are taken for glitches, however many a cell has, unless one flight has
   three among four in a row there. They don't make a turn, a crossing or a way back, and they add no
   supporting flight to a headwind or a tailwind. If no direction has such a three, the cell goes by
@@ -55,6 +52,8 @@ The rest:
 - A sample whose ground velocity jumps away from its neighbors' stays in its cell, and is counted
   there, but isn't fitted. If no three of a flight's samples in a cell change smoothly, all are fitted
   but those that jump by over 5 m/s from smooth neighbors in other cells, within two samples and 30 s.
+- Samples outside a trip aren't anyone's neighbors in finding glitches and wild readings, unless the
+  log calls them cruise and their ground speed is at least 5 m/s.
 - A cell that has no sample left to fit is unresolved.
 - A flight's samples in a cell are averaged within each 30° of the compass. Those whose reading is over
   2 m/s from the median there, or whose ground speed is over 5 m/s from it, are counted but not

@@ -1,11 +1,17 @@
 // Puts each flight's samples in order, and finds its launch and landing if the log doesn't say.
-import ./logs { Sample }
+part proofs/flights
 
-// A log that stops for longer than this may have been on the ground in between.
+import ./cells { lowest_speed }
+import ./logs { Phase, Sample }
+
+// A flight that isn't seen moving for longer than this has landed in between.
 const longest_pause = 10m
 
 // How long a launch and a landing are taken to last.
 pub data Windows { launch: Duration, landing: Duration }
+
+// The times of a trip's first and last moving samples.
+pub data Trip { launched: Moment, landed: Moment }
 
 // Nothing ties the later sample to the earlier: it's of another flight, or over 10 minutes later.
 spec fn is_gap(before: Sample, after: Sample) -> Bool {
@@ -135,48 +141,88 @@ fn mark_trips(edit samples: [Sample], windows: Windows) {
   proved require is_in_order(samples)
   claim every i, sample in samples { is_marked(sample, old samples, i, windows) }
 
-  var start = 0
-  for end in 1..samples.size + 1 {
-    if end == samples.size or is_break(samples[end - 1], samples[end]) {
-      mark_phases(edit samples[start..end], windows)
-      start = end
+  spec log = samples
+  trips = trips_of(samples)
+  for i in 0..samples.size {
+    invariant every j in 0..i { is_marked(samples[j], log, j, windows) }
+    invariant every j in i..samples.size { identical(samples[j], log[j]) }
+
+    if samples[i].phase is none {
+      proof trip_decides(log, i, trips[i], windows)
+      samples[i].phase = phase_at(samples[i].time, trips[i], windows)
     }
   }
 }
+
+// Standing between trips counts as launch.
+fn phase_at(time: Moment, trip: Trip?, windows: Windows) -> Phase {
+  Trip { launched, landed } = trip else return :launch
+  if time - launched < windows.launch { return :launch }
+  if landed - time < windows.landing { :landing } else { :cruise }
+}
+
+// The trip that each sample is on, if any. `samples` are in order of flight and time.
+pub fn trips_of(samples: [Sample]) -> List<Trip?> {
+  claim result.size == samples.size
+  claim if is_in_order(samples) {
+    every i, trip in result { is_trip_of(samples, i, trip) }
+  }
+
+  var trips = List<Trip?>()
+  while trips.size < samples.size {
+    invariant trips.size <= samples.size
+    invariant if is_in_order(samples) { is_cut(samples, trips.size) }
+    invariant if is_in_order(samples) {
+      every i, trip in trips { is_trip_of(samples, i, trip) }
+    }
+
+    first = trips.size
+    if is_moving(samples, first) {
+      last = last_of_trip(samples, first)
+      trips.grow_to(last + 1, Trip { launched: samples[first].time, landed: samples[last].time })
+    } else {
+      trips.push(none)
+    }
+  }
+
+  trips
+}
+
+fn last_of_trip(samples: [Sample], first: Size) -> Size {
+  proved require moves(samples, first)
+  claim first <= result < samples.size and moves(samples, result)
+  claim is_unbroken(samples, first, result)
+  claim if is_in_order(samples) { is_cut(samples, result + 1) }
+
+  var last = first
+  for i in first + 1..samples.size {
+    invariant first <= last < i and moves(samples, last)
+    invariant is_unbroken(samples, first, last)
+    invariant every j in last + 1..i { not moves(samples, j) }
+
+    if is_break(samples[last], samples[i]) { break }
+    if is_moving(samples, i) { last = i }
+  }
+
+  last
+}
+
+// One or two fast samples could be a glitch in the navigation, so it takes three in a row.
+fn is_moving(samples: [Sample], at: Size) -> Bool {
+  claim result == moves(samples, at)
+
+  for first in max(at - 2, 0)..min(at + 1, samples.size - 2) {
+    (a, b, c) = (samples[first], samples[first + 1], samples[first + 2])
+    if is_fast(a) and is_fast(b) and is_fast(c) and not is_break(a, b) and not is_break(b, c) {
+      return true
+    }
+  }
+
+  false
+}
+
+pub fn is_fast(sample: Sample) -> Bool { sample.ground.length() >= lowest_speed }
 
 fn is_break(before: Sample, after: Sample) -> Bool {
   after.flight != before.flight or after.time - before.time > longest_pause
-}
-
-// `trip` holds the samples from one launch to the next landing.
-fn mark_phases(edit trip: [Sample], windows: Windows) {
-  require trip.size > 0
-  claim every i, sample in old trip {
-    identical(trip[i], Sample { ..sample, phase: trip[i].phase })
-  }
-
-  claim every i, sample in old trip {
-    if sample.phase is not none { trip[i].phase == sample.phase }
-  }
-
-  // Only the log itself can say that a sample near either end was cruising.
-  claim every i, sample in old trip {
-    if sample.phase is none {
-      (trip[i].phase == :cruise)
-        == (sample.time - (old trip)[0].time >= windows.launch
-          and (old trip)[trip.size - 1].time - sample.time >= windows.landing)
-    }
-  }
-
-  (first, last) = (trip[0].time, trip[trip.size - 1].time)
-  for edit sample in trip {
-    if sample.phase is not none { continue }
-    sample.phase = if sample.time - first < windows.launch {
-      :launch
-    } else if last - sample.time < windows.landing {
-      :landing
-    } else {
-      :cruise
-    }
-  }
 }

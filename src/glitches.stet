@@ -1,6 +1,7 @@
 // Finds the samples whose ground velocity or airspeed doesn't follow on from their neighbors'.
 import ./cells { lowest_speed }
 import ./earth { Vector }
+import ./flights { is_fast, trips_of }
 import ./logs { Sample }
 import ./speeds { middle_of, wild_reading }
 
@@ -28,10 +29,26 @@ pub fn mark_faults(take samples: List<Sample>) -> List<Sample> {
     identical(result[i], Sample { ..sample, is_faulty: result[i].is_faulty })
   }
 
-  is_smooth = smoothness(samples)
-  faults = List.filled_by(samples.size, i => is_jump(samples, is_smooth, i) or is_wild(samples, i))
+  faults = samples.chunks_by(sample => sample.flight).flat_map(faults_in)
   for i in 0..samples.size { samples[i].is_faulty = faults[i] }
   samples
+}
+
+// Whether each of one flight's samples is wrong. Those that it logged while standing are nobody's
+// neighbors, or its first and last in the air would seem to jump away from them.
+fn faults_in(flight: [Sample]) -> List<Bool> {
+  var positions = List<Size>(), faults = List.filled(flight.size, false)
+  for i, trip in trips_of(flight) {
+    if trip is not none or (flight[i].phase == :cruise and is_fast(flight[i])) { positions.push(i) }
+  }
+
+  flown = positions.map(i => flight[i])
+  is_smooth = smoothness(flown)
+  for i, at in positions {
+    faults[at] = is_jump(flown, is_smooth, i) or is_wild(flown, i)
+  }
+
+  faults
 }
 
 // The sample has neighbors that change smoothly, and it's far from all of those.
@@ -52,7 +69,7 @@ fn is_wild(samples: [Sample], at: Int) -> Bool {
   for i in [at - 1, at + 1] {
     next = samples.get(i) else continue
     reading = usable_reading(next) else continue
-    if next.flight == samples[at].flight and (reading - own).abs() <= wild_reading { return false }
+    if (reading - own).abs() <= wild_reading { return false }
   }
 
   (low, high) = middle_of(around(samples, at).filter_map(i => usable_reading(samples[i])))
@@ -66,12 +83,8 @@ fn usable_reading(sample: Sample) -> F64? {
 
 // The positions of a sample and its neighbors.
 fn around(samples: [Sample], at: Int) -> List<Int> {
-  var found = List<Int>()
-  for i in max(at - neighbors_each_side, 0)..min(at + neighbors_each_side + 1, samples.size) {
-    if samples[i].flight == samples[at].flight { found.push(i) }
-  }
-
-  found
+  first = max(at - neighbors_each_side, 0)
+  List.filled_by(min(at + neighbors_each_side + 1, samples.size) - first, i => first + i)
 }
 
 // Keeps a cell's samples that are among three in a row that change smoothly. A flight with no such
