@@ -420,3 +420,22 @@ test "a flight that never moves is all launch or landing" with scenarios {
       .ends_with("A,,,0,0,0,unsure\n")
   })
 }
+
+test "a Phase column keeps launches out of cells" with scenarios {
+  var log = "{header},Phase\n"
+  for i in 0..11 {
+    phase = if 5 <= i < 8 { "cruise" } else { "launch" }
+    log += "A,1,{fixtures.eight_oclock + 30s * i},-2,30.009,1950,0,30,28,{phase}\n"
+  }
+
+  with_tool(() => expect_one_pass(log, 3, "11 samples: 3 in 1 cell, 8 in launch or landing"))
+}
+
+test "a log with no rows is refused if its header lacks a column" with scenarios {
+  with_tool(() => {
+    expect complaint("{header.replace("airspeed_mps", "speed")}\n")
+      == "line 1: airspeed_mps: there's no column with this name"
+    write_file("log", "{header.upper_ascii()}\n")
+    expect last_line("log") == "0 samples: 0 in 0 cells"
+  })
+}
