@@ -1,4 +1,5 @@
 // These tests run the real main on a simulated machine.
+import random
 import server/scenarios { CommandResult, run_command, write_file }
 import ./earth
 import ./fixtures
@@ -437,5 +438,65 @@ test "a log with no rows is refused if its header lacks a column" with scenarios
       == "line 1: airspeed_mps: there's no column with this name"
     write_file("log", "{header.upper_ascii()}\n")
     expect last_line("log") == "0 samples: 0 in 0 cells"
+  })
+}
+
+// Every column changes the report, with --indicated. The first nine are required.
+const full_header = header + ",phase,up_mps,temp_c"
+const full_row = good_row + ",cruise,7,30"
+
+fn in_any_capitals(edit rng: random.Rng, text: Str) -> Text {
+  text.char_list().map(c => if rng.below(2) == 0 { "{c}".upper_ascii() } else { "{c}" }).join("")
+}
+
+test "no capitals in either file's header change the report" (seed: u64) with scenarios {
+  var rng = random.new(seed)
+  routes = two_routes.replace("route,lat,lon", in_any_capitals(edit rng, "route,lat,lon"))
+  log = "{in_any_capitals(edit rng, full_header)}\n{full_row}\n"
+  with_tool(() => {
+    write_file("other.csv", routes)
+    expected =
+      run_command("--routes routes.csv --indicated -", input: "{full_header}\n{full_row}\n")
+    expect expected.exit_code == 0
+    expect run_command("--routes other.csv --indicated -", input: log) == expected
+  })
+}
+
+test "a header is refused for just the columns that are required, with or without rows"
+    with scenarios {
+  (column, rows) = (each(0..12), each("", "{full_row}\n"))
+  var names = full_header.split(',').map(name => "{name}")
+  lost = replace(edit names[column], "other")
+  with_tool(() => {
+    write_file("log", "{names.join(",")}\n{rows}")
+    outcome = run_command("--routes routes.csv log")
+    if column < 9 {
+      expect outcome.exit_code == 1 and outcome.stdout == ""
+      expect outcome.stderr.starts_with("winds: log: ") and outcome.stderr.contains(": {lost}: ")
+    } else {
+      expect outcome.exit_code == 0
+    }
+  })
+}
+
+test "two names for any known column are refused, as a repeated name is" with scenarios {
+  name = full_header.split(',').map(own => "{own}")[each(0..12)]
+  with_tool(() => {
+    repeated = complaint("{full_header},{name}\n")
+    expect complaint("{full_header},{name.upper_ascii()}\n") == repeated
+    expect complaint("{full_header}, {name}\n{full_row},\n") == repeated
+    write_file("other.csv", "route,lat,lon,Lat\nEast,-2,30,-2\nEast,-2,31,-2\n")
+    expect run_command("--routes other.csv -")
+      == CommandResult { exit_code: 1, stderr: "winds: other.csv: {repeated}\n" }
+  })
+}
+
+test "other columns may differ only in capitals, and cells keep theirs" with scenarios {
+  with_tool(() => {
+    log = "\n{header},\"a\nb\",\"A\nB\",PHASE\n{good_row},1,2,cruise\n"
+    expect run_command("--routes routes.csv --csv sensors -", input: log).stdout
+      .contains("\nA,0.0,")
+    expect complaint(log.replace("-2", "95")) == "line 5: lat: must be from -90 to 90"
+    expect complaint("{header},note,note\n") == complaint("{header},lat\n")
   })
 }
