@@ -9,8 +9,6 @@
   unresolved.
 - **Is it enough that a fleet that never turns past a right angle stays `unsure` in rough air?** Its
   margins allow for either kind of autopilot. Knowing which it has could narrow them.
-- **Should a log with no rows be refused if its header is wrong, and `Phase` be read as `phase`?** The
-  first gives an empty report now, and the second is ignored like any other column.
 
 ## Rules that must always hold
 1. A cell that was flown in only one direction never gets a full wind. Nor does one that was only
@@ -44,7 +42,9 @@ The rest:
 - A section whose middle is within 0.75 lengths of an earlier one's shares that one's cells.
 - The end of a route joins the section before it, if it's under a quarter of a section long.
 - Rows may be in any order, and in any of the files. Of those with the same aircraft, flight and
-  time, only the first counts. Logs with no rows give an empty report.
+  time, only the first counts.
+- A log that's wholly empty, or has just a right header, gives an empty report.
+- Two columns that the program doesn't use may have names that differ only in capitals.
 - Samples in another direction are taken for glitches, however many a cell has, unless one flight has
   three among four in a row there. They don't make a turn, a crossing or a way back, and they add no
   supporting flight to a headwind or a tailwind. If no direction has such a three, the cell goes by
