@@ -500,3 +500,39 @@ test "other columns may differ only in capitals, and cells keep theirs" with sce
     expect complaint("{header},note,note\n") == complaint("{header},lat\n")
   })
 }
+
+// A half circle each hour at 28 m/s, which climbs from 1,910 to 1,990 m. A north wind grows from
+// nothing at the bottom to 3.2 m/s at the top.
+fn climbing_turns(reading: F64) -> Text {
+  var log = "{header},phase\n"
+  for flight in 0..100 {
+    for step in 0..=12 {
+      (air, climbed) = (earth.toward(15.0 * F64(step)).scale(28.0), F64(step) / 12.0)
+      at = fixtures.eight_oclock + 1h * flight + 4s * step
+      speeds = "{air.x},{air.y - 3.2 * climbed},{reading}"
+      log += "A,{flight},{at},-2,30.009,{1910.0 + 80.0 * climbed},{speeds},cruise\n"
+    }
+  }
+
+  log
+}
+
+// The first sensor's margin holds `truth`. Returns its verdict.
+fn verdict_holding(truth: F64, log: Str) -> Text {
+  [_, error, margin, _, _, _, verdict] =
+    first_row("--csv sensors", log).split(',').map(cell => "{cell}") else panic("it's a row")
+  expect (error.to_float(), margin.to_float()) is (some(found), some(within))
+    and found.is_near(truth, within)
+  verdict
+}
+
+test "a climbing turn through wind shear doesn't ground a perfect sensor" with scenarios {
+  with_tool(() => expect verdict_holding(0.0, climbing_turns(28.0)) is "ok" | "unsure")
+}
+
+test "a sensor that's too far off for any such shear is still flagged" with scenarios {
+  with_tool(() => {
+    expect verdict_holding(-25.0, climbing_turns(21.0)) == "reads_low"
+    expect verdict_holding(25.0, climbing_turns(35.0)) == "reads_high"
+  })
+}
