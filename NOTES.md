@@ -1,14 +1,7 @@
 # Notes
 
 ## Open questions
-- **Do aircraft change height as they turn back?** A cell is taken to have one wind. If every flight
-  comes back higher in the same band, wind shear passes for a sensor's error, against rule 5. A smaller
-  `--band` is the remedy today. The fit could have a term for shear, at the cost of wider margins.
-- **May a sensor that the logs hardly measure be assumed right to about 5%?** It is now, so one that's
-  25% off can be outside its margin, and so can its winds. Assuming less would leave most one-way cells
-  unresolved.
-- **Is it enough that a fleet that never turns past a right angle stays `unsure` in rough air?** Its
-  margins allow for either kind of autopilot. Knowing which it has could narrow them.
+None.
 
 ## Rules that must always hold
 1. A cell that was flown in only one direction never gets a full wind. Nor does one that was only
@@ -23,6 +16,7 @@
 7. A sensor's margin holds the truth about 19 times in 20, on 800 flights as on 60.
 8. Readings that scatter evenly around the truth push neither a sensor's error nor a wind to one side.
 9. Time spent standing before or after a flight changes no wind and no sensor's figures.
+10. Wind that changes with height, by up to 4 m/s per 100 m, isn't mistaken for a faulty sensor.
 
 ## Other rules
 The owner has decided these:
@@ -34,6 +28,10 @@ The owner has decided these:
 - Margins assume gusts of 0.8 m/s, or more if the logs show more, and crosswinds of about 5 m/s, or
   more if a full wind shows more.
 - A navigation glitch is taken to last one or two samples. A longer one can look like a turn.
+- A sensor that the logs hardly measure is assumed to be roughly right.
+- A fleet that never turns past a right angle may stay `unsure`.
+- Sensors' and full winds' margins allow for a wind that changes by up to 4 m/s per 100 m of height, in
+  any direction. A cell's true wind is the mean over its samples.
 
 The rest:
 - A sample is usable if it's in cruise, its ground speed and horizontal airspeed are at least 5 m/s,
@@ -59,6 +57,8 @@ The rest:
   2 m/s from the median there, or whose ground speed is over 5 m/s from it, are counted but not
   averaged. Of just two readings, one is left out if it's over 2 m/s further than the other from the
   flight's usual reading in the cell. If it has no others there, both count.
+- If a flight heads into five of those 30° within 10 m of height, that's a level turn. Its samples in
+  the same directions at other heights of the cell are counted but not averaged.
 - A reading is counted but not fitted if it's over 2 m/s from the ones before and after it in its
   flight, and from the median of the five around it.
 - A straight pass counts once, even if its track wobbles from one 30° into the next.
@@ -82,6 +82,11 @@ The rest:
   other count as one direction, since gusts can push them that far apart.
 - A sensor's margin includes an error from gusts that no number of flights removes, so it stops
   narrowing. That carries into the winds' margins. It's zero for logs that fit exactly.
+- Margins add the worst error that shear within the limit could cause, and a tenth more. It's taken to
+  be the worst in every cell and at every height at once, so it doesn't narrow with more flights. It's
+  zero for logs that are flown at one height.
+- Headwinds' and tailwinds' margins allow for shear too, including what it does to crabbing.
+- In measuring sensors, what shear could explain counts for as little as a tenth.
 - Where the logs don't measure sensors, they're assumed right to within a standard deviation of 5%,
   which widens the winds' margins. Margins assume less of a sensor that seems over 4% from its fleet.
 - A sensor drops out if it gives no usable airspeed in at least 10, and over a tenth, of the samples

@@ -3,9 +3,11 @@
 // Cells are tied to each other only through the scales. So each round solves the cells one by one,
 // eliminates their winds from the normal equations (a Schur complement), and solves what's left for
 // the scales. Its unknowns are the scales' logarithms, and last, an error that the fleet shares.
+// Each cell's shear is eliminated too, and the margins take in the worst that it can still do.
 import vectors { vec2 }
 import ./earth { Vector }
 import ./matrix { Matrix, Symmetric2 }
+import ./shear { Column }
 import ./speeds
 import ./triangle { Equation }
 import ./views { Survey }
@@ -32,6 +34,8 @@ pub data Fit {
   scales: List<F64>,
   // The covariance of the scales' logarithms.
   covariance: Matrix,
+  // The most that wind shear can have moved each of those logarithms.
+  shear_errors: List<F64>,
   // Each survey's two unknowns, as triangle.stet describes them.
   winds: List<Vector>,
   // How many times the usual variance the wind showed from one pass to the next. It's at least 1.
@@ -76,6 +80,7 @@ pub fn fit(all_surveys: [Survey], aircraft: Size) -> Fit {
       return Fit {
         scales,
         covariance: doubting.covariance(scatters(surveys, scales, winds)),
+        shear_errors: system.shear_errors(surveys, scales, winds, shares),
         winds: all_surveys.map(survey => triangle.best_fit(survey, scales)),
         roughness: roughness(surveys, scales, winds),
         excess_gusts: excess_gusts(surveys, scales, winds),
@@ -209,7 +214,28 @@ fn prior(logarithms: [F64], weight_at: fn(F64) -> F64) -> System {
   system
 }
 
-// Adds what a cell says about the scales, less the part that a different wind would also explain.
+// Two of a cell's unknowns, the inverse of their information, and their ties to the scales.
+data Pair { equations: List<Equation>, inverse: Symmetric2, links: Map<Size, Vector> }
+
+// What could explain a cell's misfits in place of the scales: its wind, and its shear. So views at
+// different heights count for little beside level turns.
+fn other_causes(survey: Survey, equations: [Equation], airspeed: F64) -> [Pair; 2] {
+  of_shear = shear.equations(survey, equations)
+  [
+    Pair {
+      equations,
+      inverse: triangle.information(equations).inverse(),
+      links: couplings(survey, equations, airspeed),
+    },
+    Pair {
+      equations: of_shear,
+      inverse: shear.covariance(of_shear),
+      links: couplings(survey, of_shear, airspeed),
+    },
+  ]
+}
+
+// Adds what a cell says about the scales, less the part that its other causes would also explain.
 fn System.add_cell(edit self, survey: Survey, scales: [F64], wind: Vector, share: F64) {
   equations = triangle.steady_equations(survey, scales, wind)
 
@@ -223,19 +249,65 @@ fn System.add_cell(edit self, survey: Survey, scales: [F64], wind: Vector, share
     @pull[view.aircraft] -= weight * airspeed * equations[i].misfit
   }
 
-  inverse = triangle.information(equations).inverse()
-  wind_pull = triangle.pull(equations)
-  links = couplings(survey, equations, airspeed)
-  for row, link in links {
-    shift = inverse.times(link).scale(share)
-    @pull[row] += shift.dot(wind_pull)
-    for column, other in links {
-      explained += shift.dot(other)
-      @information.rows[row][column] -= shift.dot(other)
+  for cause in other_causes(survey, equations, airspeed) {
+    own_pull = triangle.pull(cause.equations)
+    for row, link in cause.links {
+      shift = cause.inverse.times(link).scale(share)
+      @pull[row] += shift.dot(own_pull)
+      for column, other in cause.links {
+        explained += shift.dot(other)
+        @information.rows[row][column] -= shift.dot(other)
+      }
     }
   }
 
   @leverage.add_cell(seen, explained)
+}
+
+// The most that shear can have moved each scale's logarithm. A fleet can meet the same shear on
+// every flight, so the cells' errors add up, and don't average away.
+fn System.shear_errors(
+  self,
+  surveys: [Survey],
+  scales: [F64],
+  winds: [Vector],
+  shares: [F64],
+) -> List<F64> {
+  responses = @information.cholesky().inverse()
+  var totals = List.filled(scales.size, 0.0)
+  for cell, survey in surveys {
+    column = Column(survey.views.map(view => view.speeds.altitudes))
+    if column.is_level() { continue }
+    equations = triangle.steady_equations(survey, scales, winds[cell])
+    exposures = triangle.exposures(survey, scales, winds[cell], none)
+    airspeed = triangle.mean_airspeed(survey, scales)
+    causes = other_causes(survey, equations, airspeed)
+    for i in 0..scales.size {
+      moves = scale_moves(survey, causes, airspeed, responses.rows[i])
+      totals[i] += shares[cell] * column.worst_error(effects(equations, exposures, moves))
+    }
+  }
+
+  totals
+}
+
+// How far each view's weighted misfit moves one scale, which a pull on aircraft i's scale moves by
+// `response[i]`.
+fn scale_moves(survey: Survey, causes: [Pair], airspeed: F64, response: [F64]) -> List<F64> {
+  var moves = survey.views.map(view => airspeed * response[view.aircraft])
+  for cause in causes {
+    var total = Vector.zero()
+    for aircraft, link in cause.links { total += link.scale(response[aircraft]) }
+    shift = cause.inverse.times(total)
+    for i, equation in cause.equations { moves[i] -= shift.dot(equation.slope) }
+  }
+
+  moves
+}
+
+// How a figure follows the wind that each view met, if their weighted misfits move it by `moves`.
+fn effects(equations: [Equation], exposures: [Vector], moves: [F64]) -> List<Vector> {
+  List.filled_by(moves.size, i => exposures[i].scale(equations[i].weight() * moves[i]))
 }
 
 // The terms of the normal equations that tie each aircraft's scale to the cell's wind.
@@ -267,6 +339,38 @@ pub fn Fit.wind_covariance(self, survey: Survey, wind: Vector, shown_gusts: F64)
   }
 
   total
+}
+
+// `blend.dot(unknowns)` stands for the part of a cell's wind that's `along` a direction.
+pub data Part { blend: Vector, along: Vector }
+
+// The most that shear can put any of `parts` from its mean over `altitudes`, both in this cell and
+// through the scales. `crosswind` only matters along one line.
+pub fn Fit.shear_error(
+  self,
+  survey: Survey,
+  wind: Vector,
+  altitudes: [F64],
+  parts: [Part],
+  crosswind: F64? = none,
+) -> F64 {
+  equations = triangle.equations(survey, @scales, wind)
+  exposures = triangle.exposures(survey, @scales, wind, crosswind)
+  inverse = triangle.information(equations).inverse()
+  links = couplings(survey, equations, triangle.mean_airspeed(survey, @scales))
+
+  // The last group is the whole cell, whose mean wind is the truth.
+  column = Column(survey.views.map(view => view.speeds.altitudes) + [copy altitudes])
+  var worst = 0.0
+  for part in parts {
+    shift = inverse.times(part.blend)
+    moves = equations.map(equation => shift.dot(equation.slope))
+    var error = column.worst_error(effects(equations, exposures, moves) + [-part.along])
+    for aircraft, link in links { error += shift.dot(link).abs() * @shear_errors[aircraft] }
+    worst = max(worst, error)
+  }
+
+  worst
 }
 
 // The variance of a cell's misfits. It goes by their median, so that a wild view hardly adds to it.

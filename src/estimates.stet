@@ -1,6 +1,6 @@
 // Decides what can be said about the wind in each cell.
 import vectors { vec2 }
-import ./calibration { Fit }
+import ./calibration { Fit, Part }
 import ./cells { CellKey, Sorting, lowest_speed }
 import ./earth { Bearing, Vector }
 import ./gusts
@@ -40,6 +40,8 @@ pub type Cell {
 pub fn Cell.new(key: CellKey, take samples: List<Sample>) -> Cell {
   Cell { key, survey: views.survey(samples), samples }
 }
+
+fn Cell.altitudes(self) -> List<F64> { @samples.map(sample => F64(sample.altitude)) }
 
 // The cells in order of section, height and hour.
 pub fn cells_of(samples: [Sample], sorting: Sorting) -> List<Cell> {
@@ -174,20 +176,15 @@ fn estimate(cell: Cell, fit: Fit, unknowns: Vector, weather: Weather = Weather {
   survey = cell.survey
   wind = match survey.geometry {
     _ if not survey.is_sound => Wind.unresolved
-    :crossed => full_wind(survey, fit, unknowns, weather)
+    :crossed => full_wind(cell, fit, unknowns, weather)
     :one_way(track) => {
       crabbing = crab_variance(triangle.mean_airspeed(survey, fit.scales))
-      tailwind(survey, fit, unknowns, Line { track, blend: vec2(1.0, 0.0), crabbing }, weather)
+      tailwind(cell, fit, unknowns, Line { track, blend: vec2(1.0, 0.0), crabbing }, weather)
     }
 
     // The loss to crabbing is the same both ways, so it cancels.
-    :both_ways(track) => tailwind(
-      survey,
-      fit,
-      unknowns,
-      Line { track, blend: vec2(0.5, -0.5), crabbing: 0.0 },
-      weather,
-    )
+    :both_ways(track) =>
+      tailwind(cell, fit, unknowns, Line { track, blend: vec2(0.5, -0.5), crabbing: 0.0 }, weather)
   }
 
   Estimate {
@@ -199,7 +196,8 @@ fn estimate(cell: Cell, fit: Fit, unknowns: Vector, weather: Weather = Weather {
   }
 }
 
-fn full_wind(survey: Survey, fit: Fit, velocity: Vector, weather: Weather) -> Wind {
+fn full_wind(cell: Cell, fit: Fit, velocity: Vector, weather: Weather) -> Wind {
+  survey = cell.survey
   if may_be_wobble(survey, fit, velocity, weather.gusts) { return :unresolved }
 
   // A flight's views of a turn share one gust, and so agree better than they should. The usual
@@ -207,8 +205,13 @@ fn full_wind(survey: Survey, fit: Fit, velocity: Vector, weather: Weather) -> Wi
   by_misfits =
     full_variance(survey, fit, velocity, 0.0) + fit.excess_gusts / F64(survey.flights().size)
   by_passes = full_variance(survey, fit, velocity, weather.gusts)
-  margin = useful_margin(max(by_misfits, by_passes), vector_deviations) else return :unresolved
-  if triangle.has_rival(survey, fit.scales, velocity) {
+  by_chance = useful_margin(max(by_misfits, by_passes), vector_deviations) else return :unresolved
+
+  // Shear is no matter of chance, so all of its error is added, in whichever direction that's most.
+  parts =
+    List.filled_by(12, i => earth.toward(15.0 * F64(i))).map(along => Part { blend: along, along })
+  margin = by_chance + fit.shear_error(survey, velocity, cell.altitudes(), parts)
+  if margin > widest_margin or triangle.has_rival(survey, fit.scales, velocity) {
     :unresolved
   } else {
     :full(velocity, margin)
@@ -244,27 +247,32 @@ fn crab_variance(airspeed: F64) -> F64 {
 // variance.
 data Line { track: Bearing, blend: Vector, crabbing: F64 }
 
-fn tailwind(survey: Survey, fit: Fit, unknowns: Vector, line: Line, weather: Weather) -> Wind {
+fn tailwind(cell: Cell, fit: Fit, unknowns: Vector, line: Line, weather: Weather) -> Wind {
+  survey = cell.survey
   variance = line.blend.dot(fit.wind_covariance(survey, unknowns, weather.gusts).times(line.blend))
   usual = useful_margin(variance + line.crabbing, number_deviations) else return :unresolved
 
   // A strong crosswind that other cells have shown is no matter of chance, so all of its error is
-  // added.
-  shown = number_deviations * variance.sqrt() + crosswind_error(survey, fit, line, weather.winds)
-  if shown <= widest_margin {
-    :tailwind(line.track, line.blend.dot(unknowns), max(usual, shown))
+  // added, and so is that of shear.
+  along = earth.toward(F64(line.track))
+  worst = weather.winds.max_by(wind => along.cross(wind).abs()) else Vector.zero()
+  shown = number_deviations * variance.sqrt() + crosswind_error(survey, fit, line, worst)
+  crosswind = max(along.cross(worst).abs(), allowed_crosswind)
+  parts = [Part { blend: line.blend, along }]
+  margin = max(usual, shown) + fit.shear_error(survey, unknowns, cell.altitudes(), parts, crosswind)
+  if margin <= widest_margin {
+    :tailwind(line.track, line.blend.dot(unknowns), margin)
   } else {
     :unresolved
   }
 }
 
-// How far off the tailwind would be if the cell had the one of `winds` that's most across its line.
-fn crosswind_error(survey: Survey, fit: Fit, line: Line, winds: [Vector]) -> F64 {
+// How far off the tailwind would be if the cell had `wind`.
+fn crosswind_error(survey: Survey, fit: Fit, line: Line, wind: Vector) -> F64 {
   along = earth.toward(F64(line.track))
-  worst = winds.max_by(wind => along.cross(wind).abs()) else return 0.0
-  if along.cross(worst).abs() <= allowed_crosswind { return 0.0 }
-  unknowns = triangle.best_fit(triangle.flown_in(survey, fit.scales, worst), fit.scales)
-  (line.blend.dot(unknowns) - along.dot(worst)).abs()
+  if along.cross(wind).abs() <= allowed_crosswind { return 0.0 }
+  unknowns = triangle.best_fit(triangle.flown_in(survey, fit.scales, wind), fit.scales)
+  (line.blend.dot(unknowns) - along.dot(wind)).abs()
 }
 
 fn useful_margin(variance: F64, deviations: F64) -> F64? {

@@ -61,7 +61,7 @@ fn small_log() -> Text {
   "{header}\n"
     + flight("A", "1", "08", "-2,30.027,1850", "32,0,25")
     + flight("A", "2", "08", "-2,30.009,1850", "32,0,25")
-    + flight("B", "1", "08", "-2,30.009,1899", "0,24,25")
+    + flight("B", "1", "08", "-2,30.009,1875", "0,24,25")
     + flight("B", "2", "09", "-2,30.009,1850", "-18,0,25")
     + flight("B", "3", "08", "-2,30.027,1850", "-18,0,25")
     + flight("C", "1", "08", "-2,30.027,1850", "32,0,")
@@ -71,7 +71,7 @@ fn small_log() -> Text {
 test "the report has each kind of cell, and accounts for every sample" with scenarios {
   expected = """
     Section      Height (m)  Hour (UTC)        Wind (m/s)                     Seen       Flights  Samples
-    East 0-2 km  1800-1900   2027-01-05 08:00  7.0 ±4.9 from 270°             crossing         2        6
+    East 0-2 km  1800-1900   2027-01-05 08:00  7.0 ±5.6 from 270°             crossing         2        6
     East 0-2 km  1800-1900   2027-01-05 09:00  7.0 ±3.5 headwind flying 270°  one way          1        3
     East 2-4 km  1800-1900   2027-01-05 08:00  7.0 ±1.9 tailwind flying 090°  both ways        2        6
 
@@ -118,7 +118,7 @@ test "as CSV, only a cell that was seen from two directions has a vector" with s
     winds = run_command("--routes routes.csv --csv winds -", input: small_log()).stdout
     expect winds == """
       section,low_m,high_m,hour,seen,flights,samples,east_mps,north_mps,speed_mps,from_deg,track_deg,tailwind_mps,margin_mps
-      East 0-2 km,1800,1900,2027-01-05T08:00:00Z,crossing,2,6,7.0,0.0,7.0,270,,,4.9
+      East 0-2 km,1800,1900,2027-01-05T08:00:00Z,crossing,2,6,7.0,0.0,7.0,270,,,5.6
       East 0-2 km,1800,1900,2027-01-05T09:00:00Z,one_way,1,3,,,,,270,-7.0,3.5
       East 2-4 km,1800,1900,2027-01-05T08:00:00Z,both_ways,2,6,,,,,90,7.0,1.9
 

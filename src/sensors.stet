@@ -15,7 +15,7 @@ const widest_passing_margin: Percent = 5.0
 const fewest_dropouts = 10
 const dropout_ratio = 10
 
-// How much too high a sensor reads, give or take two standard deviations.
+// How much too high a sensor reads, give or take two standard deviations and the worst shear.
 pub data Bias { error: Percent, margin: Percent } where margin >= 0
 
 pub table Verdict | words: Str {
@@ -205,7 +205,8 @@ fn bias_of(fit: Fit, aircraft: Size) -> Bias? {
   scale = fit.scales[aircraft]
 
   // The fit's margin is a factor, which reaches further up than down.
-  margin = scale * (2.0 * fit.covariance.rows[aircraft][aircraft].sqrt()).expm1()
+  by_chance = 2.0 * fit.covariance.rows[aircraft][aircraft].sqrt()
+  margin = scale * (by_chance + fit.shear_errors[aircraft]).expm1()
   Bias {
     error: try Percent.from_float(100.0 * (scale - 1.0), :half_even),
     margin: try Percent.from_float(100.0 * margin, :up),

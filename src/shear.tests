@@ -161,3 +161,14 @@ test "level turns still find the faulty sensors, and pass the rest" {
       == [:reads_high, :ok, :ok, :reads_low, :ok, :ok, :ok, :ok]
   }
 }
+
+test "the worst error is that of the wind that changes fastest, in the direction that does most" {
+  // One group is 80 m above the other.
+  apart = Column([[1910.0, 1910.0], [1990.0]])
+  expect apart.worst_error([vec2(0.6, 0.8), vec2(-0.6, -0.8)]).is_near(1.1 * 3.2, 1e-9)
+
+  // These two have the same mean height, but a wind could peak there.
+  around = Column([[1950.0], [1910.0, 1990.0]])
+  expect around.worst_error([vec2(1.0, 0.0), vec2(-1.0, 0.0)]).is_near(1.1 * 1.6, 1e-9)
+  expect Column([[1950.0], [1950.0]]).worst_error([vec2(1.0, 0.0), vec2(0.0, 1.0)]) == 0.0
+}

@@ -16,6 +16,8 @@ pub data Speeds {
   spread: Symmetric2 = Symmetric2.diagonal(0.0),
   // The gusts' variance, if these samples were flown straight and for long enough to show it.
   gusts: F64? = none,
+  // Those of the samples that were averaged.
+  altitudes: List<F64> = [],
 }
 
 // The mean of the samples' speeds through air that moves with `wind`. In a turn their mean velocity
@@ -44,6 +46,7 @@ pub fn average(samples: [Sample], usual: F64?) -> Speeds {
     airspeed: kept.sum(airspeed_of) / F64(kept.size),
     spread,
     gusts: gusts.shown_by(kept),
+    altitudes: kept.map(sample => F64(sample.altitude)),
   }
 }
 

@@ -96,6 +96,21 @@ pub fn steady_equations(survey: Survey, scales: [F64], wind: Vector) -> List<Equ
   steady
 }
 
+// For each view, how its misfit follows the wind that it met: a change d raises it by the dot
+// product with d. Along one line that depends on the crosswind, through the speed lost to crabbing.
+// If that isn't known, it's taken to be the strongest that's believable.
+pub fn exposures(survey: Survey, scales: [F64], wind: Vector, crosswind: F64?) -> List<Vector> {
+  match survey.geometry {
+    :crossed => equations(survey, scales, wind).map(equation => equation.slope)
+    :one_way(line) | :both_ways(line) => {
+      airspeed = mean_airspeed(survey, scales)
+      crab = min((crosswind else airspeed) / airspeed, strongest_wind).asin()
+      across = earth.toward(F64(line)).perpendicular().scale(crab.tan())
+      survey.views.map(view => view.speeds.ground.normalize_or_zero() + across)
+    }
+  }
+}
+
 // Views whose tracks are nearly the same, by their positions, and the sum of their directions.
 data Direction { members: List<Size>, total: Vector }
 

@@ -13,6 +13,11 @@ const stray_samples = 2
 
 const sector_degrees = 30
 
+// A turn is level if it's headed into this many sectors within this many meters of height. A circle
+// that's logged slowly has no more sectors than that.
+const level_sectors = 5
+const level_depth = 10.0
+
 // What one flight saw of a cell while it was headed into one sector of the compass. Its samples
 // share the same gusts, so they count as one observation however fast they were logged.
 pub data View {
@@ -208,12 +213,49 @@ fn runs_of(samples: [Sample]) -> List<Run> {
 fn views_of(samples: [Sample]) -> List<View> {
   claim every view in result { comes_from(view, samples) }
 
-  var usual = Map<Size, F64?>()
+  var usual = Map<Size, F64?>(), floors = Map<Size, F64?>()
   for flight, own in samples.group_by(sample => sample.flight) {
     usual[flight] = speeds.usual_reading(own)
+    floors[flight] = level_turn_floor(own)
   }
 
-  groups_of(samples).map(group => view_of(group, usual[group[0].flight]))
+  groups_of(samples).map(group => view_of(group, usual[group[0].flight], floors[group[0].flight]))
+}
+
+// The lowest altitude of one flight's level turn. Of several, it's the one with the most sectors,
+// and then the most samples.
+fn level_turn_floor(samples: [Sample]) -> F64? {
+  // A flight that's level throughout has no samples to leave out.
+  if samples.all(sample => (sample.altitude - samples[0].altitude).abs() <= level_depth / 2.0) {
+    return none
+  }
+
+  ordered = samples.sorted_by(sample => F64(sample.altitude))
+  sectors = ordered.map(sample => sector_of(sample).middle / sector_degrees)
+
+  // `counts` has each sector's samples from `bottom` up to `top`.
+  var counts = [0; 360 / sector_degrees], top = 0
+  var best = (level_sectors, 0), found: F64? = none
+  for bottom, lowest in ordered {
+    while top < ordered.size and ordered[top].altitude <= lowest.altitude + level_depth {
+      counts[sectors[top]] += 1
+      top += 1
+    }
+
+    size = (counts.count(count => count > 0), top - bottom)
+    if size > best { (best, found) = (size, lowest.altitude) }
+    counts[sectors[bottom]] -= 1
+  }
+
+  found
+}
+
+// Just those of a view's samples that are at the height of its flight's level turn, if any are.
+// With the others, shear would bend that turn.
+fn at_level(samples: [Sample], floor: F64?) -> List<Sample> {
+  low = floor else return samples
+  level = samples.filter(sample => low <= sample.altitude <= low + level_depth)
+  if level.is_empty() { samples } else { level }
 }
 
 // The samples of each view.
@@ -263,7 +305,7 @@ fn joined_sectors(samples: [Sample]) -> Map<Sector, Sector> {
   joined
 }
 
-fn view_of(samples: [Sample], usual_reading: F64?) -> View {
+fn view_of(samples: [Sample], usual_reading: F64?, floor: F64?) -> View {
   claim comes_from(result, samples)
 
   ordered = samples.sorted_by(sample => sample.ground.length() - airspeed_of(sample))
@@ -273,7 +315,7 @@ fn view_of(samples: [Sample], usual_reading: F64?) -> View {
     flight: typical.flight,
     samples: samples.size,
     track: bearing(typical.ground),
-    speeds: speeds.average(samples, usual_reading),
+    speeds: speeds.average(at_level(samples, floor), usual_reading),
   }
 }
 

@@ -134,3 +134,22 @@ test "a straight pass is one view, whichever way it's flown" (wobbles: List<Wobb
     expect survey(samples).views.size == 1
   }
 }
+
+fn flown_at(altitude: logs.Altitude, tracks: [Int]) -> List<Sample> {
+  fixtures.flown(tracks, vec2(0.0, 0.0)).map(sample => Sample { ..sample, altitude })
+}
+
+// The altitudes that were averaged on the way south.
+fn altitudes_south(samples: [Sample]) -> List<F64> {
+  south = survey(samples).views.first_where(view => view.track == 180) else panic("it flew south")
+  var altitudes = south.speeds.altitudes.sorted_by(altitude => altitude)
+  altitudes.dedup()
+  altitudes
+}
+
+test "a level turn isn't averaged with its flight's samples at other heights" {
+  home = flown_at(1920.0, [180]) + flown_at(1990.0, [180, 180, 180])
+  expect altitudes_south(flown_at(1910.0, [60, 90, 120, 150, 180]) + home) == [1910.0, 1920.0]
+  expect altitudes_south(flown_at(1910.0, [90, 120, 150, 180]) + home) == [1910.0, 1920.0, 1990.0]
+  expect altitudes_south(flown_at(1900.0, [0, 30, 60, 90, 120]) + home) == [1920.0, 1990.0]
+}
