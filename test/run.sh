@@ -43,6 +43,12 @@ expect_text out '999,600 samples: 810,600 in 11,550 cells, 189,000 in launch or 
 test "$(grep -c SERVICE out)" = 50
 test "$(grep -c '^RW-02-.*reads high' out)" = 50
 
+# The same, with a few meters of noise in the altitudes, so that every cell has shear to allow for.
+awk -F, -v OFS=, 'NR > 1 { $6 += NR * 37 % 400 / 100 } { print }' large.csv > uneven.csv
+expect_exit 0 "$PROGRAM" --routes "$example/routes.csv" uneven.csv
+test "$(grep -c '^RW-02-.*reads high' out)" = 50
+test "$(grep -c ' ok$' out)" = 100
+
 expect_exit 1 "$PROGRAM" --routes "$example/routes.csv" "$example/routes.csv"
 expect_text err "line 2: aircraft: there's no column with this name"
 
