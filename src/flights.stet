@@ -144,9 +144,6 @@ fn mark_trips(edit samples: [Sample], windows: Windows) {
   spec log = samples
   trips = trips_of(samples)
   for i in 0..samples.size {
-    invariant every j in 0..i { is_marked(samples[j], log, j, windows) }
-    invariant every j in i..samples.size { identical(samples[j], log[j]) }
-
     if samples[i].phase is none {
       proof trip_decides(log, i, trips[i], windows)
       samples[i].phase = phase_at(samples[i].time, trips[i], windows)
@@ -170,11 +167,7 @@ pub fn trips_of(samples: [Sample]) -> List<Trip?> {
 
   var trips = List<Trip?>()
   while trips.size < samples.size {
-    invariant trips.size <= samples.size
     invariant if is_in_order(samples) { is_cut(samples, trips.size) }
-    invariant if is_in_order(samples) {
-      every i, trip in trips { is_trip_of(samples, i, trip) }
-    }
 
     first = trips.size
     if is_moving(samples, first) {
@@ -197,7 +190,6 @@ fn last_of_trip(samples: [Sample], first: Size) -> Size {
   var last = first
   for i in first + 1..samples.size {
     invariant first <= last < i and moves(samples, last)
-    invariant is_unbroken(samples, first, last)
     invariant every j in last + 1..i { not moves(samples, j) }
 
     if is_break(samples[last], samples[i]) { break }

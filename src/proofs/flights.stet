@@ -45,7 +45,6 @@ proof fn trip_has_the_edges(log: [Sample], first: Int, at: Int, last: Int, windo
   claim is_landing(log, log[at], windows.landing)
     == (log[last].time - log[at].time < windows.landing)
 
-  prove every i in first + 1..last + 1 { log[i].flight == log[i - 1].flight }
   prove every i in first..last + 1 { log[i].flight == log[first].flight }
   prove is_first(log, first) and is_last(log, last)
   prove every i in first + 1..last + 1 { not is_first(log, i) }
