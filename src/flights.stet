@@ -140,6 +140,9 @@ pub fn in_order(take samples: List<Sample>) -> List<Sample> {
 fn mark_trips(edit samples: [Sample], windows: Windows) {
   proved require is_in_order(samples)
   claim every i, sample in samples { is_marked(sample, old samples, i, windows) }
+  claim every i, logged in old samples {
+    if logged.phase is not none { samples[i].phase == logged.phase }
+  }
 
   spec log = samples
   trips = trips_of(samples)
