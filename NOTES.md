@@ -17,6 +17,12 @@ None.
 8. Readings that scatter evenly around the truth push neither a sensor's error nor a wind to one side.
 9. Time spent standing before or after a flight changes no wind and no sensor's figures.
 10. Wind that changes with height, by up to 4 m/s per 100 m, isn't mistaken for a faulty sensor.
+11. Each flight that has a start is in exactly one stint, and no stint spans a service.
+12. A flag stands until the sensor is serviced, and no stint from before that service is shown as the
+    aircraft's row.
+13. Cutting an aircraft's flights into stints doesn't let it outvote another aircraft.
+
+Rules 5 to 10 hold for each stint's sensor figures.
 
 ## Other rules
 The owner has decided these:
@@ -32,6 +38,10 @@ The owner has decided these:
 - A fleet that never turns past a right angle may stay `unsure`.
 - Sensors' and full winds' margins allow for a wind that changes by up to 4 m/s per 100 m of height, in
   any direction. A cell's true wind is the mean over its samples.
+- A flight starts and ends at the first and last of its samples that Dropouts counts as due. A flight
+  with none is in no stint. Flights go in order of start, then of name.
+- A service at a flight's very start comes before that flight. One after its start and before its end
+  is refused. Services of aircraft that aren't in the logs are ignored.
 
 The rest:
 - A sample is usable if it's in cruise, its ground speed and horizontal airspeed are at least 5 m/s,
@@ -77,7 +87,9 @@ The rest:
 - If a full wind anywhere, in the same hour or the one before or after, is over 7.5 m/s across a
   cell's line, the margin of its headwind or tailwind takes in the error that such a wind would cause.
 - The air is taken to move horizontally.
-- A sensor has one scale for the whole run, so logs from before and after a repair need separate runs.
+- A sensor has one scale for each stint. Without `--services` and `--stint`, an aircraft has one stint.
+- Names go in order of their bytes, so of two flights that start together, `10` is before `9`.
+- An aircraft's last service is the latest in the file, even if that's after all the logs.
 - It takes three directions in a cell to tell a sensor's error from the wind. Tracks within 20° of each
   other count as one direction, since gusts can push them that far apart.
 - A sensor's margin includes an error from gusts that no number of flights removes, so it stops
