@@ -21,6 +21,14 @@ pub table Unusable  | words: Str {
 
 pub type Placement = cell(CellKey) | unusable(Unusable)
 
+// Whether the sample's aircraft was cruising, so that its sensor should have given a reading.
+pub fn Placement.is_due(self) -> Bool {
+  match self {
+    :cell(_) | :unusable(:off_route) | :unusable(:no_airspeed) => true
+    :unusable(:launch_or_landing) | :unusable(:too_slow) => false
+  }
+}
+
 spec fn is_usable(sample: Sample) -> Bool {
   sample.phase == :cruise
     and not (sample.ground.length() < 5.0)

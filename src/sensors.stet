@@ -107,15 +107,10 @@ pub fn count_readings(
 
   var counts = List.filled(aircraft, Readings {})
   for i, sample in samples {
+    if not placements[i].is_due() { continue }
     edit count = counts[sample.aircraft]
-    match placements[i] {
-      :unusable(:launch_or_landing) | :unusable(:too_slow) => {}
-      :cell(_) | :unusable(:off_route) => count.due += 1
-      :unusable(:no_airspeed) => {
-        count.due += 1
-        count.missed += 1
-      }
-    }
+    count.due += 1
+    if placements[i] == :unusable(:no_airspeed) { count.missed += 1 }
   }
 
   counts
