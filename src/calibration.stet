@@ -1,8 +1,9 @@
-// Fits every cell's wind and every aircraft's sensor scale together.
+// Fits every cell's wind and every stint's sensor scale together.
 //
 // Cells are tied to each other only through the scales. So each round solves the cells one by one,
 // eliminates their winds from the normal equations (a Schur complement), and solves what's left for
-// the scales. Its unknowns are the scales' logarithms, and last, an error that the fleet shares.
+// the scales. Its unknowns are the scales' logarithms, then the middle of each aircraft's pool of
+// stints, and last, an error that the fleet shares.
 // Each cell's shear is eliminated too, and the margins take in the worst that it can still do.
 import vectors { vec2 }
 import ./earth { Vector }
@@ -64,18 +65,23 @@ fn Leverage.add_cell(edit self, seen: F64, explained: F64) {
 // misfits.
 fn Leverage.factor(self) -> F64 { @pull / @information }
 
-pub fn fit(all_surveys: [Survey], aircraft: Size) -> Fit {
+pub fn fit(all_surveys: [Survey], stints: Size) -> Fit {
   surveys = all_surveys.filter(survey => survey.is_sound)
   shares = evidence_shares(surveys)
-  var logarithms = List.filled(aircraft + 1, 0.0), round = 0
+  pools = pools_of(surveys)
+  var logarithms = List.filled(stints + pools.size + 1, 0.0), round = 0
   loop {
-    scales = logarithms[..aircraft].map(logarithm => logarithm.exp())
+    scales = logarithms[..stints].map(logarithm => logarithm.exp())
     winds = surveys.map(survey => triangle.best_fit(survey, scales))
-    var system = prior(logarithms, fitting_weight)
+    var system = prior(logarithms, pools, (offset, _) => fitting_weight(offset))
     for i, survey in surveys { system.add_cell(survey, scales, winds[i], shares[i]) }
     steps = system.information.cholesky().solve(system.pull)
     if round == most_rounds or steps.all(step => step.abs() < settled_step) {
-      var doubting = prior(logarithms, doubting_weight)
+      // A sensor that's been far off may have been mended, so its stints needn't be alike either.
+      var doubting = prior(logarithms, pools, (offset, from_fleet) => {
+        doubting_weight(max(offset.abs(), from_fleet.abs()))
+      })
+
       for i, survey in surveys { doubting.add_cell(survey, scales, winds[i], shares[i]) }
       return Fit {
         scales,
@@ -93,7 +99,7 @@ pub fn fit(all_surveys: [Survey], aircraft: Size) -> Fit {
   }
 }
 
-// How badly an aircraft's views fit.
+// How badly a stint's views fit.
 data Scatter {
   // How many times larger its misfits are than the usual gusts explain. It's at least 1.
   factor: F64,
@@ -101,7 +107,7 @@ data Scatter {
   lasting: F64,
 }
 
-// The scales' covariance, widened for each aircraft whose views fit badly, or whose scale this
+// The scales' covariance, widened for each stint whose views fit badly, or whose scale this
 // system would still move.
 fn System.covariance(self, scatters: [Scatter]) -> Matrix {
   factored = @information.cholesky()
@@ -122,10 +128,10 @@ fn scatters(surveys: [Survey], scales: [F64], winds: [Vector]) -> List<Scatter> 
   for cell, survey in surveys {
     airspeed = triangle.mean_airspeed(survey, scales)
     for i, equation in triangle.equations(survey, scales, winds[cell]) {
-      aircraft = survey.views[i].aircraft
-      costs[aircraft] += equation.cost()
-      squared_gusts[aircraft] += equation.cost() * equation.variance / airspeed.powi(2)
-      expected[aircraft] += F64(spare_views(survey)) / F64(survey.views.size)
+      stint = survey.views[i].stint
+      costs[stint] += equation.cost()
+      squared_gusts[stint] += equation.cost() * equation.variance / airspeed.powi(2)
+      expected[stint] += F64(spare_views(survey)) / F64(survey.views.size)
     }
   }
 
@@ -192,26 +198,60 @@ fn doubting_weight(offset: F64) -> F64 {
   1.0 / (sensor_spread + 2.0 * max(offset.abs() - sensor_spread, 0.0)).powi(2)
 }
 
-fn prior(logarithms: [F64], weight_at: fn(F64) -> F64) -> System {
+// For each aircraft that has several, the stints that have to share its one vote. A stint that's
+// always alone on one line has nothing to vote for, so it's left to stand by itself.
+fn pools_of(surveys: [Survey]) -> List<List<Size>> {
+  var voters = Map<Size, Set<Size>>()
+  for survey in surveys {
+    is_alone = survey.views.all(view => view.stint == survey.views[0].stint)
+    if is_alone and survey.geometry != :crossed { continue }
+    for view in survey.views { voters.get_or_insert(view.aircraft, Set()).add(view.stint) }
+  }
+
+  voters.values().filter(own => own.size > 1).map(own => own.keys())
+}
+
+// Each stint is pulled with one sensor's weight. In a pool, only its share of that is toward the
+// fleet, and the rest is toward the pool's middle. So an aircraft holds out against another as hard
+// as it would uncut, whether they're compared in all of its stints or in one.
+//
+// `weight_at` takes a stint's offset from what it's pulled toward, and its offset from the fleet.
+fn prior(logarithms: [F64], pools: [List<Size>], weight_at: fn(F64, F64) -> F64) -> System {
   fleet = logarithms.size - 1
+  stints = fleet - pools.size
   var system = System {
     information: Matrix.zero(logarithms.size),
     pull: List.filled(logarithms.size, 0.0),
   }
 
-  for i in 0..fleet {
-    offset = logarithms[i] - logarithms[fleet]
-    weight = weight_at(offset)
-    for (row, sign) in [(i, 1.0), (fleet, -1.0)] {
-      system.information.rows[row][i] += sign * weight
-      system.information.rows[row][fleet] -= sign * weight
-      system.pull[row] -= sign * weight * offset
+  var votes = List.filled(stints, 1.0)
+  for at, pool in pools {
+    middle = stints + at
+    for i in pool {
+      votes[i] = 1.0 / F64(pool.size)
+      offset = logarithms[i] - logarithms[middle]
+      weight = (1.0 - votes[i]) * weight_at(offset, logarithms[i] - logarithms[fleet])
+      system.tie(i, middle, offset, weight)
     }
+  }
+
+  for i, vote in votes {
+    offset = logarithms[i] - logarithms[fleet]
+    system.tie(i, fleet, offset, vote * weight_at(offset, offset))
   }
 
   system.information.rows[fleet][fleet] += 1.0 / fleet_spread.powi(2)
   system.pull[fleet] -= logarithms[fleet] / fleet_spread.powi(2)
   system
+}
+
+// Pulls two unknowns together, of which the first is `offset` above the second.
+fn System.tie(edit self, first: Size, second: Size, offset: F64, weight: F64) {
+  for (row, sign) in [(first, 1.0), (second, -1.0)] {
+    @information.rows[row][first] += sign * weight
+    @information.rows[row][second] -= sign * weight
+    @pull[row] -= sign * weight * offset
+  }
 }
 
 // Two of a cell's unknowns, the inverse of their information, and their ties to the scales.
@@ -245,8 +285,8 @@ fn System.add_cell(edit self, survey: Survey, scales: [F64], wind: Vector, share
   for i, view in survey.views {
     weight = share * equations[i].weight()
     seen += weight * airspeed * airspeed
-    @information.rows[view.aircraft][view.aircraft] += weight * airspeed * airspeed
-    @pull[view.aircraft] -= weight * airspeed * equations[i].misfit
+    @information.rows[view.stint][view.stint] += weight * airspeed * airspeed
+    @pull[view.stint] -= weight * airspeed * equations[i].misfit
   }
 
   for cause in other_causes(survey, equations, airspeed) {
@@ -291,13 +331,13 @@ fn System.shear_errors(
   totals
 }
 
-// How far each view's weighted misfit moves one scale, which a pull on aircraft i's scale moves by
+// How far each view's weighted misfit moves one scale, which a pull on stint i's scale moves by
 // `response[i]`.
 fn scale_moves(survey: Survey, causes: [Pair], airspeed: F64, response: [F64]) -> List<F64> {
-  var moves = survey.views.map(view => airspeed * response[view.aircraft])
+  var moves = survey.views.map(view => airspeed * response[view.stint])
   for cause in causes {
     var total = Vector.zero()
-    for aircraft, link in cause.links { total += link.scale(response[aircraft]) }
+    for stint, link in cause.links { total += link.scale(response[stint]) }
     shift = cause.inverse.times(total)
     for i, equation in cause.equations { moves[i] -= shift.dot(equation.slope) }
   }
@@ -310,11 +350,11 @@ fn effects(equations: [Equation], exposures: [Vector], moves: [F64]) -> List<Vec
   List.filled_by(moves.size, i => exposures[i].scale(equations[i].weight() * moves[i]))
 }
 
-// The terms of the normal equations that tie each aircraft's scale to the cell's wind.
+// The terms of the normal equations that tie each stint's scale to the cell's wind.
 fn couplings(survey: Survey, equations: [Equation], airspeed: F64) -> Map<Size, Vector> {
   var links = Map<Size, Vector>()
   for i, view in survey.views {
-    links.get_or_insert(view.aircraft, vec2(0.0, 0.0)) += equations[i].slope.scale(
+    links.get_or_insert(view.stint, vec2(0.0, 0.0)) += equations[i].slope.scale(
       equations[i].weight() * airspeed
     )
   }
@@ -366,7 +406,7 @@ pub fn Fit.shear_error(
     shift = inverse.times(part.blend)
     moves = equations.map(equation => shift.dot(equation.slope))
     var error = column.worst_error(effects(equations, exposures, moves) + [-part.along])
-    for aircraft, link in links { error += shift.dot(link).abs() * @shear_errors[aircraft] }
+    for stint, link in links { error += shift.dot(link).abs() * @shear_errors[stint] }
     worst = max(worst, error)
   }
 

@@ -8,7 +8,7 @@ fn fit_cells(cells: [List<Sample>], aircraft: Size) -> Fit {
   fit(cells.map(cell => views.survey(cell)), aircraft)
 }
 
-fn Fit.deviation(self, aircraft: Size) -> F64 { @covariance.rows[aircraft][aircraft].sqrt() }
+fn Fit.deviation(self, stint: Size) -> F64 { @covariance.rows[stint][stint].sqrt() }
 
 test "circles give back both the wind and the scale" (
   reads: Percent,
@@ -148,5 +148,96 @@ test "however sensors disagree on one line, their margins hold the truth" (
   fitted = fit_cells([cell], scales.size)
   for i, scale in scales {
     expect (fitted.scales[i] / scale).ln().abs() <= 2.0 * fitted.deviation(i)
+  }
+}
+
+// `stints` has each flight's stint, of which there are `count`.
+fn fit_stints(cells: [List<Sample>], stints: [Size?], count: Size) -> Fit {
+  var surveys = cells.map(cell => views.survey(cell))
+  for edit survey in surveys { survey.assign(stints) }
+  fit(surveys, count)
+}
+
+// Each flight is a stint of its own, with the same number.
+fn fit_flights(cells: [List<Sample>], flights: Size) -> Fit {
+  fit_stints(cells, List<Size?>.filled_by(flights, flight => flight), flights)
+}
+
+fn Fit.holds(self, stint: Size, scale: F64) -> Bool {
+  (@scales[stint] / scale).ln().abs() <= 2.0 * @deviation(stint)
+}
+
+type Cuts = Int where 1 <= it <= 12
+
+test "two aircraft on one line split their disagreement as before, however one is cut" (
+  reads: Percent,
+  cuts: Cuts,
+) {
+  wind = vec2(3.0, 0.0)
+  var cell = List<Sample>()
+  for flight in 0..cuts { cell += flown([90], wind, 0, flight, F64(reads) / 100.0) }
+  cell += flown([90], wind, 1, cuts)
+  (whole, cut) = (fit_cells([cell], 2), fit_flights([cell], cuts + 1))
+  for i in 0..cuts { expect cut.scales[i].is_near(whole.scales[0], 0.002) }
+  expect cut.scales[cuts].is_near(whole.scales[1], 0.002)
+}
+
+test "margins hold on one line, whichever aircraft is wrong, and in however few stints they meet" (
+  reads: Percent,
+  is_cut_one_wrong: Bool,
+  met: Cuts,
+  apart: Cuts,
+) {
+  (wind, wrong) = (vec2(3.0, 0.0), F64(reads) / 100.0)
+  (own, other) = if is_cut_one_wrong { (wrong, 1.0) } else { (1.0, wrong) }
+
+  // Stint 0 is the other aircraft's. A stint has four flights, since one would hardly measure it.
+  var cells = List<List<Sample>>()
+  for stint in 1..=met + apart {
+    for _ in 0..4 {
+      flight = 2 * cells.size
+      beside = if stint <= met { (1, other) } else { (0, own) }
+      cells.push(
+        flown([90], wind, 0, flight, own) + flown([90], wind, beside.0, flight + 1, beside.1)
+      )
+    }
+  }
+
+  // A stint that doesn't meet the other aircraft flies beside its own aircraft's last stint.
+  last = met + apart + 1
+  stints = List<Size?>.filled_by(2 * cells.size, flight => {
+    stint = 1 + flight / 8
+    if flight % 2 == 0 { stint } else if stint <= met { 0 } else { last }
+  })
+
+  fitted = fit_stints(cells, stints, last + 1)
+  expect fitted.holds(0, other)
+  for stint in 1..=met { expect fitted.holds(stint, own) }
+}
+
+test "a stint that nothing measures isn't blamed for its aircraft's other stints" {
+  wind = vec2(3.0, 0.0)
+  var cells = List.filled_by(20, flight => flown(circle, wind, 0, flight, 0.7))
+  cells.push(flown([90], wind, 0, 20))
+  (whole, cut) = (fit_cells(cells[..20], 2), fit_flights(cells, 21))
+
+  // It's taken for just what an aircraft with no flights is.
+  expect cut.scales[20].is_near(whole.scales[1], 0.001)
+  expect cut.deviation(20).is_near(whole.deviation(1), 0.001)
+}
+
+test "a mended sensor's margin holds, however little has measured it since" (
+  reads: Percent,
+  before: Cuts,
+) {
+  wind = vec2(3.0, 0.0)
+  var fleet = List.filled_by(4, i => flown(circle, wind, 1 + i, i))
+  for flight in 5..5 + before {
+    fleet.push(flown(circle, wind, 0, flight, F64(reads) / 100.0))
+  }
+
+  plans: List<List<Int>> = [[90], [0, 90], [0, 45, 90], copy circle[..]]
+  for tracks in plans {
+    expect fit_flights(fleet + [flown(tracks, wind, 0, 4)], 5 + before).holds(4, 1.0)
   }
 }

@@ -45,8 +45,8 @@ pub fn Equation.cost(self) -> F64 {
   within * (2.0 * deviations - within)
 }
 
-// `scales` has each aircraft's reading for a true airspeed of 1.
-fn true_airspeed(view: View, scales: [F64]) -> F64 { view.speeds.airspeed / scales[view.aircraft] }
+// `scales` has each stint's reading for a true airspeed of 1.
+fn true_airspeed(view: View, scales: [F64]) -> F64 { view.speeds.airspeed / scales[view.stint] }
 
 pub fn mean_airspeed(survey: Survey, scales: [F64]) -> F64 {
   survey.views.sum(view => true_airspeed(view, scales)) / F64(survey.views.size)
@@ -236,7 +236,7 @@ fn pooled(take survey: Survey, scales: [F64], wind: Vector) -> Survey {
 
     for i in way.members {
       edit view = survey.views[i]
-      view.speeds = Speeds { ground, airspeed: airspeed * scales[view.aircraft] }
+      view.speeds = Speeds { ground, airspeed: airspeed * scales[view.stint] }
     }
   }
 

@@ -23,6 +23,8 @@ const level_depth = 10.0
 pub data View {
   aircraft: Size,
   flight: Size,
+  // The stint whose sensor error it shares. Until flights are cut, that's its aircraft's number.
+  stint: Size,
   samples: Size,
   // The track of a typical sample, which decides how the cell was seen. The fit goes by `speeds`.
   track: Bearing,
@@ -313,6 +315,7 @@ fn view_of(samples: [Sample], usual_reading: F64?, floor: F64?) -> View {
   View {
     aircraft: typical.aircraft,
     flight: typical.flight,
+    stint: typical.aircraft,
     samples: samples.size,
     track: bearing(typical.ground),
     speeds: speeds.average(at_level(samples, floor), usual_reading),
@@ -422,6 +425,13 @@ fn total_direction(views: [View]) -> Vector {
   }
 
   total
+}
+
+// `stints` has each flight's stint.
+pub fn Survey.assign(edit self, stints: [Size?]) {
+  for edit view in @views {
+    view.stint = stints[view.flight] else panic("a flight that's in a cell has a start")
+  }
 }
 
 pub fn Survey.flights(self) -> Set<Size> {
