@@ -7,17 +7,21 @@ import ./cells { CellKey, Placement, placement_of }
 import ./estimates { Estimate, is_supported }
 import ./flights { Windows, is_cruising }
 import ./glitches
+import ./history { History }
 import ./logs { Logbook, Sample }
 import ./routes { Meters, Network }
 import ./sensors { Sensor, Tolerance }
+import ./stints { Cuts }
 
-pub data Settings { windows: Windows, band: Meters, tolerance: Tolerance }
+pub data Settings { windows: Windows, band: Meters, tolerance: Tolerance, cuts: Cuts = Cuts {} }
 
 pub data Findings {
   network: Network,
   band: Meters,
   estimates: List<Estimate>,
+  // These two have an item for each aircraft, in order of name.
   sensors: List<Sensor>,
+  histories: List<History>,
   // What became of each sample, apart from the repeats.
   placements: List<Placement>,
   repeats: Int,
@@ -32,40 +36,56 @@ pub fn analyze(take logbook: Logbook, take network: Network, settings: Settings)
   spec log = (old logbook).samples
   spec kept = flights.in_order(log)
   spec arranged = glitches.mark_faults(flights.arrange(log, settings.windows))
-  claim identical(result.network, network) and result.band == settings.band
+  claim if succeeds {
+    identical(result.network, network) and result.band == settings.band
+  }
 
   // Each usable sample's cell has one estimate, which was made from just that cell's samples.
-  claim every sample in arranged {
-    if placement_of(sample, network, settings.band) is :cell(key) {
-      any estimate in result.estimates { estimate.key == key }
-    }
-  }
-
-  claim every i in 0..result.estimates.size {
-    every j in 0..i { result.estimates[i].key != result.estimates[j].key }
-  }
-
-  claim every estimate in result.estimates {
-    is_supported(estimate, samples_in(estimate.key, arranged, network, settings.band))
-  }
-
-  // No launch or landing is among those, whether or not the log gives a phase.
-  claim every estimate in result.estimates {
-    every sample in samples_in(estimate.key, arranged, network, settings.band) {
-      any at, logged in kept {
-        identical(sample, Sample { ..logged, phase: :cruise, is_faulty: sample.is_faulty })
-          and is_cruising(kept, at, settings.windows)
+  claim if succeeds {
+    every sample in arranged {
+      if placement_of(sample, network, settings.band) is :cell(key) {
+        any estimate in result.estimates { estimate.key == key }
       }
     }
   }
 
-  claim result.sensors.size == logbook.aircraft_names().size
-  claim every sensor in result.sensors { sensor.tolerance == settings.tolerance }
+  claim if succeeds {
+    every i in 0..result.estimates.size {
+      every j in 0..i { result.estimates[i].key != result.estimates[j].key }
+    }
+  }
 
-  (names, rows) = (logbook.aircraft_names(), logbook.samples.size)
+  claim if succeeds {
+    every estimate in result.estimates {
+      is_supported(estimate, samples_in(estimate.key, arranged, network, settings.band))
+    }
+  }
+
+  // No launch or landing is among those, whether or not the log gives a phase.
+  claim if succeeds {
+    every estimate in result.estimates {
+      every sample in samples_in(estimate.key, arranged, network, settings.band) {
+        any at, logged in kept {
+          identical(sample, Sample { ..logged, phase: :cruise, is_faulty: sample.is_faulty })
+            and is_cruising(kept, at, settings.windows)
+        }
+      }
+    }
+  }
+
+  claim if succeeds { result.sensors.size == logbook.aircraft_names().size }
+  claim if succeeds {
+    every sensor in result.sensors { sensor.tolerance == settings.tolerance }
+  }
+
+  (names, flown, rows) = (logbook.aircraft_names(), logbook.flight_names(), logbook.samples.size)
   samples = glitches.mark_faults(flights.arrange(logbook.into_samples(), settings.windows))
   sorting = cells.sort_samples(samples, network, settings.band)
-  observed = estimates.cells_of(samples, sorting)
+  spans = stints.spans_of(flown.size, samples, sorting.placements)
+  schedules = stints.cut_fleet(names, flown, spans, settings.cuts)
+  numbering = stints.number_stints(schedules, flown.size)
+  var observed = estimates.cells_of(samples, sorting)
+  for edit cell in observed { cell.assign(numbering.of_flights) }
   prove every cell in observed {
     identical(cell.samples[..], samples_in(cell.key, samples, network, settings.band))
   } by {
@@ -73,14 +93,23 @@ pub fn analyze(take logbook: Logbook, take network: Network, settings: Settings)
   }
 
   surveys = observed.map(cell => cell.survey)
-  fit = calibration.fit(surveys, names.size)
+  fit = calibration.fit(surveys, numbering.aircraft.size)
   fitted = surveys.filter(survey => survey.is_sound)
-  readings = sensors.count_readings(names.size, samples, sorting.placements)
+  readings = sensors.count_readings(
+    numbering.aircraft.size, numbering.of_flights, samples, sorting.placements,
+  )
+  assessed = sensors.assess(numbering.aircraft, readings, fitted, fit, settings.tolerance)
+  histories = schedules.sorted_by(schedule => schedule.aircraft[..]).map(schedule => History {
+    schedule,
+    sensors: schedule.stints.map(stint => assessed[numbering.of(stint)]),
+  })
+
   Findings {
     network,
     band: settings.band,
     estimates: estimates.estimate_all(observed, fit),
-    sensors: sensors.assess(names, readings, fitted, fit, settings.tolerance),
+    sensors: histories.map(own => own.current(settings.tolerance)),
+    histories,
     placements: sorting.placements,
     repeats: rows - samples.size,
   }

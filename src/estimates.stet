@@ -41,6 +41,9 @@ pub fn Cell.new(key: CellKey, take samples: List<Sample>) -> Cell {
   Cell { key, survey: views.survey(samples), samples }
 }
 
+// `stints` has each flight's stint.
+pub fn Cell.assign(edit self, stints: [Size?]) { @survey.assign(stints) }
+
 fn Cell.altitudes(self) -> List<F64> { @samples.map(sample => F64(sample.altitude)) }
 
 // The cells in order of section, height and hour.

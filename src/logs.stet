@@ -61,6 +61,9 @@ pub fn Logbook.new(is_indicated: Bool) -> Logbook { Logbook { is_indicated } }
 
 pub fn Logbook.aircraft_names(self) -> List<Text> { @aircraft.keys() }
 
+// Each flight's aircraft and name.
+pub fn Logbook.flight_names(self) -> List<(Size, Text)> { @flights.keys() }
+
 pub fn Logbook.into_samples(take self) -> List<Sample> { @samples }
 
 pub fn Logbook.add(edit self, row: Row) {

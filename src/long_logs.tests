@@ -134,7 +134,8 @@ fn Fleet.expect_margins_hold(self, widest: Percent, runs: Int = 4) {
   for run in 0..runs {
     (samples, sorting) = @fly_all(edit rng, wind_of(run))
     surveys = estimates.cells_of(samples, sorting).map(cell => cell.survey)
-    readings = sensors.count_readings(errors.size, samples, sorting.placements)
+    of_flights = List<Size?>.filled_by(@flights, flight => flight % errors.size)
+    readings = sensors.count_readings(errors.size, of_flights, samples, sorting.placements)
     names = List.filled_by(errors.size, i => "RW-{i}")
     for i, sensor in sensors.assess(
       names,

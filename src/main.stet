@@ -10,6 +10,7 @@ import ./logs { Logbook }
 import ./report
 import ./routes { Meters, Network, Waypoint }
 import ./sensors { Tolerance }
+import ./stints { Service, ServicedInFlight }
 
 type LogFiles = List<cli.FileOrDash> where it.size > 0
 
@@ -17,6 +18,8 @@ type LogFiles = List<cli.FileOrDash> where it.size > 0
 data Options {
   logs: LogFiles,              // flight logs as CSV, or - for standard input
   routes: cli.FileOrDash,      // the routes' waypoints as CSV
+  services: cli.FileOrDash?,   // when sensors were serviced, as CSV
+  stint: stints.Length?,       // judge each sensor in stints of this many flights
   section: Meters = 2000,      // the length of a route section
   band: Meters = 100,          // the depth of a height band
   tolerance: Tolerance = 3.0,  // how far off a sensor may read
@@ -29,6 +32,8 @@ data Options {
 Options is cli.Cli {
   logs as "LOG",
   routes as "--routes FILE",
+  services as "--services FILE",
+  stint as "--stint N",
   section as "--section METERS",
   band as "--band METERS",
   tolerance as "--tolerance PERCENT",
@@ -39,6 +44,15 @@ fn read_routes(options: Options) -> Network {
   var waypoints = List<Waypoint>()
   each_record<Waypoint>(options.routes, [], waypoint => waypoints.push(waypoint))
   Network(waypoints, options.section) catch e { fail bad_input(options.routes, e.message()) }
+}
+
+fn read_services(options: Options) -> List<Service> {
+  var services = List<Service>()
+  if options.services is some(file) {
+    each_record<Service>(file, [], service => services.push(service))
+  }
+
+  services
 }
 
 fn read_logs(options: Options) -> Logbook {
@@ -56,9 +70,13 @@ fn run(options: Options) {
     windows: flights.Windows { launch: options.launch, landing: options.landing },
     band: options.band,
     tolerance: options.tolerance,
+    cuts: stints.Cuts { services: read_services(options), length: options.stint },
   }
 
-  findings = analysis.analyze(read_logs(options), network, settings)
+  findings = analysis.analyze(read_logs(options), network, settings) catch ServicedInFlight(clash) {
+    fail bad_input(options.services else panic("it had a service"), clash.message())
+  }
+
   output = match options.csv {
     some(which) => export.text(findings, which)
     none => report.text(findings)

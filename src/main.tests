@@ -536,3 +536,137 @@ test "a sensor that's too far off for any such shear is still flagged" with scen
     expect verdict_holding(25.0, climbing_turns(35.0)) == "reads_high"
   })
 }
+
+const six_oclock = fixtures.eight_oclock - 2h
+
+// A circle each hour from 06:00, at 28 m/s in still air. Each stretch is a number of flights, and
+// their reading.
+fn circles_reading(stretches: [(Int, F64)]) -> Text {
+  var log = "{header},phase\n"
+  for flight, reading in stretches.flat_map(((count, own)) => List.filled(count, own)) {
+    for step in 0..12 {
+      ground = earth.toward(30.0 * F64(step)).scale(28.0)
+      speeds = "{ground.x.to_fixed(2)},{ground.y.to_fixed(2)},{reading}"
+      log += "A,{flight + 1},{six_oclock + 1h * flight + 4s * step},-2,30.009,1950,{speeds},cruise\n"
+    }
+  }
+
+  log
+}
+
+// A flight off the routes, with a row every 4 s. The first `missed` have no reading.
+fn off_route(names: Str, start: Duration, rows: Int, missed: Int = 0) -> Text {
+  List
+    .filled_by(rows, i => {
+      "{names},{six_oclock + start + 4s * i},1,0,1950,28,0,{if i < missed { "" } else { "28" }},cruise\n"
+    })
+    .join("")
+}
+
+fn with_services(rows: Str, options: Str, log: Str) -> CommandResult {
+  write_file("services.csv", "aircraft,time\n{rows}")
+  run_command("--routes routes.csv --services services.csv {options} -", input: log)
+}
+
+test "a repaired sensor is judged by the flights since its service" with scenarios {
+  log = circles_reading([(15, 26.03), (15, 28.0)])
+  with_tool(() => {
+    expect with_services("A,2027-01-05T20:30:00Z\n", "--csv sensors", log).stdout.lines()[1..]
+      == ["A,0.0,0.9,15,0,180,ok"]
+  })
+}
+
+test "a flag stands through later stints that pass, until the sensor is serviced" with scenarios {
+  log = circles_reading([(15, 30.5), (15, 26.03), (15, 28.0)])
+  with_tool(() => {
+    for (services, row) in [
+      ("", "A,-7.0,0.9,15,0,180,reads_low"),
+      ("A,2027-01-05T21:00:00Z\n", "A,-7.0,0.9,15,0,180,reads_low"),
+      ("A,2027-01-06T12:00:00Z\nA,2027-01-05T21:00:00Z\n", "A,0.0,0.9,15,0,180,ok"),
+      ("A,2099-01-01T00:00:00Z\n", "A,,,0,0,0,unsure"),
+    ] {
+      expect with_services(services, "--stint 15 --csv sensors", log).stdout.lines()[1] == row
+    }
+  })
+}
+
+test "winds are fitted with each stint's own error" with scenarios {
+  // The last flight goes straight north in still air, and its sensor still reads 10% low.
+  var log = circles_reading([(30, 28.0), (29, 25.2)])
+  for step in 0..4 {
+    log += "A,60,{six_oclock + 59h + 4s * step},-2,30.009,1950,0,28,25.2,cruise\n"
+  }
+
+  with_tool(() => {
+    winds = run_command("--routes routes.csv --stint 30 --csv winds -", input: log).stdout
+    expect winds.contains(",one_way,1,4,,,,,0,0.0,")
+  })
+}
+
+test "cutting doesn't let 100 flights outvote 10 on one line" with scenarios {
+  (high, every_nth) = (each("A", "B"), each(1, 10))
+  var log = "{header},phase\n", services = ""
+  for flight in 0..100 {
+    start = six_oclock + 1h * flight
+    if flight % 10 == 0 { services += "A,{start}\n" }
+    for aircraft in ["A", "B"] {
+      if aircraft == "B" and (flight % every_nth != 0 or flight >= 10 * every_nth) { continue }
+      reading = if aircraft == high { 31.36 } else { 28.0 }
+      for step in 0..5 {
+        log += "{aircraft},{flight},{start + 4s * step},-2,30.009,1950,28,0,{reading},cruise\n"
+      }
+    }
+  }
+
+  with_tool(() => {
+    for found in [with_services("", "--stint 10", log), with_services(services, "", log)] {
+      expect found.exit_code == 0
+      expect not found.stdout.contains("SERVICE") and not found.stdout.contains(" ok\n")
+    }
+  })
+}
+
+test "a service during a flight is refused" with scenarios {
+  log = "{header},phase\n" + off_route("RW-01,kinazi-7", 0s, 4)
+  with_tool(() => {
+    expect with_services("RW-01,2027-01-05T06:00:06Z\n", "", log) == CommandResult {
+      exit_code: 1,
+      stderr: "winds: services.csv: RW-01 can't have been serviced at 2027-01-05T06:00:06Z, "
+        + "during its flight kinazi-7\n",
+    }
+
+    expect with_services("RW-01,2027-01-05T06:00:00.001Z\n", "", log).exit_code == 1
+    expect with_services("RW-02,2027-01-05T06:00:06Z\n", "", log).exit_code == 0
+  })
+}
+
+test "the services are read by the logs' rules" with scenarios {
+  with_tool(() => {
+    write_file("log", "")
+    for (services, problem) in [
+      ("", ""),
+      ("TIME,Aircraft\n", ""),
+      ("aircraft,date\n", "line 1: time: there's no column with this name"),
+      ("aircraft,time\n,2027-01-05T06:00:00Z\n", "line 2: aircraft: can't be blank"),
+      (
+        "aircraft,time\nA,2027-01-05\n",
+        "line 2: time: must be a date and time, such as 2026-01-02T03:04:05Z",
+      ),
+    ] {
+      outcome = run_command("--routes routes.csv --services - log", input: services)
+      expect outcome.exit_code == if problem == "" { 0 } else { 1 }
+      expect outcome.stderr.trim_prefix("winds: -: ").trim_end() == problem
+    }
+
+    expect run_command("--routes routes.csv --services lost.csv log").exit_code == 2
+  })
+}
+
+test "a stint is a whole number of flights, and at least one" with scenarios {
+  with_tool(() => {
+    for bad in ["0", "-1", "1.5", "many"] {
+      outcome = run_command("--routes routes.csv --stint={bad} -")
+      expect outcome.exit_code == 2 and outcome.stderr.contains("--stint")
+    }
+  })
+}

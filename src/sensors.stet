@@ -18,12 +18,12 @@ const dropout_ratio = 10
 // How much too high a sensor reads, give or take two standard deviations and the worst shear.
 pub data Bias { error: Percent, margin: Percent } where margin >= 0
 
-pub table Verdict | words: Str {
-  ok              | "ok"
-  unsure          | "unsure"
-  reads_high      | "SERVICE: reads high"
-  reads_low       | "SERVICE: reads low"
-  drops_out       | "SERVICE: drops out"
+pub table Verdict | words: Str            | is_flag: Bool {
+  ok              | "ok"                  | false
+  unsure          | "unsure"              | false
+  reads_high      | "SERVICE: reads high" | true
+  reads_low       | "SERVICE: reads low"  | true
+  drops_out       | "SERVICE: drops out"  | true
 }
 
 // The samples in which an aircraft was cruising, and those of them that had no airspeed.
@@ -58,6 +58,18 @@ pub type Sensor {
 }
   claim is_earned(@verdict, @bias, @readings, @tolerance)
 
+// A sensor that the logs say nothing about.
+pub fn Sensor.unknown(aircraft: Str, tolerance: Tolerance) -> Sensor {
+  Sensor {
+    aircraft,
+    bias: none,
+    readings: Readings {},
+    flights: Set(),
+    tolerance,
+    verdict: :unsure,
+  }
+}
+
 fn judge(bias: Bias?, readings: Readings, tolerance: Tolerance) -> Verdict {
   claim is_earned(result, bias, readings, tolerance)
   claim (result == :drops_out) == (readings.missed >= 10 and 10 * readings.missed > readings.due)
@@ -88,27 +100,35 @@ fn judge(bias: Bias?, readings: Readings, tolerance: Tolerance) -> Verdict {
   if error.abs() + margin <= tolerance and margin <= widest_passing_margin { :ok } else { :unsure }
 }
 
-// Counts each aircraft's readings. `placements` has an item for each sample.
+spec fn is_in_stint(sample: Sample?, of_flights: [Size?], stint: Int) -> Bool {
+  sample is some(own) and of_flights.get(own.flight) is some(some(number)) and number == stint
+}
+
+// Counts each stint's readings. `of_flights` has each flight's stint, and `placements` has an item
+// for each sample.
 pub fn count_readings(
-  aircraft: Size,
+  stints: Size,
+  of_flights: [Size?],
   samples: [Sample],
   placements: [Placement],
 ) -> List<Readings> {
-  claim result.size == aircraft
+  claim result.size == stints
   claim every own, count in result {
     count.missed == range_list(0, samples.size).count(
-      i => samples.get(i)?.aircraft == own and placements.get(i) == :unusable(:no_airspeed)
+      i => is_in_stint(samples.get(i), of_flights, own)
+        and placements.get(i) == :unusable(:no_airspeed)
     )
       and count.due == range_list(0, samples.size).count(
-        i => samples.get(i)?.aircraft == own
+        i => is_in_stint(samples.get(i), of_flights, own)
           and placements.get(i) is some(:cell(_) | :unusable(:off_route) | :unusable(:no_airspeed))
       )
   }
 
-  var counts = List.filled(aircraft, Readings {})
+  var counts = List.filled(stints, Readings {})
   for i, sample in samples {
     if not placements[i].is_due() { continue }
-    edit count = counts[sample.aircraft]
+    stint = of_flights[sample.flight] else panic("a flight that's due a reading has a start")
+    edit count = counts[stint]
     count.due += 1
     if placements[i] == :unusable(:no_airspeed) { count.missed += 1 }
   }
@@ -116,16 +136,16 @@ pub fn count_readings(
   counts
 }
 
-// These are just the flights in which the aircraft had a view of some cell.
-spec fn are_flights_of(flights: Set<Size>, aircraft: Int, surveys: [Survey]) -> Bool {
+// These are just the flights in which the stint had a view of some cell.
+spec fn are_flights_of(flights: Set<Size>, stint: Int, surveys: [Survey]) -> Bool {
   every flight: Size {
     flights.has(flight) == any survey in surveys {
-      any view in survey.views { view.aircraft == aircraft and view.flight == flight }
+      any view in survey.views { view.stint == stint and view.flight == flight }
     }
   }
 }
 
-// Each aircraft's sensor, in order of name.
+// Each stint's sensor. `names` has each stint's aircraft.
 pub fn assess(
   names: [Text],
   readings: [Readings],
@@ -136,23 +156,20 @@ pub fn assess(
   claim result.size == names.size
   claim every sensor in result { sensor.tolerance == tolerance }
 
-  // Every aircraft is listed, with its own readings and flights, and its own error if it has a
-  // flight.
-  claim every i, name in names {
-    any sensor in result {
-      sensor.aircraft == name
-        and readings.get(i) == sensor.readings
-        and are_flights_of(sensor.flights, i, surveys)
-        and if sensor.flights.is_empty() {
-          sensor.bias is none
-        } else {
-          sensor.bias == bias_of(fit, i)
-        }
-    }
+  // Every stint has its own readings and flights, and its own error if it has a flight.
+  claim every i, sensor in result {
+    sensor.aircraft == names[i]
+      and readings.get(i) == sensor.readings
+      and are_flights_of(sensor.flights, i, surveys)
+      and if sensor.flights.is_empty() {
+        sensor.bias is none
+      } else {
+        sensor.bias == bias_of(fit, i)
+      }
   }
 
-  flights = flights_by_aircraft(names.size, surveys)
-  var found = List.filled_by(names.size, i => {
+  flights = flights_by_stint(names.size, surveys)
+  List.filled_by(names.size, i => {
     bias = if flights[i].is_empty() { none } else { bias_of(fit, i) }
     verdict = judge(bias, readings[i], tolerance)
     Sensor {
@@ -164,16 +181,13 @@ pub fn assess(
       verdict,
     }
   })
-
-  found.sort_by(sensor => sensor.aircraft[..])
-  found
 }
 
-fn flights_by_aircraft(aircraft: Size, surveys: [Survey]) -> List<Set<Size>> {
-  claim result.size == aircraft
+fn flights_by_stint(stints: Size, surveys: [Survey]) -> List<Set<Size>> {
+  claim result.size == stints
   claim every i, own in result { are_flights_of(own, i, surveys) }
 
-  var flights = List.filled(aircraft, Set<Size>())
+  var flights = List.filled(stints, Set<Size>())
   for done, survey in surveys {
     invariant every i, own in flights { are_flights_of(own, i, surveys[..done]) }
 
@@ -182,13 +196,12 @@ fn flights_by_aircraft(aircraft: Size, surveys: [Survey]) -> List<Set<Size>> {
       invariant every i, own in flights {
         every flight: Size {
           own.has(flight)
-            == (before[i].has(flight) or any other in survey.views[..seen] {
-              other.aircraft == i and other.flight == flight
-            })
+            == (before[i].has(flight)
+              or any other in survey.views[..seen] { other.stint == i and other.flight == flight })
         }
       }
 
-      flights[view.aircraft].add(view.flight)
+      flights[view.stint].add(view.flight)
     }
   }
 
@@ -196,12 +209,12 @@ fn flights_by_aircraft(aircraft: Size, surveys: [Survey]) -> List<Set<Size>> {
 }
 
 // This is none if the margin is too large to write down.
-fn bias_of(fit: Fit, aircraft: Size) -> Bias? {
-  scale = fit.scales[aircraft]
+fn bias_of(fit: Fit, stint: Size) -> Bias? {
+  scale = fit.scales[stint]
 
   // The fit's margin is a factor, which reaches further up than down.
-  by_chance = 2.0 * fit.covariance.rows[aircraft][aircraft].sqrt()
-  margin = scale * (by_chance + fit.shear_errors[aircraft]).expm1()
+  by_chance = 2.0 * fit.covariance.rows[stint][stint].sqrt()
+  margin = scale * (by_chance + fit.shear_errors[stint]).expm1()
   Bias {
     error: try Percent.from_float(100.0 * (scale - 1.0), :half_even),
     margin: try Percent.from_float(100.0 * margin, :up),

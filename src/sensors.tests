@@ -19,7 +19,7 @@ test "a sensor that was never measured doesn't pass, even with a wide tolerance"
 
 test "a reading is only due in cruise" {
   placements: List<Placement> = cells.Unusable.all.map(reason => Placement.unusable(reason))
-  expect count_readings(1, List.filled(4, cruising()), placements)
+  expect count_readings(1, [0], List.filled(4, cruising()), placements)
     == [Readings { due: 2, missed: 1 }]
 }
 
@@ -33,7 +33,7 @@ test "each aircraft gets its own error, flights and verdict" {
   readings = [Readings { due: 240 }, Readings { due: 180 }, Readings { due: 60, missed: 60 }]
   found = assess(["low", "good", "blocked"], readings, surveys, calibration.fit(surveys, 3), 3.0)
   expect found.map(sensor => "{sensor.aircraft} {sensor.flights.size} {sensor.verdict.name}")
-    == ["blocked 0 drops_out", "good 10 ok", "low 11 reads_low"]
-  expect found[0].bias is none
-  expect found[2].bias is some(bias) and -10.1 <= bias.error <= -9.9
+    == ["low 11 reads_low", "good 10 ok", "blocked 0 drops_out"]
+  expect found[2].bias is none
+  expect found[0].bias is some(bias) and -10.1 <= bias.error <= -9.9
 }

@@ -16,7 +16,7 @@ fn names_in(stints: [Stint]) -> Text {
 }
 
 fn cut_five(services: [Int], length: Length?) -> Text {
-  names_in(cut("A", five_flights(), services.map(minute), length))
+  names_in(cut("A", five_flights(), services.map(minute), length).stints)
 }
 
 test "a flight starts and ends with the samples in which a reading was due" {
@@ -49,7 +49,7 @@ test "a service may be at a flight's very start or end, but not between them" {
 
 test "flights that start together go by name, and a stint lasts until its latest end" {
   flights = [flight_at("c", 1, 2), flight_at("b", 0, 9), flight_at("a", 0, 3)]
-  stints = cut("A", flights, [], 2)
+  stints = cut("A", flights, [], 2).stints
   expect names_in(stints) == "a bc"
   expect stints[1].from() == minute(0) and stints[1].to() == minute(9)
 }
@@ -61,8 +61,8 @@ type Few = Int where 1 <= it <= 4
 fn plain_cut(flights: [Flight], services: [Moment], length: Few?) -> List<Stint> {
   var stints = List<Stint>()
   ordered = flights.sorted_by(flight => flight.name[..]).sorted_by(flight => flight.span.start)
-  for run in ordered.chunks_by(flight => services.count(time => time <= flight.span.start)) {
-    serviced = services.sorted().last_where(time => time <= run[0].span.start)
+  for run in ordered.chunks_by(flight => services.count(at => at <= flight.span.start)) {
+    serviced = services.sorted().last_where(at => at <= run[0].span.start)
     backward = run.reversed()
     for part in backward.chunks(length else run.size).map(part => part.reversed()).reversed() {
       stints.push(Stint { flights: part, serviced })
@@ -80,8 +80,8 @@ test "any flights and services are cut as a plain model cuts them" (
   flights =
     List.filled_by(times.size, i => flight_at("{i}", times[i].0, times[i].0 + times[i].1 - 1))
   services = minutes.map(minute)
-  allowed = services.filter(time => not flights.any(own => own.span.start < time < own.span.end))
-  expect cut("A", flights, allowed, length) == plain_cut(flights, allowed, length)
+  allowed = services.filter(at => not flights.any(own => own.span.start < at < own.span.end))
+  expect cut("A", flights, allowed, length).stints == plain_cut(flights, allowed, length)
   if allowed != services {
     expect cut("A", flights, services, length) fails ServicedInFlight { .. }
   }
