@@ -5,13 +5,16 @@ import ./analysis { Findings }
 import ./earth
 import ./estimates { Estimate, Wind }
 import ./sensors { Sensor, Verdict, is_earned }
+import ./stints { Stint }
 
 pub table Table | header: Str {
   winds         | "section,low_m,high_m,hour,seen,flights,samples,{wind_header}"
-  sensors       | "aircraft,error_pct,margin_pct,flights,readings_missed,readings_due,verdict"
+  sensors       | "aircraft,{sensor_header}"
+  stints        | "aircraft,from,to,serviced,{sensor_header}"
 }
 
 const wind_header = "east_mps,north_mps,speed_mps,from_deg,track_deg,tailwind_mps,margin_mps"
+const sensor_header = "error_pct,margin_pct,flights,readings_missed,readings_due,verdict"
 
 pub fn text(findings: Findings, which: Table) -> Text {
   var writer = csv.Writer.for_programs(',', line_ending: :lf)
@@ -19,6 +22,9 @@ pub fn text(findings: Findings, which: Table) -> Text {
   match which {
     :winds => for estimate in findings.estimates { writer.write_row(wind_row(findings, estimate)) }
     :sensors => for sensor in findings.sensors { writer.write_row(sensor_row(sensor)) }
+    :stints => for own in findings.histories {
+      for i, stint in own.schedule.stints { writer.write_row(stint_row(stint, own.sensors[i])) }
+    }
   }
 
   writer.take_text()
@@ -40,13 +46,15 @@ fn wind_row(findings: Findings, estimate: Estimate) -> List<Text> {
     findings.network.sections[key.section].name,
     "{key.floor}",
     "{key.floor + findings.band}",
-    time.Timestamp.of(key.start()).format_fixed(0),
+    to_the_second(key.start()),
     estimate.seen.name,
     "{estimate.flights.size}",
     "{estimate.samples}",
   ]
   cell + wind_columns(estimate.wind)
 }
+
+fn to_the_second(moment: Moment) -> Text { time.Timestamp.of(moment).format_fixed(0) }
 
 fn wind_columns(wind: Wind) -> List<Text> {
   match wind {
@@ -92,4 +100,11 @@ fn sensor_row(sensor: Sensor) -> List<Text> {
     "{sensor.readings.due}",
     sensor.verdict.name,
   ]
+}
+
+// It's the sensor's row, with the stint's times after the aircraft.
+fn stint_row(stint: Stint, sensor: Sensor) -> List<Text> {
+  row = sensor_row(sensor)
+  serviced = stint.serviced.map(to_the_second) else ""
+  [row[0], to_the_second(stint.from()), to_the_second(stint.to()), serviced] + row[1..]
 }

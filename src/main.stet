@@ -79,7 +79,7 @@ fn run(options: Options) {
 
   output = match options.csv {
     some(which) => export.text(findings, which)
-    none => report.text(findings)
+    none => report.text(findings, options.services is not none or options.stint is not none)
   }
 
   io.with_stdout(add => add(output))

@@ -670,3 +670,119 @@ test "a stint is a whole number of flights, and at least one" with scenarios {
     }
   })
 }
+
+const stints_header =
+  "aircraft,from,to,serviced,error_pct,margin_pct,flights,readings_missed,readings_due,verdict"
+
+test "a sensor that fails halfway is flagged in its second stint" with scenarios {
+  log = circles_reading([(15, 28.0), (15, 26.03)])
+  with_tool(() => {
+    expect run_command("--routes routes.csv --stint 15 --csv stints -", input: log).stdout == """
+      {stints_header}
+      A,2027-01-05T06:00:00Z,2027-01-05T20:00:44Z,,0.0,0.9,15,0,180,ok
+      A,2027-01-05T21:00:00Z,2027-01-06T11:00:44Z,,-7.0,0.9,15,0,180,reads_low
+
+      """
+  })
+}
+
+// Three rows on the ground, a minute apart, which the log calls cruise.
+fn on_the_ground(names: Str, start: Duration) -> Text {
+  List.filled_by(3, i => "{names},{six_oclock + start + 1m * i},0,0,1800,0,0,0,cruise\n").join("")
+}
+
+test "the stints follow the sensors, whose rows go by the last service" with scenarios {
+  log = "{header},phase\n"
+    + on_the_ground("RW-04,ground-test", 0s)
+    + off_route("RW-03,1", 20m, 12, missed: 12)
+    + off_route("RW-03,2", 2h + 20m, 5)
+    + off_route("RW-01,9", 0s, 4)
+    + off_route("RW-01,10", 1h, 6, missed: 6)
+    + off_route("RW-01,11", 2h + 50s, 6, missed: 5)
+    + off_route("RW-01,12", 3h, 4)
+    + on_the_ground("RW-01,ground-test", 3h + 30m)
+    + off_route("RW-01,13", 4h, 4, missed: 1)
+    + off_route("RW-02,1", 10m, 12, missed: 12)
+  services = "RW-03,2027-01-05T07:00:59Z\nRW-02,2027-01-05T09:00:00Z\n"
+  with_tool(() => {
+    expect with_services(services, "--stint 2", log).stdout == """
+      Section  Height (m)  Hour (UTC)  Wind (m/s)  Seen  Flights  Samples
+
+      Aircraft  Sensor error (%)  Flights  Dropouts  Verdict
+      RW-01              unknown        0     11/12  SERVICE: drops out
+      RW-02              unknown        0       0/0  unsure
+      RW-03              unknown        0       0/5  unsure
+      RW-04              unknown        0       0/0  unsure
+
+      Aircraft  From (UTC)        To (UTC)          Serviced (UTC)    Sensor error (%)  Flights  Dropouts  Verdict
+      RW-01     2027-01-05 06:00  2027-01-05 06:00  none                       unknown        0       0/4  unsure
+      RW-01     2027-01-05 07:00  2027-01-05 08:01  none                       unknown        0     11/12  SERVICE: drops out
+      RW-01     2027-01-05 09:00  2027-01-05 10:00  none                       unknown        0       1/8  unsure
+      RW-02     2027-01-05 06:10  2027-01-05 06:10  none                       unknown        0     12/12  SERVICE: drops out
+      RW-03     2027-01-05 06:20  2027-01-05 06:20  none                       unknown        0     12/12  SERVICE: drops out
+      RW-03     2027-01-05 08:20  2027-01-05 08:20  2027-01-05 07:00           unknown        0       0/5  unsure
+
+      Shared section  Listed under
+      Near 0-2 km     East 0-2 km
+
+      59 samples: 0 in 0 cells, 6 too slow, 36 without airspeed, 17 off the routes
+
+      """
+  })
+}
+
+test "either option alone brings the stints table, even if it cuts nothing" with scenarios {
+  with_tool(() => {
+    write_file("empty", "")
+    plain =
+      run_command("--routes routes.csv -", input: small_log()).stdout.split_text("\n\n").list()
+    for option in ["--services empty", "--stint 3"] {
+      found = run_command("--routes routes.csv {option} -", input: small_log()).stdout
+      var tables = found.split_text("\n\n").list()
+      expect tables.remove(2).starts_with("Aircraft  From (UTC)")
+      expect tables == plain
+    }
+  })
+}
+
+test "services may repeat, in any order, and fall on a flight's start or end" with scenarios {
+  var rows = on_the_ground("A,4", 2h + 57m) + off_route("A,3", 2h, 4, missed: 1)
+  for flight in [1, 2, 4, 5, 6, 7] { rows += off_route("A,{flight}", 1h * (flight - 1), 3) }
+  log = "{header},phase\n{rows.lines().reversed().join("\n")}"
+  services = """
+    Time,Work,AIRCRAFT
+    2027-01-05T11:00:08Z,new tube,A
+    2027-01-05T11:00:00+02:00,cleaned,A
+    2027-01-05T07:00:04Z,cleaned,Z
+    2027-01-04T06:00:00.9Z,fitted,A
+    2027-01-05T08:58:00Z,checked,A
+    2027-01-05T09:00:00Z,cleaned,A
+    """
+  with_tool(() => {
+    write_file("work", services)
+    options = "--routes routes.csv --services work --stint 2 --csv stints -"
+    expect run_command(options, input: log).stdout == """
+      {stints_header}
+      A,2027-01-05T06:00:00Z,2027-01-05T06:00:08Z,2027-01-04T06:00:00Z,,,0,0,3,unsure
+      A,2027-01-05T07:00:00Z,2027-01-05T08:00:12Z,2027-01-04T06:00:00Z,,,0,1,7,unsure
+      A,2027-01-05T09:00:00Z,2027-01-05T09:00:08Z,2027-01-05T09:00:00Z,,,0,0,3,unsure
+      A,2027-01-05T10:00:00Z,2027-01-05T11:00:08Z,2027-01-05T09:00:00Z,,,0,0,6,unsure
+      A,2027-01-05T12:00:00Z,2027-01-05T12:00:08Z,2027-01-05T11:00:08Z,,,0,0,3,unsure
+
+      """
+  })
+}
+
+test "without the options, each aircraft that flew has one stint" with scenarios {
+  log = circles_reading([(2, 28.0)]).replace("\nA,", "\nB,")
+    + off_route("A,1", 1m, 12, missed: 10)
+    + on_the_ground("C,1", 0s)
+  with_tool(() => {
+    expect run_command("--routes routes.csv --csv stints -", input: log).stdout == """
+      {stints_header}
+      A,2027-01-05T06:01:00Z,2027-01-05T06:01:44Z,,,,0,10,12,drops_out
+      B,2027-01-05T06:00:00Z,2027-01-05T07:00:44Z,,0.0,2.4,2,0,24,ok
+
+      """
+  })
+}

@@ -4,11 +4,14 @@ import unicode { format_table }
 import ./analysis { Findings }
 import ./cells { Unusable }
 import ./estimates { Estimate, Wind }
+import ./history { History }
 import ./sensors { Sensor, Verdict, is_earned }
+import ./stints { Stint }
 import ./earth
 
-pub fn text(findings: Findings) -> Text {
+pub fn text(findings: Findings, with_stints: Bool = false) -> Text {
   var parts: List<Text> = [winds_table(findings), sensors_table(findings.sensors)]
+  if with_stints { parts.push(stints_table(findings.histories)) }
   if not findings.network.shared.is_empty() { parts.push(shared_table(findings)) }
   parts.push(summary(findings))
   parts.join("\n")
@@ -39,12 +42,17 @@ fn wind_row(findings: Findings, estimate: Estimate) -> List<Text> {
   [
     findings.network.sections[key.section].name,
     "{key.floor}-{key.floor + findings.band}",
-    "{time.date(key.start())} {time.time_of_day(key.start()).hour.zero_pad(2)}:00",
+    to_the_minute(key.start()),
     describe(estimate.wind),
     estimate.seen.words,
     "{estimate.flights.size}",
     "{estimate.samples}",
   ]
+}
+
+fn to_the_minute(moment: Moment) -> Text {
+  clock = time.time_of_day(moment)
+  "{time.date(moment)} {clock.hour.zero_pad(2)}:{clock.minute.zero_pad(2)}"
 }
 
 fn describe(wind: Wind) -> Text {
@@ -102,6 +110,31 @@ spec fn verdict_meant(words: Str) -> Verdict? {
     "SERVICE: drops out" => :drops_out
     else => none
   }
+}
+
+fn stints_table(histories: [History]) -> Text {
+  var rows: List<List<Text>> = [[
+    "Aircraft",
+    "From (UTC)",
+    "To (UTC)",
+    "Serviced (UTC)",
+    "Sensor error (%)",
+    "Flights",
+    "Dropouts",
+    "Verdict",
+  ]]
+  for own in histories {
+    for i, stint in own.schedule.stints { rows.push(stint_row(stint, own.sensors[i])) }
+  }
+
+  format_table(rows, [:left, :left, :left, :left, :right, :right, :right])
+}
+
+// It's the sensor's row, with the stint's times after the aircraft.
+fn stint_row(stint: Stint, sensor: Sensor) -> List<Text> {
+  row = sensor_row(sensor)
+  serviced = stint.serviced.map(to_the_minute) else "none"
+  [row[0], to_the_minute(stint.from()), to_the_minute(stint.to()), serviced] + row[1..]
 }
 
 fn shared_table(findings: Findings) -> Text {
