@@ -68,6 +68,21 @@ test "each hour's wind and each sensor's fault are recovered" {
   }
 }
 
+test "a sensor that goes 12% low for the last quarter of 400 flights is flagged" {
+  var rng = random.new(u64(each(0..2))), logbook = Logbook(is_indicated: false)
+  for flight in 0..400 {
+    scales = [if flight < 300 { 1.0 } else { 0.88 }, 1.0, 1.0, 1.0]
+    fly(edit logbook, edit rng, flight, scales, vec2(4.0, -3.0))
+  }
+
+  network = Network(route("East", [(0.0, 0.0), (10.0, 0.0)]), 2000)
+  cuts = Cuts { length: 25 }
+  findings =
+    analyze(logbook, network, Settings { windows: usual_windows, band: 100, tolerance: 3.0, cuts })
+  expect findings.sensors.map(sensor => sensor.verdict) == [:reads_low, :ok, :ok, :ok]
+  expect findings.histories[0].sensors.map(sensor => sensor.verdict) == [:ok, :ok, :ok, :reads_low]
+}
+
 const day_scales = [1.0, 1.08, 0.94, 1.0]
 
 // The heading that holds a track, by crabbing into the wind.
@@ -118,12 +133,16 @@ fn day_of_flights(edit rng: random.Rng, wind: Vector) -> List<logs.Row> {
 
 const usual_windows = Windows { launch: 60s, landing: 90s }
 
-fn analyze_day(rows: [logs.Row], windows: Windows = usual_windows) -> Findings {
+fn analyze_day(
+  rows: [logs.Row],
+  windows: Windows = usual_windows,
+  cuts: Cuts = Cuts {},
+) -> Findings {
   var logbook = Logbook(is_indicated: false)
   for row in rows { logbook.add(row) }
   ends = [(0.0, 10.0), (10.0, 0.0), (0.0, -10.0), (-10.0, 0.0)]
   network = Network(ends.flat_map(end => route("To {end}", [(0.0, 0.0), end])), 2000)
-  analyze(logbook, network, Settings { windows, band: 100, tolerance: 3.0 })
+  analyze(logbook, network, Settings { windows, band: 100, tolerance: 3.0, cuts })
 }
 
 fn holds_truth(found: estimates.Wind, wind: Vector) -> Bool {
@@ -185,9 +204,10 @@ test "no order of the rows changes a finding" {
   logged_every = each(5, 50)
   day = day_of_flights(edit rng, earth.toward(360.0 * rng.float()).scale(7.0))
   var rows = List.filled_by(day.size / logged_every, i => day[i * logged_every])
-  expected = report.text(analyze_day(rows))
+  cuts = Cuts { length: each(none, 2) }
+  expected = report.text(analyze_day(rows, cuts: cuts), with_stints: true)
   rng.shuffle(edit rows)
-  expect report.text(analyze_day(rows)) == expected
+  expect report.text(analyze_day(rows, cuts: cuts), with_stints: true) == expected
 }
 
 // A flight at 28 m/s that's logged every 5 seconds, and starts east. It turns by `turn` degrees

@@ -21,6 +21,9 @@ const fleet_spread = 0.03
 // A gust lasts for about three views of a turn, so they're worth one.
 const turn_share = 1.0 / 3.0
 
+// In judging how rough a stint's air was, its aircraft's other stints count as this many views.
+const borrowed_views = 30.0
+
 // The limit on a step shrinks each round. So a scale stays within a factor of 7.4 even on a log
 // that makes no sense, and that log can't keep the rest of the fleet from being fitted.
 const first_step_limit = 0.2
@@ -85,7 +88,7 @@ pub fn fit(all_surveys: [Survey], stints: Size) -> Fit {
       for i, survey in surveys { doubting.add_cell(survey, scales, winds[i], shares[i]) }
       return Fit {
         scales,
-        covariance: doubting.covariance(scatters(surveys, scales, winds)),
+        covariance: doubting.covariance(scatters(surveys, pools, scales, winds)),
         shear_errors: system.shear_errors(surveys, scales, winds, shares),
         winds: all_surveys.map(survey => triangle.best_fit(survey, scales)),
         roughness: roughness(surveys, scales, winds),
@@ -122,7 +125,12 @@ fn System.covariance(self, scatters: [Scatter]) -> Matrix {
 // A gust from either side speeds up an aircraft that holds its heading, and slows one that crabs to
 // hold its track. It also decides which sector a sample is in, and whether it passes for a glitch.
 // Those errors go as (gust / airspeed)², and with no heading the logs can't show their sign.
-fn scatters(surveys: [Survey], scales: [F64], winds: [Vector]) -> List<Scatter> {
+fn scatters(
+  surveys: [Survey],
+  pools: [List<Size>],
+  scales: [F64],
+  winds: [Vector],
+) -> List<Scatter> {
   var costs = List.filled(scales.size, 0.0), expected = List.filled(scales.size, 0.0)
   var squared_gusts = List.filled(scales.size, 0.0)
   for cell, survey in surveys {
@@ -135,10 +143,23 @@ fn scatters(surveys: [Survey], scales: [F64], winds: [Vector]) -> List<Scatter> 
     }
   }
 
-  List.filled_by(scales.size, i => {
+  var found = List.filled_by(scales.size, i => {
     spare = max(expected[i], 1.0)
     Scatter { factor: max(costs[i] / spare, 1.0).sqrt(), lasting: squared_gusts[i] / spare }
   })
+
+  // A short stint can seem calm by luck, or because its scale has soaked up its gusts. So what its
+  // whole aircraft met counts too. Each scale uses up a spare view, or part of one if it has few.
+  for pool in pools {
+    spare = pool.sum(i => max(expected[i] - 1.0, expected[i] / 2.0))
+    usual = pool.sum(i => costs[i]) / max(spare, 1.0)
+    for i in pool {
+      blend = (costs[i] + borrowed_views * usual) / (expected[i] + borrowed_views)
+      found[i].factor = max(found[i].factor, blend.sqrt())
+    }
+  }
+
+  found
 }
 
 // Cells with a long turn are left out, as most of their views are only seconds apart.

@@ -273,3 +273,72 @@ test "winds' margins hold however sparse the flights are, and however few hours 
 
   fleet.expect_winds_hold()
 }
+
+// What's added to a sensor's error, which changes after every ten of its flights.
+const changes: List<Percent> = [0.0, 0.0, 0.0, 5.0, -7.0, 10.0, -12.0]
+
+// Over runs in different winds, the margins of stints of `length` flights hold 19 times in 20, and
+// so do those of the winds. Half of the stints' are no wider than `usual`.
+fn Fleet.expect_stints_hold(self, length: Int, usual: Percent) {
+  var rng = random.new(1), margins = List<Percent>(), held = 0, winds = List<Bool>()
+  of_flights = List<Size?>.filled_by(@flights, flight => flight / (8 * length) * 8 + flight % 8)
+  count = @flights / length
+  for run in 0..8 {
+    wind = wind_of(run)
+    added = List.filled_by(@flights / 10, _ => changes[rng.below(changes.size)])
+    var (samples, sorting) = @fly_all(edit rng, wind)
+    for edit sample in samples {
+      change = added[sample.flight / 80 * 8 + sample.aircraft]
+      sample.airspeed = sample.airspeed.map(reading => reading + 0.28 * F64(change))
+    }
+
+    var observed = estimates.cells_of(samples, sorting)
+    for edit cell in observed { cell.assign(of_flights) }
+    surveys = observed.map(cell => cell.survey)
+    fit = calibration.fit(surveys, count)
+    readings = sensors.count_readings(count, of_flights, samples, sorting.placements)
+    for i, sensor in sensors.assess(List<Text>.filled(count, "RW"), readings, surveys, fit, 3.0) {
+      Bias { error, margin } = sensor.bias else continue
+      truth = errors[i % 8] + added[i / 8 * length / 10 * 8 + i % 8]
+      if (error - truth).abs() <= margin { held += 1 }
+      margins.push(margin)
+    }
+
+    for estimate in estimates.estimate_all(observed, fit) {
+      match estimate.wind {
+        :full(velocity, margin) => winds.push((velocity - wind).length() <= margin)
+        :tailwind(track, speed, margin) =>
+          winds.push(speed.is_near(wind.dot(earth.toward(F64(track))), margin))
+        :unresolved => {}
+      }
+    }
+  }
+
+  expect margins.size >= 7 * count and 20 * held >= 19 * margins.size
+  expect margins.sorted()[margins.size / 2] <= usual
+  expect winds.size >= 100 and 20 * winds.count(is_held => is_held) >= 19 * winds.size
+}
+
+test "stints' margins hold in a fleet that circles, whose sensors fail and are mended" {
+  set_time_limit(120s)
+  (length, gusts, usual): (Int, F64, Percent) =
+    each((10, 0.8, 1.0), (10, 1.8, 1.8), (5, 1.8, 2.4), (1, 0.8, 3.0), (1, 1.8, 5.0))
+  fleet = Fleet { flights: 160, logged_every: 4, gusts, holding: each(Holding.all) }
+  fleet.expect_stints_hold(length, usual)
+}
+
+test "stints' margins hold in rough air, where crossing flights show few of its gusts" {
+  set_time_limit(120s)
+  (length, usual): (Int, Percent) = each((10, 4.6), (5, 6.5), (2, 10.0), (1, 12.0))
+  fleet = Fleet {
+    flights: 240,
+    logged_every: 4,
+    gusts: 1.8,
+    holding: each(Holding.all),
+    turn: 0.0,
+    leg_seconds: 20.0,
+    tracks: [0.0, 120.0, 240.0],
+  }
+
+  fleet.expect_stints_hold(length, usual)
+}

@@ -113,16 +113,18 @@ spec fn verdict_meant(words: Str) -> Verdict? {
 }
 
 fn stints_table(histories: [History]) -> Text {
-  var rows: List<List<Text>> = [[
-    "Aircraft",
-    "From (UTC)",
-    "To (UTC)",
-    "Serviced (UTC)",
-    "Sensor error (%)",
-    "Flights",
-    "Dropouts",
-    "Verdict",
-  ]]
+  var rows: List<List<Text>> = [
+    [
+      "Aircraft",
+      "From (UTC)",
+      "To (UTC)",
+      "Serviced (UTC)",
+      "Sensor error (%)",
+      "Flights",
+      "Dropouts",
+      "Verdict",
+    ],
+  ]
   for own in histories {
     for i, stint in own.schedule.stints { rows.push(stint_row(stint, own.sensors[i])) }
   }

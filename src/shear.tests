@@ -10,6 +10,7 @@ import ./flights { Windows }
 import ./logs { Logbook }
 import ./routes { Network }
 import ./sensors { Bias, Percent, Verdict }
+import ./stints
 
 // A wind may keep growing one way, peak in the middle of the band, or change ever another way.
 type Shape = even | jet | veering
@@ -102,6 +103,7 @@ fn survey_fleet(
   air: Air,
   errors: [Percent],
   seed: u64,
+  length: stints.Length? = none,
 ) -> (Findings, Map<CellKey, Vector>) {
   var rng = random.new(seed), truths = Map<CellKey, Vector>()
   logbook = fly(plan, air, errors, edit rng)
@@ -112,7 +114,13 @@ fn survey_fleet(
     truths[key] = total.scale(1.0 / F64(indexes.size))
   }
 
-  settings = Settings { windows: Windows { launch: 60s, landing: 90s }, band: 100, tolerance: 3.0 }
+  settings = Settings {
+    windows: Windows { launch: 60s, landing: 90s },
+    band: 100,
+    tolerance: 3.0,
+    cuts: stints.Cuts { length },
+  }
+
   (analysis.analyze(logbook, network, settings), truths)
 }
 
@@ -160,6 +168,21 @@ test "level turns still find the faulty sensors, and pass the rest" {
     expect found.sensors.map(sensor => sensor.verdict)
       == [:reads_high, :ok, :ok, :reads_low, :ok, :ok, :ok, :ok]
   }
+}
+
+test "each stint's margin allows for shear too" {
+  set_time_limit(120s)
+  (plan, shape) = (each(Plan.all), each(Shape.all))
+  var held = List<Bool>()
+  for way in [0, 90] {
+    (found, _) = survey_fleet(plan, Air { shape, way }, sound, u64(way), length: 5)
+    for sensor in found.histories.flat_map(own => own.sensors) {
+      expect sensor.verdict is :ok | :unsure
+      held.push(sensor.bias is some(bias) and bias.error.abs() <= bias.margin)
+    }
+  }
+
+  expect held.size == 80 and 20 * held.count(is_held => is_held) >= 19 * held.size
 }
 
 test "the worst error is that of the wind that changes fastest, in the direction that does most" {
