@@ -48,22 +48,27 @@ pub fn Matrix.filled_by(size: Size, entry: fn(Int, Int) -> F64) -> Matrix {
 
 pub fn Matrix.zero(size: Size) -> Matrix { Matrix.filled_by(size, (_, _) => 0.0) }
 
-// A matrix as a lower triangle times its transpose.
-pub type Cholesky { lower: List<List<F64>> }
+// A matrix as a lower triangle times its transpose. Each row of that begins with as many `zeros` as
+// the matrix's does. A stint only meets those of its own time, so that's most of the row.
+pub type Cholesky { lower: List<List<F64>>, zeros: List<Size> }
 
 // The matrix has to be symmetric and positive definite.
 pub fn Matrix.cholesky(self) -> Cholesky {
-  var lower = List<List<F64>>()
+  var lower = List<List<F64>>(), zeros = List<Size>()
   for i, row in @rows {
-    var next = List<F64>()
-    for j, above in lower { next.push((row[j] - math.dot(next, above[..j])) / above[j]) }
+    zeros.push(row[..i].find_where(entry => entry != 0.0) else i)
+    var next = List.filled(zeros[i], 0.0)
+    for j in zeros[i]..i {
+      next.push((row[j] - math.dot(next, lower[j][..j])) / lower[j][j])
+    }
+
     pivot = row[i] - math.dot(next, next)
     if not (pivot > 0.0) { panic("the matrix is positive definite") }
     next.push(pivot.sqrt())
     lower.push(next)
   }
 
-  Cholesky { lower }
+  Cholesky { lower, zeros }
 }
 
 // Returns the x for which the matrix times x is `product`.
@@ -72,7 +77,7 @@ pub fn Cholesky.solve(self, product: [F64]) -> List<F64> {
   for i, row in @lower { x.push((product[i] - math.dot(x, row[..i])) / row[i]) }
   for i, row in reverse @lower {
     x[i] /= row[i]
-    for j in 0..i { x[j] -= row[j] * x[i] }
+    for j in @zeros[i]..i { x[j] -= row[j] * x[i] }
   }
 
   x
