@@ -334,7 +334,7 @@ fn System.shear_errors(
   winds: [Vector],
   shares: [F64],
 ) -> List<F64> {
-  responses = @information.cholesky().inverse()
+  responses = @information.cholesky().inverse().transposed()
   var totals = List.filled(scales.size, 0.0)
   for cell, survey in surveys {
     column = Column(survey.views.map(view => view.speeds.altitudes))
@@ -343,24 +343,38 @@ fn System.shear_errors(
     exposures = triangle.exposures(survey, scales, winds[cell], none)
     airspeed = triangle.mean_airspeed(survey, scales)
     causes = other_causes(survey, equations, airspeed)
-    for i in 0..scales.size {
-      moves = scale_moves(survey, causes, airspeed, responses.rows[i])
-      totals[i] += shares[cell] * column.worst_error(effects(equations, exposures, moves))
+    var moves = scale_moves(survey, causes, airspeed, responses)
+    for i, equation in equations {
+      weight = equation.weight()
+      for edit move in moves[i] { move *= weight }
     }
+
+    errors = column.worst_errors(exposures, moves)
+    for i in 0..scales.size { totals[i] += shares[cell] * errors[i] }
   }
 
   totals
 }
 
-// How far each view's weighted misfit moves one scale, which a pull on stint i's scale moves by
-// `response[i]`.
-fn scale_moves(survey: Survey, causes: [Pair], airspeed: F64, response: [F64]) -> List<F64> {
-  var moves = survey.views.map(view => airspeed * response[view.stint])
+// For each view, how far its weighted misfit moves each unknown. A pull on stint i's scale moves
+// them by `responses.rows[i]`.
+fn scale_moves(
+  survey: Survey,
+  causes: [Pair],
+  airspeed: F64,
+  responses: Matrix,
+) -> List<List<F64>> {
+  var moves = survey.views.map(view => responses.rows[view.stint].map(own => airspeed * own))
   for cause in causes {
-    var total = Vector.zero()
-    for stint, link in cause.links { total += link.scale(response[stint]) }
-    shift = cause.inverse.times(total)
-    for i, equation in cause.equations { moves[i] -= shift.dot(equation.slope) }
+    var totals = List.filled(responses.rows.size, Vector.zero())
+    for stint, link in cause.links {
+      for j, response in responses.rows[stint] { totals[j] += link.scale(response) }
+    }
+
+    shifts = totals.map(total => cause.inverse.times(total))
+    for i, equation in cause.equations {
+      for j, edit move in moves[i] { move -= shifts[j].dot(equation.slope) }
+    }
   }
 
   moves

@@ -47,6 +47,25 @@ pub fn Column.worst_error(self, effects: [Vector]) -> F64 {
   allowance * limit * total
 }
 
+// The same for many figures at once, which is several times as fast. Group i's effect on figure j
+// is `directions[i].scale(sizes[i][j])`.
+pub fn Column.worst_errors(self, directions: [Vector], sizes: [List<F64>]) -> List<F64> {
+  count = sizes[0].size
+  var east = List.filled(count, 0.0), north = List.filled(count, 0.0)
+  var totals = List.filled(count, 0.0)
+  for i in 1..@levels.size {
+    level = @levels[i - 1]
+    (way, depth) = (directions[level.group], @levels[i].altitude - level.altitude)
+    for j, size in sizes[level.group][..count] {
+      east[j] += way.x * size * level.share
+      north[j] += way.y * size * level.share
+      totals[j] += (east[j] * east[j] + north[j] * north[j]).sqrt() * depth
+    }
+  }
+
+  totals.map(total => allowance * limit * total)
+}
+
 // The same equations, for two more unknowns: how much the cell's own two change with each meter of
 // height. The slopes leave out the part that a different wind would also explain.
 pub fn equations(survey: Survey, of_wind: [Equation]) -> List<Equation> {

@@ -195,3 +195,18 @@ test "the worst error is that of the wind that changes fastest, in the direction
   expect around.worst_error([vec2(1.0, 0.0), vec2(-1.0, 0.0)]).is_near(1.1 * 1.6, 1e-9)
   expect Column([[1950.0], [1950.0]]).worst_error([vec2(1.0, 0.0), vec2(0.0, 1.0)]) == 0.0
 }
+
+type Groups = Int where 1 <= it <= 6
+
+test "many figures at once get just the worst errors that each gets alone" (
+  groups: Groups,
+  seed: u64,
+) {
+  var rng = random.new(seed)
+  column = Column(List.filled_by(groups, _ => List.filled_by(3, _ => F64(1900 + rng.below(9)))))
+  directions = List.filled_by(groups, _ => vec2(rng.normal(), rng.normal()))
+  sizes = List.filled_by(groups, _ => List.filled_by(20, _ => rng.normal()))
+  expect column.worst_errors(directions, sizes) == List.filled_by(20, j => {
+    column.worst_error(List.filled_by(groups, i => directions[i].scale(sizes[i][j])))
+  })
+}
