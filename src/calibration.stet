@@ -68,10 +68,11 @@ fn Leverage.add_cell(edit self, seen: F64, explained: F64) {
 // misfits.
 fn Leverage.factor(self) -> F64 { @pull / @information }
 
-pub fn fit(all_surveys: [Survey], stints: Size) -> Fit {
+// `serviced` has the latest service before each stint that had one.
+pub fn fit(all_surveys: [Survey], stints: Size, serviced: Map<Size, Moment> = Map()) -> Fit {
   surveys = all_surveys.filter(survey => survey.is_sound)
   shares = evidence_shares(surveys)
-  pools = pools_of(surveys)
+  pools = pools_of(surveys, serviced)
   var logarithms = List.filled(stints + pools.size + 1, 0.0), round = 0
   loop {
     scales = logarithms[..stints].map(logarithm => logarithm.exp())
@@ -219,17 +220,26 @@ fn doubting_weight(offset: F64) -> F64 {
   1.0 / (sensor_spread + 2.0 * max(offset.abs() - sensor_spread, 0.0)).powi(2)
 }
 
-// For each aircraft that has several, the stints that have to share its one vote. A stint that's
-// always alone on one line has nothing to vote for, so it's left to stand by itself.
-fn pools_of(surveys: [Survey]) -> List<List<Size>> {
-  var voters = Map<Size, Set<Size>>()
+// For each aircraft that has several, the stints that share its one vote. If nothing measured a
+// sensor from one service to the next, those stints have no say, and stand by themselves. So they
+// aren't blamed for a fault that the service may have mended.
+fn pools_of(surveys: [Survey], serviced: Map<Size, Moment>) -> List<List<Size>> {
+  var measured = Set<(Size, Moment?)>(), pools = Map<Size, Set<Size>>()
   for survey in surveys {
     is_alone = survey.views.all(view => view.stint == survey.views[0].stint)
     if is_alone and survey.geometry != :crossed { continue }
-    for view in survey.views { voters.get_or_insert(view.aircraft, Set()).add(view.stint) }
+    for view in survey.views { measured.add((view.aircraft, serviced.get(view.stint))) }
   }
 
-  voters.values().filter(own => own.size > 1).map(own => own.keys())
+  for survey in surveys {
+    for view in survey.views {
+      if measured.has((view.aircraft, serviced.get(view.stint))) {
+        pools.get_or_insert(view.aircraft, Set()).add(view.stint)
+      }
+    }
+  }
+
+  pools.values().filter(own => own.size > 1).map(own => own.keys())
 }
 
 // Each stint is pulled with one sensor's weight. In a pool, only its share of that is toward the

@@ -152,15 +152,20 @@ test "however sensors disagree on one line, their margins hold the truth" (
 }
 
 // `stints` has each flight's stint, of which there are `count`.
-fn fit_stints(cells: [List<Sample>], stints: [Size?], count: Size) -> Fit {
+fn fit_stints(
+  cells: [List<Sample>],
+  stints: [Size?],
+  count: Size,
+  serviced: Map<Size, Moment> = Map(),
+) -> Fit {
   var surveys = cells.map(cell => views.survey(cell))
   for edit survey in surveys { survey.assign(stints) }
-  fit(surveys, count)
+  fit(surveys, count, serviced)
 }
 
 // Each flight is a stint of its own, with the same number.
-fn fit_flights(cells: [List<Sample>], flights: Size) -> Fit {
-  fit_stints(cells, List<Size?>.filled_by(flights, flight => flight), flights)
+fn fit_flights(cells: [List<Sample>], flights: Size, serviced: Map<Size, Moment> = Map()) -> Fit {
+  fit_stints(cells, List<Size?>.filled_by(flights, flight => flight), flights, serviced)
 }
 
 fn Fit.holds(self, stint: Size, scale: F64) -> Bool {
@@ -215,13 +220,15 @@ test "margins hold on one line, whichever aircraft is wrong, and in however few 
   for stint in 1..=met { expect fitted.holds(stint, own) }
 }
 
-test "a stint that nothing measures isn't blamed for its aircraft's other stints" {
+test "a stint that nothing measures keeps its sensor's fault, unless it's been serviced" {
   wind = vec2(3.0, 0.0)
   var cells = List.filled_by(20, flight => flown(circle, wind, 0, flight, 0.7))
-  cells.push(flown([90], wind, 0, 20))
-  (whole, cut) = (fit_cells(cells[..20], 2), fit_flights(cells, 21))
+  cells.push(flown([90], wind, 0, 20, 0.7))
+  expect fit_flights(cells, 21).holds(20, 0.7)
 
-  // It's taken for just what an aircraft with no flights is.
+  // After a service, it's taken for just what an aircraft with no flights is.
+  whole = fit_cells(cells[..20], 2)
+  cut = fit_flights(cells, 21, Map.of_pairs([(20, fixtures.eight_oclock)]))
   expect cut.scales[20].is_near(whole.scales[1], 0.001)
   expect cut.deviation(20).is_near(whole.deviation(1), 0.001)
 }

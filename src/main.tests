@@ -603,6 +603,21 @@ test "winds are fitted with each stint's own error" with scenarios {
   })
 }
 
+test "a straight flight isn't corrected for a fault from before its service" with scenarios {
+  (services, reading) = each(("", 25.2), ("A,2027-01-06T11:30:00Z\n", 28.0))
+  var log = circles_reading([(30, 25.2)])
+  for step in 0..4 {
+    log += "A,31,{six_oclock + 30h + 4s * step},-2,30.009,1950,0,28,{reading},cruise\n"
+  }
+
+  // The air is still. Nothing measures the last stint, so its margin is wide.
+  with_tool(() => {
+    winds = with_services(services, "--stint 1 --csv winds", log).stdout
+    cells = winds.trim_end().split(',').list().last_items(2).map(cell => cell.to_float())
+    expect cells is [some(tailwind), some(margin)] and tailwind.abs() <= 1.1 and margin <= 6.0
+  })
+}
+
 test "cutting doesn't let 100 flights outvote 10 on one line" with scenarios {
   (high, every_nth) = (each("A", "B"), each(1, 10))
   var log = "{header},phase\n", services = ""

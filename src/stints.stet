@@ -110,8 +110,13 @@ fn service_before(flight: Flight, services: [Moment]) -> Moment? {
   services.filter(at => at <= flight.span.start).max()
 }
 
-// How the fit knows the stints: each one's aircraft, and each flight's stint.
-pub data Numbering { aircraft: List<Text>, of_flights: List<Size?> }
+// How the fit knows the stints: each one's aircraft and any service before it, and each flight's
+// stint.
+pub data Numbering {
+  aircraft: List<Text> = [],
+  serviced: Map<Size, Moment> = Map(),
+  of_flights: List<Size?>,
+}
 
 // The stints go in the order that they end, which keeps those that share a cell close together.
 // Each aircraft's latest comes after all of those, and has a number even if the aircraft never
@@ -123,18 +128,18 @@ pub fn number_stints(schedules: [Schedule], flights: Size) -> Numbering {
   }
 
   earlier.sort_by(((_, stint)) => stint.to())
-  var numbering = Numbering { aircraft: [], of_flights: List.filled(flights, none) }
-  for (aircraft, stint) in earlier { numbering.add(aircraft, stint.flights) }
-  for own in schedules {
-    numbering.add(own.aircraft, own.stints.last()?.flights else [])
-  }
-
+  var numbering = Numbering { of_flights: List.filled(flights, none) }
+  for (aircraft, stint) in earlier { numbering.add(aircraft, stint) }
+  for own in schedules { numbering.add(own.aircraft, own.stints.last()) }
   numbering
 }
 
-fn Numbering.add(edit self, aircraft: Str, flights: [Flight]) {
-  for flight in flights { @of_flights[flight.number] = @aircraft.size }
+fn Numbering.add(edit self, aircraft: Str, stint: Stint?) {
+  number = @aircraft.size
   @aircraft.push(aircraft)
+  Stint { flights, serviced } = stint else return
+  for flight in flights { @of_flights[flight.number] = number }
+  if serviced is some(at) { @serviced[number] = at }
 }
 
 pub fn Numbering.of(self, stint: Stint) -> Size {
