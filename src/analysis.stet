@@ -78,6 +78,16 @@ pub fn analyze(take logbook: Logbook, take network: Network, settings: Settings)
     every sensor in result.sensors { sensor.tolerance == settings.tolerance }
   }
 
+  // Each aircraft's row is chosen from its own stints, which were cut at just its own services.
+  claim if succeeds {
+    result.histories.size == result.sensors.size and every i, own in result.histories {
+      history.is_shown(result.sensors[i], own)
+        and stints.has_services(own.schedule, settings.cuts.services)
+    }
+  }
+
+  claim if settings.cuts.services.is_empty() { succeeds }
+
   (names, flown, rows) = (logbook.aircraft_names(), logbook.flight_names(), logbook.samples.size)
   samples = glitches.mark_faults(flights.arrange(logbook.into_samples(), settings.windows))
   sorting = cells.sort_samples(samples, network, settings.band)

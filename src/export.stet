@@ -104,6 +104,9 @@ fn sensor_row(sensor: Sensor) -> List<Text> {
 
 // It's the sensor's row, with the stint's times after the aircraft.
 fn stint_row(stint: Stint, sensor: Sensor) -> List<Text> {
+  claim result.size == 10 and result[0] == sensor.aircraft
+  claim result[4..] == sensor_row(sensor)[1..]
+
   row = sensor_row(sensor)
   serviced = stint.serviced.map(to_the_second) else ""
   [row[0], to_the_second(stint.from()), to_the_second(stint.to()), serviced] + row[1..]

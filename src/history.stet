@@ -5,9 +5,52 @@ import ./stints { Schedule }
 // `sensors` has what was found in each of the schedule's stints.
 pub data History { schedule: Schedule, sensors: List<Sensor> }
 
+// No service came after the stint began.
+spec fn counts(history: History, at: Int) -> Bool {
+  stint = history.schedule.stints.get(at) else return false
+  every flight in stint.flights {
+    every service in history.schedule.services { service <= flight.span.start }
+  }
+}
+
+spec fn is_flagged(history: History, at: Int) -> Bool {
+  counts(history, at)
+    and history.sensors.get(at)?.verdict is some(:reads_high | :reads_low | :drops_out)
+}
+
+// Of the stints that count, `row` is the latest that's flagged, or else the latest of all.
+pub spec fn is_shown(row: Sensor, history: History) -> Bool {
+  size = history.schedule.stints.size
+  if every at in 0..size { not counts(history, at) } {
+    return row.aircraft == history.schedule.aircraft
+      and row.bias is none
+      and row.flights.size == 0
+      and row.readings.due == 0
+      and row.readings.missed == 0
+      and row.verdict == :unsure
+  }
+
+  any at, sensor in history.sensors {
+    identical(row, sensor)
+      and counts(history, at)
+      and if is_flagged(history, at) {
+        every later in at + 1..size { not is_flagged(history, later) }
+      } else {
+        at == size - 1 and every other in 0..size { not is_flagged(history, other) }
+      }
+  }
+}
+
 // The aircraft's row in the sensors table. A flag stands until the next service, since a later
 // stint that's unsure, or even one that passes, doesn't show that the fault is gone.
 pub fn History.current(self, tolerance: Tolerance) -> Sensor {
+  claim is_shown(result, self)
+  claim if @sensors.all(sensor => sensor.tolerance == tolerance) { result.tolerance == tolerance }
+
+  // An aircraft is grounded if, and only if, it's been flagged since its last service.
+  claim (result.verdict is :reads_high | :reads_low | :drops_out)
+    == any at in 0..@schedule.stints.size { is_flagged(self, at) }
+
   last_service = @schedule.services.max()
   var shown = Sensor.unknown(@schedule.aircraft, tolerance)
   for i, stint in @schedule.stints {

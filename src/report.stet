@@ -134,6 +134,9 @@ fn stints_table(histories: [History]) -> Text {
 
 // It's the sensor's row, with the stint's times after the aircraft.
 fn stint_row(stint: Stint, sensor: Sensor) -> List<Text> {
+  claim result.size == 8 and result[0] == sensor.aircraft
+  claim result[4..] == sensor_row(sensor)[1..]
+
   row = sensor_row(sensor)
   serviced = stint.serviced.map(to_the_minute) else "none"
   [row[0], to_the_minute(stint.from()), to_the_minute(stint.to()), serviced] + row[1..]
