@@ -88,6 +88,13 @@ The rest:
   cell's line, the margin of its headwind or tailwind takes in the error that such a wind would cause.
 - The air is taken to move horizontally.
 - A sensor has one scale for each stint. Without `--services` and `--stint`, an aircraft has one stint.
+- An aircraft's stints share its one vote, and are assumed to be within a standard deviation of 4% of
+  their middle. Margins assume less of a stint that's over 4% from that, or from the fleet. If two
+  aircraft on one line only meet in a few of one's stints, those take up to two thirds of the difference.
+- If a sensor had no turn, crossing or shared cell from one service to the next, those stints go by the
+  fleet alone, as an aircraft does that nothing measures.
+- A stint's margin is widened for the gusts that its aircraft's other stints show, the more so the
+  shorter it is.
 - Names go in order of their bytes, so of two flights that start together, `10` is before `9`.
 - An aircraft's last service is the latest in the file, even if that's after all the logs.
 - It takes three directions in a cell to tell a sensor's error from the wind. Tracks within 20° of each

@@ -26,6 +26,34 @@ diff "$example/report.txt" out
 expect_exit 0 "$PROGRAM" --routes "$example/routes.csv" "$example/flights.csv" --tolerance 12
 test "$(grep -c ' ok$' out)" = 3
 
+# RW-02 has been serviced since its flag, and hasn't flown again.
+expect_exit 0 "$PROGRAM" --routes "$example/routes.csv" "$example/flights.csv" \
+  --services "$example/services.csv" --stint 1
+test "$(grep -c '^RW-02  *2027.*reads high' out)" = 2
+grep -q '^RW-02  *unknown  *0  *0/0  unsure$' out
+
+# 2,010 flights in 402 stints, with uneven altitudes. RW-01 reads 12% low in its last 170.
+awk -F, -v OFS=, '
+  NR == 1 { print; for (i = 1; i <= NF; i++) if ($i == "airspeed_mps") at = i; next }
+  {
+    flight = $2
+    rest_of_time = substr($3, 5)
+    reading = $at
+    $6 += NR * 37 % 400 / 100
+    for (copy = 0; copy < 335; copy++) {
+      $2 = flight "-" copy
+      $3 = (2000 + copy) rest_of_time
+      $at = $1 == "RW-01" && copy >= 250 ? 0.88 * reading : reading
+      print
+    }
+  }' "$example/flights.csv" > many.csv
+expect_exit 0 "$PROGRAM" --routes "$example/routes.csv" many.csv --stint 5 --csv stints
+test "$(grep -c '^RW-01,.*,ok$' out)" = 100
+test "$(grep -c '^RW-01,.*,reads_low$' out)" = 34
+test "$(grep -c '^RW-02,.*,reads_high$' out)" = 134
+test "$(grep -c '^RW-03,' out)" = 134
+test "$(grep -c '^RW-03,.*,reads_' out)" = 0
+
 # About a million samples: the example's flights, on 1,050 different days and by 150 aircraft.
 awk -F, -v OFS=, '
   NR == 1 { print; next }
