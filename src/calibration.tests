@@ -248,3 +248,15 @@ test "a mended sensor's margin holds, however little has measured it since" (
     expect fit_flights(fleet + [flown(tracks, wind, 0, 4)], 5 + before).holds(4, 1.0)
   }
 }
+
+test "stints that make no sense don't spoil the fit of an aircraft elsewhere" {
+  var rng = random.new(2)
+  fastest = each(40.0, 340.0)
+  for _ in 0..100 {
+    var cells = List.filled(30, flown(circle, vec2(3.0, 0.0), scale: 1.05))
+    for _ in 0..rng.between(1, 4) { cells.push(nonsense(edit rng, fastest)) }
+    fitted = fit_flights(cells, 7)
+    expect fitted.scales[0].is_near(1.05, 0.001) and fitted.deviation(0) < 0.01
+    expect fitted.covariance.rows.all(row => row.all(entry => entry.is_finite()))
+  }
+}
