@@ -1,7 +1,11 @@
 # Notes
 
 ## Open questions
-None.
+- **Should `--since` hide a flag that no service has cleared?** Its ticket chooses an aircraft's row from
+  the stints that aren't old, which would turn an older SERVICE verdict into `ok` or `unsure`. That
+  breaks rule 12, which the ticket doesn't name, and could send a faulty sensor flying. So the flag
+  stays: if only old stints are flagged since the last service, the row is the latest of those. The
+  stints table still leaves them out.
 
 ## Rules that must always hold
 1. A cell that was flown in only one direction never gets a full wind. Nor does one that was only
@@ -19,8 +23,9 @@ None.
 10. Wind that changes with height, by up to 4 m/s per 100 m, isn't mistaken for a faulty sensor.
 11. Each flight that has a start is in exactly one stint, and no stint spans a service.
 12. A flag stands until the sensor is serviced, and no stint from before that service is shown as the
-    aircraft's row.
+    aircraft's row. That holds with `--since` too.
 13. Cutting an aircraft's flights into stints doesn't let it outvote another aircraft.
+14. `--since` only chooses what's shown. Each wind and each stint has the figures that it has without it.
 
 Rules 5 to 10 hold for each stint's sensor figures.
 
@@ -42,6 +47,8 @@ The owner has decided these:
   with none is in no stint. Flights go in order of start, then of name.
 - A service at a flight's very start comes before that flight. One after its start and before its end
   is refused. Services of aircraft that aren't in the logs are ignored.
+- `--since` leaves out each cell whose hour ended at or before its time, and each stint whose latest
+  end is before it. An aircraft's row is chosen from the stints that are left, apart from rule 12.
 
 The rest:
 - A sample is usable if it's in cruise, its ground speed and horizontal airspeed are at least 5 m/s,
@@ -97,6 +104,7 @@ The rest:
   shorter it is.
 - Names go in order of their bytes, so of two flights that start together, `10` is before `9`.
 - An aircraft's last service is the latest in the file, even if that's after all the logs.
+- Times count to the microsecond, in the files and in `--since`. Further digits are dropped.
 - It takes three directions in a cell to tell a sensor's error from the wind. Tracks within 20° of each
   other count as one direction, since gusts can push them that far apart.
 - A sensor's margin includes an error from gusts that no number of flights removes, so it stops
