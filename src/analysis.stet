@@ -13,11 +13,19 @@ import ./routes { Meters, Network }
 import ./sensors { Sensor, Tolerance }
 import ./stints { Cuts }
 
-pub data Settings { windows: Windows, band: Meters, tolerance: Tolerance, cuts: Cuts = Cuts {} }
+pub data Settings {
+  windows: Windows,
+  band: Meters,
+  tolerance: Tolerance,
+  cuts: Cuts = Cuts {},
+  // This only chooses what's shown. Everything before it is still fitted.
+  since: Moment? = none,
+}
 
 pub data Findings {
   network: Network,
   band: Meters,
+  since: Moment?,
   estimates: List<Estimate>,
   // These two have an item for each aircraft, in order of name.
   sensors: List<Sensor>,
@@ -25,6 +33,16 @@ pub data Findings {
   // What became of each sample, apart from the repeats.
   placements: List<Placement>,
   repeats: Int,
+}
+
+// The rows of the winds table.
+pub fn Findings.recent_estimates(self) -> List<Estimate> {
+  // Just the cells whose hour ended at or before `since` are left out, and no figure changes.
+  claim identical(result, @estimates.filter(estimate => {
+    not (@since is some(since) and (estimate.key.hour + 1) * 3_600_000_000 <= since.micros())
+  }))
+
+  @estimates.filter(estimate => not estimate.key.is_old(@since))
 }
 
 // The samples that belong to a cell, in their order.
@@ -37,7 +55,9 @@ pub fn analyze(take logbook: Logbook, take network: Network, settings: Settings)
   spec kept = flights.in_order(log)
   spec arranged = glitches.mark_faults(flights.arrange(log, settings.windows))
   claim if succeeds {
-    identical(result.network, network) and result.band == settings.band
+    identical(result.network, network)
+      and result.band == settings.band
+      and result.since == settings.since
   }
 
   // Each usable sample's cell has one estimate, which was made from just that cell's samples.
@@ -117,6 +137,7 @@ pub fn analyze(take logbook: Logbook, take network: Network, settings: Settings)
   Findings {
     network,
     band: settings.band,
+    since: settings.since,
     estimates: estimates.estimate_all(observed, fit),
     sensors: histories.map(own => own.current(settings.tolerance)),
     histories,

@@ -12,6 +12,11 @@ pub data CellKey { section: Size, floor: Int, hour: Int }
 
 pub fn CellKey.start(self) -> Moment { Moment.from_ms(@hour * ms_per_hour) }
 
+// Whether the cell's hour was over by `since`.
+pub fn CellKey.is_old(self, since: Moment?) -> Bool {
+  since is some(at) and @hour < at.ms().floor_div(ms_per_hour)
+}
+
 pub table Unusable  | words: Str {
   launch_or_landing | "in launch or landing"
   too_slow          | "too slow"

@@ -20,7 +20,9 @@ pub fn text(findings: Findings, which: Table) -> Text {
   var writer = csv.Writer.for_programs(',', line_ending: :lf)
   writer.write_row(which.header.split(',').map(name => "{name}"))
   match which {
-    :winds => for estimate in findings.estimates { writer.write_row(wind_row(findings, estimate)) }
+    :winds => for estimate in findings.recent_estimates() {
+      writer.write_row(wind_row(findings, estimate))
+    }
     :sensors => for sensor in findings.sensors { writer.write_row(sensor_row(sensor)) }
     :stints => for own in findings.histories {
       for i, stint in own.schedule.stints { writer.write_row(stint_row(stint, own.sensors[i])) }

@@ -2,6 +2,7 @@
 import cli
 import io
 import system
+import time
 import ./analysis
 import ./csv_files { BadInput, bad_input, each_record }
 import ./export
@@ -20,6 +21,7 @@ data Options {
   routes: cli.FileOrDash,      // the routes' waypoints as CSV
   services: cli.FileOrDash?,   // when sensors were serviced, as CSV
   stint: stints.Length?,       // judge each sensor in stints of this many flights
+  since: time.Timestamp?,      // leave out the winds from before this time
   section: Meters = 2000,      // the length of a route section
   band: Meters = 100,          // the depth of a height band
   tolerance: Tolerance = 3.0,  // how far off a sensor may read
@@ -34,6 +36,7 @@ Options is cli.Cli {
   routes as "--routes FILE",
   services as "--services FILE",
   stint as "--stint N",
+  since as "--since TIME",
   section as "--section METERS",
   band as "--band METERS",
   tolerance as "--tolerance PERCENT",
@@ -71,6 +74,7 @@ fn run(options: Options) {
     band: options.band,
     tolerance: options.tolerance,
     cuts: stints.Cuts { services: read_services(options), length: options.stint },
+    since: options.since?.moment(),
   }
 
   findings = analysis.analyze(read_logs(options), network, settings) catch ServicedInFlight(clash) {

@@ -801,3 +801,95 @@ test "without the options, each aircraft that flew has one stint" with scenarios
       """
   })
 }
+
+// A circle of 44 s at 28 m/s, in a wind of 3 m/s from the west.
+fn circle_at(names: Str, start: Duration, reading: F64 = 28.0) -> Text {
+  List
+    .filled_by(12, step => {
+      air = earth.toward(30.0 * F64(step)).scale(28.0)
+      speeds = "{(air.x + 3.0).to_fixed(2)},{air.y.to_fixed(2)},{reading}"
+      "{names},{six_oclock + start + 4s * step},0,0.01,1950,{speeds},cruise\n"
+    })
+    .join("")
+}
+
+// A flies at 06:00, 07:00 and 08:00, and B only at 06:10 and 06:20.
+fn sound_morning() -> Text {
+  "{header},phase\n"
+    + circle_at("A,1", 0s)
+    + circle_at("B,1", 10m)
+    + circle_at("B,2", 20m)
+    + circle_at("A,2", 1h)
+    + circle_at("A,3", 2h)
+}
+
+// C flies at 08:10 too, and reads high.
+fn morning() -> Text { sound_morning() + circle_at("C,1", 2h + 10m, 31.4) }
+
+// What's printed for a log on the route that those circles are on.
+fn printed(options: Str, log: Str) -> Text {
+  write_file("r.csv", "route,lat,lon\nR,0,0\nR,0,0.02\n")
+  outcome = run_command("--routes r.csv {options} -", input: log)
+  expect outcome.exit_code == 0 and outcome.stderr == ""
+  outcome.stdout
+}
+
+test "--since keeps the winds of the hour that it falls in" with scenarios {
+  with_tool(() => {
+    expect printed("--since 2027-01-05T07:30:00Z --csv winds", morning()) == """
+      section,low_m,high_m,hour,seen,flights,samples,east_mps,north_mps,speed_mps,from_deg,track_deg,tailwind_mps,margin_mps
+      R 0-2.224 km,1900,2000,2027-01-05T07:00:00Z,turn,1,12,3.0,0.0,3.0,270,,,2.0
+      R 0-2.224 km,1900,2000,2027-01-05T08:00:00Z,turn,2,24,3.0,0.0,3.0,270,,,1.4
+
+      """
+  })
+}
+
+test "a cell is left out from the moment that its hour ends, but is still counted" with scenarios {
+  with_tool(() => {
+    for (since, shown, ending) in [
+      ("0000-01-01T00:00:00Z", 3, ""),
+      ("2027-01-05T06:59:59.999999999Z", 3, ""),
+      ("2027-01-05T09:00:00+02:00", 2, "; 1 earlier cell not shown"),
+      ("2027-01-05T08:59:59Z", 1, "; 2 earlier cells not shown"),
+      ("2027-01-05T09:00:00Z", 0, "; 3 earlier cells not shown"),
+      ("9999-12-31T23:59:59Z", 0, "; 3 earlier cells not shown"),
+    ] {
+      report = printed("--since {since}", morning())
+      expect report.count("from 270°") == shown
+      expect report.ends_with("\n72 samples: 72 in 3 cells{ending}\n")
+    }
+  })
+}
+
+test "with no wind left, the header and the shared sections stay" with scenarios {
+  with_tool(() => {
+    write_file("log", small_log())
+    report = run_command("--routes routes.csv --since 2027-01-06T00:00:00Z log").stdout
+    tables = report.split_text("\n\n").list()
+    expect tables.size == 4
+    expect tables[0] == "Section  Height (m)  Hour (UTC)  Wind (m/s)  Seen  Flights  Samples"
+    expect tables[2] == "Shared section  Listed under\nNear 0-2 km     East 0-2 km"
+    expect tables[3].ends_with(", 3 off the routes; 3 earlier cells not shown\n")
+  })
+}
+
+test "--since takes just a time that a log could have" with scenarios {
+  with_tool(() => {
+    for bad in [
+      "2027-01-05", "2027-01-05T08:00:00", "2027-01-05T08:00Z", "2027-02-30T08:00:00Z", "2h", "",
+    ] {
+      outcome = run_command("--routes routes.csv --since={bad} -", input: morning())
+      expect outcome.exit_code == 2 and outcome.stdout == "" and outcome.stderr.contains("--since")
+    }
+  })
+}
+
+test "a mistake from before --since is still refused" with scenarios {
+  (log, since) = ("{header},phase\n" + off_route("A,1", 0s, 4), "--since 2028-01-01T00:00:00Z")
+  with_tool(() => {
+    expect with_services("", since, log).exit_code == 0
+    expect with_services("", since, log.replace(",1950,", ",-9999,")).exit_code == 1
+    expect with_services("A,2027-01-05T06:00:06Z\n", since, log).exit_code == 1
+  })
+}

@@ -21,7 +21,7 @@ fn winds_table(findings: Findings) -> Text {
   var rows: List<List<Text>> = [
     ["Section", "Height (m)", "Hour (UTC)", "Wind (m/s)", "Seen", "Flights", "Samples"],
   ]
-  for estimate in findings.estimates { rows.push(wind_row(findings, estimate)) }
+  for estimate in findings.recent_estimates() { rows.push(wind_row(findings, estimate)) }
   format_table(rows, [:left, :left, :left, :left, :left, :right, :right])
 }
 
@@ -163,5 +163,10 @@ fn summary(findings: Findings) -> Text {
   }
 
   if findings.repeats > 0 { line += ", {findings.repeats.with_commas()} repeated" }
+  earlier = findings.estimates.count(estimate => estimate.key.is_old(findings.since))
+  if earlier > 0 {
+    line += "; {earlier.with_noun("earlier cell", "earlier cells")} not shown"
+  }
+
   line + "\n"
 }
