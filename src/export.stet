@@ -25,7 +25,9 @@ pub fn text(findings: Findings, which: Table) -> Text {
     }
     :sensors => for sensor in findings.sensors { writer.write_row(sensor_row(sensor)) }
     :stints => for own in findings.histories {
-      for i, stint in own.schedule.stints { writer.write_row(stint_row(stint, own.sensors[i])) }
+      for (stint, sensor) in own.recent_stints(findings.since) {
+        writer.write_row(stint_row(stint, sensor))
+      }
     }
   }
 

@@ -1,9 +1,32 @@
 // Follows an aircraft's sensor through its stints, and chooses the one that speaks for it now.
 import ./sensors { Sensor, Tolerance }
-import ./stints { Schedule }
+import ./stints { Schedule, Stint }
 
 // `sensors` has what was found in each of the schedule's stints.
 pub data History { schedule: Schedule, sensors: List<Sensor> }
+
+// There's no `since`, or one of the stint's flights ended at it or later.
+spec fn is_recent(history: History, at: Int, since: Moment?) -> Bool {
+  stint = history.schedule.stints.get(at) else return false
+  from = since else return true
+  any flight in stint.flights { flight.span.end >= from }
+}
+
+// The aircraft's rows in the stints table.
+pub fn History.recent_stints(self, since: Moment?) -> List<(Stint, Sensor)> {
+  // Just the recent stints are listed, in order, and each is whole and has its own figures.
+  spec kept = range_list(0, @schedule.stints.size).filter(at => is_recent(self, at, since))
+  claim result.size == kept.size and every i, at in kept {
+    identical(result[i].0, @schedule.stints[at]) and identical(result[i].1, @sensors[at])
+  }
+
+  var rows = List<(Stint, Sensor)>()
+  for i, stint in @schedule.stints {
+    if not stint.is_old(since) { rows.push((stint, @sensors[i])) }
+  }
+
+  rows
+}
 
 // No service came after the stint began.
 spec fn counts(history: History, at: Int) -> Bool {

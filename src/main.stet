@@ -21,7 +21,7 @@ data Options {
   routes: cli.FileOrDash,      // the routes' waypoints as CSV
   services: cli.FileOrDash?,   // when sensors were serviced, as CSV
   stint: stints.Length?,       // judge each sensor in stints of this many flights
-  since: time.Timestamp?,      // leave out the winds from before this time
+  since: time.Timestamp?,      // leave out the winds and stints from before this time
   section: Meters = 2000,      // the length of a route section
   band: Meters = 100,          // the depth of a height band
   tolerance: Tolerance = 3.0,  // how far off a sensor may read

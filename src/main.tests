@@ -893,3 +893,28 @@ test "a mistake from before --since is still refused" with scenarios {
     expect with_services("A,2027-01-05T06:00:06Z\n", since, log).exit_code == 1
   })
 }
+
+test "a stint that ends at --since is shown, and one that ends before it isn't" with scenarios {
+  with_tool(() => {
+    expect printed("--stint 1 --since 2027-01-05T06:20:44Z --csv stints", morning()) == """
+      {stints_header}
+      A,2027-01-05T07:00:00Z,2027-01-05T07:00:44Z,,0.1,3.3,1,0,12,unsure
+      A,2027-01-05T08:00:00Z,2027-01-05T08:00:44Z,,0.1,3.3,1,0,12,unsure
+      B,2027-01-05T06:20:00Z,2027-01-05T06:20:44Z,,0.2,3.3,1,0,12,unsure
+      C,2027-01-05T08:10:00Z,2027-01-05T08:10:44Z,,10.6,4.6,1,0,12,reads_high
+
+      """
+  })
+}
+
+test "a stint is shown whole until its latest end, to a fraction of a second" with scenarios {
+  // The flight that starts first ends last, at 06:00:16.5.
+  log = "{header},phase\n" + off_route("A,1", 500ms, 5) + off_route("A,2", 4s, 2)
+  row = "A,2027-01-05T06:00:00Z,2027-01-05T06:00:16Z,,,,0,0,7,unsure\n"
+  with_tool(() => {
+    for (second, rows) in [("10", row), ("16.4", row), ("16.5", row), ("16.500001", "")] {
+      expect printed("--since 2027-01-05T06:00:{second}Z --csv stints", log)
+        == "{stints_header}\n{rows}"
+    }
+  })
+}

@@ -11,7 +11,7 @@ import ./earth
 
 pub fn text(findings: Findings, with_stints: Bool = false) -> Text {
   var parts: List<Text> = [winds_table(findings), sensors_table(findings.sensors)]
-  if with_stints { parts.push(stints_table(findings.histories)) }
+  if with_stints { parts.push(stints_table(findings.histories, findings.since)) }
   if not findings.network.shared.is_empty() { parts.push(shared_table(findings)) }
   parts.push(summary(findings))
   parts.join("\n")
@@ -112,7 +112,7 @@ spec fn verdict_meant(words: Str) -> Verdict? {
   }
 }
 
-fn stints_table(histories: [History]) -> Text {
+fn stints_table(histories: [History], since: Moment?) -> Text {
   var rows: List<List<Text>> = [
     [
       "Aircraft",
@@ -126,7 +126,7 @@ fn stints_table(histories: [History]) -> Text {
     ],
   ]
   for own in histories {
-    for i, stint in own.schedule.stints { rows.push(stint_row(stint, own.sensors[i])) }
+    for (stint, sensor) in own.recent_stints(since) { rows.push(stint_row(stint, sensor)) }
   }
 
   format_table(rows, [:left, :left, :left, :left, :right, :right, :right])

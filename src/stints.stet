@@ -30,6 +30,11 @@ pub fn Stint.to(self) -> Moment {
   @flights.map(flight => flight.span.end).max() else panic("a stint has a flight")
 }
 
+// Whether all of the stint's flights ended before `since`.
+pub fn Stint.is_old(self, since: Moment?) -> Bool {
+  since is some(at) and @flights.all(flight => flight.span.end < at)
+}
+
 // The service came before all of the stint's flights, or after them all.
 pub spec fn is_clear_of(stint: Stint, service: Moment) -> Bool {
   (every flight in stint.flights { service <= flight.span.start })
