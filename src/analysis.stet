@@ -101,7 +101,7 @@ pub fn analyze(take logbook: Logbook, take network: Network, settings: Settings)
   // Each aircraft's row is chosen from its own stints, which were cut at just its own services.
   claim if succeeds {
     result.histories.size == result.sensors.size and every i, own in result.histories {
-      history.is_shown(result.sensors[i], own)
+      history.is_shown(result.sensors[i], own, settings.since)
         and stints.has_services(own.schedule, settings.cuts.services)
     }
   }
@@ -139,7 +139,7 @@ pub fn analyze(take logbook: Logbook, take network: Network, settings: Settings)
     band: settings.band,
     since: settings.since,
     estimates: estimates.estimate_all(observed, fit),
-    sensors: histories.map(own => own.current(settings.tolerance)),
+    sensors: histories.map(own => own.current(settings.tolerance, settings.since)),
     histories,
     placements: sorting.placements,
     repeats: rows - samples.size,

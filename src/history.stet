@@ -41,10 +41,13 @@ spec fn is_flagged(history: History, at: Int) -> Bool {
     and history.sensors.get(at)?.verdict is some(:reads_high | :reads_low | :drops_out)
 }
 
-// Of the stints that count, `row` is the latest that's flagged, or else the latest of all.
-pub spec fn is_shown(row: Sensor, history: History) -> Bool {
+// Of the stints that count, `row` is the latest recent one that's flagged, or else the latest old
+// one that's flagged, or else the latest recent one.
+pub spec fn is_shown(row: Sensor, history: History, since: Moment?) -> Bool {
   size = history.schedule.stints.size
-  if every at in 0..size { not counts(history, at) } {
+  if every at in 0..size {
+    not is_flagged(history, at) and not (counts(history, at) and is_recent(history, at, since))
+  } {
     return row.aircraft == history.schedule.aircraft
       and row.bias is none
       and row.flights.size == 0
@@ -56,30 +59,49 @@ pub spec fn is_shown(row: Sensor, history: History) -> Bool {
   any at, sensor in history.sensors {
     identical(row, sensor)
       and counts(history, at)
-      and if is_flagged(history, at) {
-        every later in at + 1..size { not is_flagged(history, later) }
+      and if not is_flagged(history, at) {
+        is_recent(history, at, since) and every other in 0..size {
+          not is_flagged(history, other) and (other <= at or not is_recent(history, other, since))
+        }
+      } else if is_recent(history, at, since) {
+        every later in at + 1..size {
+          not (is_flagged(history, later) and is_recent(history, later, since))
+        }
       } else {
-        at == size - 1 and every other in 0..size { not is_flagged(history, other) }
+        every other in 0..size {
+          if is_flagged(history, other) { other <= at and not is_recent(history, other, since) }
+        }
       }
   }
 }
 
 // The aircraft's row in the sensors table. A flag stands until the next service, since a later
-// stint that's unsure, or even one that passes, doesn't show that the fault is gone.
-pub fn History.current(self, tolerance: Tolerance) -> Sensor {
-  claim is_shown(result, self)
+// stint that's unsure, or even one that passes, doesn't show that the fault is gone. Nor does the
+// flag's age, so that's the one case in which an old stint is shown.
+pub fn History.current(self, tolerance: Tolerance, since: Moment?) -> Sensor {
+  claim is_shown(result, self, since)
   claim if @sensors.all(sensor => sensor.tolerance == tolerance) { result.tolerance == tolerance }
 
   // An aircraft is grounded if, and only if, it's been flagged since its last service.
   claim (result.verdict is :reads_high | :reads_low | :drops_out)
     == any at in 0..@schedule.stints.size { is_flagged(self, at) }
 
-  last_service = @schedule.services.max()
-  var shown = Sensor.unknown(@schedule.aircraft, tolerance)
-  for i, stint in @schedule.stints {
-    if stint.serviced != last_service { continue }
-    if @sensors[i].verdict.is_flag or not shown.verdict.is_flag { shown = @sensors[i] }
+  // No aircraft passes on the strength of an old stint.
+  claim if result.verdict == :ok {
+    any at, sensor in @sensors { identical(result, sensor) and is_recent(self, at, since) }
   }
 
-  shown
+  last_service = @schedule.services.max()
+  var shown = Sensor.unknown(@schedule.aircraft, tolerance)
+  var old_flag: Sensor? = none
+  for i, stint in @schedule.stints {
+    if stint.serviced != last_service { continue }
+    if stint.is_old(since) {
+      if @sensors[i].verdict.is_flag { old_flag = @sensors[i] }
+    } else if @sensors[i].verdict.is_flag or not shown.verdict.is_flag {
+      shown = @sensors[i]
+    }
+  }
+
+  if shown.verdict.is_flag { shown } else { old_flag else shown }
 }

@@ -918,3 +918,105 @@ test "a stint is shown whole until its latest end, to a fraction of a second" wi
     }
   })
 }
+
+test "an aircraft whose stints are all old is unknown, and the others' figures stay"
+    with scenarios {
+  with_tool(() => {
+    expect printed("--since 2027-01-05T08:00:00Z", morning()) == """
+      Section       Height (m)  Hour (UTC)        Wind (m/s)          Seen  Flights  Samples
+      R 0-2.224 km  1900-2000   2027-01-05 08:00  3.0 ±1.4 from 270°  turn        2       24
+
+      Aircraft  Sensor error (%)  Flights  Dropouts  Verdict
+      A                +0.1 ±2.0        3      0/36  ok
+      B                  unknown        0       0/0  unsure
+      C               +10.6 ±4.6        1      0/12  SERVICE: reads high
+
+      72 samples: 72 in 3 cells; 2 earlier cells not shown
+
+      """
+    expect printed("--since 2027-01-05T08:59:59+02:00", morning()) == """
+      Section       Height (m)  Hour (UTC)        Wind (m/s)          Seen  Flights  Samples
+      R 0-2.224 km  1900-2000   2027-01-05 06:00  3.0 ±1.1 from 270°  turn        3       36
+      R 0-2.224 km  1900-2000   2027-01-05 07:00  3.0 ±2.0 from 270°  turn        1       12
+      R 0-2.224 km  1900-2000   2027-01-05 08:00  3.0 ±1.4 from 270°  turn        2       24
+
+      Aircraft  Sensor error (%)  Flights  Dropouts  Verdict
+      A                +0.1 ±2.0        3      0/36  ok
+      B                  unknown        0       0/0  unsure
+      C               +10.6 ±4.6        1      0/12  SERVICE: reads high
+
+      72 samples: 72 in 3 cells
+
+      """
+    expect printed("--stint 1 --since 2027-01-05T06:20:44.5Z --csv sensors", morning()) == """
+      aircraft,error_pct,margin_pct,flights,readings_missed,readings_due,verdict
+      A,0.1,3.3,1,0,12,unsure
+      B,,,0,0,0,unsure
+      C,10.6,4.6,1,0,12,reads_high
+
+      """
+  })
+}
+
+test "--since narrows all three tables, down to their headers" with scenarios {
+  with_tool(() => {
+    write_file("work", "aircraft,time\nA,2027-01-05T07:30:00Z\n")
+    expect printed("--stint 1 --services work --since 2027-01-05T07:00:00Z", morning()) == """
+      Section       Height (m)  Hour (UTC)        Wind (m/s)          Seen  Flights  Samples
+      R 0-2.224 km  1900-2000   2027-01-05 07:00  3.0 ±2.0 from 270°  turn        1       12
+      R 0-2.224 km  1900-2000   2027-01-05 08:00  3.0 ±1.4 from 270°  turn        2       24
+
+      Aircraft  Sensor error (%)  Flights  Dropouts  Verdict
+      A                +0.1 ±3.3        1      0/12  unsure
+      B                  unknown        0       0/0  unsure
+      C               +10.6 ±4.6        1      0/12  SERVICE: reads high
+
+      Aircraft  From (UTC)        To (UTC)          Serviced (UTC)    Sensor error (%)  Flights  Dropouts  Verdict
+      A         2027-01-05 07:00  2027-01-05 07:00  none                     +0.1 ±3.3        1      0/12  unsure
+      A         2027-01-05 08:00  2027-01-05 08:00  2027-01-05 07:30         +0.1 ±3.3        1      0/12  unsure
+      C         2027-01-05 08:10  2027-01-05 08:10  none                    +10.6 ±4.6        1      0/12  SERVICE: reads high
+
+      72 samples: 72 in 3 cells; 1 earlier cell not shown
+
+      """
+    expect printed("--stint 2 --since 2027-01-06T00:00:00Z", sound_morning()) == """
+      Section  Height (m)  Hour (UTC)  Wind (m/s)  Seen  Flights  Samples
+
+      Aircraft  Sensor error (%)  Flights  Dropouts  Verdict
+      A                  unknown        0       0/0  unsure
+      B                  unknown        0       0/0  unsure
+
+      Aircraft  From (UTC)  To (UTC)  Serviced (UTC)  Sensor error (%)  Flights  Dropouts  Verdict
+
+      60 samples: 60 in 3 cells; 3 earlier cells not shown
+
+      """
+  })
+}
+
+test "a flag from before --since stands until the sensor is serviced" with scenarios {
+  // The first two stints are flagged. The third passes, and is the only one on 7 January.
+  log = circles_reading([(15, 30.5), (15, 26.03), (15, 28.0)])
+  with_tool(() => {
+    for (services, day, row) in [
+      ("", "07", "A,-7.0,0.9,15,0,180,reads_low"),
+      ("", "31", "A,-7.0,0.9,15,0,180,reads_low"),
+      ("A,2027-01-06T12:00:00Z\n", "07", "A,0.0,0.9,15,0,180,ok"),
+      ("A,2027-01-06T12:00:00Z\n", "31", "A,,,0,0,0,unsure"),
+    ] {
+      options = "--stint 15 --since 2027-01-{day}T00:00:00Z --csv"
+      expect with_services(services, "{options} sensors", log).stdout.lines()[1..] == [row]
+      expect not with_services(services, "{options} stints", log).stdout.contains("reads_")
+    }
+  })
+}
+
+test "of flights that overlap, one that's still going speaks for the aircraft" with scenarios {
+  // The flight that starts later is over by 06:01.
+  (missed, verdict) = each((0, "unsure"), (12, "drops_out"))
+  log = "{header},phase\n" + off_route("A,1", 0s, 30, missed) + off_route("A,2", 4s, 12, missed)
+  with_tool(() => {
+    expect printed("--stint 1 --since 2027-01-05T06:01:00Z --csv sensors", log).lines()[1..]
+      == ["A,,,0,{missed},30,{verdict}"]
+  })
+}
