@@ -1,5 +1,6 @@
 // These tests run the real main on a simulated machine.
 import random
+import time
 import server/scenarios { CommandResult, run_command, write_file }
 import ./earth
 import ./fixtures
@@ -1018,5 +1019,65 @@ test "of flights that overlap, one that's still going speaks for the aircraft" w
   with_tool(() => {
     expect printed("--stint 1 --since 2027-01-05T06:01:00Z --csv sensors", log).lines()[1..]
       == ["A,,,0,{missed},30,{verdict}"]
+  })
+}
+
+// A flight circles with a sound or a faulty sensor, or drops out off the routes for six minutes.
+type Sortie = sound | faulty | silent
+type Slot = Int where 0 <= it <= 5
+type Few = Int where 1 <= it <= 3
+
+// Flights start on the half hours, and up to two minutes later, so some overlap.
+fn log_of(flights: [(Bool, Slot, Sortie)]) -> Text {
+  var log = "{header},phase\n"
+  for i, (is_a, slot, sortie) in flights {
+    (names, start) = ("{if is_a { "A" } else { "B" }},{i}", 30m * slot + 1m * (i % 3))
+    log += match sortie {
+      :sound => circle_at(names, start)
+      :faulty => circle_at(names, start, 33.0)
+      :silent => off_route(names, start, 91, missed: 91)
+    }
+  }
+
+  log
+}
+
+fn csv_rows(options: Str, log: Str) -> List<List<Text>> {
+  printed(options, log).lines()[1..].map(line => line.split(',').map(cell => "{cell}"))
+}
+
+fn time_in(cell: Str) -> Moment { time.parse(cell) else panic("it's a time") }
+
+fn is_flagged_row(row: [Text]) -> Bool { row[row.size - 1] is not "ok" | "unsure" }
+
+test "--since picks from the rows that are printed without it, as a plain model does" (
+  flights: [(Bool, Slot, Sortie); 6],
+  serviced: Slot?,
+  length: Few,
+  cutoff: (Slot, Few),
+) with scenarios {
+  log = log_of(flights)
+  since = six_oclock + 30m * cutoff.0 + [0s, 44s, 3m][cutoff.1 - 1]
+  service = serviced.map(slot => "{time.Timestamp.of(six_oclock + 30m * slot)}")
+  options = "--services work --stint {length} --csv"
+  with_tool(() => {
+    write_file("work", "aircraft,time\n{service.map(at => "A,{at}") else ""}")
+    winds = csv_rows("{options} winds", log).filter(row => time_in(row[3]) + 1h > since)
+    expect csv_rows("--since {since} {options} winds", log) == winds
+
+    all = csv_rows("{options} stints", log)
+    recent = all.filter(row => time_in(row[2]) >= since)
+    expect csv_rows("--since {since} {options} stints", log) == recent
+
+    sensors = csv_rows("{options} sensors", log).map(usual => {
+      last_service = if usual[0] == "A" { service else "" } else { "" }
+      own = recent.filter(row => row[0] == usual[0] and row[3] == last_service)
+      if own.last_where(row => is_flagged_row(row)) is some(flag) { return [flag[0]] + flag[4..] }
+      if is_flagged_row(usual) { return usual }
+      latest = own.last() else return [usual[0], "", "", "0", "0", "0", "unsure"]
+      [latest[0]] + latest[4..]
+    })
+
+    expect csv_rows("--since {since} {options} sensors", log) == sensors
   })
 }
