@@ -13,19 +13,11 @@ import ./routes { Meters, Network }
 import ./sensors { Sensor, Tolerance }
 import ./stints { Cuts }
 
-pub data Settings {
-  windows: Windows,
-  band: Meters,
-  tolerance: Tolerance,
-  cuts: Cuts = Cuts {},
-  // This only chooses what's shown. Everything before it is still fitted.
-  since: Moment? = none,
-}
+pub data Settings { windows: Windows, band: Meters, tolerance: Tolerance, cuts: Cuts = Cuts {} }
 
 pub data Findings {
   network: Network,
   band: Meters,
-  since: Moment?,
   estimates: List<Estimate>,
   // These two have an item for each aircraft, in order of name.
   sensors: List<Sensor>,
@@ -33,6 +25,18 @@ pub data Findings {
   // What became of each sample, apart from the repeats.
   placements: List<Placement>,
   repeats: Int,
+  // The cells and stints that were over before this aren't shown.
+  since: Moment? = none,
+}
+
+// Shows only what's recent. This comes after the fit, so that it can't change a figure.
+pub fn Findings.narrow(edit self, since: Moment, tolerance: Tolerance) {
+  claim identical(self, Findings { ..old self, since, sensors: @sensors })
+  claim @sensors.size == @histories.size
+    and every i, own in @histories { history.is_shown(@sensors[i], own, since) }
+
+  @since = since
+  @sensors = @histories.map(own => own.current(tolerance, since))
 }
 
 // The rows of the winds table.
@@ -55,9 +59,7 @@ pub fn analyze(take logbook: Logbook, take network: Network, settings: Settings)
   spec kept = flights.in_order(log)
   spec arranged = glitches.mark_faults(flights.arrange(log, settings.windows))
   claim if succeeds {
-    identical(result.network, network)
-      and result.band == settings.band
-      and result.since == settings.since
+    identical(result.network, network) and result.band == settings.band and result.since is none
   }
 
   // Each usable sample's cell has one estimate, which was made from just that cell's samples.
@@ -101,7 +103,7 @@ pub fn analyze(take logbook: Logbook, take network: Network, settings: Settings)
   // Each aircraft's row is chosen from its own stints, which were cut at just its own services.
   claim if succeeds {
     result.histories.size == result.sensors.size and every i, own in result.histories {
-      history.is_shown(result.sensors[i], own, settings.since)
+      history.is_shown(result.sensors[i], own, none)
         and stints.has_services(own.schedule, settings.cuts.services)
     }
   }
@@ -137,9 +139,8 @@ pub fn analyze(take logbook: Logbook, take network: Network, settings: Settings)
   Findings {
     network,
     band: settings.band,
-    since: settings.since,
     estimates: estimates.estimate_all(observed, fit),
-    sensors: histories.map(own => own.current(settings.tolerance, settings.since)),
+    sensors: histories.map(own => own.current(settings.tolerance)),
     histories,
     placements: sorting.placements,
     repeats: rows - samples.size,

@@ -74,12 +74,14 @@ fn run(options: Options) {
     band: options.band,
     tolerance: options.tolerance,
     cuts: stints.Cuts { services: read_services(options), length: options.stint },
-    since: options.since?.moment(),
   }
 
-  findings = analysis.analyze(read_logs(options), network, settings) catch ServicedInFlight(clash) {
+  logbook = read_logs(options)
+  var findings = analysis.analyze(logbook, network, settings) catch ServicedInFlight(clash) {
     fail bad_input(options.services else panic("it had a service"), clash.message())
   }
+
+  if options.since is some(since) { findings.narrow(since.moment(), options.tolerance) }
 
   output = match options.csv {
     some(which) => export.text(findings, which)
