@@ -12,16 +12,24 @@ spec fn is_recent(history: History, at: Int, since: Moment?) -> Bool {
   any flight in stint.flights { flight.span.end >= from }
 }
 
+spec fn are_rows(rows: [(Stint, Sensor)], history: History, kept: [Int]) -> Bool {
+  rows.size == kept.size and every i, at in kept {
+    history.schedule.stints.get(at) == rows[i].0
+      and history.sensors.get(at) is some(sensor)
+      and identical(sensor, rows[i].1)
+  }
+}
+
 // The aircraft's rows in the stints table.
 pub fn History.recent_stints(self, since: Moment?) -> List<(Stint, Sensor)> {
   // Just the recent stints are listed, in order, and each is whole and has its own figures.
   spec kept = range_list(0, @schedule.stints.size).filter(at => is_recent(self, at, since))
-  claim result.size == kept.size and every i, at in kept {
-    identical(result[i].0, @schedule.stints[at]) and identical(result[i].1, @sensors[at])
-  }
+  claim are_rows(result, self, kept)
 
   var rows = List<(Stint, Sensor)>()
   for i, stint in @schedule.stints {
+    invariant are_rows(rows, self, range_list(0, i).filter(at => is_recent(self, at, since)))
+
     if not stint.is_old(since) { rows.push((stint, @sensors[i])) }
   }
 
@@ -95,6 +103,45 @@ pub fn History.current(self, tolerance: Tolerance, since: Moment? = none) -> Sen
   var shown = Sensor.unknown(@schedule.aircraft, tolerance)
   var old_flag: Sensor? = none
   for i, stint in @schedule.stints {
+    invariant every at in 0..i {
+      if counts(self, at) {
+        every later in at..i { counts(self, later) }
+      }
+    }
+
+    invariant if every at in 0..i { not (counts(self, at) and is_recent(self, at, since)) } {
+      identical(shown, Sensor.unknown(@schedule.aircraft, tolerance))
+    } else {
+      any at in 0..i {
+        at < @sensors.size
+          and identical(shown, @sensors[at])
+          and counts(self, at)
+          and is_recent(self, at, since)
+          and every other in 0..i {
+            if counts(self, other) and is_recent(self, other, since) {
+              if is_flagged(self, at) {
+                other <= at or not is_flagged(self, other)
+              } else {
+                other <= at and not is_flagged(self, other)
+              }
+            }
+          }
+      }
+    }
+
+    invariant match old_flag {
+      none => every at in 0..i { not is_flagged(self, at) or is_recent(self, at, since) }
+      some(flag) => any at in 0..i {
+        at < @sensors.size
+          and identical(flag, @sensors[at])
+          and is_flagged(self, at)
+          and not is_recent(self, at, since)
+          and every later in at + 1..i {
+            not is_flagged(self, later) or is_recent(self, later, since)
+          }
+      }
+    }
+
     if stint.serviced != last_service { continue }
     if stint.is_old(since) {
       if @sensors[i].verdict.is_flag { old_flag = @sensors[i] }
