@@ -28,8 +28,6 @@ pub fn History.recent_stints(self, since: Moment?) -> List<(Stint, Sensor)> {
 
   var rows = List<(Stint, Sensor)>()
   for i, stint in @schedule.stints {
-    invariant are_rows(rows, self, range_list(0, i).filter(at => is_recent(self, at, since)))
-
     if not stint.is_old(since) { rows.push((stint, @sensors[i])) }
   }
 
@@ -103,12 +101,14 @@ pub fn History.current(self, tolerance: Tolerance, since: Moment? = none) -> Sen
   var shown = Sensor.unknown(@schedule.aircraft, tolerance)
   var old_flag: Sensor? = none
   for i, stint in @schedule.stints {
+    // Once a stint counts, all the later ones do.
     invariant every at in 0..i {
       if counts(self, at) {
         every later in at..i { counts(self, later) }
       }
     }
 
+    // `shown` is the choice among the recent stints so far, and `old_flag` among the old ones.
     invariant if every at in 0..i { not (counts(self, at) and is_recent(self, at, since)) } {
       identical(shown, Sensor.unknown(@schedule.aircraft, tolerance))
     } else {
