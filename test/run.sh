@@ -71,7 +71,16 @@ expect_text out '999,600 samples: 810,600 in 11,550 cells, 189,000 in launch or 
 test "$(grep -c SERVICE out)" = 50
 test "$(grep -c '^RW-02-.*reads high' out)" = 50
 
-# The same, with a few meters of noise in the altitudes, so that every cell has shear to allow for.
+# Just the last copy, which one aircraft of each kind flew. The other 49 flags still stand.
+grep '3049-01-05' out | tr -s ' ' > last_winds
+expect_exit 0 "$PROGRAM" --routes "$example/routes.csv" large.csv --since 3049-01-05T08:00:00Z
+grep -- '-01-05 ' out | tr -s ' ' | diff last_winds -
+expect_text out '11,550 cells, 189,000 in launch or landing; 11,539 earlier cells not shown'
+test "$(grep -c '^RW-02-.*reads high' out)" = 50
+test "$(grep -c ' ok$' out)" = 2
+test "$(grep -c ' unknown  *0  *0/0  unsure$' out)" = 98
+
+# The million, with a few meters of noise in the altitudes, so that every cell has shear to allow for.
 awk -F, -v OFS=, 'NR > 1 { $6 += NR * 37 % 400 / 100 } { print }' large.csv > uneven.csv
 expect_exit 0 "$PROGRAM" --routes "$example/routes.csv" uneven.csv
 test "$(grep -c '^RW-02-.*reads high' out)" = 50
