@@ -59,7 +59,7 @@ try 26.6 $legs  # One that's 5% low gets -0.5 ±0.6  ok
 The right answer is a margin that holds 0% and -5%, by the same rules. A breeze that gets up at about
 the same time each day is ordinary weather. 800 flights give +4.8 ±0.2.
 
-It shows in 60 simulated daily flights with gusts too, 45 km out and back on a route with four bends. If
+It shows in 60 simulated daily flights with gusts too, out and back on a 47 km route with three bends. If
 the wind rises by 4 m/s an hour, perfect sensors get about +4.5 ±0.6, and all are flagged. With a level
 circle on each flight they get +3.5 ±0.6, and at 2 m/s an hour, +1.7 ±0.5. A wind that just kept veering,
 or changed at a front, flagged none of 400 flights that were spread around the clock.
