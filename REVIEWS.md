@@ -87,3 +87,112 @@ These follow README.md or NOTES.md, or neither rules them out. Each could hurt a
    and 1 by turns, count as 2. So `--stint 5` cuts nothing, and a fault of 12% in the last 5 gets `ok`.
 7. **`--since` keeps an old flag in the sensors table, against its ticket.** That's NOTES.md's open
    question. It works as README.md says.
+
+## 2027-01-08, of 0f425c4
+
+Three more bugs. The code is the same as in the review above, so its two still stand. This one looked at
+other kinds of aircraft, other kinds of fault, and networks of many routes.
+
+### What was tried
+- **Simulated fleets in one steady wind, with gusts:** mixed airspeeds, a slower leg out than back, aircraft
+  that hold their ground speed, cruise along a band's edge, sections of 200 m to 30 km, and bands of 1 to
+  1,000 m. See bugs 1 and 3.
+- **Networks** of 6 to 24 routes from one hub. See bug 2.
+- **10,000 single cells,** with two to four random tracks, no gusts, and winds of up to 10 m/s. Every wind
+  that was given held its margin.
+- **A bad aircraft among good ones:** a sensor that's stuck, blocked, noisy or wrong for part of a flight, and
+  ground velocities that are frozen, swapped or in knots. No sound aircraft was flagged. Nor was a sensor
+  that had just been mended, and none that had just been broken at a service passed.
+- **Files:** shuffled rows, a link, UTF-16, a folder, two logs joined, a full disk, and the program's own
+  output as input. No bug.
+- **Size:** 2,000 flights in 2.7 million rows take under 8 s, even as 2,000 stints or nearly a million cells.
+
+### Bugs
+Each log below has one height, no gusts, and the same flights every day.
+
+```sh
+fly() {  # fly DAYS LEG..., where a leg is AIRCRAFT,MINUTE,LAT,LON,EAST_MPS,NORTH_MPS,READING
+  days=$1; shift
+  {
+    echo flight,phase,alt_m,aircraft,time,lat,lon,east_mps,north_mps,airspeed_mps
+    for day in $(seq -f %02g "$days"); do for leg; do for s in 0 1 2 3 4; do
+      rest=${leg#*,}
+      echo "$day,cruise,1850,${leg%%,*},2027-01-${day}T08:${rest%%,*}:0${s}Z,${rest#*,}"
+    done; done; done
+  } | tmp/main --routes tmp/routes.csv -
+}
+```
+
+**1. In a steady crosswind, a slower aircraft's sensor seems to read high.** The wind is 8 m/s from the west,
+everywhere. F flies a turn at 28 m/s and goes on north. S follows it north at 14 m/s.
+
+```sh
+printf '%s\n' route,lat,lon R,0,30 R,0.036,30 > tmp/routes.csv
+fast='F,05,0.009,30,0,-26.83,28 F,06,0.009,30,36,0,28 F,07,0.009,30,0,26.83,28 F,08,0.027,30,0,26.83,28'
+fly 28 $fast S,09,0.027,30,0,11.49,14 | grep '^S '  # A perfect sensor gets  +8.8 ±3.9  SERVICE: reads high
+fly 28 $fast S,09,0.027,30,0,11.49,13 | grep '^S '  # One that's 7% low gets +2.3 ±3.2  unsure
+```
+
+The right answer is a margin that holds 0% and -7%, by NOTES.md's rules 5 and 7. Nothing says that a fleet
+has to fly at one speed, and F's turn shows the crosswind. At 28 m/s, S gets `0.0 ±2.4 ok`.
+
+It shows in 60 simulated flights each with gusts too. At 16 m/s in that wind, a perfect sensor gets +3.1 ±1.0,
+and **one that's 5% low gets `-1.8 ±1.0 ok`.** It doesn't average away: over 120 days of random winds under
+10 m/s, from all sides, a perfect one gets +1.0 ±0.7. If the slow aircraft turn too, it's about 1% at 9 m/s.
+
+**2. The table of shared sections can point to a section that has none of the stretch's samples.** Routes A,
+B and C run north, with B 1.3 km east of A, and C 0.2 km east of B. One flight on A has a tailwind of 5 m/s,
+and one on B has a headwind of 8.
+
+```sh
+printf '%s\n' route,lat,lon A,0,30 A,0.018,30 B,0,30.012 B,0.018,30.012 C,0,30.014 C,0.018,30.014 > tmp/routes.csv
+fly 1 X,05,0.009,30,0,33,28 Y,05,0.009,30.012,0,20,28
+# A 0-2.002 km  ...  5.0 ±3.6 tailwind flying 000°
+# C 0-2.002 km  ...  8.0 ±3.6 headwind flying 000°
+# Shared section  Listed under
+# B 0-2.002 km    A 0-2.002 km
+```
+
+A dispatcher who looks up B is sent to A's tailwind. B's own headwind is under C, which nobody flew. The
+right answer is that B's winds are in the section that it's listed under, as NOTES.md's "shares that one's
+cells" says. Ordinary networks have this: of 12 with random straight routes from one hub, 8 had such a
+stretch, and there were 19 among their 607 shared stretches.
+
+**3. A tailwind gets a perfect sensor flagged for dropping out, if the aircraft holds its ground speed.** A
+multirotor flies a square at 12 m/s over the ground, in 7.5 m/s from the south. Going north, its sensor
+rightly reads 4.5 m/s. No reading is blank or wrong.
+
+```sh
+printf '%s\n' route,lat,lon R,0,30 R,0.036,30 > tmp/routes.csv
+fly 28 M,05,0.009,30,0,12,4.5 M,06,0.009,30,12,0,14.15 M,07,0.009,30,0,-12,19.5 M,08,0.009,30,-12,0,14.15 |
+  grep '^M '  # 0.0 ±3.1  28  140/560  SERVICE: drops out
+```
+
+The right answer is no flag. NOTES.md's line on dropouts does count a reading under 5 m/s, but here that
+breaks rule 5, which must always hold, and the report itself gives the wind that explains the readings.
+
+In simulated flights with gusts, a wind of 7 m/s flags the whole fleet. With `--stint 5`, one such day in 20
+leaves a flag that stands until a service. At 8 m/s, perfect sensors also get +3.6 ±1.3, and 98 of 140
+`both ways` winds miss their margins.
+
+### For the owner to decide
+These follow README.md or NOTES.md, or neither rules them out. Each could hurt a user.
+
+1. **A sensor that's badly wrong for part of every flight passes.** One reads 40% low in the last fifth of
+   each flight, as if water got in. It gets `0.0 ±0.6 ok`, and passes with `--stint 1` too. A tailwind of
+   3 m/s is printed as `2.5 ±1.1 headwind`. One whose readings are random 40% of the time gets
+   `+0.1 ±0.7 ok`, with no dropouts. Should wild readings and sudden steps count against a sensor?
+2. **With no `phase`, a delivery's landing and launch go into cells.** A five-minute stop 200 m below cruise
+   adds two winds, at heights that were only flown in landing and launch. README.md warns of it, but SPEC.md
+   rules it out, and a short stop is how a drone delivers. Should the report warn of such stops?
+3. **A lone one-way flight can print a wind that isn't there.** In calm air, a sensor that's 25% low gives
+   `7.0 ±3.4 tailwind`. A sound one in a pure crosswind of 15 m/s gives `4.3 ±3.6 headwind`. README.md names
+   both gaps, but nothing marks those rows.
+4. **One wrong altitude makes a wind of its own.** Setting line 30 of the example to 0 m adds
+   `0.8 ±2.5 headwind` at 0-100 m, far under the ground. Should a jump in altitude be a glitch?
+5. **One row with no satellite fix refuses the whole run.** A blank `lat` gives exit code 1 and no report.
+   Should such a row just be counted as unusable?
+6. **A flight that's exported again under another name counts twice,** as `101` and `0101` do. The same
+   aircraft, times and places then double each cell's flights, and RW-01's margin goes from ±1.8 to ±1.3.
+7. **`--csv` has no table of shared sections.** So a program that reads the example's winds finds nothing for
+   Kinazi's first 8 km, and no sign of where to look.
