@@ -1081,3 +1081,11 @@ test "--since picks from the rows that are printed without it, as a plain model 
     expect csv_rows("--since {since} {options} sensors", log) == sensors
   })
 }
+
+test "standard input can't be both the routes and a log" with scenarios {
+  with_tool(() => {
+    outcome = run_command("--routes - -", input: two_routes)
+    expect outcome.exit_code == 2 and outcome.stdout == ""
+    expect outcome.stderr.contains("standard input can be read only once")
+  })
+}
