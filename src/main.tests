@@ -1089,3 +1089,19 @@ test "standard input can't be both the routes and a log" with scenarios {
     expect outcome.stderr.contains("standard input can be read only once")
   })
 }
+
+test "a run is refused just if it names standard input more than once" with scenarios {
+  (routes_file, services) = (each("routes.csv", "-"), each("", "--services none", "--services -"))
+  log_files = each("none", "-", "none -", "- none", "- -", "- none -")
+  args = "--routes {routes_file} {services} {log_files}"
+  with_tool(() => {
+    write_file("none", "")
+    outcome = run_command(args, input: if routes_file == "-" { two_routes } else { "" })
+    if args.words().list().count(word => word == "-") > 1 {
+      expect outcome.exit_code == 2 and outcome.stdout == ""
+      expect outcome.stderr.contains("standard input can be read only once")
+    } else {
+      expect outcome.exit_code == 0
+    }
+  })
+}
