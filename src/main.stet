@@ -43,6 +43,12 @@ Options is cli.Cli {
   csv as "--csv"
 }
 
+fn Options.times_input_is_named(self) -> Int {
+  var files = @logs + [@routes]
+  if @services is some(file) { files.push(file) }
+  files.count(file => file.path() is none)
+}
+
 fn read_routes(options: Options) -> Network {
   var waypoints = List<Waypoint>()
   each_record<Waypoint>(options.routes, [], waypoint => waypoints.push(waypoint))
@@ -93,6 +99,10 @@ fn run(options: Options) {
 
 fn main() -> u8 {
   options = cli.read<Options>("winds") catch e { return cli.report(e) }
+  if options.times_input_is_named() > 1 {
+    return cli.report(cli.invalid("winds", "standard input can be read only once"))
+  }
+
   run(options) catch e {
     return match e {
       BadInput(bad) => io.report(1, "winds: {system.unquoted_line("{bad.file}: {bad.problem}")}")
