@@ -1105,3 +1105,68 @@ test "a run is refused just if it names standard input more than once" with scen
     }
   })
 }
+
+// A route due north from the equator, which is `degrees` long.
+fn northward(name: Str, lon: F64, degrees: F64 = 0.018) -> Text {
+  "{name},0,{lon}\n{name},{degrees},{lon}\n"
+}
+
+// A flight north from 06:00, with a row each second. Each row has these speeds east, north, up and
+// through the air.
+fn rows_north(aircraft: Str, speeds: [Text], lon: F64 = 30.0) -> Text {
+  List
+    .filled_by(
+      speeds.size,
+      i => "{aircraft},1,{six_oclock + 1s * i},0.009,{lon},1850,{speeds[i]},cruise\n",
+    )
+    .join("")
+}
+
+const climb_header =
+  "aircraft,flight,time,lat,lon,alt_m,east_mps,north_mps,up_mps,airspeed_mps,phase\n"
+
+fn run_on(waypoints: Str, rows: Str, options: Str = "") -> Text {
+  write_file("north.csv", "route,lat,lon\n{waypoints}")
+  write_file("log.csv", climb_header + rows)
+  run_command("--routes north.csv log.csv {options}").stdout
+}
+
+test "a shared section is listed under the section that has its own wind" with scenarios {
+  waypoints = northward("A", 30.0) + northward("B", 30.012) + northward("C", 30.014)
+  rows = rows_north("X", List.filled(5, "0,33,0,28"))
+    + rows_north("Y", List.filled(5, "0,20,0,28"), 30.012)
+  with_tool(() => {
+    expect run_on(waypoints, rows) == """
+      Section       Height (m)  Hour (UTC)        Wind (m/s)                     Seen     Flights  Samples
+      A 0-2.002 km  1800-1900   2027-01-05 06:00  5.0 ±3.6 tailwind flying 000°  one way        1        5
+      C 0-2.002 km  1800-1900   2027-01-05 06:00  8.0 ±3.6 headwind flying 000°  one way        1        5
+
+      Aircraft  Sensor error (%)  Flights  Dropouts  Verdict
+      X                0.0 ±10.6        1       0/5  unsure
+      Y                0.0 ±10.6        1       0/5  unsure
+
+      Shared section  Listed under
+      B 0-2.002 km    C 0-2.002 km
+
+      10 samples: 10 in 2 cells
+
+      """
+  })
+}
+
+test "a shared section may be listed under a later part of its own route" with scenarios {
+  waypoints = northward("A", 30.0)
+    + northward("B", 30.013, 0.0234)
+    + northward("D", 31.0)
+    + northward("E", 31.006)
+    + northward("F", 31.014)
+  with_tool(() => {
+    expect run_on(waypoints, "").contains("""
+      Shared section  Listed under
+      B 0-2 km        B 2-2.602 km
+      E 0-2.002 km    D 0-2.002 km
+
+
+      """)
+  })
+}
