@@ -23,7 +23,7 @@ pub Waypoint is csv.Csv
 pub data Section { name: Text, middle: Point }
 
 // A stretch of a route whose winds are those of another section.
-pub data Shared { name: Text, section: Size }
+pub data Shared { name: Text, middle: Point, section: Size }
 
 pub type BadRoutes = no_routes | no_length(Text)
 
@@ -46,6 +46,11 @@ pub type Network {
 }
 
 pub fn Network.new(waypoints: [Waypoint], section_length: Meters) -> Network {
+  // A sample at a shared section's middle is in the section that it's listed under.
+  claim if succeeds {
+    every stretch in result.shared { result.section_at(stretch.middle) == stretch.section }
+  }
+
   if waypoints.is_empty() { fail BadRoutes.no_routes }
   var network = Network { section_length: F64(section_length) }
   for route, stops in waypoints.group_by(waypoint => waypoint.route) {
@@ -84,7 +89,7 @@ fn Network.add_route(edit self, route: Str, path: [Point]) {
     name = "{route} {(start / 1000.0).round_to(3)}-{(end / 1000.0).round_to(3)} km"
     middle = point_along(path, (start + end) / 2.0)
     match @nearest_within(middle, sharing_distance) {
-      some(section) => @shared.push(Shared { name, section })
+      some(section) => @shared.push(Shared { name, middle, section })
       none => @add_section(Section { name, middle })
     }
 

@@ -24,7 +24,7 @@ test "a route doesn't end in a sliver" {
 test "routes share a section where they cross" {
   waypoints = route("East", [(0.0, 0.0), (6.0, 0.0)]) + route("North", [(3.0, -3.0), (3.0, 3.0)])
   network = Network(waypoints, 2000)
-  expect network.shared == [Shared { name: "North 2-4 km", section: 1 }]
+  expect network.shared is [Shared { name: "North 2-4 km", section: 1, .. }]
   expect name_at(network, 3.0, 0.9) == "East 2-4 km"
   expect name_at(network, 3.0, 1.1) == "North 4-6 km"
 }
@@ -59,4 +59,23 @@ test "a section is shared if its middle is within three quarters of a length of 
   (apart, shared) = each((1.49, 1), (1.51, 0))
   waypoints = route("A", [(0.0, 0.0), (2.0, 0.0)]) + route("B", [(0.0, apart), (2.0, apart)])
   expect Network(waypoints, 2000).shared.size == shared
+}
+
+test "of any routes from a hub, a shared section's middle is in the one that it's listed under" (
+  ends: [Spot; 8],
+) {
+  var waypoints = List<Waypoint>(), middles = Map<Text, earth.Point>()
+  for i, end in ends {
+    own = route("R{i}", [(8.1, 0.0), in_km(end)])
+    waypoints += own
+
+    // A straight route by itself shares nothing, apart from a short end.
+    for section in Network(own, 2000).sections { middles[section.name] = section.middle }
+  }
+
+  network = Network(waypoints, 2000)
+  for stretch in network.shared {
+    if middles.get(stretch.name) is some(middle) { expect stretch.middle == middle }
+    expect network.section_at(stretch.middle) == stretch.section
+  }
 }
