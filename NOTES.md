@@ -26,6 +26,7 @@
     aircraft's row. That holds with `--since` too.
 13. Cutting an aircraft's flights into stints doesn't let it outvote another aircraft.
 14. `--since` only chooses what's shown. Each wind and each stint has the figures that it has without it.
+15. A sample at a shared section's middle is in the section that it's listed under.
 
 Rules 5 to 10 hold for each stint's sensor figures.
 
@@ -54,7 +55,7 @@ The rest:
 - A sample is usable if it's in cruise, its ground speed and horizontal airspeed are at least 5 m/s,
   and it's within 1.5 section lengths of a section's middle. It goes to the nearest middle.
 - A sample on a boundary goes to the higher band, the later hour and the section that's listed first.
-- A section whose middle is within 0.75 lengths of an earlier one's shares that one's cells.
+- A section whose middle is within 0.75 lengths of an earlier one's is shared, and has no cells of its own.
 - The end of a route joins the section before it, if it's under a quarter of a section long.
 - Rows may be in any order, and in any of the files. Of those with the same aircraft, flight and
   time, only the first counts.

@@ -22,7 +22,7 @@ pub Waypoint is csv.Csv
 
 pub data Section { name: Text, middle: Point }
 
-// A stretch of a route whose winds are those of another section.
+// A stretch of a route that has no cells of its own. A sample at its middle goes to `section`.
 pub data Shared { name: Text, middle: Point, section: Size }
 
 pub type BadRoutes = no_routes | no_length(Text)
@@ -56,6 +56,12 @@ pub fn Network.new(waypoints: [Waypoint], section_length: Meters) -> Network {
   for route, stops in waypoints.group_by(waypoint => waypoint.route) {
     network.add_route(route, stops.map(stop => earth.point(stop.lat, stop.lon)))
   }
+
+  // A section that came later may be nearer than the one that a stretch was first found to share.
+  network.shared = network.shared.map(stretch => Shared {
+    ..stretch,
+    section: network.section_at(stretch.middle) else panic("it's within reach of a section"),
+  })
 
   network
 }
