@@ -1170,3 +1170,92 @@ test "a shared section may be listed under a later part of its own route" with s
       """)
   })
 }
+
+// The same legs on 28 days, with five samples in each. A leg is its aircraft, its minute, and then
+// its lat, lon, speeds east and north, and reading.
+fn daily(legs: [(Str, Int, Text)]) -> Text {
+  var rows = "aircraft,flight,time,phase,alt_m,lat,lon,east_mps,north_mps,airspeed_mps\n"
+  for day in 0..28 {
+    for (aircraft, minute, rest) in legs {
+      for second in 0..5 {
+        at = fixtures.eight_oclock + 24h * day + 1m * minute + 1s * second
+        rows += "{aircraft},{day},{at},cruise,1850,{rest}\n"
+      }
+    }
+  }
+
+  rows
+}
+
+// The last sensor's row as CSV, on a route north that's `degrees` long.
+fn last_sensor(log: Str, degrees: F64 = 0.036) -> Text {
+  write_file("north.csv", "route,lat,lon\n{northward("R", 30.0, degrees)}")
+  rows = run_command("--routes north.csv --csv sensors -", input: log).stdout
+  rows.lines().last() else panic("there's no output")
+}
+
+test "a multirotor that a tailwind slows through the air doesn't drop out" with scenarios {
+  square = daily([
+    ("M", 5, "0.009,30,0,12,4.5"),
+    ("M", 6, "0.009,30,12,0,14.15"),
+    ("M", 7, "0.009,30,0,-12,19.5"),
+    ("M", 8, "0.009,30,-12,0,14.15"),
+  ])
+  with_tool(() => expect last_sensor(square).ends_with(",28,0,560,unsure"))
+}
+
+test "a low reading is too slow if it's above zero and within 10 m/s of the ground speed"
+    with scenarios {
+  fleet = [
+    ("A", "0,12,0,2"),
+    ("B", "0,12,0,1.9"),
+    ("C", "0,8,0,0"),
+    ("D", "0,8,0,"),
+    ("E", "0,28,0,4.9"),
+    ("F", "0,14,3,5"),
+    ("G", "0,14.5,3,5"),
+  ]
+  rows =
+    fleet.map(((aircraft, speeds)) => rows_north(aircraft, List<Text>.filled(12, speeds))).join("")
+  with_tool(() => {
+    expect run_on(northward("R", 30.0), rows_north("M", List.filled(12, "0,12,0,4.5")))
+      .ends_with("""
+        M                  unknown        0      0/12  unsure
+
+        12 samples: 0 in 0 cells, 12 too slow
+
+        """)
+    expect run_on(northward("R", 30.0), rows) == """
+      Section  Height (m)  Hour (UTC)  Wind (m/s)  Seen  Flights  Samples
+
+      Aircraft  Sensor error (%)  Flights  Dropouts  Verdict
+      A                  unknown        0      0/12  unsure
+      B                  unknown        0     12/12  SERVICE: drops out
+      C                  unknown        0     12/12  SERVICE: drops out
+      D                  unknown        0     12/12  SERVICE: drops out
+      E                  unknown        0     12/12  SERVICE: drops out
+      F                  unknown        0      0/12  unsure
+      G                  unknown        0     12/12  SERVICE: drops out
+
+      84 samples: 0 in 0 cells, 24 too slow, 60 without airspeed
+
+      """
+  })
+}
+
+test "a sample that's only slow through the air is still due" with scenarios {
+  stretches = [
+    (3, "0,4,0,4"),
+    (45, "0,12,0,4.5"),
+    (10, "0,12,0,"),
+    (45, "0,12,0,4.5"),
+    (3, "0,4,0,4"),
+  ]
+  rows = rows_north("M", stretches.flat_map(((count, speeds)) => List<Text>.filled(count, speeds)))
+  with_tool(() => {
+    expect run_on(northward("R", 30.0), rows, "--csv stints").lines()[1..]
+      == ["M,2027-01-05T06:00:03Z,2027-01-05T06:01:42Z,,,,0,10,100,unsure"]
+    expect run_on(northward("R", 30.0), rows)
+      .ends_with("106 samples: 0 in 0 cells, 96 too slow, 10 without airspeed\n")
+  })
+}
