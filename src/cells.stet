@@ -41,6 +41,16 @@ spec fn is_usable(sample: Sample) -> Bool {
     and not (speed < 5.0)
 }
 
+spec fn is_under_way(sample: Sample) -> Bool {
+  sample.phase == :cruise and not (sample.ground.length() < 5.0)
+}
+
+// There's no reading, or it's under 5 m/s and no tailwind of up to 10 m/s explains that.
+spec fn is_missed(sample: Sample) -> Bool {
+  reading = sample.airspeed else return true
+  reading < 5.0 and not (reading > 0.0 and sample.ground.length() - reading <= 10.0)
+}
+
 // The bands are `band` meters deep, counting from sea level, and `altitude` is in the one that
 // starts at `floor`. A band whose top is above 11,000 m is higher than any altitude.
 pub spec fn is_in_band(altitude: Altitude, floor: Int, band: Meters) -> Bool {
@@ -109,6 +119,8 @@ pub spec fn is_gathered(members: Map<CellKey, List<Size>>, placements: [Placemen
 
 // What becomes of a sample. Being a function of the sample alone, it can't give one two cells.
 pub fn placement_of(sample: Sample, network: Network, band: Meters) -> Placement {
+  claim result.is_due() == is_under_way(sample)
+  claim (result == :unusable(:no_airspeed)) == (is_under_way(sample) and is_missed(sample))
   claim (result is :cell(_)) == (is_usable(sample) and network.section_at(sample.point) is not none)
   claim if result is :cell(key) {
     network.section_at(sample.point) == key.section

@@ -1,5 +1,6 @@
 import vectors { vec2 }
 import ./fixtures { at_km, cruising, eight_oclock, route }
+import ./earth
 
 fn key_of(sample: Sample) -> CellKey {
   :cell(key) = place(sample, 0, 100) else panic("the sample is usable")
@@ -32,4 +33,18 @@ test "only usable samples are in cells" {
   expect "{sorting.members.values()}" == "[[1, 3], [2]]"
   expect Unusable.all.map(reason => sorting.placements.count(each => each == :unusable(reason)))
     == [2, 1, 2, 1]
+}
+
+type GroundSpeed = Int where 6 <= it <= 20
+type WindSpeed = Int where 0 <= it <= 10
+
+test "no wind of up to 10 m/s makes a true reading a dropout, at any ground speed" (
+  speed: GroundSpeed,
+  strength: WindSpeed,
+) {
+  for degrees in 1..360 {
+    (ground, wind) = (vec2(0.0, F64(speed)), earth.toward(F64(degrees)).scale(F64(strength)))
+    found = place(Sample { ..cruising(), ground, airspeed: (ground - wind).length() }, 0, 100)
+    expect found.is_due() and found != :unusable(:no_airspeed)
+  }
 }
