@@ -117,8 +117,8 @@ The rest:
 - In measuring sensors, what shear could explain counts for as little as a tenth.
 - Where the logs don't measure sensors, they're assumed right to within a standard deviation of 5%,
   which widens the winds' margins. Margins assume less of a sensor that seems over 4% from its fleet.
-- A sensor drops out if it gives no usable airspeed in at least 10, and over a tenth, of the samples
-  in which its aircraft was cruising at 5 m/s or more.
+- A sensor drops out if it misses its reading in at least 10, and over a tenth, of the samples in which
+  its aircraft was cruising at 5 m/s or more over the ground.
 - With `--indicated` and no temperature, the standard atmosphere is used. Air that's 15 °C warmer
   than that makes sensors seem 2.5% low.
 - A flagged sensor doesn't change the exit code.

@@ -5,6 +5,9 @@ import ./routes { Meters, Network }
 // Below this many meters per second, a track has no clear direction, and a pitot tube reads noise.
 pub const lowest_speed = 5.0
 
+// The strongest wind, in meters per second, that mustn't be mistaken for a faulty sensor.
+pub const wind_limit = 10.0
+
 const ms_per_hour = 3_600_000
 
 // `hour` counts from 1970, and `floor` is the altitude at the bottom of the cell's band.
@@ -20,6 +23,7 @@ pub fn CellKey.is_old(self, since: Moment?) -> Bool {
 pub table Unusable  | words: Str {
   launch_or_landing | "in launch or landing"
   too_slow          | "too slow"
+  slow_through_air  | "too slow"
   no_airspeed       | "without airspeed"
   off_route         | "off the routes"
 }
@@ -29,7 +33,7 @@ pub type Placement = cell(CellKey) | unusable(Unusable)
 // Whether the sample's aircraft was cruising, so that its sensor should have given a reading.
 pub fn Placement.is_due(self) -> Bool {
   match self {
-    :cell(_) | :unusable(:off_route) | :unusable(:no_airspeed) => true
+    :cell(_) | :unusable(:slow_through_air | :no_airspeed | :off_route) => true
     :unusable(:launch_or_landing) | :unusable(:too_slow) => false
   }
 }
@@ -72,7 +76,12 @@ fn place(sample: Sample, section: Size?, band: Meters) -> Placement {
   if sample.phase != :cruise { return :unusable(:launch_or_landing) }
   if sample.ground.length() < lowest_speed { return :unusable(:too_slow) }
   airspeed = sample.airspeed else return :unusable(:no_airspeed)
-  if airspeed < lowest_speed { return :unusable(:no_airspeed) }
+  if airspeed < lowest_speed {
+    // An aircraft that holds its ground speed really is that slow in a tailwind.
+    is_believable = airspeed > 0.0 and sample.ground.length() - airspeed <= wind_limit
+    return :unusable(if is_believable { :slow_through_air } else { :no_airspeed })
+  }
+
   index = section else return :unusable(:off_route)
   :cell(CellKey {
     section: index,

@@ -24,6 +24,7 @@ test "only usable samples are in cells" {
     Sample { ..cruising(), point: at_km(3.0, 0.0) },
     Sample { ..cruising(), flight: 1, time: eight_oclock + 59m },
     Sample { ..cruising(), ground: vec2(3.0, 3.0) },
+    Sample { ..cruising(), ground: vec2(12.0, 0.0), airspeed: 4.5 },
     Sample { ..cruising(), airspeed: none },
     Sample { ..cruising(), airspeed: 0.3 },
     Sample { ..cruising(), point: at_km(1.0, 9.0) },
@@ -32,7 +33,7 @@ test "only usable samples are in cells" {
   sorting = sort_samples(samples, Network(route("East", [(0.0, 0.0), (4.0, 0.0)]), 2000), 100)
   expect "{sorting.members.values()}" == "[[1, 3], [2]]"
   expect Unusable.all.map(reason => sorting.placements.count(each => each == :unusable(reason)))
-    == [2, 1, 2, 1]
+    == [2, 1, 1, 2, 1]
 }
 
 type GroundSpeed = Int where 6 <= it <= 20

@@ -157,9 +157,9 @@ fn summary(findings: Findings) -> Text {
   used = findings.estimates.sum(estimate => estimate.samples)
   var line = "{total.with_noun("sample", "samples")}: {used.with_commas()} in "
   line += findings.estimates.size.with_noun("cell", "cells")
-  for reason in Unusable.all {
-    count = findings.placements.count(placement => placement == :unusable(reason))
-    if count > 0 { line += ", {count.with_commas()} {reason.words}" }
+  for words, reasons in Unusable.all.group_by(reason => "{reason.words}") {
+    count = findings.placements.count(placement => placement is :unusable(own) and reasons.has(own))
+    if count > 0 { line += ", {count.with_commas()} {words}" }
   }
 
   if findings.repeats > 0 { line += ", {findings.repeats.with_commas()} repeated" }

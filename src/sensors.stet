@@ -26,7 +26,7 @@ pub table Verdict | words: Str            | is_flag: Bool {
   drops_out       | "SERVICE: drops out"  | true
 }
 
-// The samples in which an aircraft was cruising, and those of them that had no airspeed.
+// The samples in which an aircraft was cruising, and those of them in which its sensor dropped out.
 pub data Readings { due: Size = 0, missed: Size = 0 }
 
 // `verdict` is the one that the error and the readings call for. So it's also wrong to be unsure of
@@ -120,7 +120,8 @@ pub fn count_readings(
     )
       and count.due == range_list(0, samples.size).count(
         i => is_in_stint(samples.get(i), of_flights, own)
-          and placements.get(i) is some(:cell(_) | :unusable(:off_route) | :unusable(:no_airspeed))
+          and placements.get(i)
+            is some(:cell(_) | :unusable(:slow_through_air | :no_airspeed | :off_route))
       )
   }
 

@@ -19,8 +19,8 @@ test "a sensor that was never measured doesn't pass, even with a wide tolerance"
 
 test "a reading is only due in cruise" {
   placements: List<Placement> = cells.Unusable.all.map(reason => Placement.unusable(reason))
-  expect count_readings(1, [0], List.filled(4, cruising()), placements)
-    == [Readings { due: 2, missed: 1 }]
+  expect count_readings(1, [0], List.filled(5, cruising()), placements)
+    == [Readings { due: 3, missed: 1 }]
 }
 
 test "each aircraft gets its own error, flights and verdict" {
