@@ -1259,3 +1259,50 @@ test "a sample that's only slow through the air is still due" with scenarios {
       .ends_with("106 samples: 0 in 0 cells, 96 too slow, 10 without airspeed\n")
   })
 }
+
+// The last sensor's margin holds `truth`, and it isn't flagged if that's zero, or else passed.
+fn expect_honest(log: Str, truth: F64, degrees: F64 = 0.036) {
+  [_, error, margin, _, _, _, verdict] =
+    last_sensor(log, degrees).split(',').map(cell => "{cell}") else panic("it's a row")
+  expect (error.to_float(), margin.to_float()) is (some(found), some(within))
+    and found.is_near(truth, within)
+  expect if truth == 0.0 { verdict is "ok" | "unsure" } else { verdict != "ok" }
+}
+
+// There's a tailwind of 1.5 m/s on both sides of a ridge, and calm air at its end.
+fn around_a_ridge(reading: F64) -> Text {
+  daily([
+    ("A", 5, "0.005,29.9955,0,29.5,{reading}"),
+    ("A", 6, "0.013,30,28,0,{reading}"),
+    ("A", 7, "0.005,30.0045,0,-29.5,{reading}"),
+  ])
+}
+
+// Out around a bend in calm air, and back 45 minutes later in 3.5 m/s from the southwest.
+fn back_in_a_breeze(reading: F64) -> Text {
+  daily([
+    ("A", 5, "0.005,30,0,28,{reading}"),
+    ("A", 6, "0.009,30.004,28,0,{reading}"),
+    ("A", 50, "0.009,30.004,-25.39,0,{reading}"),
+    ("A", 51, "0.005,30,0,-25.39,{reading}"),
+  ])
+}
+
+test "a wind that differs across a cell isn't taken for a sensor's error" with scenarios {
+  (reading, truth) = each((28.0, 0.0), (29.4, 5.0))
+  with_tool(() => expect_honest(around_a_ridge(reading), truth, 0.018))
+}
+
+test "a wind that rises during the hour isn't taken for a sensor's error" with scenarios {
+  (reading, truth) = each((28.0, 0.0), (26.6, -5.0))
+  with_tool(() => expect_honest(back_in_a_breeze(reading), truth, 0.018))
+}
+
+test "a sensor that's too far off for any such wind is still flagged" with scenarios {
+  (reading, truth, verdict) = each((21.0, -25.0, "reads_low"), (35.0, 25.0, "reads_high"))
+  log = each(around_a_ridge(reading), back_in_a_breeze(reading))
+  with_tool(() => {
+    expect_honest(log, truth, 0.018)
+    expect last_sensor(log, 0.018).ends_with(verdict)
+  })
+}
