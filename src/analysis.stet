@@ -1,4 +1,5 @@
 // The whole job, from samples to findings.
+import ./basis
 import ./calibration
 
 part proofs/analysis
@@ -125,7 +126,8 @@ pub fn analyze(take logbook: Logbook, take network: Network, settings: Settings)
   }
 
   surveys = observed.map(cell => cell.survey)
-  fit = calibration.fit(surveys, numbering.aircraft.size, numbering.serviced)
+  chosen = basis.choose(samples, sorting, observed, numbering.of_flights)
+  fit = calibration.fit(surveys, numbering.aircraft.size, numbering.serviced, chosen)
   fitted = surveys.filter(survey => survey.is_sound)
   readings = sensors.count_readings(
     numbering.aircraft.size, numbering.of_flights, samples, sorting.placements,

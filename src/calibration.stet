@@ -6,6 +6,7 @@
 // stints, and last, an error that the fleet shares.
 // Each cell's shear is eliminated too, and the margins take in the worst that it can still do.
 import vectors { vec2 }
+import ./basis { Basis }
 import ./earth { Vector }
 import ./matrix { Matrix, Symmetric2 }
 import ./shear { Column }
@@ -68,9 +69,24 @@ fn Leverage.add_cell(edit self, seen: F64, explained: F64) {
 // misfits.
 fn Leverage.factor(self) -> F64 { @pull / @information }
 
-// `serviced` has the latest service before each stint that had one.
-pub fn fit(all_surveys: [Survey], stints: Size, serviced: Map<Size, Moment> = Map()) -> Fit {
-  surveys = all_surveys.filter(survey => survey.is_sound)
+// `serviced` has the latest service before each stint that had one. With no `chosen` basis, the
+// sensors are measured by the cells as they are.
+pub fn fit(
+  cells: [Survey],
+  stints: Size,
+  serviced: Map<Size, Moment> = Map(),
+  chosen: Basis? = none,
+) -> Fit {
+  if chosen is some(own) and not own.is_circles_only {
+    fit_on(own.surveys, cells, stints, serviced)
+  } else {
+    fit_on(cells, cells, stints, serviced)
+  }
+}
+
+// The scales go by `measuring`, and the winds and the gusts by `cells`.
+fn fit_on(measuring: [Survey], cells: [Survey], stints: Size, serviced: Map<Size, Moment>) -> Fit {
+  surveys = measuring.filter(survey => survey.is_sound)
   shares = evidence_shares(surveys)
   pools = pools_of(surveys, serviced)
   var logarithms = List.filled(stints + pools.size + 1, 0.0), round = 0
@@ -87,13 +103,15 @@ pub fn fit(all_surveys: [Survey], stints: Size, serviced: Map<Size, Moment> = Ma
       })
 
       for i, survey in surveys { doubting.add_cell(survey, scales, winds[i], shares[i]) }
+      sound = cells.filter(survey => survey.is_sound)
+      sound_winds = sound.map(survey => triangle.best_fit(survey, scales))
       return Fit {
         scales,
-        covariance: doubting.covariance(scatters(surveys, pools, scales, winds)),
+        covariance: doubting.covariance(scatters(sound, pools, scales, sound_winds)),
         shear_errors: system.shear_errors(surveys, scales, winds, shares),
-        winds: all_surveys.map(survey => triangle.best_fit(survey, scales)),
-        roughness: roughness(surveys, scales, winds),
-        excess_gusts: excess_gusts(surveys, scales, winds),
+        winds: cells.map(survey => triangle.best_fit(survey, scales)),
+        roughness: roughness(sound, scales, sound_winds),
+        excess_gusts: excess_gusts(sound, scales, sound_winds),
       }
     }
 

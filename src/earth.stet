@@ -27,6 +27,12 @@ pub fn between(start: Point, end: Point, fraction: F64) -> Point {
   start.mix(end, fraction).normalize_or_zero().scale(radius_m)
 }
 
+pub fn mean(points: [Point]) -> Point {
+  var total = Point.zero()
+  for each in points { total += each }
+  total.scale(1.0 / F64(points.size))
+}
+
 pub fn bearing(vector: Vector) -> Bearing {
   degrees = vector.x.atan2(vector.y).to_degrees().round().to_int() else panic("a vector is finite")
   degrees.floor_mod(360)

@@ -2,6 +2,7 @@
 // margins.
 import random
 import vectors { vec2 }
+import ./basis
 import ./calibration { Fit }
 import ./cells
 import ./earth { Bearing, Vector }
@@ -124,6 +125,25 @@ fn Fleet.fly_all(self, edit rng: random.Rng, wind: Vector) -> (List<Sample>, cel
   (samples, sorting)
 }
 
+// The cells, and their fit. `of_flights` has each flight's stint, of which there are `count`.
+fn fit_log(
+  samples: [Sample],
+  sorting: cells.Sorting,
+  of_flights: [Size?],
+  count: Size,
+) -> (List<estimates.Cell>, Fit) {
+  var observed = estimates.cells_of(samples, sorting)
+  for edit cell in observed { cell.assign(of_flights) }
+  chosen = basis.choose(samples, sorting, observed, of_flights)
+  fit = calibration.fit(observed.map(cell => cell.survey), count, chosen: chosen)
+  (observed, fit)
+}
+
+// Each aircraft has one stint.
+fn Fleet.uncut(self) -> List<Size?> {
+  List<Size?>.filled_by(@flights, flight => flight % errors.size)
+}
+
 fn wind_of(run: Int) -> Vector {
   earth.toward([45.0, 110.0, 225.0, 340.0][run % 4]).scale(6.0)
 }
@@ -133,17 +153,11 @@ fn Fleet.expect_margins_hold(self, widest: Percent, runs: Int = 4) {
   var rng = random.new(1), held = 0
   for run in 0..runs {
     (samples, sorting) = @fly_all(edit rng, wind_of(run))
-    surveys = estimates.cells_of(samples, sorting).map(cell => cell.survey)
-    of_flights = List<Size?>.filled_by(@flights, flight => flight % errors.size)
-    readings = sensors.count_readings(errors.size, of_flights, samples, sorting.placements)
+    (observed, fit) = fit_log(samples, sorting, @uncut(), errors.size)
+    surveys = observed.map(cell => cell.survey)
+    readings = sensors.count_readings(errors.size, @uncut(), samples, sorting.placements)
     names = List.filled_by(errors.size, i => "RW-{i}")
-    for i, sensor in sensors.assess(
-      names,
-      readings,
-      surveys,
-      calibration.fit(surveys, errors.size),
-      3.0,
-    ) {
+    for i, sensor in sensors.assess(names, readings, surveys, fit, 3.0) {
       Bias { error, margin } = sensor.bias else panic("it was measured")
       if (error - errors[i]).abs() <= margin { held += 1 }
       expect margin <= widest
@@ -209,8 +223,7 @@ test "a full wind's margin holds 19 times in 20 in such fleets too" {
   var rng = random.new(1), held = List<Bool>()
   for run in 0..8 {
     (samples, sorting) = fleet.fly_all(edit rng, wind_of(run))
-    observed = estimates.cells_of(samples, sorting)
-    fit = calibration.fit(observed.map(cell => cell.survey), errors.size)
+    (observed, fit) = fit_log(samples, sorting, fleet.uncut(), errors.size)
     for estimate in estimates.estimate_all(observed, fit) {
       :full(velocity, margin) = estimate.wind else continue
       held.push((velocity - wind_of(run)).length() <= margin)
@@ -226,8 +239,7 @@ fn Fleet.expect_winds_hold(self) {
   for run in 0..8 {
     wind = wind_of(run)
     (samples, sorting) = @fly_all(edit rng, wind)
-    observed = estimates.cells_of(samples, sorting)
-    fit = calibration.fit(observed.map(cell => cell.survey), errors.size)
+    (observed, fit) = fit_log(samples, sorting, @uncut(), errors.size)
     for estimate in estimates.estimate_all(observed, fit) {
       edit held = stated.get_or_insert(estimate.seen, [])
       match estimate.wind {
@@ -292,10 +304,8 @@ fn Fleet.expect_stints_hold(self, length: Int, usual: Percent) {
       sample.airspeed = sample.airspeed.map(reading => reading + 0.28 * F64(change))
     }
 
-    var observed = estimates.cells_of(samples, sorting)
-    for edit cell in observed { cell.assign(of_flights) }
+    (observed, fit) = fit_log(samples, sorting, of_flights, count)
     surveys = observed.map(cell => cell.survey)
-    fit = calibration.fit(surveys, count)
     readings = sensors.count_readings(count, of_flights, samples, sorting.placements)
     for i, sensor in sensors.assess(List<Text>.filled(count, "RW"), readings, surveys, fit, 3.0) {
       Bias { error, margin } = sensor.bias else continue

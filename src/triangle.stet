@@ -4,7 +4,7 @@
 // velocity and whose radius is the true airspeed. The wind is where the circles meet. Along one
 // line they don't fix a point, so there the two unknowns are the tailwind out (x) and back (y).
 import vectors { vec2 }
-import ./earth { Vector }
+import ./earth { Bearing, Vector }
 import ./matrix { Symmetric2 }
 import ./speeds { Speeds }
 import ./views { Survey, View }
@@ -52,6 +52,8 @@ pub fn mean_airspeed(survey: Survey, scales: [F64]) -> F64 {
   survey.views.sum(view => true_airspeed(view, scales)) / F64(survey.views.size)
 }
 
+fn is_out(view: View, line: Bearing) -> Bool { earth.angle_between(view.track, line) < 90 }
+
 pub fn equations(survey: Survey, scales: [F64], wind: Vector) -> List<Equation> {
   survey.views.map(view => {
     airspeed = true_airspeed(view, scales)
@@ -62,8 +64,7 @@ pub fn equations(survey: Survey, scales: [F64], wind: Vector) -> List<Equation> 
         Equation { misfit: view.speeds.through(wind) - airspeed, slope, variance }
       }
       :one_way(line) | :both_ways(line) => {
-        is_out = earth.angle_between(view.track, line) < 90
-        slope: Vector = if is_out { vec2(1.0, 0.0) } else { vec2(0.0, 1.0) }
+        slope: Vector = if is_out(view, line) { vec2(1.0, 0.0) } else { vec2(0.0, 1.0) }
 
         // A track that's off the line picks up some of the crosswind, which is unknown.
         leak =
@@ -131,6 +132,23 @@ fn directions(views: [View]) -> List<Direction> {
   }
 
   found
+}
+
+// The positions of the views in each of a cell's directions. A line has one or two.
+pub fn ways(survey: Survey) -> List<List<Size>> {
+  match survey.geometry {
+    :crossed => directions(survey.views).map(way => way.members)
+    :one_way(line) | :both_ways(line) =>
+      survey.positions().group_by(i => is_out(survey.views[i], line)).values()
+  }
+}
+
+// It takes three directions to measure a sensor, or two sensors in one direction to compare them.
+pub fn can_measure(survey: Survey) -> Bool {
+  found = ways(survey)
+  survey.is_sound
+    and (found.size > 2
+      or found.any(way => way.any(i => survey.views[i].stint != survey.views[way[0]].stint)))
 }
 
 // The survey that the same tracks and airspeeds would have given in a steady wind.

@@ -434,6 +434,8 @@ pub fn Survey.assign(edit self, stints: [Size?]) {
   }
 }
 
+pub fn Survey.positions(self) -> List<Size> { List<Size>.filled_by(@views.size, i => i) }
+
 pub fn Survey.flights(self) -> Set<Size> {
   claim every flight: Size {
     result.has(flight) == @views.any(view => view.flight == flight)
