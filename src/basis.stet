@@ -16,15 +16,16 @@ const least_bend = 20.0
 const long_turn = 120.0
 const whole_circle = 270.0
 
-// `turning` has the stints that flew a long turn. `is_circles_only` says that whole circles are all
-// that could measure a sensor, if anything could.
-pub data Basis { surveys: List<Survey>, turning: Set<Size> = Set(), is_circles_only: Bool = false }
+// `is_circles_only` says that whole circles are all that could measure a sensor, if anything could.
+pub data Basis { surveys: List<Survey>, is_circles_only: Bool = false }
 
-// The turns' samples by the cell of each one's middle. The lists of Bools have an item for each of
-// the log's samples.
+// A turn's samples, which have all been given the place and time of its middle.
+data Arc { samples: List<Sample>, is_circle: Bool }
+
+// The lists have an item for each of the log's samples.
 data Turning {
-  by_cell: Map<CellKey, List<Sample>> = Map(),
-  long_flights: Set<Size> = Set(),
+  by_cell: Map<CellKey, List<Arc>> = Map(),
+  circling_flights: Set<Size> = Set(),
   is_turned: List<Bool>,
   is_circled: List<Bool>,
 }
@@ -32,6 +33,7 @@ data Turning {
 // `of_flights` has each flight's stint.
 pub fn choose(samples: [Sample], sorting: Sorting, observed: [Cell], of_flights: [Size?]) -> Basis {
   turning = Turning(samples, sorting.placements)
+  circling = Set.of(turning.circling_flights.keys().filter_map(flight => of_flights[flight]))
   var surveys = List<Survey>(), is_circles_only = true
   for cell in observed {
     members = sorting.members[cell.key]
@@ -39,7 +41,12 @@ pub fn choose(samples: [Sample], sorting: Sorting, observed: [Cell], of_flights:
       and (members.all(i => turning.is_circled[i] or samples[i].is_faulty)
         or not triangle.can_measure(cell.survey))
 
-    if not members.any(i => turning.is_turned[i]) {
+    // Comparing sensors that have measured themselves would only let the wind's drift in.
+    if cell.survey.views.all(view => circling.has(view.stint)) {
+      for arc in turning.arcs_in(cell.key) {
+        if arc.is_circle { surveys.push(views.survey(arc.samples)) }
+      }
+    } else if not members.any(i => turning.is_turned[i]) {
       surveys.push(cell.survey)
     } else if turning.survey(cell.key, members, samples) is some(survey) {
       surveys.push(survey)
@@ -47,8 +54,7 @@ pub fn choose(samples: [Sample], sorting: Sorting, observed: [Cell], of_flights:
   }
 
   for edit survey in surveys { survey.assign(of_flights) }
-  stints = turning.long_flights.keys().filter_map(flight => of_flights[flight])
-  Basis { surveys, turning: Set.of(stints), is_circles_only }
+  Basis { surveys, is_circles_only }
 }
 
 fn Turning.new(samples: [Sample], placements: [Placement]) -> Turning {
@@ -70,35 +76,37 @@ fn Turning.new(samples: [Sample], placements: [Placement]) -> Turning {
 // `flight` has the indexes of the samples that the turn was found among.
 fn Turning.add(edit self, turn: Turn, flight: [Size], samples: [Sample], placements: [Placement]) {
   core = flight[turn.core.start..turn.core.end]
+  (middle, is_circle) = (core[core.size / 2], turn.degrees >= whole_circle)
   for i in core { @is_turned[i] = true }
-  if turn.degrees >= whole_circle {
+  if is_circle {
+    @circling_flights.add(samples[middle].flight)
     for i in flight[turn.within.start..turn.within.end] { @is_circled[i] = true }
   }
 
   // A bend says so little that the slightest change of wind around it would say more. So it's left
   // out, unless it's all that its flight has there.
-  middle = core[core.size / 2]
   has_leg = [turn.within.start - 1, turn.within.end].any(
     beside => flight.get(beside) is some(i) and placements[i] == placements[middle]
   )
-  if turn.degrees >= long_turn {
-    @long_flights.add(samples[middle].flight)
-  } else if has_leg {
-    return
-  }
+  if has_leg and turn.degrees < long_turn { return }
 
+  // The samples at a turn's ends belong to its legs too, and short of a circle, they count most.
+  ends = if has_leg and not is_circle and core.size > 2 { 1 } else { 0 }
+  kept = core[ends..core.size - ends]
   :cell(key) = placements[middle] else panic("a turn's samples are in cells")
-  point = earth.mean(core.map(i => samples[i].point))
-  @by_cell.get_or_insert(key, []) += core.map(i => Sample {
-    ..samples[i],
-    point,
-    time: samples[middle].time,
-  })
+  (point, time) = (earth.mean(kept.map(i => samples[i].point)), samples[middle].time)
+  arc = Arc { samples: kept.map(i => Sample { ..samples[i], point, time }), is_circle }
+  @by_cell.get_or_insert(key, []).push(arc)
+}
+
+// The turns whose middle is in a cell.
+fn Turning.arcs_in(self, key: CellKey) -> [Arc] {
+  if @by_cell.get(key) is some(found) { found } else { [] }
 }
 
 // A cell's turns, and the straight legs of its other flights, if there are any.
 fn Turning.survey(self, key: CellKey, members: [Size], samples: [Sample]) -> Survey? {
-  var kept: List<Sample> = @by_cell.get(key) else []
+  var kept = @arcs_in(key).flat_map(arc => arc.samples)
   flights = Set.of(kept.map(sample => sample.flight))
   for i in members {
     if not @is_turned[i] and not flights.has(samples[i].flight) { kept.push(samples[i]) }

@@ -4,9 +4,12 @@
 // eliminates their winds from the normal equations (a Schur complement), and solves what's left for
 // the scales. Its unknowns are the scales' logarithms, then the middle of each aircraft's pool of
 // stints, and last, an error that the fleet shares.
-// Each cell's shear is eliminated too, and the margins take in the worst that it can still do.
+// Each cell's shear and drift are eliminated too, and the margins take in the worst that they can
+// still do.
 import vectors { vec2 }
 import ./basis { Basis }
+import ./courses { Course }
+import ./drift { Change }
 import ./earth { Vector }
 import ./matrix { Matrix, Symmetric2 }
 import ./shear { Column }
@@ -21,6 +24,15 @@ const fleet_spread = 0.03
 
 // A gust lasts for about three views of a turn, so they're worth one.
 const turn_share = 1.0 / 3.0
+
+// A turn that has a wind of its own only feels how a gust changes. However long gusts last, a
+// circle's twelve views are then worth six.
+const lone_turn_share = 0.5
+
+// Drift can be the same on every flight, so it mustn't seem to average away. Its variance in a cell
+// is this much of its limit's square for each flight. Then any number of such cells together
+// measure a sensor to about a quarter of their worst error, and no better.
+const drift_per_flight = 0.07
 
 // In judging how rough a stint's air was, its aircraft's other stints count as this many views.
 const borrowed_views = 30.0
@@ -39,8 +51,7 @@ pub data Fit {
   scales: List<F64>,
   // The covariance of the scales' logarithms.
   covariance: Matrix,
-  // The most that wind shear can have moved each of those logarithms.
-  shear_errors: List<F64>,
+  worst_errors: List<Worst>,
   // Each survey's two unknowns, as triangle.stet describes them.
   winds: List<Vector>,
   // How many times the usual variance the wind showed from one pass to the next. It's at least 1.
@@ -49,6 +60,9 @@ pub data Fit {
   excess_gusts: F64,
 }
 
+// The most that shear and drift can have moved a scale's logarithm.
+pub data Worst { shear: F64 = 0.0, drift: F64 = 0.0 }
+
 // The next step solves `information * step = pull`.
 type System { information: Matrix, pull: List<F64>, leverage: Leverage = Leverage {} }
 
@@ -56,11 +70,11 @@ type System { information: Matrix, pull: List<F64>, leverage: Leverage = Leverag
 // circles, and more for a bend, where the scale hangs on the slight curve of a short arc.
 data Leverage { pull: F64 = 0.0, information: F64 = 1.0 / (fleet_spread * fleet_spread) }
 
-// `seen` is what a cell would say of the fleet's scale if its wind were known, and `explained` is
-// the part that a different wind would also explain. Only rounding can make that the greater.
-fn Leverage.add_cell(edit self, seen: F64, explained: F64) {
-  left = max(seen - explained, 0.0)
-  @pull += (seen * left).sqrt()
+// `seen` is what a cell would say of the fleet's scale if its wind were known, and `left` is the
+// part that no other wind would explain. `heeded` is the variance of the cell's pull on that scale,
+// which is less than `left` where drift is allowed for.
+fn Leverage.add_cell(edit self, seen: F64, left: F64, heeded: F64) {
+  @pull += (seen * heeded).sqrt()
   @information += left
 }
 
@@ -77,24 +91,41 @@ pub fn fit(
   serviced: Map<Size, Moment> = Map(),
   chosen: Basis? = none,
 ) -> Fit {
-  if chosen is some(own) and not own.is_circles_only {
-    fit_on(own.surveys, cells, stints, serviced)
-  } else {
-    fit_on(cells, cells, stints, serviced)
+  basis = chosen else Basis { surveys: cells }
+  if not basis.is_circles_only { return fit_on(basis, cells, stints, serviced) }
+
+  // Whole circles hardly depend on the wind, so each cell's is taken to be the same for all of
+  // them. That stands unless they put a sensor outside its margin when they're allowed their own.
+  plain = fit_on(Basis { ..basis, surveys: cells }, cells, stints, serviced)
+  if not cells.any(survey => survey.flights().size > 1 and triangle.can_measure(survey)) {
+    return plain
   }
+
+  wary = fit_on(Basis { ..basis, is_circles_only: false }, cells, stints, serviced)
+  for i, scale in wary.scales {
+    if (scale / plain.scales[i]).ln().abs() > plain.margin(i) { return wary }
+  }
+
+  plain
 }
 
-// The scales go by `measuring`, and the winds and the gusts by `cells`.
-fn fit_on(measuring: [Survey], cells: [Survey], stints: Size, serviced: Map<Size, Moment>) -> Fit {
-  surveys = measuring.filter(survey => survey.is_sound)
-  shares = evidence_shares(surveys)
+// The margin of a scale's logarithm.
+pub fn Fit.margin(self, stint: Size) -> F64 {
+  worst = @worst_errors[stint]
+  2.0 * @covariance.rows[stint][stint].sqrt() + worst.shear + worst.drift
+}
+
+// The scales go by `basis`, and the winds and the gusts by `cells`.
+fn fit_on(basis: Basis, cells: [Survey], stints: Size, serviced: Map<Size, Moment>) -> Fit {
+  surveys = basis.surveys.filter(survey => survey.is_sound)
+  roles = roles_of(surveys, basis)
   pools = pools_of(surveys, serviced)
   var logarithms = List.filled(stints + pools.size + 1, 0.0), round = 0
   loop {
     scales = logarithms[..stints].map(logarithm => logarithm.exp())
     winds = surveys.map(survey => triangle.best_fit(survey, scales))
     var system = prior(logarithms, pools, (offset, _) => fitting_weight(offset))
-    for i, survey in surveys { system.add_cell(survey, scales, winds[i], shares[i]) }
+    for i, survey in surveys { system.add_cell(survey, scales, winds[i], roles[i]) }
     steps = system.information.cholesky().solve(system.pull)
     if round == most_rounds or steps.all(step => step.abs() < settled_step) {
       // A sensor that's been far off may have been mended, so its stints needn't be alike either.
@@ -102,13 +133,13 @@ fn fit_on(measuring: [Survey], cells: [Survey], stints: Size, serviced: Map<Size
         doubting_weight(max(offset.abs(), from_fleet.abs()))
       })
 
-      for i, survey in surveys { doubting.add_cell(survey, scales, winds[i], shares[i]) }
+      for i, survey in surveys { doubting.add_cell(survey, scales, winds[i], roles[i]) }
       sound = cells.filter(survey => survey.is_sound)
       sound_winds = sound.map(survey => triangle.best_fit(survey, scales))
       return Fit {
         scales,
         covariance: doubting.covariance(scatters(sound, pools, scales, sound_winds)),
-        shear_errors: system.shear_errors(surveys, scales, winds, shares),
+        worst_errors: system.worst_errors(surveys, scales, winds, roles),
         winds: cells.map(survey => triangle.best_fit(survey, scales)),
         roughness: roughness(sound, scales, sound_winds),
         excess_gusts: excess_gusts(sound, scales, sound_winds),
@@ -209,6 +240,47 @@ fn excess_gusts(surveys: [Survey], scales: [F64], winds: [Vector]) -> F64 {
   max(excesses[excesses.size / 2], 0.0)
 }
 
+// How a cell counts in measuring sensors. With no `drift`, it's taken to have one wind throughout.
+data Role { share: F64, drift: Variances? }
+
+// Those that the fit gives a cell's drift, as multiples of its limit's square.
+data Variances { by_place: F64, by_time: F64 }
+
+fn Variances.of(self, change: Change) -> F64 {
+  if change is :east | :north { @by_place } else { @by_time }
+}
+
+// Drift across a cell bends its tracks, which misleads all of an aircraft's stints alike. Drift in
+// time mostly sets one stint against another.
+fn roles_of(surveys: [Survey], basis: Basis) -> List<Role> {
+  var by_aircraft = Map<Size, Set<Size>>(), by_stint = Map<Size, Set<Size>>()
+  for survey in surveys {
+    for view in survey.views {
+      by_aircraft.get_or_insert(view.aircraft, Set()).add(view.flight)
+      by_stint.get_or_insert(view.stint, Set()).add(view.flight)
+    }
+  }
+
+  shares = evidence_shares(surveys)
+  List.filled_by(surveys.size, i => {
+    survey = surveys[i]
+    is_lone_turn =
+      not basis.is_circles_only and survey.flights().size == 1 and survey.has_half_circle()
+    share = if is_lone_turn { lone_turn_share } else { shares[i] }
+    if basis.is_circles_only or not triangle.can_measure(survey) {
+      return Role { share, drift: none }
+    }
+
+    var most = Variances { by_place: 0.0, by_time: 0.0 }
+    for view in survey.views {
+      most.by_place = max(most.by_place, drift_per_flight * F64(by_aircraft[view.aircraft].size))
+      most.by_time = max(most.by_time, drift_per_flight * F64(by_stint[view.stint].size))
+    }
+
+    Role { share, drift: most }
+  })
+}
+
 // How much of each cell's evidence about the scales counts. A turn measures a sensor within
 // seconds, but elsewhere it's compared across flights, and the wind may have changed between them.
 // That error repeats all along a route, so all of a flight's cells of that kind together count as
@@ -306,42 +378,80 @@ fn System.tie(edit self, first: Size, second: Size, offset: F64, weight: F64) {
 // Two of a cell's unknowns, the inverse of their information, and their ties to the scales.
 data Pair { equations: List<Equation>, inverse: Symmetric2, links: Map<Size, Vector> }
 
-// What could explain a cell's misfits in place of the scales: its wind, and its shear. So views at
-// different heights count for little beside level turns.
-fn other_causes(survey: Survey, equations: [Equation], airspeed: F64) -> [Pair; 2] {
+// A cell's steady equations, and what could explain their misfits in place of the scales. The wind
+// and its shear come first. So views at different heights count for little beside level turns, and
+// so do those at different places and times.
+data Evidence { equations: List<Equation>, flown: List<Course>, causes: List<Pair> }
+
+fn Evidence.new(survey: Survey, scales: [F64], wind: Vector, role: Role) -> Evidence {
+  equations = triangle.steady_equations(survey, scales, wind)
+  flown = courses.steady(survey, scales, wind)
   of_shear = shear.equations(survey, equations)
-  [
+  airspeeds = flown.map(course => course.airspeed)
+  var causes: List<Pair> = [
     Pair {
       equations,
       inverse: triangle.information(equations).inverse(),
-      links: couplings(survey, equations, airspeed),
+      links: couplings(survey, equations, airspeeds),
     },
     Pair {
       equations: of_shear,
       inverse: shear.covariance(of_shear),
-      links: couplings(survey, of_shear, airspeed),
+      links: couplings(survey, of_shear, airspeeds),
     },
   ]
+
+  if role.drift is some(variances) {
+    for change in Change.all {
+      pattern = drift.pattern(survey, flown, change)
+      left = unexplained(causes, pattern)
+      var information = Symmetric2.diagonal(1.0 / variances.of(change))
+      for i, own in left { information.add_outer(own.slope, pattern[i], own.weight()) }
+      links = couplings(survey, left, airspeeds)
+      causes.push(Pair { equations: left, inverse: information.inverse(), links })
+    }
+  }
+
+  Evidence { equations, flown, causes }
+}
+
+fn Evidence.airspeeds(self) -> List<F64> { @flown.map(course => course.airspeed) }
+
+// The cell's equations for two more unknowns, whose slopes are `pattern` less the part of it that
+// `causes` would explain.
+fn unexplained(causes: [Pair], pattern: [Vector]) -> List<Equation> {
+  var left =
+    List.filled_by(pattern.size, i => Equation { ..causes[0].equations[i], slope: pattern[i] })
+  for cause in causes {
+    var x = Vector.zero(), y = Vector.zero()
+    for i, own in cause.equations {
+      weighted = own.slope.scale(own.weight())
+      x += weighted.scale(pattern[i].x)
+      y += weighted.scale(pattern[i].y)
+    }
+
+    (x, y) = (cause.inverse.times(x), cause.inverse.times(y))
+    for i, own in cause.equations { left[i].slope -= vec2(own.slope.dot(x), own.slope.dot(y)) }
+  }
+
+  left
 }
 
 // Adds what a cell says about the scales, less the part that its other causes would also explain.
-fn System.add_cell(edit self, survey: Survey, scales: [F64], wind: Vector, share: F64) {
-  equations = triangle.steady_equations(survey, scales, wind)
-
-  // With each view's own airspeed here, its noise would look like evidence about the scale.
-  airspeed = triangle.mean_airspeed(survey, scales)
+fn System.add_cell(edit self, survey: Survey, scales: [F64], wind: Vector, role: Role) {
+  Evidence { equations, flown, causes } = Evidence(survey, scales, wind, role)
   var seen = 0.0, explained = 0.0
   for i, view in survey.views {
-    weight = share * equations[i].weight()
+    (weight, airspeed) = (role.share * equations[i].weight(), flown[i].airspeed)
     seen += weight * airspeed * airspeed
     @information.rows[view.stint][view.stint] += weight * airspeed * airspeed
     @pull[view.stint] -= weight * airspeed * equations[i].misfit
   }
 
-  for cause in other_causes(survey, equations, airspeed) {
+  for cause in causes {
     own_pull = triangle.pull(cause.equations)
     for row, link in cause.links {
-      shift = cause.inverse.times(link).scale(share)
+      shift = cause.inverse.times(link).scale(role.share)
       @pull[row] += shift.dot(own_pull)
       for column, other in cause.links {
         explained += shift.dot(other)
@@ -350,59 +460,87 @@ fn System.add_cell(edit self, survey: Survey, scales: [F64], wind: Vector, share
     }
   }
 
-  @leverage.add_cell(seen, explained)
+  // Only rounding can explain more than was seen.
+  left = max(seen - explained, 0.0)
+  heeded = if role.drift is none {
+    left
+  } else {
+    role.share * unexplained(causes, flown.map(course => vec2(course.airspeed, 0.0)))
+      .sum(own => own.weight() * own.slope.length_squared())
+  }
+
+  @leverage.add_cell(seen, left, heeded)
 }
 
-// The most that shear can have moved each scale's logarithm. A fleet can meet the same shear on
-// every flight, so the cells' errors add up, and don't average away.
-fn System.shear_errors(
+// The most that shear and drift can have moved each scale's logarithm. A fleet can meet the same
+// ones on every flight, so the cells' errors add up, and don't average away.
+fn System.worst_errors(
   self,
   surveys: [Survey],
   scales: [F64],
   winds: [Vector],
-  shares: [F64],
-) -> List<F64> {
+  roles: [Role],
+) -> List<Worst> {
   responses = @information.cholesky().inverse().transposed()
-  var totals = List.filled(scales.size, 0.0)
+  var totals = List.filled(scales.size, Worst {})
   for cell, survey in surveys {
+    (wind, role) = (winds[cell], roles[cell])
+    evidence = Evidence(survey, scales, wind, role)
     column = Column(survey.views.map(view => view.speeds.altitudes))
-    if column.is_level() { continue }
-    equations = triangle.steady_equations(survey, scales, winds[cell])
-    exposures = triangle.exposures(survey, scales, winds[cell], none)
-    airspeed = triangle.mean_airspeed(survey, scales)
-    causes = other_causes(survey, equations, airspeed)
-    var moves = scale_moves(survey, causes, airspeed, responses)
-    for i, equation in equations {
-      weight = equation.weight()
-      for edit move in moves[i] { move *= weight }
+    if not column.is_level() {
+      exposures = triangle.exposures(survey, scales, wind, none)
+      errors = column.worst_errors(exposures, scale_moves(survey, evidence, responses))
+      for i, edit total in totals { total.shear += role.share * errors[i] }
     }
 
-    errors = column.worst_errors(exposures, moves)
-    for i in 0..scales.size { totals[i] += shares[cell] * errors[i] }
+    if role.drift is not none {
+      errors = drift_errors(survey, evidence, responses)
+      for i, edit total in totals { total.drift += role.share * errors[i] }
+    }
   }
 
   totals
 }
 
-// For each view, how far its weighted misfit moves each unknown. A pull on stint i's scale moves
-// them by `responses.rows[i]`.
-fn scale_moves(
-  survey: Survey,
-  causes: [Pair],
-  airspeed: F64,
-  responses: Matrix,
-) -> List<List<F64>> {
-  var moves = survey.views.map(view => responses.rows[view.stint].map(own => airspeed * own))
-  for cause in causes {
-    var totals = List.filled(responses.rows.size, Vector.zero())
-    for stint, link in cause.links {
-      for j, response in responses.rows[stint] { totals[j] += link.scale(response) }
-    }
+// The most that one cell's drift can move each unknown. A pull on stint i's scale moves them by
+// `responses.rows[i]`.
+fn drift_errors(survey: Survey, evidence: Evidence, responses: Matrix) -> List<F64> {
+  (flown, airspeeds) = (courses.in_place(survey, evidence.flown), evidence.airspeeds())
+  [east, north, later] = Change.all.map(change => {
+    left = unexplained(evidence.causes, drift.pattern(survey, flown, change))
+    responses_to(couplings(survey, left, airspeeds), responses)
+  }) else panic("there are three changes")
 
-    shifts = totals.map(total => cause.inverse.times(total))
+  List.filled_by(east.size, i => drift.worst_error(east[i], north[i], later[i]))
+}
+
+// How far each unknown moves for these pulls on the stints' scales.
+fn responses_to(links: Map<Size, Vector>, responses: Matrix) -> List<Vector> {
+  var totals = List.filled(responses.rows.size, Vector.zero())
+  for stint, link in links {
+    for j, response in responses.rows[stint] { totals[j] += link.scale(response) }
+  }
+
+  totals
+}
+
+// For each view, how far its misfit moves each unknown.
+fn scale_moves(survey: Survey, evidence: Evidence, responses: Matrix) -> List<List<F64>> {
+  var moves = List.filled_by(survey.views.size, i => {
+    airspeed = evidence.flown[i].airspeed
+    responses.rows[survey.views[i].stint].map(own => airspeed * own)
+  })
+
+  for cause in evidence.causes {
+    shifts = responses_to(cause.links, responses).map(total => cause.inverse.times(total))
     for i, equation in cause.equations {
       for j, edit move in moves[i] { move -= shifts[j].dot(equation.slope) }
     }
+  }
+
+  for i, equation in evidence.equations {
+    weight = equation.weight()
+    for edit move in moves[i] { move *= weight }
   }
 
   moves
@@ -414,15 +552,19 @@ fn effects(equations: [Equation], exposures: [Vector], moves: [F64]) -> List<Vec
 }
 
 // The terms of the normal equations that tie each stint's scale to the cell's wind.
-fn couplings(survey: Survey, equations: [Equation], airspeed: F64) -> Map<Size, Vector> {
+fn couplings(survey: Survey, equations: [Equation], airspeeds: [F64]) -> Map<Size, Vector> {
   var links = Map<Size, Vector>()
   for i, view in survey.views {
     links.get_or_insert(view.stint, vec2(0.0, 0.0)) += equations[i].slope.scale(
-      equations[i].weight() * airspeed
+      equations[i].weight() * airspeeds[i]
     )
   }
 
   links
+}
+
+fn mean_airspeeds(survey: Survey, scales: [F64]) -> List<F64> {
+  List.filled(survey.views.size, triangle.mean_airspeed(survey, scales))
 }
 
 // The covariance of a cell's two unknowns, from its gusts and from the doubt about the scales.
@@ -434,14 +576,21 @@ pub fn Fit.wind_covariance(self, survey: Survey, wind: Vector, shown_gusts: F64)
   // Views that disagree by more than the usual gusts widen it, here or across the logs.
   scatter = triangle.cost(equations) / F64(max(spare_views(survey), 1))
   var total = inverse.scale(max(max(scatter, @roughness), shown_gusts / triangle.gust.powi(2)))
-  links = couplings(survey, equations, triangle.mean_airspeed(survey, @scales))
+  links = couplings(survey, equations, mean_airspeeds(survey, @scales))
   for row, link in links {
     for column, other in links {
-      total.add_outer(inverse.times(link), inverse.times(other), @covariance.rows[row][column])
+      total.add_outer(inverse.times(link), inverse.times(other), @doubt_about(row, column))
     }
   }
 
   total
+}
+
+// The covariance of two scales' logarithms, with the worst that drift can do as two deviations. It
+// may have moved them together or apart.
+fn Fit.doubt_about(self, first: Size, second: Size) -> F64 {
+  by_drift = @worst_errors[first].drift * @worst_errors[second].drift / 4.0
+  @covariance.rows[first][second] + if first == second { by_drift } else { by_drift / 2.0 }
 }
 
 // `blend.dot(unknowns)` stands for the part of a cell's wind that's `along` a direction.
@@ -460,7 +609,7 @@ pub fn Fit.shear_error(
   equations = triangle.equations(survey, @scales, wind)
   exposures = triangle.exposures(survey, @scales, wind, crosswind)
   inverse = triangle.information(equations).inverse()
-  links = couplings(survey, equations, triangle.mean_airspeed(survey, @scales))
+  links = couplings(survey, equations, mean_airspeeds(survey, @scales))
 
   // The last group is the whole cell, whose mean wind is the truth.
   column = Column(survey.views.map(view => view.speeds.altitudes) + [copy altitudes])
@@ -469,7 +618,7 @@ pub fn Fit.shear_error(
     shift = inverse.times(part.blend)
     moves = equations.map(equation => shift.dot(equation.slope))
     var error = column.worst_error(effects(equations, exposures, moves) + [-part.along])
-    for stint, link in links { error += shift.dot(link).abs() * @shear_errors[stint] }
+    for stint, link in links { error += shift.dot(link).abs() * @worst_errors[stint].shear }
     worst = max(worst, error)
   }
 

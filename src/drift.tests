@@ -1,6 +1,7 @@
 // Flies fleets through winds that change within a cell as fast as the margins are meant to allow
 // for.
 import random
+import vectors { vec2 }
 import ./fleets { Air, Craft, Fleet, Holding, Leg, straight, turning }
 import ./sensors { Percent }
 
@@ -70,6 +71,7 @@ fn drifting_airs(count: Int) -> List<Air> {
 }
 
 test "however a fleet flies, a wind that drifts within a cell leaves its margins true" {
+  set_time_limit(120s)
   each(Plan.all).fleet(each(:heading, :track)).expect_honest(drifting_airs(10), widest: 25.0)
 }
 
@@ -82,10 +84,11 @@ test "those margins hold on a long log, in short stints, and for an aircraft by 
     Fleet { ..usual, days: 100, crafts: [usual.crafts[1]] },
   )
 
-  fleet.expect_honest(drifting_airs(4), widest: 25.0)
+  fleet.expect_honest(drifting_airs(4), widest: 30.0)
 }
 
 test "a fleet that circles level still gets its passes and flags in such winds" {
+  set_time_limit(120s)
   plan = each(Plan.all.filter(own => own.circles))
   plan.fleet(each(:heading, :track)).expect_decided(drifting_airs(10))
 }
@@ -96,4 +99,21 @@ test "an aircraft that never turns is still measured by one that it follows clos
     Craft { legs: [straight(110)], error: 10.0 },
   ]
   Fleet { crafts, apart: 1m }.expect_decided(drifting_airs(10))
+}
+
+// Three aircraft fly nothing but a circle, which a section's edge cuts in two.
+fn only_circles(days: Int) -> Fleet {
+  crafts = errors[..3].map(error => Craft { legs: [turning(360)], error })
+  Fleet { crafts, days, apart: 25m, start_km: 2.0 }
+}
+
+test "a log of whole circles has the figures that one wind in each cell gives" {
+  var rng = random.new(1)
+  found = only_circles(10).findings(Air { usual: vec2(3.0, -4.0) }, edit rng)
+  expect found.sensors.filter_map(sensor => sensor.bias).map(bias => "{bias.error} ±{bias.margin}")
+    == ["-0.7 ±1.5", "5.6 ±1.6", "-0.4 ±1.5"]
+}
+
+test "that gives way where drift would put a sensor outside its margin" {
+  only_circles(200).expect_honest(drifting_airs(10), widest: 3.0)
 }

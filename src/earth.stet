@@ -33,6 +33,13 @@ pub fn mean(points: [Point]) -> Point {
   total.scale(1.0 / F64(points.size))
 }
 
+// How many meters east and north of `origin` a nearby point is.
+pub fn offset(origin: Point, other: Point) -> Vector {
+  east = vec3(-origin.y, origin.x, 0.0).normalize_or_zero()
+  north = origin.normalize_or_zero().cross(east)
+  vec2((other - origin).dot(east), (other - origin).dot(north))
+}
+
 pub fn bearing(vector: Vector) -> Bearing {
   degrees = vector.x.atan2(vector.y).to_degrees().round().to_int() else panic("a vector is finite")
   degrees.floor_mod(360)
@@ -53,6 +60,8 @@ expect bearing(vec2(-0.001, 5.0)) == 0
 test "a bearing comes back from its vector" (degrees: Bearing) {
   expect bearing(toward(F64(degrees))) == degrees
 }
+
+expect (offset(point(0.0, 30.0), point(-0.01, 30.02)) - vec2(2224.0, -1112.0)).length() < 1.0
 
 test "a hundredth of a degree is 1,112 m, even across the date line" {
   expect (point(-2.0, 30.0) - point(-2.01, 30.0)).length().is_near(1112.0, 1.0)

@@ -15,7 +15,8 @@ const widest_passing_margin: Percent = 5.0
 const fewest_dropouts = 10
 const dropout_ratio = 10
 
-// How much too high a sensor reads, give or take two standard deviations and the worst shear.
+// How much too high a sensor reads, give or take two standard deviations and the worst that a wind
+// within the limits could do.
 pub data Bias { error: Percent, margin: Percent } where margin >= 0
 
 pub table Verdict | words: Str            | is_flag: Bool {
@@ -214,8 +215,7 @@ fn bias_of(fit: Fit, stint: Size) -> Bias? {
   scale = fit.scales[stint]
 
   // The fit's margin is a factor, which reaches further up than down.
-  by_chance = 2.0 * fit.covariance.rows[stint][stint].sqrt()
-  margin = scale * (by_chance + fit.shear_errors[stint]).expm1()
+  margin = scale * fit.margin(stint).expm1()
   Bias {
     error: try Percent.from_float(100.0 * (scale - 1.0), :half_even),
     margin: try Percent.from_float(100.0 * margin, :up),

@@ -1,5 +1,5 @@
 // Averages the speeds of samples that one flight flew in about the same direction.
-import ./earth { Vector }
+import ./earth { Point, Vector }
 import ./gusts
 import ./logs { Sample }
 import ./matrix { Symmetric2 }
@@ -18,7 +18,11 @@ pub data Speeds {
   gusts: F64? = none,
   // Those of the samples that were averaged.
   altitudes: List<F64> = [],
+  spot: Spot = Spot {},
 }
+
+// The mean place and time of some samples. `hours` counts from 1970.
+pub data Spot { point: Point = Point.zero(), hours: F64 = 0.0 }
 
 // The mean of the samples' speeds through air that moves with `wind`. In a turn their mean velocity
 // is shorter than that, which would look like a sensor that reads high. Adding the spread across
@@ -47,6 +51,10 @@ pub fn average(samples: [Sample], usual: F64?) -> Speeds {
     spread,
     gusts: gusts.shown_by(kept),
     altitudes: kept.map(sample => F64(sample.altitude)),
+    spot: Spot {
+      point: earth.mean(kept.map(sample => sample.point)),
+      hours: kept.sum(sample => F64(sample.time.ms())) * share / 3_600_000.0,
+    },
   }
 }
 

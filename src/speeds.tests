@@ -31,8 +31,12 @@ test "a stretch of wild readings or ground speeds is left out" {
   wild =
     each(Sample { ..cruising(), airspeed: 20.0 }, Sample { ..cruising(), ground: vec2(33.0, 0.0) })
   found = average(List.filled(4, cruising()) + List.filled(3, wild), 28.0)
-  expect found
-    == Speeds { ground: vec2(25.0, 0.0), airspeed: 28.0, altitudes: List.filled(4, 1850.0) }
+  expect found == Speeds {
+    ground: vec2(25.0, 0.0),
+    airspeed: 28.0,
+    altitudes: List.filled(4, 1850.0),
+    spot: Spot { point: cruising().point, hours: 499_760.0 },
+  }
 }
 
 test "two readings both count if they straddle the usual one, or agree with each other" {

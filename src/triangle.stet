@@ -105,11 +105,16 @@ pub fn exposures(survey: Survey, scales: [F64], wind: Vector, crosswind: F64?) -
     :crossed => equations(survey, scales, wind).map(equation => equation.slope)
     :one_way(line) | :both_ways(line) => {
       airspeed = mean_airspeed(survey, scales)
-      crab = min((crosswind else airspeed) / airspeed, strongest_wind).asin()
-      across = earth.toward(F64(line)).perpendicular().scale(crab.tan())
+      across = crabbing(line, crosswind else airspeed, airspeed)
       survey.views.map(view => view.speeds.ground.normalize_or_zero() + across)
     }
   }
+}
+
+// How the speed that's lost to a crosswind follows a change in the wind.
+pub fn crabbing(line: Bearing, crosswind: F64, airspeed: F64) -> Vector {
+  crab = min(crosswind / airspeed, strongest_wind).asin()
+  earth.toward(F64(line)).perpendicular().scale(crab.tan())
 }
 
 // Views whose tracks are nearly the same, by their positions, and the sum of their directions.
