@@ -1306,3 +1306,20 @@ test "a sensor that's too far off for any such wind is still flagged" with scena
     expect last_sensor(log, 0.018).ends_with(verdict)
   })
 }
+
+// In 8 m/s from the west, F turns at 28 m/s and goes on north. S follows it north at 14.
+fn in_a_crosswind(reading: F64) -> Text {
+  daily([
+    ("F", 5, "0.009,30,0,-26.83,28"),
+    ("F", 6, "0.009,30,36,0,28"),
+    ("F", 7, "0.009,30,0,26.83,28"),
+    ("F", 8, "0.027,30,0,26.83,28"),
+    ("S", 9, "0.027,30,0,11.49,{reading}"),
+  ])
+}
+
+test "the speed that a slower aircraft loses to a crosswind isn't blamed on its sensor"
+    with scenarios {
+  (reading, truth) = each((14.0, 0.0), (13.02, -7.0))
+  with_tool(() => expect_honest(in_a_crosswind(reading), truth))
+}
