@@ -244,14 +244,14 @@ fn excess_gusts(surveys: [Survey], scales: [F64], winds: [Vector]) -> F64 {
 data Role { share: F64, drift: Variances? }
 
 // Those that the fit gives a cell's drift, as multiples of its limit's square.
-data Variances { by_place: F64, by_time: F64 }
+data Variances { by_place: F64, other: F64 }
 
 fn Variances.of(self, change: Change) -> F64 {
-  if change is :east | :north { @by_place } else { @by_time }
+  if change is :east | :north { @by_place } else { @other }
 }
 
 // Drift across a cell bends its tracks, which misleads all of an aircraft's stints alike. Drift in
-// time mostly sets one stint against another.
+// time, like a crosswind, mostly sets one stint against another.
 fn roles_of(surveys: [Survey], basis: Basis) -> List<Role> {
   var by_aircraft = Map<Size, Set<Size>>(), by_stint = Map<Size, Set<Size>>()
   for survey in surveys {
@@ -271,10 +271,10 @@ fn roles_of(surveys: [Survey], basis: Basis) -> List<Role> {
       return Role { share, drift: none }
     }
 
-    var most = Variances { by_place: 0.0, by_time: 0.0 }
+    var most = Variances { by_place: 0.0, other: 0.0 }
     for view in survey.views {
       most.by_place = max(most.by_place, drift_per_flight * F64(by_aircraft[view.aircraft].size))
-      most.by_time = max(most.by_time, drift_per_flight * F64(by_stint[view.stint].size))
+      most.other = max(most.other, drift_per_flight * F64(by_stint[view.stint].size))
     }
 
     Role { share, drift: most }
@@ -384,20 +384,29 @@ data Pair { equations: List<Equation>, inverse: Symmetric2, links: Map<Size, Vec
 data Evidence { equations: List<Equation>, flown: List<Course>, causes: List<Pair> }
 
 fn Evidence.new(survey: Survey, scales: [F64], wind: Vector, role: Role) -> Evidence {
-  equations = triangle.steady_equations(survey, scales, wind)
-  flown = courses.steady(survey, scales, wind)
+  flown = if role.drift is none {
+    courses.alike(survey, scales, wind)
+  } else {
+    courses.apart(survey, scales, wind)
+  }
+
+  var equations = triangle.equations(survey, scales, wind)
+  if survey.geometry == :crossed {
+    for i, course in flown { equations[i].slope = course.heading }
+  }
+
   of_shear = shear.equations(survey, equations)
-  airspeeds = flown.map(course => course.airspeed)
+  levers = flown.map(course => course.lever)
   var causes: List<Pair> = [
     Pair {
       equations,
       inverse: triangle.information(equations).inverse(),
-      links: couplings(survey, equations, airspeeds),
+      links: couplings(survey, equations, levers),
     },
     Pair {
       equations: of_shear,
       inverse: shear.covariance(of_shear),
-      links: couplings(survey, of_shear, airspeeds),
+      links: couplings(survey, of_shear, levers),
     },
   ]
 
@@ -407,7 +416,7 @@ fn Evidence.new(survey: Survey, scales: [F64], wind: Vector, role: Role) -> Evid
       left = unexplained(causes, pattern)
       var information = Symmetric2.diagonal(1.0 / variances.of(change))
       for i, own in left { information.add_outer(own.slope, pattern[i], own.weight()) }
-      links = couplings(survey, left, airspeeds)
+      links = couplings(survey, left, levers)
       causes.push(Pair { equations: left, inverse: information.inverse(), links })
     }
   }
@@ -415,7 +424,7 @@ fn Evidence.new(survey: Survey, scales: [F64], wind: Vector, role: Role) -> Evid
   Evidence { equations, flown, causes }
 }
 
-fn Evidence.airspeeds(self) -> List<F64> { @flown.map(course => course.airspeed) }
+fn Evidence.levers(self) -> List<F64> { @flown.map(course => course.lever) }
 
 // The cell's equations for two more unknowns, whose slopes are `pattern` less the part of it that
 // `causes` would explain.
@@ -442,10 +451,10 @@ fn System.add_cell(edit self, survey: Survey, scales: [F64], wind: Vector, role:
   Evidence { equations, flown, causes } = Evidence(survey, scales, wind, role)
   var seen = 0.0, explained = 0.0
   for i, view in survey.views {
-    (weight, airspeed) = (role.share * equations[i].weight(), flown[i].airspeed)
-    seen += weight * airspeed * airspeed
-    @information.rows[view.stint][view.stint] += weight * airspeed * airspeed
-    @pull[view.stint] -= weight * airspeed * equations[i].misfit
+    (weight, lever) = (role.share * equations[i].weight(), flown[i].lever)
+    seen += weight * lever * lever
+    @information.rows[view.stint][view.stint] += weight * lever * lever
+    @pull[view.stint] -= weight * lever * equations[i].misfit
   }
 
   for cause in causes {
@@ -465,7 +474,7 @@ fn System.add_cell(edit self, survey: Survey, scales: [F64], wind: Vector, role:
   heeded = if role.drift is none {
     left
   } else {
-    role.share * unexplained(causes, flown.map(course => vec2(course.airspeed, 0.0)))
+    role.share * unexplained(causes, flown.map(course => vec2(course.lever, 0.0)))
       .sum(own => own.weight() * own.slope.length_squared())
   }
 
@@ -505,13 +514,13 @@ fn System.worst_errors(
 // The most that one cell's drift can move each unknown. A pull on stint i's scale moves them by
 // `responses.rows[i]`.
 fn drift_errors(survey: Survey, evidence: Evidence, responses: Matrix) -> List<F64> {
-  (flown, airspeeds) = (courses.in_place(survey, evidence.flown), evidence.airspeeds())
-  [east, north, later] = Change.all.map(change => {
+  (flown, levers) = (courses.in_place(survey, evidence.flown), evidence.levers())
+  [east, north, later, crosswind] = Change.all.map(change => {
     left = unexplained(evidence.causes, drift.pattern(survey, flown, change))
-    responses_to(couplings(survey, left, airspeeds), responses)
-  }) else panic("there are three changes")
+    responses_to(couplings(survey, left, levers), responses)
+  }) else panic("there are four changes")
 
-  List.filled_by(east.size, i => drift.worst_error(east[i], north[i], later[i]))
+  List.filled_by(east.size, i => drift.worst_error(east[i], north[i], later[i], crosswind[i]))
 }
 
 // How far each unknown moves for these pulls on the stints' scales.
@@ -527,8 +536,8 @@ fn responses_to(links: Map<Size, Vector>, responses: Matrix) -> List<Vector> {
 // For each view, how far its misfit moves each unknown.
 fn scale_moves(survey: Survey, evidence: Evidence, responses: Matrix) -> List<List<F64>> {
   var moves = List.filled_by(survey.views.size, i => {
-    airspeed = evidence.flown[i].airspeed
-    responses.rows[survey.views[i].stint].map(own => airspeed * own)
+    lever = evidence.flown[i].lever
+    responses.rows[survey.views[i].stint].map(own => lever * own)
   })
 
   for cause in evidence.causes {
@@ -552,11 +561,11 @@ fn effects(equations: [Equation], exposures: [Vector], moves: [F64]) -> List<Vec
 }
 
 // The terms of the normal equations that tie each stint's scale to the cell's wind.
-fn couplings(survey: Survey, equations: [Equation], airspeeds: [F64]) -> Map<Size, Vector> {
+fn couplings(survey: Survey, equations: [Equation], levers: [F64]) -> Map<Size, Vector> {
   var links = Map<Size, Vector>()
   for i, view in survey.views {
     links.get_or_insert(view.stint, vec2(0.0, 0.0)) += equations[i].slope.scale(
-      equations[i].weight() * airspeeds[i]
+      equations[i].weight() * levers[i]
     )
   }
 

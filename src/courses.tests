@@ -31,7 +31,7 @@ fn Company.fleet(self, speed: F64, error: Percent) -> Fleet {
 test "margins hold for any mix of airspeeds, in crosswinds of up to 10 m/s" {
   set_time_limit(120s)
   fleet = each(Company.all).fleet(each(14.0, 18.0, 24.0, 28.0), -6.0)
-  fleet.expect_honest(winds_around(each(6.0, 10.0)), widest: 60.0)
+  fleet.expect_honest(winds_around(each(6.0, 10.0)), widest: 50.0)
 }
 
 test "a fleet of mixed airspeeds that circles still gets its passes and flags" {

@@ -46,7 +46,7 @@ pub fn Equation.cost(self) -> F64 {
 }
 
 // `scales` has each stint's reading for a true airspeed of 1.
-fn true_airspeed(view: View, scales: [F64]) -> F64 { view.speeds.airspeed / scales[view.stint] }
+pub fn true_airspeed(view: View, scales: [F64]) -> F64 { view.speeds.airspeed / scales[view.stint] }
 
 pub fn mean_airspeed(survey: Survey, scales: [F64]) -> F64 {
   survey.views.sum(view => true_airspeed(view, scales)) / F64(survey.views.size)
@@ -83,18 +83,28 @@ pub fn steady_equations(survey: Survey, scales: [F64], wind: Vector) -> List<Equ
   var steady = equations(survey, scales, wind)
   if survey.geometry != :crossed { return steady }
   airspeed = mean_airspeed(survey, scales)
-  for way in directions(survey.views) {
-    along = way.total.normalize_or_zero()
-    crab = along.cross(wind) / airspeed
-
-    // In a crosswind above the airspeed, no heading holds the track.
-    if crab.abs() < 1.0 {
-      heading = along.scale((1.0 - crab * crab).sqrt()) + vec2(along.y, -along.x).scale(crab)
-      for i in way.members { steady[i].slope = heading }
-    }
+  for i, track in steady_tracks(survey) {
+    if heading_for(track, airspeed, wind) is some(heading) { steady[i].slope = heading }
   }
 
   steady
+}
+
+// For each view, the mean track of its direction.
+pub fn steady_tracks(survey: Survey) -> List<Vector> {
+  var tracks = List.filled(survey.views.size, Vector.zero())
+  for way in directions(survey.views) {
+    for i in way.members { tracks[i] = way.total.normalize_or_zero() }
+  }
+
+  tracks
+}
+
+// In a crosswind above the airspeed, no heading holds the track.
+pub fn heading_for(track: Vector, airspeed: F64, wind: Vector) -> Vector? {
+  crab = track.cross(wind) / airspeed
+  if not (crab.abs() < 1.0) { return none }
+  track.scale((1.0 - crab * crab).sqrt()) + vec2(track.y, -track.x).scale(crab)
 }
 
 // For each view, how its misfit follows the wind that it met: a change d raises it by the dot
