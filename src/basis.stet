@@ -44,7 +44,9 @@ pub fn choose(samples: [Sample], sorting: Sorting, observed: [Cell], of_flights:
     // Comparing sensors that have measured themselves would only let the wind's drift in.
     if cell.survey.views.all(view => circling.has(view.stint)) {
       for arc in turning.arcs_in(cell.key) {
-        if arc.is_circle { surveys.push(views.survey(arc.samples)) }
+        if arc.is_circle {
+          surveys.push(views.survey(arc.samples, speed_may_vary: true))
+        }
       }
     } else if not members.any(i => turning.is_turned[i]) {
       surveys.push(cell.survey)
@@ -80,7 +82,13 @@ fn Turning.add(edit self, turn: Turn, flight: [Size], samples: [Sample], placeme
   for i in core { @is_turned[i] = true }
   if is_circle {
     @circling_flights.add(samples[middle].flight)
-    for i in flight[turn.within.start..turn.within.end] { @is_circled[i] = true }
+
+    // One that was too slow to use for part of the way isn't whole.
+    within = flight[turn.within.start..turn.within.end]
+    is_whole = placements[within[0]..within[within.size - 1]].all(
+      placement => placement is not :unusable(:too_slow | :slow_through_air)
+    )
+    for i in within { @is_circled[i] = is_whole }
   }
 
   // A bend says so little that the slightest change of wind around it would say more. So it's left
@@ -114,5 +122,5 @@ fn Turning.survey(self, key: CellKey, members: [Size], samples: [Sample]) -> Sur
 
   if kept.is_empty() { return none }
   kept.sort_by(sample => sample.flight)
-  views.survey(kept)
+  views.survey(kept, speed_may_vary: true)
 }

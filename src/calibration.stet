@@ -13,6 +13,7 @@ import ./drift { Change }
 import ./earth { Vector }
 import ./matrix { Matrix, Symmetric2 }
 import ./shear { Column }
+import ./slow_views { Slowed }
 import ./speeds
 import ./triangle { Equation }
 import ./views { Survey }
@@ -43,6 +44,9 @@ const first_step_limit = 0.2
 const step_limit_decay = 0.9
 const most_rounds = 80
 const settled_step = 1e-5
+
+// Which views are cut off depends on the fit, so that's chosen afresh in this many rounds.
+const marking_rounds = 6
 
 // The median of a normally distributed error's square, as a share of its variance.
 const median_square = 0.455
@@ -117,13 +121,23 @@ pub fn Fit.margin(self, stint: Size) -> F64 {
 
 // The scales go by `basis`, and the winds and the gusts by `cells`.
 fn fit_on(basis: Basis, cells: [Survey], stints: Size, serviced: Map<Size, Moment>) -> Fit {
-  surveys = basis.surveys.filter(survey => survey.is_sound)
+  sound = cells.filter(survey => survey.is_sound)
+  var surveys = basis.surveys.filter(survey => survey.is_sound)
+  slowed = Slowed(surveys)
   roles = roles_of(surveys, basis)
   pools = pools_of(surveys, serviced)
   var logarithms = List.filled(stints + pools.size + 1, 0.0), round = 0
   loop {
     scales = logarithms[..stints].map(logarithm => logarithm.exp())
-    winds = surveys.map(survey => triangle.best_fit(survey, scales))
+    if round < marking_rounds and not slowed.is_empty() {
+      gusts = scatters(sound, pools, scales, best_fits(sound, scales))
+        .map(scatter => scatter.factor * triangle.gust)
+      for i, edit survey in surveys {
+        if roles[i].drift is not none { slowed.mark(edit survey, scales, gusts) }
+      }
+    }
+
+    winds = best_fits(surveys, scales)
     var system = prior(logarithms, pools, (offset, _) => fitting_weight(offset))
     for i, survey in surveys { system.add_cell(survey, scales, winds[i], roles[i]) }
     steps = system.information.cholesky().solve(system.pull)
@@ -134,13 +148,12 @@ fn fit_on(basis: Basis, cells: [Survey], stints: Size, serviced: Map<Size, Momen
       })
 
       for i, survey in surveys { doubting.add_cell(survey, scales, winds[i], roles[i]) }
-      sound = cells.filter(survey => survey.is_sound)
-      sound_winds = sound.map(survey => triangle.best_fit(survey, scales))
+      sound_winds = best_fits(sound, scales)
       return Fit {
         scales,
         covariance: doubting.covariance(scatters(sound, pools, scales, sound_winds)),
         worst_errors: system.worst_errors(surveys, scales, winds, roles),
-        winds: cells.map(survey => triangle.best_fit(survey, scales)),
+        winds: best_fits(cells, scales),
         roughness: roughness(sound, scales, sound_winds),
         excess_gusts: excess_gusts(sound, scales, sound_winds),
       }
@@ -150,6 +163,10 @@ fn fit_on(basis: Basis, cells: [Survey], stints: Size, serviced: Map<Size, Momen
     for i, step in steps { logarithms[i] += step.clamp(-limit, limit) }
     round += 1
   }
+}
+
+fn best_fits(surveys: [Survey], scales: [F64]) -> List<Vector> {
+  surveys.map(survey => triangle.best_fit(survey, scales))
 }
 
 // How badly a stint's views fit.

@@ -80,14 +80,29 @@ fn set_speeds_along(edit found: [Course], way: [Size], airspeeds: [F64], equatio
   for i in way { found[i].lever = slowest }
 }
 
-// Each stint gets its own mean airspeed, and the headings that hold the cell's tracks at that.
+// Each stint goes by whichever of its speeds it holds, since gusts move only the other.
 fn set_speeds_around(edit found: [Course], survey: Survey, airspeeds: [F64], wind: Vector) {
   tracks = triangle.steady_tracks(survey)
   for _, own in survey.positions().group_by(i => survey.views[i].stint) {
-    airspeed = own.sum(i => airspeeds[i]) / F64(own.size)
+    through_air = own.map(i => airspeeds[i])
+    holds_ground_speed =
+      spread(own.map(i => survey.views[i].speeds.through(Vector.zero()))) < spread(through_air)
+    mean_airspeed = through_air.sum() / F64(own.size)
     for i in own {
-      heading = triangle.heading_for(tracks[i], airspeed, wind) else found[i].heading
+      speeds = survey.views[i].speeds
+      own_heading = (speeds.ground - wind).normalize_or_zero()
+      (heading, airspeed) = if holds_ground_speed {
+        (own_heading, speeds.through(wind))
+      } else {
+        (triangle.heading_for(tracks[i], mean_airspeed, wind) else own_heading, mean_airspeed)
+      }
+
       found[i] = Course { ..found[i], heading, airspeed, lever: airspeed }
     }
   }
+}
+
+fn spread(values: [F64]) -> F64 {
+  mean = values.sum() / F64(values.size)
+  values.sum(value => (value - mean).powi(2))
 }

@@ -147,6 +147,9 @@ pub fn Fleet.expect_honest(self, airs: [Air], widest: Percent) {
         bias = sensor.bias else panic("it flew in a cell")
         held.push((bias.error - truth).abs() <= bias.margin)
         expect bias.margin <= widest
+
+        // Where gusts take a tailwind past 10 m/s, true readings are dropouts by the rule.
+        if sensor.verdict == :drops_out and air.usual.length() + air.gusts > 10.0 { continue }
         expect if truth.abs() > 3.0 { sensor.verdict != :ok } else { not sensor.verdict.is_flag }
       }
     }

@@ -59,11 +59,14 @@ pub fn average(samples: [Sample], usual: F64?) -> Speeds {
 }
 
 // The mean of the middle half of one flight's readings in a cell. Under three readings have none.
-pub fn usual_reading(samples: [Sample]) -> F64? {
+// An aircraft that holds its ground speed has none either, and to prefer its readings that are
+// nearer the mean would flatten its turns.
+pub fn usual_reading(samples: [Sample], speed_may_vary: Bool = false) -> F64? {
   if samples.size < 3 { return none }
   readings = samples.map(airspeed_of).sorted_by(reading => reading)
   quarter = max(readings.size / 4, 1)
   middle = readings[quarter..readings.size - quarter]
+  if speed_may_vary and middle[middle.size - 1] - middle[0] > wild_reading { return none }
   middle.sum() / F64(middle.size)
 }
 

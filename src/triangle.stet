@@ -14,6 +14,9 @@ pub const gust = 0.8  // how far the wind that one flight meets is from its cell
 const sample_noise = 0.5
 pub const usual_crosswind = 5.0
 
+// A view that's cut off only helps to choose between winds that the others fit equally well.
+const cut_off_variance = 1e4
+
 // Past this many standard deviations, a misfit pulls no harder as it grows (Huber's loss).
 const outlier_limit = 2.0
 
@@ -57,7 +60,9 @@ fn is_out(view: View, line: Bearing) -> Bool { earth.angle_between(view.track, l
 pub fn equations(survey: Survey, scales: [F64], wind: Vector) -> List<Equation> {
   survey.views.map(view => {
     airspeed = true_airspeed(view, scales)
-    variance = gust * gust + sample_noise * sample_noise / F64(view.samples)
+    variance = gust * gust
+      + sample_noise * sample_noise / F64(view.samples)
+      + if view.is_cut_off { cut_off_variance } else { 0.0 }
     match survey.geometry {
       :crossed => {
         slope = (view.speeds.ground - wind).normalize_or_zero()

@@ -29,6 +29,8 @@ pub data View {
   // The track of a typical sample, which decides how the cell was seen. The fit goes by `speeds`.
   track: Bearing,
   speeds: Speeds,
+  // Gusts may have made some of its samples too slow to use, so it doesn't measure a sensor.
+  is_cut_off: Bool = false,
 }
 
 pub type Geometry =
@@ -132,8 +134,9 @@ spec fn comes_from(view: View, samples: [Sample]) -> Bool {
   }
 }
 
-// `samples` are those of one cell, in order of flight and time.
-pub fn survey(samples: [Sample]) -> Survey {
+// `samples` are those of one cell, in order of flight and time. With `speed_may_vary`, a flight
+// whose readings are far apart is taken to have no usual one.
+pub fn survey(samples: [Sample], speed_may_vary: Bool = false) -> Survey {
   claim if is_along_one_line(samples) { result.geometry != :crossed }
   claim if result.has_turn {
     any sample in samples {
@@ -162,10 +165,10 @@ pub fn survey(samples: [Sample]) -> Survey {
   sound = without_glitches(samples).filter(sample => not sample.is_faulty)
   runs = runs_of(samples)
   if sound.is_empty() {
-    return Survey { ..survey_line(views_of(samples), runs), is_sound: false }
+    return Survey { ..survey_line(views_of(samples, speed_may_vary), runs), is_sound: false }
   }
 
-  views = views_of(sound)
+  views = views_of(sound, speed_may_vary)
   prove every view in views {
     any sample in samples { sample.flight == view.flight }
   }
@@ -212,12 +215,12 @@ fn runs_of(samples: [Sample]) -> List<Run> {
   runs
 }
 
-fn views_of(samples: [Sample]) -> List<View> {
+fn views_of(samples: [Sample], speed_may_vary: Bool) -> List<View> {
   claim every view in result { comes_from(view, samples) }
 
   var usual = Map<Size, F64?>(), floors = Map<Size, F64?>()
   for flight, own in samples.group_by(sample => sample.flight) {
-    usual[flight] = speeds.usual_reading(own)
+    usual[flight] = speeds.usual_reading(own, speed_may_vary)
     floors[flight] = level_turn_floor(own)
   }
 
