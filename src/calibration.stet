@@ -96,18 +96,20 @@ pub fn fit(
   chosen: Basis? = none,
 ) -> Fit {
   basis = chosen else Basis { surveys: cells }
-  if not basis.is_circles_only { return fit_on(basis, cells, stints, serviced) }
+  if not basis.is_circles_only {
+    return Solution(basis, cells, stints, serviced).to_fit(cells)
+  }
 
   // Whole circles hardly depend on the wind, so each cell's is taken to be the same for all of
   // them. That stands unless they put a sensor outside its margin when they're allowed their own.
-  plain = fit_on(Basis { ..basis, surveys: cells }, cells, stints, serviced)
+  plain = Solution(Basis { ..basis, surveys: cells }, cells, stints, serviced).to_fit(cells)
   if not cells.any(survey => survey.flights().size > 1 and triangle.can_measure(survey)) {
     return plain
   }
 
-  wary = fit_on(Basis { ..basis, is_circles_only: false }, cells, stints, serviced)
+  wary = Solution(Basis { ..basis, is_circles_only: false }, cells, stints, serviced)
   for i, scale in wary.scales {
-    if (scale / plain.scales[i]).ln().abs() > plain.margin(i) { return wary }
+    if (scale / plain.scales[i]).ln().abs() > plain.margin(i) { return wary.to_fit(cells) }
   }
 
   plain
@@ -119,17 +121,31 @@ pub fn Fit.margin(self, stint: Size) -> F64 {
   2.0 * @covariance.rows[stint][stint].sqrt() + worst.shear + worst.drift
 }
 
-// The scales go by `basis`, and the winds and the gusts by `cells`.
-fn fit_on(basis: Basis, cells: [Survey], stints: Size, serviced: Map<Size, Moment>) -> Fit {
-  sound = cells.filter(survey => survey.is_sound)
+// The last round of a fit. `roles` and `winds` have an item for each of the basis's sound
+// `surveys`.
+data Solution {
+  surveys: List<Survey>,
+  roles: List<Role>,
+  winds: List<Vector>,
+  pools: List<List<Size>>,
+  logarithms: List<F64>,
+  scales: List<F64>,
+  system: System,
+}
+
+fn Solution.new(
+  basis: Basis,
+  cells: [Survey],
+  stints: Size,
+  serviced: Map<Size, Moment>,
+) -> Solution {
   var surveys = basis.surveys.filter(survey => survey.is_sound)
-  slowed = Slowed(surveys)
-  roles = roles_of(surveys, basis)
-  pools = pools_of(surveys, serviced)
+  (roles, pools, slowed) = (roles_of(surveys, basis), pools_of(surveys, serviced), Slowed(surveys))
   var logarithms = List.filled(stints + pools.size + 1, 0.0), round = 0
   loop {
     scales = logarithms[..stints].map(logarithm => logarithm.exp())
     if round < marking_rounds and not slowed.is_empty() {
+      sound = cells.filter(survey => survey.is_sound)
       gusts = scatters(sound, pools, scales, best_fits(sound, scales))
         .map(scatter => scatter.factor * triangle.gust)
       for i, edit survey in surveys {
@@ -142,26 +158,32 @@ fn fit_on(basis: Basis, cells: [Survey], stints: Size, serviced: Map<Size, Momen
     for i, survey in surveys { system.add_cell(survey, scales, winds[i], roles[i]) }
     steps = system.information.cholesky().solve(system.pull)
     if round == most_rounds or steps.all(step => step.abs() < settled_step) {
-      // A sensor that's been far off may have been mended, so its stints needn't be alike either.
-      var doubting = prior(logarithms, pools, (offset, from_fleet) => {
-        doubting_weight(max(offset.abs(), from_fleet.abs()))
-      })
-
-      for i, survey in surveys { doubting.add_cell(survey, scales, winds[i], roles[i]) }
-      sound_winds = best_fits(sound, scales)
-      return Fit {
-        scales,
-        covariance: doubting.covariance(scatters(sound, pools, scales, sound_winds)),
-        worst_errors: system.worst_errors(surveys, scales, winds, roles),
-        winds: best_fits(cells, scales),
-        roughness: roughness(sound, scales, sound_winds),
-        excess_gusts: excess_gusts(sound, scales, sound_winds),
-      }
+      return Solution { surveys, roles, winds, pools, logarithms, scales, system }
     }
 
     limit = first_step_limit * step_limit_decay.powi(round)
     for i, step in steps { logarithms[i] += step.clamp(-limit, limit) }
     round += 1
+  }
+}
+
+// Adds the scales' margins, and the winds and the gusts of all the `cells`.
+fn Solution.to_fit(self, cells: [Survey]) -> Fit {
+  // A sensor that's been far off may have been mended, so its stints needn't be alike either.
+  var doubting = prior(@logarithms, @pools, (offset, from_fleet) => {
+    doubting_weight(max(offset.abs(), from_fleet.abs()))
+  })
+
+  for i, survey in @surveys { doubting.add_cell(survey, @scales, @winds[i], @roles[i]) }
+  sound = cells.filter(survey => survey.is_sound)
+  winds = best_fits(sound, @scales)
+  Fit {
+    scales: @scales,
+    covariance: doubting.covariance(scatters(sound, @pools, @scales, winds)),
+    worst_errors: @system.worst_errors(@surveys, @scales, @winds, @roles),
+    winds: best_fits(cells, @scales),
+    roughness: roughness(sound, @scales, winds),
+    excess_gusts: excess_gusts(sound, @scales, winds),
   }
 }
 
