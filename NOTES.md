@@ -1,11 +1,14 @@
 # Notes
 
 ## Open questions
-- **Should `--since` hide a flag that no service has cleared?** Its ticket chooses an aircraft's row from
-  the stints that aren't old, which would turn an older SERVICE verdict into `ok` or `unsure`. That
-  breaks rule 12, which the ticket doesn't name, and could send a faulty sensor flying. So the flag
-  stays: if only old stints are flagged since the last service, the row is the latest of those. The
-  stints table still leaves them out.
+- **Should a log of nothing but circles keep its figures when drift has moved them?** The ticket says
+  that such logs keep theirs, but those take each cell to have one wind all hour, which can break rule 7.
+  So they stand unless the circles, each in its own wind, put a sensor outside its margin. A circle that
+  lost samples for being too slow isn't whole, so that log's figures may move too.
+- **Should a gust be able to ground a multirotor?** A true reading that's over 10 m/s under the ground
+  speed is a dropout, as the ticket says. In a mean tailwind of 10 m/s, gusts cause enough of those for a flag.
+- **Is one turn really in one wind?** The ticket says to take it so. If the wind does change by 3 m/s per km
+  across a turn, a sensor can seem up to about 2.5% off after circles at 28 m/s, and more after half circles.
 
 ## Rules that must always hold
 1. A cell that was flown in only one direction never gets a full wind. Nor does one that was only
@@ -27,8 +30,12 @@
 13. Cutting an aircraft's flights into stints doesn't let it outvote another aircraft.
 14. `--since` only chooses what's shown. Each wind and each stint has the figures that it has without it.
 15. A sample at a shared section's middle is in the section that it's listed under.
+16. Wind gets no sound sensor flagged and no faulty one passed, beyond the 1 in 20 that margins allow, if:
+    - it changes evenly within a cell, by up to 3 m/s per km and 5 m/s per hour, even the same way every day;
+    - it's up to 10 m/s across aircraft of different airspeeds;
+    - it's up to 10 m/s around aircraft that hold their ground speed.
 
-Rules 5 to 10 hold for each stint's sensor figures.
+Rules 5 to 10, and 16, hold for each stint's sensor figures.
 
 ## Other rules
 The owner has decided these:
@@ -50,6 +57,10 @@ The owner has decided these:
   is refused. Services of aircraft that aren't in the logs are ignored.
 - `--since` leaves out each cell whose hour ended at or before its time, and each stint whose latest
   end is before it. An aircraft's row is chosen from the stints that are left, apart from rule 12.
+- With `--since`, an old flag stays until a service.
+- One unbroken turn is taken to be in one wind.
+- Logs whose sensors are measured only by whole circles, or not at all, are fitted with one wind in each
+  cell, and no allowance for rule 16.
 
 The rest:
 - A sample is usable if it's in cruise, its ground speed and horizontal airspeed are at least 5 m/s,
@@ -74,7 +85,8 @@ The rest:
 - A flight's samples in a cell are averaged within each 30° of the compass. Those whose reading is over
   2 m/s from the median there, or whose ground speed is over 5 m/s from it, are counted but not
   averaged. Of just two readings, one is left out if it's over 2 m/s further than the other from the
-  flight's usual reading in the cell. If it has no others there, both count.
+  flight's usual reading in the cell. If it has no others there, both count. In measuring sensors by a
+  cell with a turn, they also do if the middle half of its readings are over 2 m/s apart.
 - If a flight heads into five of those 30° within 10 m of height, that's a level turn. Its samples in
   the same directions at other heights of the cell are counted but not averaged.
 - A reading is counted but not fitted if it's over 2 m/s from the ones before and after it in its
@@ -115,6 +127,17 @@ The rest:
   zero for logs that are flown at one height.
 - Headwinds' and tailwinds' margins allow for shear too, including what it does to crabbing.
 - In measuring sensors, what shear could explain counts for as little as a tenth.
+- A turn is unbroken while the track changes the same way by at least 1° a second, with no gap of over 30 s,
+  and no leap of 100 m more than was flown. One of 270° is a whole circle.
+- In measuring sensors, a turn belongs to the cell of its middle, and its flight's legs there are left out.
+  But if it's under 120° and has a leg there, it's the turn that's left out. Winds use all the samples.
+- A stint that has flown a whole circle goes by its circles alone, but for cells that it shares with a
+  stint that hasn't.
+- Sensors' margins add the worst error that drift and an unseen crosswind could cause within rule 16, and
+  a tenth more. It's taken to be the worst in every cell at once. What they could explain counts for less,
+  the more flights there are. Winds' margins take in that doubt about the sensors, but not the drift itself.
+- If an aircraft's mean airspeed or ground speed in some direction is under 6 m/s, its sensor isn't measured
+  in directions where the wind leaves that speed within three gusts of 5 m/s. Winds still use those samples.
 - Where the logs don't measure sensors, they're assumed right to within a standard deviation of 5%,
   which widens the winds' margins. Margins assume less of a sensor that seems over 4% from its fleet.
 - A sensor drops out if it misses its reading in at least 10, and over a tenth, of the samples in which
