@@ -115,5 +115,6 @@ test "a log of whole circles has the figures that one wind in each cell gives" {
 }
 
 test "that gives way where drift would put a sensor outside its margin" {
+  set_time_limit(120s)
   only_circles(200).expect_honest(drifting_airs(10), widest: 3.0)
 }
