@@ -2,19 +2,17 @@
 import random
 import time
 import server/scenarios { CommandResult, run_command, write_file }
+import ./command/tool {
+  csv_cells, csv_rows, outcome_of, printed, services_option, two_routes, with_routes, with_tool,
+}
 import ./earth
 import ./fixtures
 
 const header = "aircraft,flight,time,lat,lon,alt_m,east_mps,north_mps,airspeed_mps"
 const good_row = "A,1,2027-01-05T08:00:00Z,-2,30,1850,25,0,28"
-const two_routes = "route,lat,lon\nEast,-2,30\nEast,-2,30.035995\nNear,-2,30\nNear,-2,30.018\n"
-
-fn with_tool(scene: fn()) {
-  scenarios.run(main, autostart: false, files: [("routes.csv", two_routes)], scene)
-}
 
 fn complaint(log: Str) -> Text {
-  outcome = run_command("--routes routes.csv -", input: log)
+  outcome = outcome_of(log)
   expect outcome.exit_code == 1 and outcome.stdout == ""
   outcome.stderr.trim_prefix("winds: -: ").trim_end()
 }
@@ -88,35 +86,31 @@ test "the report has each kind of cell, and accounts for every sample" with scen
 
     """
   with_tool(() => {
-    expect run_command("--routes routes.csv -", input: small_log())
-      == CommandResult { stdout: expected }
+    expect outcome_of(small_log()) == CommandResult { stdout: expected }
   })
 }
 
-fn last_line(options: Str) -> Text {
-  run_command("--routes routes.csv {options}").stdout.lines().last() else panic("there's no output")
-}
-
 test "the options decide what's a cell, and what's launch and landing" with scenarios {
+  log = small_log()
   with_tool(() => {
-    write_file("log", small_log())
-    write_file("empty", "")
-    expect last_line("empty") == "0 samples: 0 in 0 cells"
-    expect last_line("log log").starts_with("70 samples: 15 in 3 cells")
-    expect last_line("log log").ends_with(", 35 repeated")
-    expect last_line("log --band 25").starts_with("35 samples: 15 in 4 cells")
-    expect last_line("log --section 4000").starts_with("35 samples: 15 in 2 cells")
-    expect last_line("log --launch 121s").starts_with("35 samples: 10 in 3 cells")
-    expect last_line("log --landing 181s") == "35 samples: 0 in 0 cells, 35 in launch or landing"
+    write_file("again", log)
+    expect printed("").lines().last() == "0 samples: 0 in 0 cells"
+    expect printed(log, "again").contains("\n70 samples: 15 in 3 cells")
+    expect printed(log, "again").ends_with(", 35 repeated\n")
+    expect printed(log, "--band 25").contains("\n35 samples: 15 in 4 cells")
+    expect printed(log, "--section 4000").contains("\n35 samples: 15 in 2 cells")
+    expect printed(log, "--launch 121s").contains("\n35 samples: 10 in 3 cells")
+    expect printed(log, "--landing 181s").lines().last()
+      == "35 samples: 0 in 0 cells, 35 in launch or landing"
     for bad in ["--band 0", "--section 0", "--tolerance 0", "--launch=-1s"] {
-      expect run_command("--routes routes.csv log {bad}").exit_code == 2
+      expect outcome_of(log, bad).exit_code == 2
     }
   })
 }
 
 test "as CSV, only a cell that was seen from two directions has a vector" with scenarios {
   with_tool(() => {
-    winds = run_command("--routes routes.csv --csv winds -", input: small_log()).stdout
+    winds = printed(small_log(), "--csv winds")
     expect winds == """
       section,low_m,high_m,hour,seen,flights,samples,east_mps,north_mps,speed_mps,from_deg,track_deg,tailwind_mps,margin_mps
       East 0-2 km,1800,1900,2027-01-05T08:00:00Z,crossing,2,6,7.0,0.0,7.0,270,,,5.6
@@ -124,7 +118,7 @@ test "as CSV, only a cell that was seen from two directions has a vector" with s
       East 2-4 km,1800,1900,2027-01-05T08:00:00Z,both_ways,2,6,,,,,90,7.0,1.9
 
       """
-    expect run_command("--routes routes.csv --csv sensors -", input: small_log()).stdout == """
+    expect printed(small_log(), "--csv sensors") == """
       aircraft,error_pct,margin_pct,flights,readings_missed,readings_due,verdict
       A,0.0,10.6,2,0,6,unsure
       B,0.0,10.6,3,0,9,unsure
@@ -137,8 +131,8 @@ test "as CSV, only a cell that was seen from two directions has a vector" with s
 test "thin air isn't taken for a tailwind, if the airspeed is said to be indicated" with scenarios {
   with_tool(() => {
     log = "{header},temp_c\n" + flight("A", "1", "08", "-2,30.009,2000", "30.47,0,25,20")
-    expect run_command("--routes routes.csv -", input: log).stdout.contains("  5.5 ±")
-    expect run_command("--routes routes.csv --indicated -", input: log).stdout.contains("  2.0 ±")
+    expect printed(log).contains("  5.5 ±")
+    expect printed(log, "--indicated").contains("  2.0 ±")
   })
 }
 
@@ -159,7 +153,7 @@ test "a cell with one stray sample is printed with no direction" with scenarios 
     + cruise("A", 1, List.filled(10, (350, 28.0)))
     + cruise("A", 2, [(30, 28.2), (40, 28.0), (30, 27.8)])
   with_tool(() => {
-    expect run_command("--routes routes.csv --csv winds -", input: log).stdout.lines()[1]
+    expect csv_rows(log, :winds)[0]
       == "East 0-2 km,1800,1900,2027-01-05T08:00:00Z,one_way,1,13,,,,,350,0.0,3.6"
   })
 }
@@ -177,8 +171,7 @@ test "a flight's first 60 s and last 90 s are left out, unless the log gives a p
         "A,1,{fixtures.eight_oclock + 1s * second},-2,30.009,1850,25,0,28,{phase}\n"
       })
 
-      write_file("log", "{header},phase\n{rows.join("")}")
-      expect last_line("log") == "301 samples: {ending}"
+      expect printed("{header},phase\n{rows.join("")}").lines().last() == "301 samples: {ending}"
     }
   })
 }
@@ -201,9 +194,9 @@ fn circling_log(scales: [F64]) -> Text {
 }
 
 test "sensors are judged against 3%, and don't bend the wind" with scenarios {
+  log = circling_log([1.022, 1.023, 1.038, 1.039, 0.9])
   with_tool(() => {
-    write_file("log", circling_log([1.022, 1.023, 1.038, 1.039, 0.9]))
-    expect run_command("--routes routes.csv --csv sensors log").stdout == """
+    expect printed(log, "--csv sensors") == """
       aircraft,error_pct,margin_pct,flights,readings_missed,readings_due,verdict
       A0,2.2,0.8,20,0,240,ok
       A1,2.3,0.8,20,0,240,unsure
@@ -212,9 +205,9 @@ test "sensors are judged against 3%, and don't bend the wind" with scenarios {
       A4,-9.9,0.7,20,0,240,reads_low
 
       """
-    winds = run_command("--routes routes.csv --csv winds log").stdout.lines().map(line => "{line}")
-    expect winds.size == 21
-    expect winds[1..].all(row => row.ends_with(",turn,5,60,3.0,4.0,5.0,217,,,0.9"))
+    winds = csv_rows(log, :winds)
+    expect winds.size == 20
+    expect winds.all(row => row.ends_with(",turn,5,60,3.0,4.0,5.0,217,,,0.9"))
   })
 }
 
@@ -233,22 +226,17 @@ fn circles(flights: Int, readings: [F64], samples: Int = 24, wind: F64 = 0.0) ->
   log
 }
 
-fn first_row(options: Str, log: Str) -> Text {
-  run_command("--routes routes.csv {options} -", input: log).stdout.lines()[1]
-}
-
 test "on a long log, a sound sensor passes and a faulty one is flagged" with scenarios {
   with_tool(() => {
-    expect first_row("--csv sensors", circles(100, [27.7, 26.9])) == "A,-2.5,0.4,100,0,2400,ok"
-    expect first_row("--csv sensors", circles(100, [29.52, 28.72]))
-      == "A,4.0,0.4,100,0,2400,reads_high"
+    expect csv_rows(circles(100, [27.7, 26.9]), :sensors)[0] == "A,-2.5,0.4,100,0,2400,ok"
+    expect csv_rows(circles(100, [29.52, 28.72]), :sensors)[0] == "A,4.0,0.4,100,0,2400,reads_high"
   })
 }
 
 test "a circle's readings that are high and low by turns show no error" with scenarios {
   (samples, margin) = each((24, "3.1"), (36, "3.0"), (48, "3.0"))
   with_tool(() => {
-    expect first_row("--tolerance 4 --csv sensors", circles(1, [28.4, 27.6], samples))
+    expect csv_rows(circles(1, [28.4, 27.6], samples), :sensors, "--tolerance 4")[0]
       == "A,0.0,{margin},1,0,{samples},ok"
   })
 }
@@ -256,8 +244,8 @@ test "a circle's readings that are high and low by turns show no error" with sce
 test "a circle's exact readings give back the sensor and the whole wind" with scenarios {
   log = circles(1, [28.0], wind: 6.0)
   with_tool(() => {
-    expect first_row("--tolerance 4 --csv sensors", log) == "A,0.0,3.1,1,0,24,ok"
-    expect first_row("--csv winds", log).ends_with(",turn,1,24,6.0,0.0,6.0,270,,,2.0")
+    expect csv_rows(log, :sensors, "--tolerance 4")[0] == "A,0.0,3.1,1,0,24,ok"
+    expect csv_rows(log, :winds)[0].ends_with(",turn,1,24,6.0,0.0,6.0,270,,,2.0")
   })
 }
 
@@ -269,7 +257,7 @@ test "neither even scatter nor a wild reading moves a tailwind" with scenarios {
   }
 
   with_tool(() => {
-    expect first_row("--csv winds", log).ends_with(",one_way,1,{readings.size},,,,,0,2.0,3.6")
+    expect csv_rows(log, :winds)[0].ends_with(",one_way,1,{readings.size},,,,,0,2.0,3.6")
   })
 }
 
@@ -277,7 +265,7 @@ test "two stray samples don't take a cell from six flights" with scenarios {
   var log = "{header},phase\n" + cruise("A", 0, [(0, 16.0), (0, 16.0)])
   for name in 1..=6 { log += cruise("A", name, [(90, 25.0)]) }
   with_tool(() => {
-    expect first_row("--csv winds", log).contains(",one_way,6,8,,,,,90,3.0,")
+    expect csv_rows(log, :winds)[0].contains(",one_way,6,8,,,,,90,3.0,")
   })
 }
 
@@ -285,7 +273,7 @@ test "one flight out and back has the same margin to the northeast as to the eas
   line = each(90, 45)
   tracks = List.filled_by(40, i => (line + i / 20 * 180 + i % 2 * 2 - 1, 28.0))
   with_tool(() => {
-    expect first_row("--csv winds", "{header},phase\n" + cruise("A", 0, tracks))
+    expect csv_rows("{header},phase\n" + cruise("A", 0, tracks), :winds)[0]
       .ends_with(",both_ways,1,40,,,,,{line},0.0,1.1")
   })
 }
@@ -310,28 +298,24 @@ fn across_the_hour(speeds: [Str], late: Int) -> Text {
   log
 }
 
-fn last_wind(log: Str) -> Text {
-  rows = run_command("--routes routes.csv --csv winds -", input: log).stdout
-  rows.lines().last() else panic("there's no output")
-}
-
 test "a glitch that has a cell to itself isn't printed as a wind" with scenarios {
   log = across_the_hour(["30,0,28", "30,0,28", "30,0,28", "30,0,28", "0,45,28"], late: 1)
   with_tool(() => {
-    expect last_wind(log).ends_with("09:00:00Z,one_way,1,1,,,,,,,")
+    expect csv_rows(log, :winds)[1].ends_with("09:00:00Z,one_way,1,1,,,,,,,")
   })
 }
 
 test "a wild reading isn't kept for being nearer the ground speed" with scenarios {
   log = across_the_hour(["18,0,28", "18,0,28", "18,0,28", "18,0,28", "18,0,14"], late: 2)
   with_tool(() => {
-    expect last_wind(log).ends_with(",one_way,1,2,,,,,90,-10.0,3.7")
+    expect csv_rows(log, :winds)[1].ends_with(",one_way,1,2,,,,,90,-10.0,3.7")
   })
 }
 
 test "a pair of readings that straddle the truth doesn't weaken the wind" with scenarios {
   with_tool(() => {
-    expect last_wind(across_the_hour(["34,0,26.8", "34,0,29.2"], late: 2)).contains(",90,6.0,")
+    expect csv_rows(across_the_hour(["34,0,26.8", "34,0,29.2"], late: 2), :winds)[0]
+      .contains(",90,6.0,")
   })
 }
 
@@ -347,7 +331,7 @@ test "a crossing doesn't lose its wind for being busy" with scenarios {
   }
 
   with_tool(() => {
-    expect last_wind(log).contains(",crossing,32,96,0.0,0.0,0.0,")
+    expect csv_rows(log, :winds)[0].contains(",crossing,32,96,0.0,0.0,0.0,")
   })
 }
 
@@ -359,8 +343,8 @@ test "a sound sensor isn't flagged for disagreeing with the only other one" with
   }
 
   with_tool(() => {
-    expect first_row("--csv sensors", log).ends_with(",unsure")
-    expect first_row("--csv winds", log).ends_with(",one_way,6,30,,,,,,,")
+    expect csv_rows(log, :sensors)[0].ends_with(",unsure")
+    expect csv_rows(log, :winds)[0].ends_with(",one_way,6,30,,,,,,,")
   })
 }
 
@@ -380,9 +364,7 @@ fn stop_and_go(logged_every: Duration, stretches: [(Int, Int, Int)]) -> Text {
 
 // The report is that of one flight north at 30 m/s, with `used` samples in its cell.
 fn expect_one_pass(log: Str, used: Int, summary: Str) {
-  lines = run_command("--routes routes.csv -", input: log).stdout
-    .lines()
-    .map(line => { line.words().list().join(" ") })
+  lines = printed(log).lines().map(line => { line.words().list().join(" ") })
 
   expect lines.last() == summary
   expect lines[1]
@@ -415,11 +397,10 @@ test "a stop of over 10 minutes is a landing, even if logging goes on" with scen
 }
 
 test "a flight that never moves is all launch or landing" with scenarios {
+  log = stop_and_go(30s, [(11, 0, 0)])
   with_tool(() => {
-    write_file("log", stop_and_go(30s, [(11, 0, 0)]))
-    expect last_line("log") == "11 samples: 0 in 0 cells, 11 in launch or landing"
-    expect run_command("--routes routes.csv --csv sensors log").stdout
-      .ends_with("A,,,0,0,0,unsure\n")
+    expect printed(log).lines().last() == "11 samples: 0 in 0 cells, 11 in launch or landing"
+    expect csv_rows(log, :sensors) == ["A,,,0,0,0,unsure"]
   })
 }
 
@@ -437,8 +418,7 @@ test "a log with no rows is refused if its header lacks a column" with scenarios
   with_tool(() => {
     expect complaint("{header.replace("airspeed_mps", "speed")}\n")
       == "line 1: airspeed_mps: there's no column with this name"
-    write_file("log", "{header.upper_ascii()}\n")
-    expect last_line("log") == "0 samples: 0 in 0 cells"
+    expect printed("{header.upper_ascii()}\n").lines().last() == "0 samples: 0 in 0 cells"
   })
 }
 
@@ -456,8 +436,7 @@ test "no capitals in either file's header change the report" (seed: u64) with sc
   log = "{in_any_capitals(edit rng, full_header)}\n{full_row}\n"
   with_tool(() => {
     write_file("other.csv", routes)
-    expected =
-      run_command("--routes routes.csv --indicated -", input: "{full_header}\n{full_row}\n")
+    expected = outcome_of("{full_header}\n{full_row}\n", "--indicated")
     expect expected.exit_code == 0
     expect run_command("--routes other.csv --indicated -", input: log) == expected
   })
@@ -495,8 +474,7 @@ test "two names for any known column are refused, as a repeated name is" with sc
 test "other columns may differ only in capitals, and cells keep theirs" with scenarios {
   with_tool(() => {
     log = "\n{header},\"a\nb\",\"A\nB\",PHASE\n{good_row},1,2,cruise\n"
-    expect run_command("--routes routes.csv --csv sensors -", input: log).stdout
-      .contains("\nA,0.0,")
+    expect printed(log, "--csv sensors").contains("\nA,0.0,")
     expect complaint(log.replace("-2", "95")) == "line 5: lat: must be from -90 to 90"
     expect complaint("{header},note,note\n") == complaint("{header},lat\n")
   })
@@ -518,23 +496,25 @@ fn climbing_turns(reading: F64) -> Text {
   log
 }
 
-// The first sensor's margin holds `truth`. Returns its verdict.
-fn verdict_holding(truth: F64, log: Str) -> Text {
-  [_, error, margin, _, _, _, verdict] =
-    first_row("--csv sensors", log).split(',').map(cell => "{cell}") else panic("it's a row")
+// The last sensor's margin holds `truth`, and it isn't flagged if that's zero, or else passed.
+// Returns its verdict.
+fn honest_verdict(log: Str, truth: F64) -> Text {
+  some([_, error, margin, _, _, _, verdict]) =
+    csv_cells(log, :sensors).last() else panic("there's a sensor")
   expect (error.to_float(), margin.to_float()) is (some(found), some(within))
     and found.is_near(truth, within)
+  expect if truth == 0.0 { verdict is "ok" | "unsure" } else { verdict != "ok" }
   verdict
 }
 
 test "a climbing turn through wind shear doesn't ground a perfect sensor" with scenarios {
-  with_tool(() => expect verdict_holding(0.0, climbing_turns(28.0)) is "ok" | "unsure")
+  with_tool(() => expect honest_verdict(climbing_turns(28.0), 0.0) is "ok" | "unsure")
 }
 
 test "a sensor that's too far off for any such shear is still flagged" with scenarios {
   with_tool(() => {
-    expect verdict_holding(-25.0, climbing_turns(21.0)) == "reads_low"
-    expect verdict_holding(25.0, climbing_turns(35.0)) == "reads_high"
+    expect honest_verdict(climbing_turns(21.0), -25.0) == "reads_low"
+    expect honest_verdict(climbing_turns(35.0), 25.0) == "reads_high"
   })
 }
 
@@ -564,15 +544,10 @@ fn off_route(names: Str, start: Duration, rows: Int, missed: Int = 0) -> Text {
     .join("")
 }
 
-fn with_services(rows: Str, options: Str, log: Str) -> CommandResult {
-  write_file("services.csv", "aircraft,time\n{rows}")
-  run_command("--routes routes.csv --services services.csv {options} -", input: log)
-}
-
 test "a repaired sensor is judged by the flights since its service" with scenarios {
   log = circles_reading([(15, 26.03), (15, 28.0)])
   with_tool(() => {
-    expect with_services("A,2027-01-05T20:30:00Z\n", "--csv sensors", log).stdout.lines()[1..]
+    expect csv_rows(log, :sensors, services_option("A,2027-01-05T20:30:00Z\n"))
       == ["A,0.0,0.9,15,0,180,ok"]
   })
 }
@@ -586,7 +561,7 @@ test "a flag stands through later stints that pass, until the sensor is serviced
       ("A,2027-01-06T12:00:00Z\nA,2027-01-05T21:00:00Z\n", "A,0.0,0.9,15,0,180,ok"),
       ("A,2099-01-01T00:00:00Z\n", "A,,,0,0,0,unsure"),
     ] {
-      expect with_services(services, "--stint 15 --csv sensors", log).stdout.lines()[1] == row
+      expect csv_rows(log, :sensors, "{services_option(services)} --stint 15") == [row]
     }
   })
 }
@@ -599,7 +574,7 @@ test "winds are fitted with each stint's own error" with scenarios {
   }
 
   with_tool(() => {
-    winds = run_command("--routes routes.csv --stint 30 --csv winds -", input: log).stdout
+    winds = printed(log, "--stint 30 --csv winds")
     expect winds.contains(",one_way,1,4,,,,,0,0.0,")
   })
 }
@@ -613,7 +588,7 @@ test "a straight flight isn't corrected for a fault from before its service" wit
 
   // The air is still. Nothing measures the last stint, so its margin is wide.
   with_tool(() => {
-    winds = with_services(services, "--stint 1 --csv winds", log).stdout
+    winds = printed(log, "{services_option(services)} --stint 1 --csv winds")
     cells = winds.trim_end().split(',').list().last_items(2).map(cell => cell.to_float())
     expect cells is [some(tailwind), some(margin)] and tailwind.abs() <= 1.1 and margin <= 6.0
   })
@@ -635,9 +610,9 @@ test "cutting doesn't let 100 flights outvote 10 on one line" with scenarios {
   }
 
   with_tool(() => {
-    for found in [with_services("", "--stint 10", log), with_services(services, "", log)] {
-      expect found.exit_code == 0
-      expect not found.stdout.contains("SERVICE") and not found.stdout.contains(" ok\n")
+    for (rows, options) in [("", "--stint 10"), (services, "")] {
+      report = printed(log, "{services_option(rows)} {options}")
+      expect not report.contains("SERVICE") and not report.contains(" ok\n")
     }
   })
 }
@@ -645,14 +620,14 @@ test "cutting doesn't let 100 flights outvote 10 on one line" with scenarios {
 test "a service during a flight is refused" with scenarios {
   log = "{header},phase\n" + off_route("RW-01,kinazi-7", 0s, 4)
   with_tool(() => {
-    expect with_services("RW-01,2027-01-05T06:00:06Z\n", "", log) == CommandResult {
+    expect outcome_of(log, services_option("RW-01,2027-01-05T06:00:06Z\n")) == CommandResult {
       exit_code: 1,
       stderr: "winds: services.csv: RW-01 can't have been serviced at 2027-01-05T06:00:06Z, "
         + "during its flight kinazi-7\n",
     }
 
-    expect with_services("RW-01,2027-01-05T06:00:00.001Z\n", "", log).exit_code == 1
-    expect with_services("RW-02,2027-01-05T06:00:06Z\n", "", log).exit_code == 0
+    expect outcome_of(log, services_option("RW-01,2027-01-05T06:00:00.001Z\n")).exit_code == 1
+    expect outcome_of(log, services_option("RW-02,2027-01-05T06:00:06Z\n")).exit_code == 0
   })
 }
 
@@ -681,7 +656,7 @@ test "the services are read by the logs' rules" with scenarios {
 test "a stint is a whole number of flights, and at least one" with scenarios {
   with_tool(() => {
     for bad in ["0", "-1", "1.5", "many"] {
-      outcome = run_command("--routes routes.csv --stint={bad} -")
+      outcome = outcome_of("", "--stint={bad}")
       expect outcome.exit_code == 2 and outcome.stderr.contains("--stint")
     }
   })
@@ -693,7 +668,7 @@ const stints_header =
 test "a sensor that fails halfway is flagged in its second stint" with scenarios {
   log = circles_reading([(15, 28.0), (15, 26.03)])
   with_tool(() => {
-    expect run_command("--routes routes.csv --stint 15 --csv stints -", input: log).stdout == """
+    expect printed(log, "--stint 15 --csv stints") == """
       {stints_header}
       A,2027-01-05T06:00:00Z,2027-01-05T20:00:44Z,,0.0,0.9,15,0,180,ok
       A,2027-01-05T21:00:00Z,2027-01-06T11:00:44Z,,-7.0,0.9,15,0,180,reads_low
@@ -721,7 +696,7 @@ test "the stints follow the sensors, whose rows go by the last service" with sce
     + off_route("RW-02,1", 10m, 12, missed: 12)
   services = "RW-03,2027-01-05T07:00:59Z\nRW-02,2027-01-05T09:00:00Z\n"
   with_tool(() => {
-    expect with_services(services, "--stint 2", log).stdout == """
+    expect printed(log, "{services_option(services)} --stint 2") == """
       Section  Height (m)  Hour (UTC)  Wind (m/s)  Seen  Flights  Samples
 
       Aircraft  Sensor error (%)  Flights  Dropouts  Verdict
@@ -750,10 +725,9 @@ test "the stints follow the sensors, whose rows go by the last service" with sce
 test "either option alone brings the stints table, even if it cuts nothing" with scenarios {
   with_tool(() => {
     write_file("empty", "")
-    plain =
-      run_command("--routes routes.csv -", input: small_log()).stdout.split_text("\n\n").list()
+    plain = printed(small_log()).split_text("\n\n").list()
     for option in ["--services empty", "--stint 3"] {
-      found = run_command("--routes routes.csv {option} -", input: small_log()).stdout
+      found = printed(small_log(), "{option}")
       var tables = found.split_text("\n\n").list()
       expect tables.remove(2).starts_with("Aircraft  From (UTC)")
       expect tables == plain
@@ -776,8 +750,7 @@ test "services may repeat, in any order, and fall on a flight's start or end" wi
     """
   with_tool(() => {
     write_file("work", services)
-    options = "--routes routes.csv --services work --stint 2 --csv stints -"
-    expect run_command(options, input: log).stdout == """
+    expect printed(log, "--services work --stint 2 --csv stints") == """
       {stints_header}
       A,2027-01-05T06:00:00Z,2027-01-05T06:00:08Z,2027-01-04T06:00:00Z,,,0,0,3,unsure
       A,2027-01-05T07:00:00Z,2027-01-05T08:00:12Z,2027-01-04T06:00:00Z,,,0,1,7,unsure
@@ -794,7 +767,7 @@ test "without the options, each aircraft that flew has one stint" with scenarios
     + off_route("A,1", 1m, 12, missed: 10)
     + on_the_ground("C,1", 0s)
   with_tool(() => {
-    expect run_command("--routes routes.csv --csv stints -", input: log).stdout == """
+    expect printed(log, "--csv stints") == """
       {stints_header}
       A,2027-01-05T06:01:00Z,2027-01-05T06:01:44Z,,,,0,10,12,drops_out
       B,2027-01-05T06:00:00Z,2027-01-05T07:00:44Z,,0.0,2.4,2,0,24,ok
@@ -802,6 +775,9 @@ test "without the options, each aircraft that flew has one stint" with scenarios
       """
   })
 }
+
+// The route that these circles are on.
+const morning_route = "route,lat,lon\nR,0,0\nR,0,0.02\n"
 
 // A circle of 44 s at 28 m/s, in a wind of 3 m/s from the west.
 fn circle_at(names: Str, start: Duration, reading: F64 = 28.0) -> Text {
@@ -827,17 +803,9 @@ fn sound_morning() -> Text {
 // C flies at 08:10 too, and reads high.
 fn morning() -> Text { sound_morning() + circle_at("C,1", 2h + 10m, 31.4) }
 
-// What's printed for a log on the route that those circles are on.
-fn printed(options: Str, log: Str) -> Text {
-  write_file("r.csv", "route,lat,lon\nR,0,0\nR,0,0.02\n")
-  outcome = run_command("--routes r.csv {options} -", input: log)
-  expect outcome.exit_code == 0 and outcome.stderr == ""
-  outcome.stdout
-}
-
 test "--since keeps the winds of the hour that it falls in" with scenarios {
-  with_tool(() => {
-    expect printed("--since 2027-01-05T07:30:00Z --csv winds", morning()) == """
+  with_routes(morning_route, () => {
+    expect printed(morning(), "--since 2027-01-05T07:30:00Z --csv winds") == """
       section,low_m,high_m,hour,seen,flights,samples,east_mps,north_mps,speed_mps,from_deg,track_deg,tailwind_mps,margin_mps
       R 0-2.224 km,1900,2000,2027-01-05T07:00:00Z,turn,1,12,3.0,0.0,3.0,270,,,2.0
       R 0-2.224 km,1900,2000,2027-01-05T08:00:00Z,turn,2,24,3.0,0.0,3.0,270,,,1.4
@@ -847,7 +815,7 @@ test "--since keeps the winds of the hour that it falls in" with scenarios {
 }
 
 test "a cell is left out from the moment that its hour ends, but is still counted" with scenarios {
-  with_tool(() => {
+  with_routes(morning_route, () => {
     for (since, shown, ending) in [
       ("0000-01-01T00:00:00Z", 3, ""),
       ("2027-01-05T06:59:59.999999999Z", 3, ""),
@@ -856,7 +824,7 @@ test "a cell is left out from the moment that its hour ends, but is still counte
       ("2027-01-05T09:00:00Z", 0, "; 3 earlier cells not shown"),
       ("9999-12-31T23:59:59Z", 0, "; 3 earlier cells not shown"),
     ] {
-      report = printed("--since {since}", morning())
+      report = printed(morning(), "--since {since}")
       expect report.count("from 270°") == shown
       expect report.ends_with("\n72 samples: 72 in 3 cells{ending}\n")
     }
@@ -865,8 +833,7 @@ test "a cell is left out from the moment that its hour ends, but is still counte
 
 test "with no wind left, the header and the shared sections stay" with scenarios {
   with_tool(() => {
-    write_file("log", small_log())
-    report = run_command("--routes routes.csv --since 2027-01-06T00:00:00Z log").stdout
+    report = printed(small_log(), "--since 2027-01-06T00:00:00Z")
     tables = report.split_text("\n\n").list()
     expect tables.size == 4
     expect tables[0] == "Section  Height (m)  Hour (UTC)  Wind (m/s)  Seen  Flights  Samples"
@@ -880,7 +847,7 @@ test "--since takes just a time that a log could have" with scenarios {
     for bad in [
       "2027-01-05", "2027-01-05T08:00:00", "2027-01-05T08:00Z", "2027-02-30T08:00:00Z", "2h", "",
     ] {
-      outcome = run_command("--routes routes.csv --since={bad} -", input: morning())
+      outcome = outcome_of(morning(), "--since={bad}")
       expect outcome.exit_code == 2 and outcome.stdout == "" and outcome.stderr.contains("--since")
     }
   })
@@ -889,15 +856,16 @@ test "--since takes just a time that a log could have" with scenarios {
 test "a mistake from before --since is still refused" with scenarios {
   (log, since) = ("{header},phase\n" + off_route("A,1", 0s, 4), "--since 2028-01-01T00:00:00Z")
   with_tool(() => {
-    expect with_services("", since, log).exit_code == 0
-    expect with_services("", since, log.replace(",1950,", ",-9999,")).exit_code == 1
-    expect with_services("A,2027-01-05T06:00:06Z\n", since, log).exit_code == 1
+    options = "{services_option("")} {since}"
+    expect outcome_of(log, options).exit_code == 0
+    expect outcome_of(log.replace(",1950,", ",-9999,"), options).exit_code == 1
+    expect outcome_of(log, "{services_option("A,2027-01-05T06:00:06Z\n")} {since}").exit_code == 1
   })
 }
 
 test "a stint that ends at --since is shown, and one that ends before it isn't" with scenarios {
-  with_tool(() => {
-    expect printed("--stint 1 --since 2027-01-05T06:20:44Z --csv stints", morning()) == """
+  with_routes(morning_route, () => {
+    expect printed(morning(), "--stint 1 --since 2027-01-05T06:20:44Z --csv stints") == """
       {stints_header}
       A,2027-01-05T07:00:00Z,2027-01-05T07:00:44Z,,0.1,3.3,1,0,12,unsure
       A,2027-01-05T08:00:00Z,2027-01-05T08:00:44Z,,0.1,3.3,1,0,12,unsure
@@ -912,9 +880,9 @@ test "a stint is shown whole until its latest end, to a fraction of a second" wi
   // The flight that starts first ends last, at 06:00:16.5.
   log = "{header},phase\n" + off_route("A,1", 500ms, 5) + off_route("A,2", 4s, 2)
   row = "A,2027-01-05T06:00:00Z,2027-01-05T06:00:16Z,,,,0,0,7,unsure\n"
-  with_tool(() => {
+  with_routes(morning_route, () => {
     for (second, rows) in [("10", row), ("16.4", row), ("16.5", row), ("16.500001", "")] {
-      expect printed("--since 2027-01-05T06:00:{second}Z --csv stints", log)
+      expect printed(log, "--since 2027-01-05T06:00:{second}Z --csv stints")
         == "{stints_header}\n{rows}"
     }
   })
@@ -922,8 +890,8 @@ test "a stint is shown whole until its latest end, to a fraction of a second" wi
 
 test "an aircraft whose stints are all old is unknown, and the others' figures stay"
     with scenarios {
-  with_tool(() => {
-    expect printed("--since 2027-01-05T08:00:00Z", morning()) == """
+  with_routes(morning_route, () => {
+    expect printed(morning(), "--since 2027-01-05T08:00:00Z") == """
       Section       Height (m)  Hour (UTC)        Wind (m/s)          Seen  Flights  Samples
       R 0-2.224 km  1900-2000   2027-01-05 08:00  3.0 ±1.4 from 270°  turn        2       24
 
@@ -935,7 +903,7 @@ test "an aircraft whose stints are all old is unknown, and the others' figures s
       72 samples: 72 in 3 cells; 2 earlier cells not shown
 
       """
-    expect printed("--since 2027-01-05T08:59:59+02:00", morning()) == """
+    expect printed(morning(), "--since 2027-01-05T08:59:59+02:00") == """
       Section       Height (m)  Hour (UTC)        Wind (m/s)          Seen  Flights  Samples
       R 0-2.224 km  1900-2000   2027-01-05 06:00  3.0 ±1.1 from 270°  turn        3       36
       R 0-2.224 km  1900-2000   2027-01-05 07:00  3.0 ±2.0 from 270°  turn        1       12
@@ -949,7 +917,7 @@ test "an aircraft whose stints are all old is unknown, and the others' figures s
       72 samples: 72 in 3 cells
 
       """
-    expect printed("--stint 1 --since 2027-01-05T06:20:44.5Z --csv sensors", morning()) == """
+    expect printed(morning(), "--stint 1 --since 2027-01-05T06:20:44.5Z --csv sensors") == """
       aircraft,error_pct,margin_pct,flights,readings_missed,readings_due,verdict
       A,0.1,3.3,1,0,12,unsure
       B,,,0,0,0,unsure
@@ -960,9 +928,9 @@ test "an aircraft whose stints are all old is unknown, and the others' figures s
 }
 
 test "--since narrows all three tables, down to their headers" with scenarios {
-  with_tool(() => {
-    write_file("work", "aircraft,time\nA,2027-01-05T07:30:00Z\n")
-    expect printed("--stint 1 --services work --since 2027-01-05T07:00:00Z", morning()) == """
+  with_routes(morning_route, () => {
+    services = services_option("A,2027-01-05T07:30:00Z\n")
+    expect printed(morning(), "--stint 1 {services} --since 2027-01-05T07:00:00Z") == """
       Section       Height (m)  Hour (UTC)        Wind (m/s)          Seen  Flights  Samples
       R 0-2.224 km  1900-2000   2027-01-05 07:00  3.0 ±2.0 from 270°  turn        1       12
       R 0-2.224 km  1900-2000   2027-01-05 08:00  3.0 ±1.4 from 270°  turn        2       24
@@ -980,7 +948,7 @@ test "--since narrows all three tables, down to their headers" with scenarios {
       72 samples: 72 in 3 cells; 1 earlier cell not shown
 
       """
-    expect printed("--stint 2 --since 2027-01-06T00:00:00Z", sound_morning()) == """
+    expect printed(sound_morning(), "--stint 2 --since 2027-01-06T00:00:00Z") == """
       Section  Height (m)  Hour (UTC)  Wind (m/s)  Seen  Flights  Samples
 
       Aircraft  Sensor error (%)  Flights  Dropouts  Verdict
@@ -1005,9 +973,9 @@ test "a flag from before --since stands until the sensor is serviced" with scena
       ("A,2027-01-06T12:00:00Z\n", "07", "A,0.0,0.9,15,0,180,ok"),
       ("A,2027-01-06T12:00:00Z\n", "31", "A,,,0,0,0,unsure"),
     ] {
-      options = "--stint 15 --since 2027-01-{day}T00:00:00Z --csv"
-      expect with_services(services, "{options} sensors", log).stdout.lines()[1..] == [row]
-      expect not with_services(services, "{options} stints", log).stdout.contains("reads_")
+      options = "{services_option(services)} --stint 15 --since 2027-01-{day}T00:00:00Z"
+      expect csv_rows(log, :sensors, options) == [row]
+      expect not csv_rows(log, :stints, options).any(stint => stint.contains("reads_"))
     }
   })
 }
@@ -1016,8 +984,8 @@ test "of flights that overlap, one that's still going speaks for the aircraft" w
   // The flight that starts later is over by 06:01.
   (missed, verdict) = each((0, "unsure"), (12, "drops_out"))
   log = "{header},phase\n" + off_route("A,1", 0s, 30, missed) + off_route("A,2", 4s, 12, missed)
-  with_tool(() => {
-    expect printed("--stint 1 --since 2027-01-05T06:01:00Z --csv sensors", log).lines()[1..]
+  with_routes(morning_route, () => {
+    expect csv_rows(log, :sensors, "--stint 1 --since 2027-01-05T06:01:00Z")
       == ["A,,,0,{missed},30,{verdict}"]
   })
 }
@@ -1042,10 +1010,6 @@ fn log_of(flights: [(Bool, Slot, Sortie)]) -> Text {
   log
 }
 
-fn csv_rows(options: Str, log: Str) -> List<List<Text>> {
-  printed(options, log).lines()[1..].map(line => line.split(',').map(cell => "{cell}"))
-}
-
 fn time_in(cell: Str) -> Moment { time.parse(cell) else panic("it's a time") }
 
 fn is_flagged_row(row: [Text]) -> Bool { row[row.size - 1] is not "ok" | "unsure" }
@@ -1059,17 +1023,16 @@ test "--since picks from the rows that are printed without it, as a plain model 
   log = log_of(flights)
   since = six_oclock + 30m * cutoff.0 + [0s, 44s, 3m][cutoff.1 - 1]
   service = serviced.map(slot => "{time.Timestamp.of(six_oclock + 30m * slot)}")
-  options = "--services work --stint {length} --csv"
-  with_tool(() => {
-    write_file("work", "aircraft,time\n{service.map(at => "A,{at}") else ""}")
-    winds = csv_rows("{options} winds", log).filter(row => time_in(row[3]) + 1h > since)
-    expect csv_rows("--since {since} {options} winds", log) == winds
+  with_routes(morning_route, () => {
+    options = "{services_option(service.map(at => "A,{at}") else "")} --stint {length}"
+    winds = csv_cells(log, :winds, options).filter(row => time_in(row[3]) + 1h > since)
+    expect csv_cells(log, :winds, "{options} --since {since}") == winds
 
-    all = csv_rows("{options} stints", log)
+    all = csv_cells(log, :stints, options)
     recent = all.filter(row => time_in(row[2]) >= since)
-    expect csv_rows("--since {since} {options} stints", log) == recent
+    expect csv_cells(log, :stints, "{options} --since {since}") == recent
 
-    sensors = csv_rows("{options} sensors", log).map(usual => {
+    sensors = csv_cells(log, :sensors, options).map(usual => {
       last_service = if usual[0] == "A" { service else "" } else { "" }
       own = recent.filter(row => row[0] == usual[0] and row[3] == last_service)
       if own.last_where(row => is_flagged_row(row)) is some(flag) { return [flag[0]] + flag[4..] }
@@ -1078,7 +1041,7 @@ test "--since picks from the rows that are printed without it, as a plain model 
       [latest[0]] + latest[4..]
     })
 
-    expect csv_rows("--since {since} {options} sensors", log) == sensors
+    expect csv_cells(log, :sensors, "{options} --since {since}") == sensors
   })
 }
 
@@ -1111,6 +1074,8 @@ fn northward(name: Str, lon: F64, degrees: F64 = 0.018) -> Text {
   "{name},0,{lon}\n{name},{degrees},{lon}\n"
 }
 
+fn route_north(degrees: F64 = 0.018) -> Text { "route,lat,lon\n{northward("R", 30.0, degrees)}" }
+
 // A flight north from 06:00, with a row each second. Each row has these speeds east, north, up and
 // through the air.
 fn rows_north(aircraft: Str, speeds: [Text], lon: F64 = 30.0) -> Text {
@@ -1125,18 +1090,12 @@ fn rows_north(aircraft: Str, speeds: [Text], lon: F64 = 30.0) -> Text {
 const climb_header =
   "aircraft,flight,time,lat,lon,alt_m,east_mps,north_mps,up_mps,airspeed_mps,phase\n"
 
-fn run_on(waypoints: Str, rows: Str, options: Str = "") -> Text {
-  write_file("north.csv", "route,lat,lon\n{waypoints}")
-  write_file("log.csv", climb_header + rows)
-  run_command("--routes north.csv log.csv {options}").stdout
-}
-
 test "a shared section is listed under the section that has its own wind" with scenarios {
   waypoints = northward("A", 30.0) + northward("B", 30.012) + northward("C", 30.014)
   rows = rows_north("X", List.filled(5, "0,33,0,28"))
     + rows_north("Y", List.filled(5, "0,20,0,28"), 30.012)
-  with_tool(() => {
-    expect run_on(waypoints, rows) == """
+  with_routes("route,lat,lon\n{waypoints}", () => {
+    expect printed(climb_header + rows) == """
       Section       Height (m)  Hour (UTC)        Wind (m/s)                     Seen     Flights  Samples
       A 0-2.002 km  1800-1900   2027-01-05 06:00  5.0 ±3.6 tailwind flying 000°  one way        1        5
       C 0-2.002 km  1800-1900   2027-01-05 06:00  8.0 ±3.6 headwind flying 000°  one way        1        5
@@ -1160,8 +1119,8 @@ test "a shared section may be listed under a later part of its own route" with s
     + northward("D", 31.0)
     + northward("E", 31.006)
     + northward("F", 31.014)
-  with_tool(() => {
-    expect run_on(waypoints, "").contains("""
+  with_routes("route,lat,lon\n{waypoints}", () => {
+    expect printed(climb_header).contains("""
       Shared section  Listed under
       B 0-2 km        B 2-2.602 km
       E 0-2.002 km    D 0-2.002 km
@@ -1187,13 +1146,6 @@ fn daily(legs: [(Str, Int, Text)]) -> Text {
   rows
 }
 
-// The last sensor's row as CSV, on a route north that's `degrees` long.
-fn last_sensor(log: Str, degrees: F64 = 0.036) -> Text {
-  write_file("north.csv", "route,lat,lon\n{northward("R", 30.0, degrees)}")
-  rows = run_command("--routes north.csv --csv sensors -", input: log).stdout
-  rows.lines().last() else panic("there's no output")
-}
-
 test "a multirotor that a tailwind slows through the air doesn't drop out" with scenarios {
   square = daily([
     ("M", 5, "0.009,30,0,12,4.5"),
@@ -1201,7 +1153,10 @@ test "a multirotor that a tailwind slows through the air doesn't drop out" with 
     ("M", 7, "0.009,30,0,-12,19.5"),
     ("M", 8, "0.009,30,-12,0,14.15"),
   ])
-  with_tool(() => expect last_sensor(square).ends_with(",28,0,560,unsure"))
+  with_routes(
+    route_north(0.036),
+    () => expect csv_rows(square, :sensors)[0].ends_with(",28,0,560,unsure"),
+  )
 }
 
 test "a low reading is too slow if it's above zero and within 10 m/s of the ground speed"
@@ -1217,15 +1172,14 @@ test "a low reading is too slow if it's above zero and within 10 m/s of the grou
   ]
   rows =
     fleet.map(((aircraft, speeds)) => rows_north(aircraft, List<Text>.filled(12, speeds))).join("")
-  with_tool(() => {
-    expect run_on(northward("R", 30.0), rows_north("M", List.filled(12, "0,12,0,4.5")))
-      .ends_with("""
-        M                  unknown        0      0/12  unsure
+  with_routes(route_north(), () => {
+    expect printed(climb_header + rows_north("M", List.filled(12, "0,12,0,4.5"))).ends_with("""
+      M                  unknown        0      0/12  unsure
 
-        12 samples: 0 in 0 cells, 12 too slow
+      12 samples: 0 in 0 cells, 12 too slow
 
-        """)
-    expect run_on(northward("R", 30.0), rows) == """
+      """)
+    expect printed(climb_header + rows) == """
       Section  Height (m)  Hour (UTC)  Wind (m/s)  Seen  Flights  Samples
 
       Aircraft  Sensor error (%)  Flights  Dropouts  Verdict
@@ -1252,21 +1206,12 @@ test "a sample that's only slow through the air is still due" with scenarios {
     (3, "0,4,0,4"),
   ]
   rows = rows_north("M", stretches.flat_map(((count, speeds)) => List<Text>.filled(count, speeds)))
-  with_tool(() => {
-    expect run_on(northward("R", 30.0), rows, "--csv stints").lines()[1..]
+  with_routes(route_north(), () => {
+    expect csv_rows(climb_header + rows, :stints)
       == ["M,2027-01-05T06:00:03Z,2027-01-05T06:01:42Z,,,,0,10,100,unsure"]
-    expect run_on(northward("R", 30.0), rows)
+    expect printed(climb_header + rows)
       .ends_with("106 samples: 0 in 0 cells, 96 too slow, 10 without airspeed\n")
   })
-}
-
-// The last sensor's margin holds `truth`, and it isn't flagged if that's zero, or else passed.
-fn expect_honest(log: Str, truth: F64, degrees: F64 = 0.036) {
-  [_, error, margin, _, _, _, verdict] =
-    last_sensor(log, degrees).split(',').map(cell => "{cell}") else panic("it's a row")
-  expect (error.to_float(), margin.to_float()) is (some(found), some(within))
-    and found.is_near(truth, within)
-  expect if truth == 0.0 { verdict is "ok" | "unsure" } else { verdict != "ok" }
 }
 
 // There's a tailwind of 1.5 m/s on both sides of a ridge, and calm air at its end.
@@ -1290,21 +1235,24 @@ fn back_in_a_breeze(reading: F64) -> Text {
 
 test "a wind that differs across a cell isn't taken for a sensor's error" with scenarios {
   (reading, truth) = each((28.0, 0.0), (29.4, 5.0))
-  with_tool(() => expect_honest(around_a_ridge(reading), truth, 0.018))
+  with_routes(
+    route_north(),
+    () => expect honest_verdict(around_a_ridge(reading), truth) == "unsure",
+  )
 }
 
 test "a wind that rises during the hour isn't taken for a sensor's error" with scenarios {
   (reading, truth) = each((28.0, 0.0), (26.6, -5.0))
-  with_tool(() => expect_honest(back_in_a_breeze(reading), truth, 0.018))
+  with_routes(
+    route_north(),
+    () => expect honest_verdict(back_in_a_breeze(reading), truth) == "unsure",
+  )
 }
 
 test "a sensor that's too far off for any such wind is still flagged" with scenarios {
   (reading, truth, verdict) = each((21.0, -25.0, "reads_low"), (35.0, 25.0, "reads_high"))
   log = each(around_a_ridge(reading), back_in_a_breeze(reading))
-  with_tool(() => {
-    expect_honest(log, truth, 0.018)
-    expect last_sensor(log, 0.018).ends_with(verdict)
-  })
+  with_routes(route_north(), () => expect honest_verdict(log, truth) == verdict)
 }
 
 // In 8 m/s from the west, F turns at 28 m/s and goes on north. S follows it north at 14.
@@ -1321,5 +1269,8 @@ fn in_a_crosswind(reading: F64) -> Text {
 test "the speed that a slower aircraft loses to a crosswind isn't blamed on its sensor"
     with scenarios {
   (reading, truth) = each((14.0, 0.0), (13.02, -7.0))
-  with_tool(() => expect_honest(in_a_crosswind(reading), truth))
+  with_routes(
+    route_north(0.036),
+    () => expect honest_verdict(in_a_crosswind(reading), truth) == "unsure",
+  )
 }
