@@ -1,14 +1,17 @@
 // These tests run the real main on a simulated machine.
 import random
 import time
+import vectors { vec2 }
 import server/scenarios { CommandResult, run_command, write_file }
+import ./command/sample_logs {
+  Circle, header, hourly, off_route, phase_header, six_oclock, small_log,
+}
 import ./command/tool {
   csv_cells, csv_rows, outcome_of, printed, services_option, two_routes, with_routes, with_tool,
 }
 import ./earth
 import ./fixtures
 
-const header = "aircraft,flight,time,lat,lon,alt_m,east_mps,north_mps,airspeed_mps"
 const good_row = "A,1,2027-01-05T08:00:00Z,-2,30,1850,25,0,28"
 
 fn complaint(log: Str) -> Text {
@@ -46,25 +49,6 @@ test "routes that are missing or go nowhere are refused" with scenarios {
       stderr: "winds: dot.csv: the route Dot needs two different waypoints\n",
     }
   })
-}
-
-// Three rows of a flight in a wind of 7 m/s from the west. At a true airspeed of 25 m/s, its ground
-// speed is 32 going east, 18 going west and 24 going north. A row at each end is launch and
-// landing.
-fn flight(aircraft: Str, name: Str, hour: Str, place: Str, speeds: Str) -> Text {
-  times = ["00:00", "02:00", "02:01", "02:02", "05:00"]
-  times.map(at => "{aircraft},{name},2027-01-05T{hour}:{at}Z,{place},{speeds}\n").join("")
-}
-
-fn small_log() -> Text {
-  "{header}\n"
-    + flight("A", "1", "08", "-2,30.027,1850", "32,0,25")
-    + flight("A", "2", "08", "-2,30.009,1850", "32,0,25")
-    + flight("B", "1", "08", "-2,30.009,1875", "0,24,25")
-    + flight("B", "2", "09", "-2,30.009,1850", "-18,0,25")
-    + flight("B", "3", "08", "-2,30.027,1850", "-18,0,25")
-    + flight("C", "1", "08", "-2,30.027,1850", "32,0,")
-    + flight("C", "2", "08", "-3,30.027,1850", "32,0,25")
 }
 
 test "the report has each kind of cell, and accounts for every sample" with scenarios {
@@ -130,7 +114,8 @@ test "as CSV, only a cell that was seen from two directions has a vector" with s
 
 test "thin air isn't taken for a tailwind, if the airspeed is said to be indicated" with scenarios {
   with_tool(() => {
-    log = "{header},temp_c\n" + flight("A", "1", "08", "-2,30.009,2000", "30.47,0,25,20")
+    log = "{header},temp_c\n"
+      + sample_logs.short_flight("A", "1", "08", "-2,30.009,2000", "30.47,0,25,20")
     expect printed(log).contains("  5.5 ±")
     expect printed(log, "--indicated").contains("  2.0 ±")
   })
@@ -149,7 +134,7 @@ fn cruise(aircraft: Str, name: Int, tracks: [(Int, F64)]) -> Text {
 }
 
 test "a cell with one stray sample is printed with no direction" with scenarios {
-  log = "{header},phase\n"
+  log = phase_header
     + cruise("A", 1, List.filled(10, (350, 28.0)))
     + cruise("A", 2, [(30, 28.2), (40, 28.0), (30, 27.8)])
   with_tool(() => {
@@ -171,30 +156,18 @@ test "a flight's first 60 s and last 90 s are left out, unless the log gives a p
         "A,1,{fixtures.eight_oclock + 1s * second},-2,30.009,1850,25,0,28,{phase}\n"
       })
 
-      expect printed("{header},phase\n{rows.join("")}").lines().last() == "301 samples: {ending}"
+      expect printed("{phase_header}{rows.join("")}").lines().last() == "301 samples: {ending}"
     }
   })
 }
 
-// Each aircraft circles 20 times in a wind of 5 m/s, which blows to the east at 3 and the north
-// at 4.
-fn circling_log(scales: [F64]) -> Text {
-  var log = "{header},phase\n"
-  for aircraft, scale in scales {
-    for flight in 0..20 {
-      for step in 0..12 {
-        air = earth.toward(30.0 * F64(step)).scale(28.0)
-        at = fixtures.eight_oclock + 1h * flight + 5s * step
-        log += "A{aircraft},{flight},{at},-2,30.009,1850,{air.x + 3.0},{air.y + 4.0},{28.0 * scale},cruise\n"
-      }
-    }
+test "sensors are judged against 3%, and don't bend the wind" with scenarios {
+  var log = phase_header
+  for aircraft, scale in [1.022, 1.023, 1.038, 1.039, 0.9] {
+    circle = Circle { readings: [28.0 * scale], wind: vec2(3.0, 4.0), logged_every: 5s }
+    log += hourly(circle.times(20), "A{aircraft}")
   }
 
-  log
-}
-
-test "sensors are judged against 3%, and don't bend the wind" with scenarios {
-  log = circling_log([1.022, 1.023, 1.038, 1.039, 0.9])
   with_tool(() => {
     expect printed(log, "--csv sensors") == """
       aircraft,error_pct,margin_pct,flights,readings_missed,readings_due,verdict
@@ -211,38 +184,28 @@ test "sensors are judged against 3%, and don't bend the wind" with scenarios {
   })
 }
 
-// A circle each hour at 28 m/s, in a wind that blows to the east. It's read as `readings` by turns.
-fn circles(flights: Int, readings: [F64], samples: Int = 24, wind: F64 = 0.0) -> Text {
-  var log = "{header},phase\n"
-  for flight in 0..flights {
-    for step in 0..samples {
-      air = earth.toward(5.0 + 360.0 * F64(step) / F64(samples)).scale(28.0)
-      at = fixtures.eight_oclock + 1h * flight + 2s * step
-      ground = "{(air.x + wind).to_fixed(2)},{air.y.to_fixed(2)}"
-      log += "A,{flight},{at},-2,30.009,1850,{ground},{readings[step % readings.size]},cruise\n"
-    }
-  }
-
-  log
-}
+// It's logged every 2 s, and none of its samples is on the edge of a sector.
+fn fine_circle() -> Circle { Circle { samples: 24, logged_every: 2s, first_heading: 5.0 } }
 
 test "on a long log, a sound sensor passes and a faulty one is flagged" with scenarios {
-  with_tool(() => {
-    expect csv_rows(circles(100, [27.7, 26.9]), :sensors)[0] == "A,-2.5,0.4,100,0,2400,ok"
-    expect csv_rows(circles(100, [29.52, 28.72]), :sensors)[0] == "A,4.0,0.4,100,0,2400,reads_high"
-  })
+  (readings, row): (List<F64>, Str) = each(
+    ([27.7, 26.9], "A,-2.5,0.4,100,0,2400,ok"),
+    ([29.52, 28.72], "A,4.0,0.4,100,0,2400,reads_high"),
+  )
+  log = phase_header + hourly(Circle { ..fine_circle(), readings }.times(100))
+  with_tool(() => expect csv_rows(log, :sensors) == [row])
 }
 
 test "a circle's readings that are high and low by turns show no error" with scenarios {
   (samples, margin) = each((24, "3.1"), (36, "3.0"), (48, "3.0"))
+  log = phase_header + hourly([Circle { ..fine_circle(), samples, readings: [28.4, 27.6] }])
   with_tool(() => {
-    expect csv_rows(circles(1, [28.4, 27.6], samples), :sensors, "--tolerance 4")[0]
-      == "A,0.0,{margin},1,0,{samples},ok"
+    expect csv_rows(log, :sensors, "--tolerance 4")[0] == "A,0.0,{margin},1,0,{samples},ok"
   })
 }
 
 test "a circle's exact readings give back the sensor and the whole wind" with scenarios {
-  log = circles(1, [28.0], wind: 6.0)
+  log = phase_header + hourly([Circle { ..fine_circle(), wind: vec2(6.0, 0.0) }])
   with_tool(() => {
     expect csv_rows(log, :sensors, "--tolerance 4")[0] == "A,0.0,3.1,1,0,24,ok"
     expect csv_rows(log, :winds)[0].ends_with(",turn,1,24,6.0,0.0,6.0,270,,,2.0")
@@ -251,7 +214,7 @@ test "a circle's exact readings give back the sensor and the whole wind" with sc
 
 test "neither even scatter nor a wild reading moves a tailwind" with scenarios {
   readings: List<F64> = each([28.4, 27.6, 28.4, 27.6], [28.0, 28.0, 45.0, 28.0, 28.0, 28.0])
-  var log = "{header},phase\n"
+  var log = phase_header
   for step, reading in readings {
     log += "A,1,{fixtures.eight_oclock + 2s * step},-2,30.009,1850,0,30,{reading},cruise\n"
   }
@@ -262,7 +225,7 @@ test "neither even scatter nor a wild reading moves a tailwind" with scenarios {
 }
 
 test "two stray samples don't take a cell from six flights" with scenarios {
-  var log = "{header},phase\n" + cruise("A", 0, [(0, 16.0), (0, 16.0)])
+  var log = phase_header + cruise("A", 0, [(0, 16.0), (0, 16.0)])
   for name in 1..=6 { log += cruise("A", name, [(90, 25.0)]) }
   with_tool(() => {
     expect csv_rows(log, :winds)[0].contains(",one_way,6,8,,,,,90,3.0,")
@@ -273,15 +236,15 @@ test "one flight out and back has the same margin to the northeast as to the eas
   line = each(90, 45)
   tracks = List.filled_by(40, i => (line + i / 20 * 180 + i % 2 * 2 - 1, 28.0))
   with_tool(() => {
-    expect csv_rows("{header},phase\n" + cruise("A", 0, tracks), :winds)[0]
+    expect csv_rows(phase_header + cruise("A", 0, tracks), :winds)[0]
       .ends_with(",both_ways,1,40,,,,,{line},0.0,1.1")
   })
 }
 
 test "the order of the files doesn't choose which way a cell was flown" with scenarios {
   with_tool(() => {
-    write_file("east", "{header},phase\n" + cruise("A", 1, [(90, 25.0), (90, 25.0)]))
-    write_file("north", "{header},phase\n" + cruise("B", 2, [(0, 30.0), (0, 30.0)]))
+    write_file("east", phase_header + cruise("A", 1, [(90, 25.0), (90, 25.0)]))
+    write_file("north", phase_header + cruise("B", 2, [(0, 30.0), (0, 30.0)]))
     expect run_command("--routes routes.csv east north")
       == run_command("--routes routes.csv north east")
   })
@@ -289,7 +252,7 @@ test "the order of the files doesn't choose which way a cell was flown" with sce
 
 // A flight east with these speeds, a second apart. Only its last `late` samples are after 09:00.
 fn across_the_hour(speeds: [Str], late: Int) -> Text {
-  var log = "{header},phase\n"
+  var log = phase_header
   for i, own in speeds {
     at = fixtures.eight_oclock + 1h + 1s * (i + late - speeds.size)
     log += "A,1,{at},-2,30.009,1850,{own},cruise\n"
@@ -320,7 +283,7 @@ test "a pair of readings that straddle the truth doesn't weaken the wind" with s
 }
 
 test "a crossing doesn't lose its wind for being busy" with scenarios {
-  var log = "{header},phase\n"
+  var log = phase_header
   for name in 0..32 {
     speed = if name % 4 < 2 { 27.2 } else { 28.8 }
     ground = if name % 2 == 0 { "{speed},0" } else { "0,{speed}" }
@@ -336,7 +299,7 @@ test "a crossing doesn't lose its wind for being busy" with scenarios {
 }
 
 test "a sound sensor isn't flagged for disagreeing with the only other one" with scenarios {
-  var log = "{header},phase\n"
+  var log = phase_header
   for name in 0..3 {
     log += cruise("Sound", name, List.filled(5, (90, 28.0)))
     log += cruise("Worn", 10 + name, List.filled(5, (90, 0.7 * 28.0)))
@@ -483,7 +446,7 @@ test "other columns may differ only in capitals, and cells keep theirs" with sce
 // A half circle each hour at 28 m/s, which climbs from 1,910 to 1,990 m. A north wind grows from
 // nothing at the bottom to 3.2 m/s at the top.
 fn climbing_turns(reading: F64) -> Text {
-  var log = "{header},phase\n"
+  var log = phase_header
   for flight in 0..100 {
     for step in 0..=12 {
       (air, climbed) = (earth.toward(15.0 * F64(step)).scale(28.0), F64(step) / 12.0)
@@ -518,34 +481,8 @@ test "a sensor that's too far off for any such shear is still flagged" with scen
   })
 }
 
-const six_oclock = fixtures.eight_oclock - 2h
-
-// A circle each hour from 06:00, at 28 m/s in still air. Each stretch is a number of flights, and
-// their reading.
-fn circles_reading(stretches: [(Int, F64)]) -> Text {
-  var log = "{header},phase\n"
-  for flight, reading in stretches.flat_map(((count, own)) => List.filled(count, own)) {
-    for step in 0..12 {
-      ground = earth.toward(30.0 * F64(step)).scale(28.0)
-      speeds = "{ground.x.to_fixed(2)},{ground.y.to_fixed(2)},{reading}"
-      log += "A,{flight + 1},{six_oclock + 1h * flight + 4s * step},-2,30.009,1950,{speeds},cruise\n"
-    }
-  }
-
-  log
-}
-
-// A flight off the routes, with a row every 4 s. The first `missed` have no reading.
-fn off_route(names: Str, start: Duration, rows: Int, missed: Int = 0) -> Text {
-  List
-    .filled_by(rows, i => {
-      "{names},{six_oclock + start + 4s * i},1,0,1950,28,0,{if i < missed { "" } else { "28" }},cruise\n"
-    })
-    .join("")
-}
-
 test "a repaired sensor is judged by the flights since its service" with scenarios {
-  log = circles_reading([(15, 26.03), (15, 28.0)])
+  log = phase_header + hourly(Circle { readings: [26.03] }.times(15) + Circle {}.times(15))
   with_tool(() => {
     expect csv_rows(log, :sensors, services_option("A,2027-01-05T20:30:00Z\n"))
       == ["A,0.0,0.9,15,0,180,ok"]
@@ -553,7 +490,11 @@ test "a repaired sensor is judged by the flights since its service" with scenari
 }
 
 test "a flag stands through later stints that pass, until the sensor is serviced" with scenarios {
-  log = circles_reading([(15, 30.5), (15, 26.03), (15, 28.0)])
+  log = phase_header + hourly(
+    Circle { readings: [30.5] }.times(15)
+      + Circle { readings: [26.03] }.times(15)
+      + Circle {}.times(15)
+  )
   with_tool(() => {
     for (services, row) in [
       ("", "A,-7.0,0.9,15,0,180,reads_low"),
@@ -568,7 +509,7 @@ test "a flag stands through later stints that pass, until the sensor is serviced
 
 test "winds are fitted with each stint's own error" with scenarios {
   // The last flight goes straight north in still air, and its sensor still reads 10% low.
-  var log = circles_reading([(30, 28.0), (29, 25.2)])
+  var log = phase_header + hourly(Circle {}.times(30) + Circle { readings: [25.2] }.times(29))
   for step in 0..4 {
     log += "A,60,{six_oclock + 59h + 4s * step},-2,30.009,1950,0,28,25.2,cruise\n"
   }
@@ -581,7 +522,7 @@ test "winds are fitted with each stint's own error" with scenarios {
 
 test "a straight flight isn't corrected for a fault from before its service" with scenarios {
   (services, reading) = each(("", 25.2), ("A,2027-01-06T11:30:00Z\n", 28.0))
-  var log = circles_reading([(30, 25.2)])
+  var log = phase_header + hourly(Circle { readings: [25.2] }.times(30))
   for step in 0..4 {
     log += "A,31,{six_oclock + 30h + 4s * step},-2,30.009,1950,0,28,{reading},cruise\n"
   }
@@ -596,7 +537,7 @@ test "a straight flight isn't corrected for a fault from before its service" wit
 
 test "cutting doesn't let 100 flights outvote 10 on one line" with scenarios {
   (high, every_nth) = (each("A", "B"), each(1, 10))
-  var log = "{header},phase\n", services = ""
+  var log = phase_header, services = ""
   for flight in 0..100 {
     start = six_oclock + 1h * flight
     if flight % 10 == 0 { services += "A,{start}\n" }
@@ -618,7 +559,7 @@ test "cutting doesn't let 100 flights outvote 10 on one line" with scenarios {
 }
 
 test "a service during a flight is refused" with scenarios {
-  log = "{header},phase\n" + off_route("RW-01,kinazi-7", 0s, 4)
+  log = phase_header + off_route("RW-01,kinazi-7", 0s, 4)
   with_tool(() => {
     expect outcome_of(log, services_option("RW-01,2027-01-05T06:00:06Z\n")) == CommandResult {
       exit_code: 1,
@@ -666,7 +607,7 @@ const stints_header =
   "aircraft,from,to,serviced,error_pct,margin_pct,flights,readings_missed,readings_due,verdict"
 
 test "a sensor that fails halfway is flagged in its second stint" with scenarios {
-  log = circles_reading([(15, 28.0), (15, 26.03)])
+  log = phase_header + hourly(Circle {}.times(15) + Circle { readings: [26.03] }.times(15))
   with_tool(() => {
     expect printed(log, "--stint 15 --csv stints") == """
       {stints_header}
@@ -683,7 +624,7 @@ fn on_the_ground(names: Str, start: Duration) -> Text {
 }
 
 test "the stints follow the sensors, whose rows go by the last service" with scenarios {
-  log = "{header},phase\n"
+  log = phase_header
     + on_the_ground("RW-04,ground-test", 0s)
     + off_route("RW-03,1", 20m, 12, missed: 12)
     + off_route("RW-03,2", 2h + 20m, 5)
@@ -738,7 +679,7 @@ test "either option alone brings the stints table, even if it cuts nothing" with
 test "services may repeat, in any order, and fall on a flight's start or end" with scenarios {
   var rows = on_the_ground("A,4", 2h + 57m) + off_route("A,3", 2h, 4, missed: 1)
   for flight in [1, 2, 4, 5, 6, 7] { rows += off_route("A,{flight}", 1h * (flight - 1), 3) }
-  log = "{header},phase\n{rows.lines().reversed().join("\n")}"
+  log = "{phase_header}{rows.lines().reversed().join("\n")}"
   services = """
     Time,Work,AIRCRAFT
     2027-01-05T11:00:08Z,new tube,A
@@ -763,7 +704,8 @@ test "services may repeat, in any order, and fall on a flight's start or end" wi
 }
 
 test "without the options, each aircraft that flew has one stint" with scenarios {
-  log = circles_reading([(2, 28.0)]).replace("\nA,", "\nB,")
+  log = phase_header
+    + hourly(Circle {}.times(2), "B")
     + off_route("A,1", 1m, 12, missed: 10)
     + on_the_ground("C,1", 0s)
   with_tool(() => {
@@ -776,32 +718,25 @@ test "without the options, each aircraft that flew has one stint" with scenarios
   })
 }
 
-// The route that these circles are on.
 const morning_route = "route,lat,lon\nR,0,0\nR,0,0.02\n"
 
-// A circle of 44 s at 28 m/s, in a wind of 3 m/s from the west.
-fn circle_at(names: Str, start: Duration, reading: F64 = 28.0) -> Text {
-  List
-    .filled_by(12, step => {
-      air = earth.toward(30.0 * F64(step)).scale(28.0)
-      speeds = "{(air.x + 3.0).to_fixed(2)},{air.y.to_fixed(2)},{reading}"
-      "{names},{six_oclock + start + 4s * step},0,0.01,1950,{speeds},cruise\n"
-    })
-    .join("")
-}
+// It's on that route, and takes 44 s, in a wind of 3 m/s from the west.
+const morning_circle = Circle { place: "0,0.01", wind: vec2(3.0, 0.0) }
 
 // A flies at 06:00, 07:00 and 08:00, and B only at 06:10 and 06:20.
 fn sound_morning() -> Text {
-  "{header},phase\n"
-    + circle_at("A,1", 0s)
-    + circle_at("B,1", 10m)
-    + circle_at("B,2", 20m)
-    + circle_at("A,2", 1h)
-    + circle_at("A,3", 2h)
+  phase_header
+    + morning_circle.rows("A,1", 0s)
+    + morning_circle.rows("B,1", 10m)
+    + morning_circle.rows("B,2", 20m)
+    + morning_circle.rows("A,2", 1h)
+    + morning_circle.rows("A,3", 2h)
 }
 
 // C flies at 08:10 too, and reads high.
-fn morning() -> Text { sound_morning() + circle_at("C,1", 2h + 10m, 31.4) }
+fn morning() -> Text {
+  sound_morning() + Circle { ..morning_circle, readings: [31.4] }.rows("C,1", 2h + 10m)
+}
 
 test "--since keeps the winds of the hour that it falls in" with scenarios {
   with_routes(morning_route, () => {
@@ -854,7 +789,7 @@ test "--since takes just a time that a log could have" with scenarios {
 }
 
 test "a mistake from before --since is still refused" with scenarios {
-  (log, since) = ("{header},phase\n" + off_route("A,1", 0s, 4), "--since 2028-01-01T00:00:00Z")
+  (log, since) = (phase_header + off_route("A,1", 0s, 4), "--since 2028-01-01T00:00:00Z")
   with_tool(() => {
     options = "{services_option("")} {since}"
     expect outcome_of(log, options).exit_code == 0
@@ -878,7 +813,7 @@ test "a stint that ends at --since is shown, and one that ends before it isn't" 
 
 test "a stint is shown whole until its latest end, to a fraction of a second" with scenarios {
   // The flight that starts first ends last, at 06:00:16.5.
-  log = "{header},phase\n" + off_route("A,1", 500ms, 5) + off_route("A,2", 4s, 2)
+  log = phase_header + off_route("A,1", 500ms, 5) + off_route("A,2", 4s, 2)
   row = "A,2027-01-05T06:00:00Z,2027-01-05T06:00:16Z,,,,0,0,7,unsure\n"
   with_routes(morning_route, () => {
     for (second, rows) in [("10", row), ("16.4", row), ("16.5", row), ("16.500001", "")] {
@@ -965,7 +900,11 @@ test "--since narrows all three tables, down to their headers" with scenarios {
 
 test "a flag from before --since stands until the sensor is serviced" with scenarios {
   // The first two stints are flagged. The third passes, and is the only one on 7 January.
-  log = circles_reading([(15, 30.5), (15, 26.03), (15, 28.0)])
+  log = phase_header + hourly(
+    Circle { readings: [30.5] }.times(15)
+      + Circle { readings: [26.03] }.times(15)
+      + Circle {}.times(15)
+  )
   with_tool(() => {
     for (services, day, row) in [
       ("", "07", "A,-7.0,0.9,15,0,180,reads_low"),
@@ -983,7 +922,7 @@ test "a flag from before --since stands until the sensor is serviced" with scena
 test "of flights that overlap, one that's still going speaks for the aircraft" with scenarios {
   // The flight that starts later is over by 06:01.
   (missed, verdict) = each((0, "unsure"), (12, "drops_out"))
-  log = "{header},phase\n" + off_route("A,1", 0s, 30, missed) + off_route("A,2", 4s, 12, missed)
+  log = phase_header + off_route("A,1", 0s, 30, missed) + off_route("A,2", 4s, 12, missed)
   with_routes(morning_route, () => {
     expect csv_rows(log, :sensors, "--stint 1 --since 2027-01-05T06:01:00Z")
       == ["A,,,0,{missed},30,{verdict}"]
@@ -997,12 +936,12 @@ type Few = Int where 1 <= it <= 3
 
 // Flights start on the half hours, and up to two minutes later, so some overlap.
 fn log_of(flights: [(Bool, Slot, Sortie)]) -> Text {
-  var log = "{header},phase\n"
+  var log = phase_header
   for i, (is_a, slot, sortie) in flights {
     (names, start) = ("{if is_a { "A" } else { "B" }},{i}", 30m * slot + 1m * (i % 3))
     log += match sortie {
-      :sound => circle_at(names, start)
-      :faulty => circle_at(names, start, 33.0)
+      :sound => morning_circle.rows(names, start)
+      :faulty => Circle { ..morning_circle, readings: [33.0] }.rows(names, start)
       :silent => off_route(names, start, 91, missed: 91)
     }
   }

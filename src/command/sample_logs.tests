@@ -1,0 +1,69 @@
+// Writes the logs that several of the command's tests share.
+import ../earth { Vector }
+import ../fixtures
+
+pub const header = "aircraft,flight,time,lat,lon,alt_m,east_mps,north_mps,airspeed_mps"
+
+// The first line of a log whose rows end with their phase.
+pub const phase_header = header + ",phase\n"
+
+pub const six_oclock = fixtures.eight_oclock - 2h
+
+// One level circle to the right, at 28 m/s through the air. Its sensor gives the `readings` by
+// turns, and all of its rows have the lat and lon of `place`.
+pub data Circle {
+  readings: List<F64> = [28.0],
+  wind: Vector = Vector.zero(),
+  samples: Int = 12,
+  logged_every: Duration = 4s,
+  first_heading: F64 = 0.0,
+  place: Text = "-2,30.009",
+}
+
+// `names` are its aircraft's and its flight's, and `start` counts from 06:00.
+pub fn Circle.rows(self, names: Str, start: Duration) -> Text {
+  var rows = ""
+  for step in 0..@samples {
+    ground = earth.toward(@first_heading + 360.0 * F64(step) / F64(@samples)).scale(28.0) + @wind
+    speeds = "{ground.x.to_fixed(2)},{ground.y.to_fixed(2)},{@readings[step % @readings.size]}"
+    rows += "{names},{six_oclock + start + @logged_every * step},{@place},1950,{speeds},cruise\n"
+  }
+
+  rows
+}
+
+pub fn Circle.times(self, count: Int) -> List<Circle> { List.filled(count, self) }
+
+// The rows of one flight each hour from 06:00. The flights are numbered from 1.
+pub fn hourly(circles: [Circle], aircraft: Str = "A") -> Text {
+  List.filled_by(circles.size, i => circles[i].rows("{aircraft},{i + 1}", 1h * i)).join("")
+}
+
+// Three rows of a flight in a wind of 7 m/s from the west. At a true airspeed of 25 m/s, its ground
+// speed is 32 going east, 18 going west and 24 going north. A row at each end is launch and
+// landing.
+pub fn short_flight(aircraft: Str, name: Str, hour: Str, place: Str, speeds: Str) -> Text {
+  times = ["00:00", "02:00", "02:01", "02:02", "05:00"]
+  times.map(at => "{aircraft},{name},2027-01-05T{hour}:{at}Z,{place},{speeds}\n").join("")
+}
+
+// It has each kind of cell, and samples that are in none.
+pub fn small_log() -> Text {
+  "{header}\n"
+    + short_flight("A", "1", "08", "-2,30.027,1850", "32,0,25")
+    + short_flight("A", "2", "08", "-2,30.009,1850", "32,0,25")
+    + short_flight("B", "1", "08", "-2,30.009,1875", "0,24,25")
+    + short_flight("B", "2", "09", "-2,30.009,1850", "-18,0,25")
+    + short_flight("B", "3", "08", "-2,30.027,1850", "-18,0,25")
+    + short_flight("C", "1", "08", "-2,30.027,1850", "32,0,")
+    + short_flight("C", "2", "08", "-3,30.027,1850", "32,0,25")
+}
+
+// A flight off the routes, with a row every 4 s. The first `missed` have no reading.
+pub fn off_route(names: Str, start: Duration, rows: Int, missed: Int = 0) -> Text {
+  List
+    .filled_by(rows, i => {
+      "{names},{six_oclock + start + 4s * i},1,0,1950,28,0,{if i < missed { "" } else { "28" }},cruise\n"
+    })
+    .join("")
+}
