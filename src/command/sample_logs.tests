@@ -39,6 +39,11 @@ pub fn hourly(circles: [Circle], aircraft: Str = "A") -> Text {
   List.filled_by(circles.size, i => circles[i].rows("{aircraft},{i + 1}", 1h * i)).join("")
 }
 
+// A sensor reads 9% high for 15 circles, then 7% low for 15, and is then right for 15.
+pub fn high_low_and_sound() -> Text {
+  phase_header + hourly([30.5, 26.03, 28.0].flat_map(own => Circle { readings: [own] }.times(15)))
+}
+
 // Three rows of a flight in a wind of 7 m/s from the west. At a true airspeed of 25 m/s, its ground
 // speed is 32 going east, 18 going west and 24 going north. A row at each end is launch and
 // landing.

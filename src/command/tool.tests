@@ -6,6 +6,9 @@ import ../main
 // East has two sections, and Near shares the first of them.
 pub const two_routes = "route,lat,lon\nEast,-2,30\nEast,-2,30.035995\nNear,-2,30\nNear,-2,30.018\n"
 
+pub const stints_header =
+  "aircraft,from,to,serviced,error_pct,margin_pct,flights,readings_missed,readings_due,verdict"
+
 // Plays `scene` on a machine that has `routes` in routes.csv.
 pub fn with_routes(routes: Str, scene: fn()) {
   scenarios.run(main.main, autostart: false, files: [("routes.csv", routes)], scene)
