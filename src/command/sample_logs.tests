@@ -72,3 +72,54 @@ pub fn off_route(names: Str, start: Duration, rows: Int, missed: Int = 0) -> Tex
     })
     .join("")
 }
+
+// A row each second, with the phase given, for each track and airspeed.
+pub fn cruise(aircraft: Str, name: Int, tracks: [(Int, F64)]) -> Text {
+  var rows = ""
+  for second, (track, airspeed) in tracks {
+    ground = earth.toward(F64(track)).scale(28.0)
+    at = "2027-01-05T08:{name.zero_pad(2)}:{second.zero_pad(2)}Z"
+    rows += "{aircraft},{name},{at},-2,30.009,1850,{ground.x},{ground.y},{airspeed},cruise\n"
+  }
+
+  rows
+}
+
+// The same legs on 28 days, with five samples in each. A leg is its aircraft, its minute, and then
+// its lat, lon, speeds east and north, and reading.
+pub fn daily(legs: [(Str, Int, Text)]) -> Text {
+  var rows = "aircraft,flight,time,phase,alt_m,lat,lon,east_mps,north_mps,airspeed_mps\n"
+  for day in 0..28 {
+    for (aircraft, minute, rest) in legs {
+      for second in 0..5 {
+        at = fixtures.eight_oclock + 24h * day + 1m * minute + 1s * second
+        rows += "{aircraft},{day},{at},cruise,1850,{rest}\n"
+      }
+    }
+  }
+
+  rows
+}
+
+// A route due north from the equator, which is `degrees` long.
+pub fn northward(name: Str, lon: F64, degrees: F64 = 0.018) -> Text {
+  "{name},0,{lon}\n{name},{degrees},{lon}\n"
+}
+
+pub fn route_north(degrees: F64 = 0.018) -> Text {
+  "route,lat,lon\n{northward("R", 30.0, degrees)}"
+}
+
+pub const climb_header =
+  "aircraft,flight,time,lat,lon,alt_m,east_mps,north_mps,up_mps,airspeed_mps,phase\n"
+
+// A flight north from 06:00, with a row each second. Each row has these speeds east, north, up and
+// through the air.
+pub fn rows_north(aircraft: Str, speeds: [Text], lon: F64 = 30.0) -> Text {
+  List
+    .filled_by(
+      speeds.size,
+      i => "{aircraft},1,{six_oclock + 1s * i},0.009,{lon},1850,{speeds[i]},cruise\n",
+    )
+    .join("")
+}
