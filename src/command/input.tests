@@ -1,8 +1,8 @@
 // How the logs and the routes are read, and which files are refused.
 import random
 import server/scenarios { CommandResult, run_command, write_file }
-import ./sample_logs { cruise, header, short_flight }
-import ./tool { outcome_of, printed, two_routes, with_tool }
+import ./sample_logs { cruise, header, held, phase_header, route_north, short_flight }
+import ./tool { outcome_of, printed, two_routes, with_routes, with_tool }
 
 const good_row = "A,1,2027-01-05T08:00:00Z,-2,30,1850,25,0,28"
 
@@ -114,5 +114,50 @@ test "thin air isn't taken for a tailwind, if the airspeed is said to be indicat
     log = "{header},temp_c\n" + short_flight("A", "1", "08", "-2,30.009,2000", "30.47,0,25,20")
     expect printed(log).contains("  5.5 ±")
     expect printed(log, "--indicated").contains("  2.0 ±")
+  })
+}
+
+test "indicated airspeed goes by a row's temperature, or else by the standard atmosphere"
+    with scenarios {
+  log = "{header},temp_c,phase\n"
+    + held("A,1", 0s, "0.009,30,2000,0,30.47,25,20")
+    + held("A,2", 1h, "0.009,30,2000,0,30.58,25,")
+  with_routes(route_north(0.036), () => {
+    expect printed(log, "--indicated") == """
+      Section   Height (m)  Hour (UTC)        Wind (m/s)                     Seen     Flights  Samples
+      R 0-2 km  2000-2100   2027-01-05 06:00  2.0 ±3.6 tailwind flying 000°  one way        1        3
+      R 0-2 km  2000-2100   2027-01-05 07:00  3.0 ±3.6 tailwind flying 000°  one way        1        3
+
+      Aircraft  Sensor error (%)  Flights  Dropouts  Verdict
+      A                0.0 ±10.6        2       0/6  unsure
+
+      6 samples: 6 in 2 cells
+
+      """
+  })
+}
+
+test "of rows that two logs repeat, the first log's go into the cells" with scenarios {
+  first = phase_header
+    + held("A,1", 0s, "0.004,30,1874.9,0,30,28")
+    + held("A,1", 3s, "0.004,30,1875,0,30,28")
+  second = phase_header
+    + held("A,1", 3s, "0.004,30,1700,0,20,28")
+    + held("A,1", 1m, "0.013,30,1875,0,30,28")
+    + held("A,1", 2m, "0.1,30,1875,0,30,28")
+  with_routes(route_north(0.036), () => {
+    write_file("first.csv", first)
+    expect printed(second, "--band 25 --section 1000 first.csv") == """
+      Section   Height (m)  Hour (UTC)        Wind (m/s)                     Seen     Flights  Samples
+      R 0-1 km  1850-1875   2027-01-05 06:00  2.0 ±3.6 tailwind flying 000°  one way        1        3
+      R 0-1 km  1875-1900   2027-01-05 06:00  2.0 ±3.6 tailwind flying 000°  one way        1        3
+      R 1-2 km  1875-1900   2027-01-05 06:00  2.0 ±3.6 tailwind flying 000°  one way        1        3
+
+      Aircraft  Sensor error (%)  Flights  Dropouts  Verdict
+      A                0.0 ±10.6        1      0/12  unsure
+
+      15 samples: 9 in 3 cells, 3 off the routes, 3 repeated
+
+      """
   })
 }

@@ -85,20 +85,23 @@ pub fn cruise(aircraft: Str, name: Int, tracks: [(Int, F64)]) -> Text {
   rows
 }
 
-// The same legs on 28 days, with five samples in each. A leg is its aircraft, its minute, and then
-// its lat, lon, speeds east and north, and reading.
-pub fn daily(legs: [(Str, Int, Text)]) -> Text {
-  var rows = "aircraft,flight,time,phase,alt_m,lat,lon,east_mps,north_mps,airspeed_mps\n"
-  for day in 0..28 {
-    for (aircraft, minute, rest) in legs {
-      for second in 0..5 {
-        at = fixtures.eight_oclock + 24h * day + 1m * minute + 1s * second
-        rows += "{aircraft},{day},{at},cruise,1850,{rest}\n"
-      }
+// Rows a second apart, from `start` after 06:00. `names` are their aircraft's and their flight's,
+// and `rest` is their columns from lat on.
+pub fn held(names: Str, start: Duration, rest: Str, samples: Int = 3) -> Text {
+  List.filled_by(samples, i => "{names},{six_oclock + start + 1s * i},{rest},cruise\n").join("")
+}
+
+// The same legs every day, at 1,850 m. A leg is its aircraft, its minute from 06:00, its lat and
+// lon, and then its speeds east and north, and its reading.
+pub fn daily(legs: [(Str, Int, Str, Text)], days: Int = 28, samples: Int = 5) -> Text {
+  var log = phase_header
+  for day in 0..days {
+    for (aircraft, minute, place, speeds) in legs {
+      log += held("{aircraft},{day}", 24h * day + 1m * minute, "{place},1850,{speeds}", samples)
     }
   }
 
-  rows
+  log
 }
 
 // A route due north from the equator, which is `degrees` long.

@@ -2,8 +2,7 @@
 import vectors { vec2 }
 import server/scenarios
 import ../earth
-import ../fixtures
-import ./sample_logs { Circle, cruise, daily, hourly, phase_header, route_north }
+import ./sample_logs { Circle, cruise, daily, held, hourly, phase_header, route_north, six_oclock }
 import ./tool { csv_cells, csv_rows, printed, with_routes, with_tool }
 
 test "sensors are judged against 3%, and don't bend the wind" with scenarios {
@@ -83,14 +82,14 @@ fn honest_verdict(log: Str, truth: F64) -> Text {
 
 // A half circle each hour at 28 m/s, which climbs from 1,910 to 1,990 m. A north wind grows from
 // nothing at the bottom to 3.2 m/s at the top.
-fn climbing_turns(reading: F64) -> Text {
+fn climbing_turns(reading: F64, flights: Int = 100) -> Text {
   var log = phase_header
-  for flight in 0..100 {
+  for flight in 0..flights {
     for step in 0..=12 {
       (air, climbed) = (earth.toward(15.0 * F64(step)).scale(28.0), F64(step) / 12.0)
-      at = fixtures.eight_oclock + 1h * flight + 4s * step
+      at = six_oclock + 1h * flight + 4s * step
       speeds = "{air.x},{air.y - 3.2 * climbed},{reading}"
-      log += "A,{flight},{at},-2,30.009,{1910.0 + 80.0 * climbed},{speeds},cruise\n"
+      log += "A,{flight},{at},0.009,30,{1910.0 + 80.0 * climbed},{speeds},cruise\n"
     }
   }
 
@@ -98,32 +97,52 @@ fn climbing_turns(reading: F64) -> Text {
 }
 
 test "a climbing turn through wind shear doesn't ground a perfect sensor" with scenarios {
-  with_tool(() => expect honest_verdict(climbing_turns(28.0), 0.0) is "ok" | "unsure")
+  with_routes(
+    route_north(),
+    () => expect honest_verdict(climbing_turns(28.0), 0.0) is "ok" | "unsure",
+  )
 }
 
 test "a sensor that's too far off for any such shear is still flagged" with scenarios {
-  with_tool(() => {
+  with_routes(route_north(), () => {
     expect honest_verdict(climbing_turns(21.0), -25.0) == "reads_low"
     expect honest_verdict(climbing_turns(35.0), 25.0) == "reads_high"
+  })
+}
+
+test "climbing turns' margins take in the worst that shear could do" with scenarios {
+  with_routes(route_north(0.036), () => {
+    expect printed(climbing_turns(28.0, flights: 3)) == """
+      Section   Height (m)  Hour (UTC)        Wind (m/s)          Seen  Flights  Samples
+      R 0-2 km  1900-2000   2027-01-05 06:00  1.7 ±5.4 from 027°  turn        1       13
+      R 0-2 km  1900-2000   2027-01-05 07:00  1.7 ±5.4 from 027°  turn        1       13
+      R 0-2 km  1900-2000   2027-01-05 08:00  1.7 ±5.4 from 027°  turn        1       13
+
+      Aircraft  Sensor error (%)  Flights  Dropouts  Verdict
+      A               -3.5 ±10.4        3      0/39  unsure
+
+      39 samples: 39 in 3 cells
+
+      """
   })
 }
 
 // There's a tailwind of 1.5 m/s on both sides of a ridge, and calm air at its end.
 fn around_a_ridge(reading: F64) -> Text {
   daily([
-    ("A", 5, "0.005,29.9955,0,29.5,{reading}"),
-    ("A", 6, "0.013,30,28,0,{reading}"),
-    ("A", 7, "0.005,30.0045,0,-29.5,{reading}"),
+    ("A", 5, "0.005,29.9955", "0,29.5,{reading}"),
+    ("A", 6, "0.013,30", "28,0,{reading}"),
+    ("A", 7, "0.005,30.0045", "0,-29.5,{reading}"),
   ])
 }
 
 // Out around a bend in calm air, and back 45 minutes later in 3.5 m/s from the southwest.
 fn back_in_a_breeze(reading: F64) -> Text {
   daily([
-    ("A", 5, "0.005,30,0,28,{reading}"),
-    ("A", 6, "0.009,30.004,28,0,{reading}"),
-    ("A", 50, "0.009,30.004,-25.39,0,{reading}"),
-    ("A", 51, "0.005,30,0,-25.39,{reading}"),
+    ("A", 5, "0.005,30", "0,28,{reading}"),
+    ("A", 6, "0.009,30.004", "28,0,{reading}"),
+    ("A", 50, "0.009,30.004", "-25.39,0,{reading}"),
+    ("A", 51, "0.005,30", "0,-25.39,{reading}"),
   ])
 }
 
@@ -149,14 +168,64 @@ test "a sensor that's too far off for any such wind is still flagged" with scena
   with_routes(route_north(), () => expect honest_verdict(log, truth) == verdict)
 }
 
+test "legs' margins take in the worst that drift could do" with scenarios {
+  // A rounds the ridge and reads 25% low. An hour later, B goes out and comes back in the breeze.
+  legs: List<(Str, Int, Str, Text)> = [
+    ("A", 5, "0.005,29.9955", "0,29.5,21"),
+    ("A", 6, "0.013,30", "28,0,21"),
+    ("A", 7, "0.005,30.0045", "0,-29.5,21"),
+    ("B", 65, "0.005,30", "0,28,28"),
+    ("B", 66, "0.009,30.004", "28,0,28"),
+    ("B", 110, "0.009,30.004", "-25.39,0,28"),
+    ("B", 111, "0.005,30", "0,-25.39,28"),
+  ]
+  with_routes(route_north(0.036), () => {
+    expect printed(daily(legs, days: 4, samples: 3), "--csv sensors") == """
+      aircraft,error_pct,margin_pct,flights,readings_missed,readings_due,verdict
+      A,-27.8,8.5,4,0,36,reads_low
+      B,4.0,9.2,4,0,48,unsure
+
+      """
+  })
+}
+
+// A circle in a wind from the west, of which five samples are north of the first section's end.
+fn across_an_edge(names: Str, start: Duration, wind: F64) -> Text {
+  rows = Circle { place: "0.0179,30", wind: vec2(wind, 0.0) }.rows(names, start)
+  var log = ""
+  for step, row in rows.lines() {
+    log += row.replace(",0.0179,", if 1 <= step <= 5 { ",0.0181," } else { ",0.0179," }) + "\n"
+  }
+
+  log
+}
+
+test "circles that a section's edge cuts keep one wind in each cell, while their margins hold"
+    with scenarios {
+  var log = phase_header
+  for day in 0..10 {
+    log += across_an_edge("A,{day}", 24h * day + 2m, 0.0)
+    log += across_an_edge("B,{day}", 24h * day + 56m, 4.5)
+  }
+
+  with_routes(route_north(0.036), () => {
+    expect printed(log, "--csv sensors") == """
+      aircraft,error_pct,margin_pct,flights,readings_missed,readings_due,verdict
+      A,-0.9,4.5,10,0,120,unsure
+      B,0.4,5.0,10,0,120,unsure
+
+      """
+  })
+}
+
 // In 8 m/s from the west, F turns at 28 m/s and goes on north. S follows it north at 14.
 fn in_a_crosswind(reading: F64) -> Text {
   daily([
-    ("F", 5, "0.009,30,0,-26.83,28"),
-    ("F", 6, "0.009,30,36,0,28"),
-    ("F", 7, "0.009,30,0,26.83,28"),
-    ("F", 8, "0.027,30,0,26.83,28"),
-    ("S", 9, "0.027,30,0,11.49,{reading}"),
+    ("F", 5, "0.009,30", "0,-26.83,28"),
+    ("F", 6, "0.009,30", "36,0,28"),
+    ("F", 7, "0.009,30", "0,26.83,28"),
+    ("F", 8, "0.027,30", "0,26.83,28"),
+    ("S", 9, "0.027,30", "0,11.49,{reading}"),
   ])
 }
 
@@ -167,4 +236,25 @@ test "the speed that a slower aircraft loses to a crosswind isn't blamed on its 
     route_north(0.036),
     () => expect honest_verdict(in_a_crosswind(reading), truth) == "unsure",
   )
+}
+
+test "a slower follower's stints have margins that take in the crosswind" with scenarios {
+  circle = Circle { place: "0.009,30", wind: vec2(8.0, 0.0) }
+  var log = phase_header
+  for day in 0..3 {
+    log += circle.rows("F,{day}", 24h * day + 5m)
+    log += held("F,{day}", 24h * day + 8m, "0.027,30,1850,0,26.83,28")
+    log += held("S,{day}", 24h * day + 9m, "0.027,30,1850,0,11.49,14")
+  }
+
+  with_routes(route_north(0.036), () => {
+    expect printed(log, "--stint 2 --csv stints") == """
+      aircraft,from,to,serviced,error_pct,margin_pct,flights,readings_missed,readings_due,verdict
+      F,2027-01-05T06:05:00Z,2027-01-05T06:08:02Z,,-0.1,3.3,1,0,15,unsure
+      F,2027-01-06T06:05:00Z,2027-01-07T06:08:02Z,,-0.1,2.4,2,0,30,ok
+      S,2027-01-05T06:09:00Z,2027-01-05T06:09:02Z,,3.2,18.4,1,0,3,unsure
+      S,2027-01-06T06:09:00Z,2027-01-07T06:09:02Z,,3.7,19.3,2,0,6,unsure
+
+      """
+  })
 }

@@ -1,8 +1,35 @@
 // The wind that's printed for a cell, and what mustn't move it.
 import server/scenarios { run_command, write_file }
 import ../fixtures
-import ./sample_logs { cruise, phase_header }
-import ./tool { csv_rows, with_tool }
+import ./sample_logs { cruise, held, phase_header, route_north }
+import ./tool { csv_rows, printed, with_routes, with_tool }
+
+test "a crossing, a line both ways, one way and a glitch each get their kind of wind"
+    with scenarios {
+  log = phase_header
+    + held("A,1", 0s, "0.009,30,1850,32,0,25")
+    + held("B,1", 5m, "0.009,30,1850,0,24,25")
+    + held("A,2", 1h, "0.009,30,1850,0,30,25")
+    + held("B,2", 1h + 5m, "0.009,30,1850,0,-20,25")
+    + held("A,3", 2h, "0.009,30,1850,0,30,25", samples: 4)
+    + held("A,3", 2h + 4s, "0.009,30,1950,45,0,25", samples: 1)
+  with_routes(route_north(0.036), () => {
+    expect printed(log) == """
+      Section   Height (m)  Hour (UTC)        Wind (m/s)                     Seen       Flights  Samples
+      R 0-2 km  1800-1900   2027-01-05 06:00  7.0 ±4.9 from 270°             crossing         2        6
+      R 0-2 km  1800-1900   2027-01-05 07:00  5.0 ±1.9 tailwind flying 000°  both ways        2        6
+      R 0-2 km  1800-1900   2027-01-05 08:00  5.0 ±3.5 tailwind flying 000°  one way          1        4
+      R 0-2 km  1900-2000   2027-01-05 08:00  unresolved                     one way          1        1
+
+      Aircraft  Sensor error (%)  Flights  Dropouts  Verdict
+      A                0.0 ±10.6        3      0/11  unsure
+      B                0.0 ±10.6        2       0/6  unsure
+
+      17 samples: 17 in 4 cells
+
+      """
+  })
+}
 
 test "a cell with one stray sample is printed with no direction" with scenarios {
   log = phase_header
