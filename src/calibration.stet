@@ -12,9 +12,9 @@ import ./courses { Course }
 import ./drift { Change }
 import ./earth { Vector }
 import ./matrix { Matrix, Symmetric2 }
+import ./misfits { Scatter }
 import ./shear { Column }
 import ./slow_views { Slowed }
-import ./speeds
 import ./triangle { Equation }
 import ./views { Survey }
 
@@ -35,9 +35,6 @@ const lone_turn_share = 0.5
 // measure a sensor to about a quarter of their worst error, and no better.
 const drift_per_flight = 0.07
 
-// In judging how rough a stint's air was, its aircraft's other stints count as this many views.
-const borrowed_views = 30.0
-
 // The limit on a step shrinks each round. So a scale stays within a factor of 7.4 even on a log
 // that makes no sense, and that log can't keep the rest of the fleet from being fitted.
 const first_step_limit = 0.2
@@ -47,9 +44,6 @@ const settled_step = 1e-5
 
 // Which views are cut off depends on the fit, so that's chosen afresh in this many rounds.
 const marking_rounds = 6
-
-// The median of a normally distributed error's square, as a share of its variance.
-const median_square = 0.455
 
 pub data Fit {
   scales: List<F64>,
@@ -146,7 +140,7 @@ fn Solution.new(
     scales = logarithms[..stints].map(logarithm => logarithm.exp())
     if round < marking_rounds and not slowed.is_empty() {
       sound = cells.filter(survey => survey.is_sound)
-      gusts = scatters(sound, pools, scales, best_fits(sound, scales))
+      gusts = misfits.scatters(sound, pools, scales, best_fits(sound, scales))
         .map(scatter => scatter.factor * triangle.gust)
       for i, edit survey in surveys {
         if roles[i].drift is not none { slowed.mark(edit survey, scales, gusts) }
@@ -179,24 +173,16 @@ fn Solution.to_fit(self, cells: [Survey]) -> Fit {
   winds = best_fits(sound, @scales)
   Fit {
     scales: @scales,
-    covariance: doubting.covariance(scatters(sound, @pools, @scales, winds)),
+    covariance: doubting.covariance(misfits.scatters(sound, @pools, @scales, winds)),
     worst_errors: @system.worst_errors(@surveys, @scales, @winds, @roles),
     winds: best_fits(cells, @scales),
-    roughness: roughness(sound, @scales, winds),
-    excess_gusts: excess_gusts(sound, @scales, winds),
+    roughness: misfits.roughness(sound, @scales, winds),
+    excess_gusts: misfits.excess_gusts(sound, @scales, winds),
   }
 }
 
 fn best_fits(surveys: [Survey], scales: [F64]) -> List<Vector> {
   surveys.map(survey => triangle.best_fit(survey, scales))
-}
-
-// How badly a stint's views fit.
-data Scatter {
-  // How many times larger its misfits are than the usual gusts explain. It's at least 1.
-  factor: F64,
-  // The standard deviation of the error in its scale that no number of flights averages away.
-  lasting: F64,
 }
 
 // The scales' covariance, widened for each stint whose views fit badly, or whose scale this
@@ -209,74 +195,6 @@ fn System.covariance(self, scatters: [Scatter]) -> Matrix {
       + scatters[i].lasting * scatters[j].lasting * leverage.powi(2)
       + steps[i] * steps[j]
   })
-}
-
-// A gust from either side speeds up an aircraft that holds its heading, and slows one that crabs to
-// hold its track. It also decides which sector a sample is in, and whether it passes for a glitch.
-// Those errors go as (gust / airspeed)², and with no heading the logs can't show their sign.
-fn scatters(
-  surveys: [Survey],
-  pools: [List<Size>],
-  scales: [F64],
-  winds: [Vector],
-) -> List<Scatter> {
-  var costs = List.filled(scales.size, 0.0), expected = List.filled(scales.size, 0.0)
-  var squared_gusts = List.filled(scales.size, 0.0)
-  for cell, survey in surveys {
-    airspeed = triangle.mean_airspeed(survey, scales)
-    for i, equation in triangle.equations(survey, scales, winds[cell]) {
-      stint = survey.views[i].stint
-      costs[stint] += equation.cost()
-      squared_gusts[stint] += equation.cost() * equation.variance / airspeed.powi(2)
-      expected[stint] += F64(spare_views(survey)) / F64(survey.views.size)
-    }
-  }
-
-  var found = List.filled_by(scales.size, i => {
-    spare = max(expected[i], 1.0)
-    Scatter { factor: max(costs[i] / spare, 1.0).sqrt(), lasting: squared_gusts[i] / spare }
-  })
-
-  // A short stint can seem calm by luck, or because its scale has soaked up its gusts. So what its
-  // whole aircraft met counts too. Each scale uses up a spare view, or part of one if it has few.
-  for pool in pools {
-    spare = pool.sum(i => max(expected[i] - 1.0, expected[i] / 2.0))
-    usual = pool.sum(i => costs[i]) / max(spare, 1.0)
-    for i in pool {
-      blend = (costs[i] + borrowed_views * usual) / (expected[i] + borrowed_views)
-      found[i].factor = max(found[i].factor, blend.sqrt())
-    }
-  }
-
-  found
-}
-
-// Cells with a long turn are left out, as most of their views are only seconds apart.
-fn roughness(surveys: [Survey], scales: [F64], winds: [Vector]) -> F64 {
-  var cost = 0.0, expected = 0
-  for i, survey in surveys {
-    if survey.has_half_circle() { continue }
-    cost += triangle.cost(triangle.equations(survey, scales, winds[i]))
-    expected += spare_views(survey)
-  }
-
-  max(cost / F64(max(expected, 1)), 1.0)
-}
-
-// This goes by the median misfit, so that a wild reading in one cell doesn't widen the others.
-fn excess_gusts(surveys: [Survey], scales: [F64], winds: [Vector]) -> F64 {
-  var excesses = List<F64>()
-  for i, survey in surveys {
-    if not survey.has_half_circle() { continue }
-    spare_share = F64(spare_views(survey)) / F64(survey.views.size)
-    for equation in triangle.equations(survey, scales, winds[i]) {
-      excesses.push(equation.misfit.powi(2) / (spare_share * median_square) - equation.variance)
-    }
-  }
-
-  if excesses.is_empty() { return 0.0 }
-  excesses.sort_by(excess => excess)
-  max(excesses[excesses.size / 2], 0.0)
 }
 
 // How a cell counts in measuring sensors. With no `drift`, it's taken to have one wind throughout.
@@ -594,13 +512,8 @@ fn scale_moves(survey: Survey, evidence: Evidence, responses: Matrix) -> List<Li
   moves
 }
 
-// How a figure follows the wind that each view met, if their weighted misfits move it by `moves`.
-fn effects(equations: [Equation], exposures: [Vector], moves: [F64]) -> List<Vector> {
-  List.filled_by(moves.size, i => exposures[i].scale(equations[i].weight() * moves[i]))
-}
-
 // The terms of the normal equations that tie each stint's scale to the cell's wind.
-fn couplings(survey: Survey, equations: [Equation], levers: [F64]) -> Map<Size, Vector> {
+pub fn couplings(survey: Survey, equations: [Equation], levers: [F64]) -> Map<Size, Vector> {
   var links = Map<Size, Vector>()
   for i, view in survey.views {
     links.get_or_insert(view.stint, vec2(0.0, 0.0)) += equations[i].slope.scale(
@@ -609,77 +522,4 @@ fn couplings(survey: Survey, equations: [Equation], levers: [F64]) -> Map<Size, 
   }
 
   links
-}
-
-fn mean_airspeeds(survey: Survey, scales: [F64]) -> List<F64> {
-  List.filled(survey.views.size, triangle.mean_airspeed(survey, scales))
-}
-
-// The covariance of a cell's two unknowns, from its gusts and from the doubt about the scales.
-// `shown_gusts` is the variance that straight passes showed.
-pub fn Fit.wind_covariance(self, survey: Survey, wind: Vector, shown_gusts: F64) -> Symmetric2 {
-  equations = triangle.equations(survey, @scales, wind)
-  inverse = triangle.information(equations).inverse()
-
-  // Views that disagree by more than the usual gusts widen it, here or across the logs.
-  scatter = triangle.cost(equations) / F64(max(spare_views(survey), 1))
-  var total = inverse.scale(max(max(scatter, @roughness), shown_gusts / triangle.gust.powi(2)))
-  links = couplings(survey, equations, mean_airspeeds(survey, @scales))
-  for row, link in links {
-    for column, other in links {
-      total.add_outer(inverse.times(link), inverse.times(other), @doubt_about(row, column))
-    }
-  }
-
-  total
-}
-
-// The covariance of two scales' logarithms, with the worst that drift can do as two deviations. It
-// may have moved them together or apart.
-fn Fit.doubt_about(self, first: Size, second: Size) -> F64 {
-  by_drift = @worst_errors[first].drift * @worst_errors[second].drift / 4.0
-  @covariance.rows[first][second] + if first == second { by_drift } else { by_drift / 2.0 }
-}
-
-// `blend.dot(unknowns)` stands for the part of a cell's wind that's `along` a direction.
-pub data Part { blend: Vector, along: Vector }
-
-// The most that shear can put any of `parts` from its mean over `altitudes`, both in this cell and
-// through the scales. `crosswind` only matters along one line.
-pub fn Fit.shear_error(
-  self,
-  survey: Survey,
-  wind: Vector,
-  altitudes: [F64],
-  parts: [Part],
-  crosswind: F64? = none,
-) -> F64 {
-  equations = triangle.equations(survey, @scales, wind)
-  exposures = triangle.exposures(survey, @scales, wind, crosswind)
-  inverse = triangle.information(equations).inverse()
-  links = couplings(survey, equations, mean_airspeeds(survey, @scales))
-
-  // The last group is the whole cell, whose mean wind is the truth.
-  column = Column(survey.views.map(view => view.speeds.altitudes) + [copy altitudes])
-  var worst = 0.0
-  for part in parts {
-    shift = inverse.times(part.blend)
-    moves = equations.map(equation => shift.dot(equation.slope))
-    var error = column.worst_error(effects(equations, exposures, moves) + [-part.along])
-    for stint, link in links { error += shift.dot(link).abs() * @worst_errors[stint].shear }
-    worst = max(worst, error)
-  }
-
-  worst
-}
-
-// The variance of a cell's misfits. It goes by their median, so that a wild view hardly adds to it.
-pub fn Fit.misfit_variance(self, survey: Survey, wind: Vector) -> F64 {
-  squares = triangle.equations(survey, @scales, wind).map(equation => equation.misfit.powi(2))
-  speeds.middle_of(squares).0 / median_square
-}
-
-// How many more views a cell has than its wind needs.
-fn spare_views(survey: Survey) -> Int {
-  survey.views.size - if survey.geometry is :one_way(_) { 1 } else { 2 }
 }

@@ -1,12 +1,14 @@
 // Decides what can be said about the wind in each cell.
 import vectors { vec2 }
-import ./calibration { Fit, Part }
+import ./calibration { Fit }
 import ./cells { CellKey, Sorting, lowest_speed }
 import ./earth { Bearing, Vector }
 import ./gusts
 import ./logs { Sample }
-import ./views { Survey, is_along_one_line }
+import ./misfits
 import ./triangle
+import ./views { Survey, is_along_one_line }
+import ./wind_margins { Part }
 
 // A wind with a wider margin than this, in meters per second, tells a pilot nothing.
 const widest_margin = 6.0
@@ -213,7 +215,7 @@ fn full_wind(cell: Cell, fit: Fit, velocity: Vector, weather: Weather) -> Wind {
   // Shear is no matter of chance, so all of its error is added, in whichever direction that's most.
   parts =
     List.filled_by(12, i => earth.toward(15.0 * F64(i))).map(along => Part { blend: along, along })
-  margin = by_chance + fit.shear_error(survey, velocity, cell.altitudes(), parts)
+  margin = by_chance + wind_margins.shear_error(fit, survey, velocity, cell.altitudes(), parts)
   if margin > widest_margin or triangle.has_rival(survey, fit.scales, velocity) {
     :unresolved
   } else {
@@ -223,7 +225,7 @@ fn full_wind(cell: Cell, fit: Fit, velocity: Vector, weather: Weather) -> Wind {
 
 // At a low ground speed, gusts alone can swing a track far enough to pass for a turn.
 fn may_be_wobble(survey: Survey, fit: Fit, velocity: Vector, shown_gusts: F64) -> Bool {
-  seen = max(gust_variance(fit, shown_gusts), fit.misfit_variance(survey, velocity)).sqrt()
+  seen = max(gust_variance(fit, shown_gusts), misfits.variance(survey, fit.scales, velocity)).sqrt()
 
   // Where flights were almost too slow to be usable, the gusts against them left no samples.
   is_half_seen = survey.views.any(view => view.speeds.ground.length() < lowest_speed + seen)
@@ -233,7 +235,7 @@ fn may_be_wobble(survey: Survey, fit: Fit, velocity: Vector, shown_gusts: F64) -
 fn full_variance(survey: Survey, fit: Fit, velocity: Vector, shown_gusts: F64) -> F64 {
   // However long one flight circles, it only sees a few minutes of the hour.
   least = gust_variance(fit, shown_gusts) / F64(survey.flights().size)
-  max(fit.wind_covariance(survey, velocity, shown_gusts).largest_eigenvalue(), least)
+  max(wind_margins.covariance(fit, survey, velocity, shown_gusts).largest_eigenvalue(), least)
 }
 
 fn gust_variance(fit: Fit, shown_gusts: F64) -> F64 {
@@ -252,7 +254,8 @@ data Line { track: Bearing, blend: Vector, crabbing: F64 }
 
 fn tailwind(cell: Cell, fit: Fit, unknowns: Vector, line: Line, weather: Weather) -> Wind {
   survey = cell.survey
-  variance = line.blend.dot(fit.wind_covariance(survey, unknowns, weather.gusts).times(line.blend))
+  variance =
+    line.blend.dot(wind_margins.covariance(fit, survey, unknowns, weather.gusts).times(line.blend))
   usual = useful_margin(variance + line.crabbing, number_deviations) else return :unresolved
 
   // A strong crosswind that other cells have shown is no matter of chance, so all of its error is
@@ -262,7 +265,8 @@ fn tailwind(cell: Cell, fit: Fit, unknowns: Vector, line: Line, weather: Weather
   shown = number_deviations * variance.sqrt() + crosswind_error(survey, fit, line, worst)
   crosswind = max(along.cross(worst).abs(), allowed_crosswind)
   parts = [Part { blend: line.blend, along }]
-  margin = max(usual, shown) + fit.shear_error(survey, unknowns, cell.altitudes(), parts, crosswind)
+  margin = max(usual, shown)
+    + wind_margins.shear_error(fit, survey, unknowns, cell.altitudes(), parts, crosswind)
   if margin <= widest_margin {
     :tailwind(line.track, line.blend.dot(unknowns), margin)
   } else {

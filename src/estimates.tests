@@ -74,7 +74,7 @@ test "a wind that can't be told from its mirror image is unresolved" {
   fit = calibration.fit([cell.survey] + turns, 1)
 
   // The margin alone wouldn't have stopped it.
-  variance = fit.wind_covariance(cell.survey, fit.winds[0], 0.0).largest_eigenvalue()
+  variance = wind_margins.covariance(fit, cell.survey, fit.winds[0], 0.0).largest_eigenvalue()
   expect useful_margin(variance, vector_deviations) is not none
   expect estimate(cell, fit, fit.winds[0]).wind == :unresolved
 }
