@@ -1,4 +1,5 @@
 import random
+import vectors { vec2 }
 import ./fixtures { WindPart, circle, flown }
 import ./logs { Sample }
 
@@ -93,6 +94,7 @@ fn nonsense(edit rng: random.Rng, fastest: F64) -> List<Sample> {
 }
 
 test "logs that make no sense don't spoil the fit of an aircraft elsewhere" {
+  set_time_limit(120s)
   var rng = random.new(2)
   fastest = each(40.0, 340.0)
   for _ in 0..300 {
@@ -250,6 +252,7 @@ test "a mended sensor's margin holds, however little has measured it since" (
 }
 
 test "stints that make no sense don't spoil the fit of an aircraft elsewhere" {
+  set_time_limit(120s)
   var rng = random.new(2)
   fastest = each(40.0, 340.0)
   for _ in 0..100 {

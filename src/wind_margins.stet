@@ -1,7 +1,8 @@
 // Works out how far off a cell's wind may be, from its gusts, its shear and the doubt about the
 // sensors.
-import ./calibration { Fit, couplings }
+import ./calibration { Fit }
 import ./earth { Vector }
+import ./evidence { couplings }
 import ./matrix { Symmetric2 }
 import ./misfits
 import ./shear { Column }
