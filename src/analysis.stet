@@ -127,7 +127,7 @@ pub fn analyze(take logbook: Logbook, take network: Network, settings: Settings)
 
   surveys = observed.map(cell => cell.survey)
   chosen = basis.choose(samples, sorting, observed, numbering.of_flights)
-  fit = calibration.fit(surveys, numbering.aircraft.size, numbering.serviced, chosen)
+  fit = calibration.fit(surveys, chosen, numbering.aircraft.size, numbering.serviced)
   fitted = surveys.filter(survey => survey.is_sound)
   readings = sensors.count_readings(
     numbering.aircraft.size, numbering.of_flights, samples, sorting.placements,

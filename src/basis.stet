@@ -17,7 +17,7 @@ const long_turn = 120.0
 const whole_circle = 270.0
 
 // `is_circles_only` says that whole circles are all that could measure a sensor, if anything could.
-pub data Basis { surveys: List<Survey>, is_circles_only: Bool = false }
+pub data Basis { surveys: List<Survey>, is_circles_only: Bool }
 
 // A turn's samples, which have all been given the place and time of its middle.
 data Arc { samples: List<Sample>, is_circle: Bool }

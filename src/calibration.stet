@@ -38,15 +38,8 @@ pub data Fit {
   excess_gusts: F64,
 }
 
-// `serviced` has the latest service before each stint that had one. With no `chosen` basis, the
-// sensors are measured by the cells as they are.
-pub fn fit(
-  cells: [Survey],
-  stints: Size,
-  serviced: Map<Size, Moment> = Map(),
-  chosen: Basis? = none,
-) -> Fit {
-  basis = chosen else Basis { surveys: cells }
+// `serviced` has the latest service before each stint that had one.
+pub fn fit(cells: [Survey], basis: Basis, stints: Size, serviced: Map<Size, Moment>) -> Fit {
   if not basis.is_circles_only {
     return Solution(basis, cells, stints, serviced).to_fit(cells)
   }

@@ -1,12 +1,12 @@
 import random
 import vectors { vec2 }
-import ./fixtures { WindPart, circle, flown }
+import ./fixtures { WindPart, circle, fit_surveys, flown }
 import ./logs { Sample }
 
 type Percent = Int where 40 <= it <= 200
 
 fn fit_cells(cells: [List<Sample>], aircraft: Size) -> Fit {
-  fit(cells.map(cell => views.survey(cell)), aircraft)
+  fit_surveys(cells.map(cell => views.survey(cell)), aircraft)
 }
 
 fn Fit.deviation(self, stint: Size) -> F64 { @covariance.rows[stint][stint].sqrt() }
@@ -162,7 +162,7 @@ fn fit_stints(
 ) -> Fit {
   var surveys = cells.map(cell => views.survey(cell))
   for edit survey in surveys { survey.assign(stints) }
-  fit(surveys, count, serviced)
+  fit_surveys(surveys, count, serviced)
 }
 
 // Each flight is a stint of its own, with the same number.

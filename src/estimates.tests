@@ -1,9 +1,9 @@
 import random
-import ./fixtures { WindPart, circle, flown }
+import ./fixtures { WindPart, circle, fit_surveys, flown }
 
 fn estimate_alone(take samples: List<Sample>) -> Estimate {
   cell = Cell(CellKey { section: 0, floor: 0, hour: 0 }, samples)
-  fit = calibration.fit([cell.survey], 1)
+  fit = fit_surveys([cell.survey], 1)
   estimate(cell, fit, fit.winds[0])
 }
 
@@ -54,7 +54,7 @@ test "one flight's circle gives a full wind, with the margin of one gust" {
 test "a lone flight's margin is wider when other cells show that the air is rough" {
   cell = Cell(CellKey { section: 0, floor: 0, hour: 0 }, flown(circle, vec2(4.0, 0.0)))
   rough = flown([90], vec2(3.0, 0.0), flight: 1) + flown([90], vec2(5.0, 0.0), flight: 2)
-  fit = calibration.fit([cell.survey, views.survey(rough)], 1)
+  fit = fit_surveys([cell.survey, views.survey(rough)], 1)
 
   // The variance of 3 and 5 is 2. Gusts make up 0.64 of a view's usual 0.69, and noise the rest.
   expect estimate(cell, fit, fit.winds[0]).wind is :full(_, margin)
@@ -71,7 +71,7 @@ test "a wind that can't be told from its mirror image is unresolved" {
   for flight in 0..30 { samples += flown([23, 157], vec2(17.0, 0.0), flight: flight) }
   cell = Cell(CellKey { section: 0, floor: 0, hour: 0 }, samples)
   turns = List.filled(50, views.survey(flown(circle, vec2(0.0, 0.0))))
-  fit = calibration.fit([cell.survey] + turns, 1)
+  fit = fit_surveys([cell.survey] + turns, 1)
 
   // The margin alone wouldn't have stopped it.
   variance = wind_margins.covariance(fit, cell.survey, fit.winds[0], 0.0).largest_eigenvalue()
@@ -84,7 +84,7 @@ fn wind_beside_circles(take samples: List<Sample>, wind: Vector, hour: Int) -> W
   line = Cell(CellKey { section: 0, floor: 0, hour: 0 }, samples)
   turn = Cell(CellKey { section: 1, floor: 0, hour }, flown(circle, wind))
   cells = [line] + List.filled(30, turn)
-  estimate_all(cells, calibration.fit(cells.map(cell => cell.survey), 1))[0].wind
+  estimate_all(cells, fit_surveys(cells.map(cell => cell.survey), 1))[0].wind
 }
 
 test "a one-way margin holds the loss to a crosswind that was seen within an hour" {
@@ -122,7 +122,7 @@ test "the margin allows for the strongest crosswind that was seen, if it's over 
   calm = Cell(key, flown(circle, vec2(0.0, 0.0)))
   windy = Cell(key, flown(circle, vec2(0.0, crosswind)))
   cells = [Cell(key, flown([90], vec2(0.0, 0.0))), calm, windy] + List.filled(30, calm)
-  found = estimate_all(cells, calibration.fit(cells.map(cell => cell.survey), 1))
+  found = estimate_all(cells, fit_surveys(cells.map(cell => cell.survey), 1))
   expect found[0].wind is :tailwind(90, _, margin) and (margin > 2.5) == is_widened
 }
 

@@ -1,8 +1,11 @@
-// Samples and routes for the other tests to start from.
+// Samples, routes and fits for the other tests to start from.
 import vectors { vec2 }
+import ./basis { Basis }
+import ./calibration { Fit }
 import ./earth
 import ./logs { Sample }
 import ./routes { Waypoint }
+import ./views { Survey }
 
 // 2027-01-05T08:00:00Z
 pub const eight_oclock = Moment.from_seconds(1_799_136_000)
@@ -57,4 +60,9 @@ pub fn flown(
     ground = ground_velocity(F64(track), wind)
     List.filled(5, Sample { ..cruising(), aircraft, flight, ground, airspeed: 28.0 * scale })
   })
+}
+
+// Fits surveys that were made by hand. They have no turns to pick out, so they're their own basis.
+pub fn fit_surveys(surveys: [Survey], stints: Size, serviced: Map<Size, Moment> = Map()) -> Fit {
+  calibration.fit(surveys, Basis { surveys, is_circles_only: false }, stints, serviced)
 }

@@ -27,7 +27,7 @@ fn fit_turn(first: Bearing, turned: Degrees, wind: Vector, offsets: [F64]) -> Fi
     }
   })
 
-  calibration.fit([views.survey(samples)], 1)
+  fixtures.fit_surveys([views.survey(samples)], 1)
 }
 
 test "any scatter and its mirror image move a sensor and a wind by opposite amounts" (
@@ -139,7 +139,7 @@ fn fit_log(
   var observed = estimates.cells_of(samples, sorting)
   for edit cell in observed { cell.assign(of_flights) }
   chosen = basis.choose(samples, sorting, observed, of_flights)
-  fit = calibration.fit(observed.map(cell => cell.survey), count, chosen: chosen)
+  fit = calibration.fit(observed.map(cell => cell.survey), chosen, count, Map())
   (observed, fit)
 }
 

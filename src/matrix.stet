@@ -48,8 +48,6 @@ pub fn Matrix.filled_by(size: Size, entry: fn(Int, Int) -> F64) -> Matrix {
 
 pub fn Matrix.zero(size: Size) -> Matrix { Matrix.filled_by(size, (_, _) => 0.0) }
 
-pub fn Matrix.transposed(self) -> Matrix { Matrix.filled_by(@rows.size, (i, j) => @rows[j][i]) }
-
 // A matrix as a lower triangle times its transpose. Each row of that begins with as many `zeros` as
 // the matrix's does. A stint only meets those of its own time, so that's most of the row.
 pub type Cholesky { lower: List<List<F64>>, zeros: List<Size> }

@@ -27,7 +27,7 @@ pub fn System.new(unknowns: Size, fleet_spread: F64) -> System {
 pub fn System.steps(self) -> List<F64> { @information.cholesky().solve(@pull) }
 
 // Row i is how far a pull on unknown i moves each of them.
-pub fn System.responses(self) -> Matrix { @information.cholesky().inverse().transposed() }
+pub fn System.responses(self) -> Matrix { @information.cholesky().inverse() }
 
 // Pulls two unknowns together, of which the first is `offset` above the second.
 pub fn System.tie(edit self, first: Size, second: Size, offset: F64, weight: F64) {

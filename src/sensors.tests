@@ -1,5 +1,5 @@
 import vectors { vec2 }
-import ./fixtures { circle, cruising, flown }
+import ./fixtures { circle, cruising, fit_surveys, flown }
 
 fn verdict_for(error: Percent, margin: Percent, tolerance: Tolerance = 3.0) -> Verdict {
   judge(Bias { error, margin }, Readings { due: 100 }, tolerance)
@@ -31,7 +31,7 @@ test "each aircraft gets its own error, flights and verdict" {
   })
 
   readings = [Readings { due: 240 }, Readings { due: 180 }, Readings { due: 60, missed: 60 }]
-  found = assess(["low", "good", "blocked"], readings, surveys, calibration.fit(surveys, 3), 3.0)
+  found = assess(["low", "good", "blocked"], readings, surveys, fit_surveys(surveys, 3), 3.0)
   expect found.map(sensor => "{sensor.aircraft} {sensor.flights.size} {sensor.verdict.name}")
     == ["low 11 reads_low", "good 10 ok", "blocked 0 drops_out"]
   expect found[2].bias is none
