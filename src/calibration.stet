@@ -9,7 +9,7 @@ import ./matrix { Matrix }
 import ./misfits
 import ./normal_equations { System }
 import ./priors { doubting_weight, fitting_weight, pools_of, prior }
-import ./roles { Role, roles_of }
+import ./roles { Method, Role, roles_of }
 import ./slow_views { Slowed }
 import ./triangle
 import ./views { Survey }
@@ -40,23 +40,9 @@ pub data Fit {
 
 // `serviced` has the latest service before each stint that had one.
 pub fn fit(cells: [Survey], basis: Basis, stints: Size, serviced: Map<Size, Moment>) -> Fit {
-  if not basis.is_circles_only {
-    return Solution(basis, cells, stints, serviced).to_fit(cells)
-  }
-
-  // Whole circles hardly depend on the wind, so each cell's is taken to be the same for all of
-  // them. That stands unless they put a sensor outside its margin when they're allowed their own.
-  plain = Solution(Basis { ..basis, surveys: cells }, cells, stints, serviced).to_fit(cells)
-  if not cells.any(survey => survey.flights().size > 1 and triangle.can_measure(survey)) {
-    return plain
-  }
-
-  wary = Solution(Basis { ..basis, is_circles_only: false }, cells, stints, serviced)
-  for i, scale in wary.scales {
-    if (scale / plain.scales[i]).ln().abs() > plain.margin(i) { return wary.to_fit(cells) }
-  }
-
-  plain
+  problem = Problem { cells, basis, stints, serviced }
+  if basis.is_circles_only { return problem.fit_circles() }
+  problem.solve(:allowing_for_drift).to_fit(cells)
 }
 
 // The margin of a scale's logarithm.
@@ -65,35 +51,42 @@ pub fn Fit.margin(self, stint: Size) -> F64 {
   2.0 * @covariance.rows[stint][stint].sqrt() + worst.shear + worst.drift
 }
 
-// The last round of a fit. `roles` and `winds` have an item for each of the basis's sound
-// `surveys`.
-data Solution {
-  surveys: List<Survey>,
-  roles: List<Role>,
-  winds: List<Vector>,
-  pools: List<List<Size>>,
-  logarithms: List<F64>,
-  scales: List<F64>,
-  system: System,
+// All that a fit goes by.
+data Problem { cells: [Survey], basis: read Basis, stints: Size, serviced: read Map<Size, Moment> }
+
+// Whole circles hardly depend on the wind, so each cell's is taken to be the same for all of them.
+// That stands unless they put a sensor outside its margin when they're allowed their own.
+fn Problem.fit_circles(self) -> Fit {
+  plain = @solve(:one_wind_per_cell).to_fit(@cells)
+  if not @cells.any(survey => survey.flights().size > 1 and triangle.can_measure(survey)) {
+    return plain
+  }
+
+  wary = @solve(:allowing_for_drift)
+  for i, scale in wary.scales {
+    if (scale / plain.scales[i]).ln().abs() > plain.margin(i) { return wary.to_fit(@cells) }
+  }
+
+  plain
 }
 
-fn Solution.new(
-  basis: Basis,
-  cells: [Survey],
-  stints: Size,
-  serviced: Map<Size, Moment>,
-) -> Solution {
-  var surveys = basis.surveys.filter(survey => survey.is_sound)
-  (roles, pools, slowed) = (roles_of(surveys, basis), pools_of(surveys, serviced), Slowed(surveys))
-  var logarithms = List.filled(stints + pools.size + 1, 0.0), round = 0
+fn Problem.solve(self, method: Method) -> Solution {
+  var surveys = match method {
+    :one_wind_per_cell => @cells.filter(survey => survey.is_sound)
+    :allowing_for_drift => @basis.surveys.filter(survey => survey.is_sound)
+  }
+
+  (roles, pools, slowed) =
+    (roles_of(surveys, method), pools_of(surveys, @serviced), Slowed(surveys))
+  var logarithms = List.filled(@stints + pools.size + 1, 0.0), round = 0
   loop {
-    scales = logarithms[..stints].map(logarithm => logarithm.exp())
+    scales = logarithms[..@stints].map(logarithm => logarithm.exp())
     if round < marking_rounds and not slowed.is_empty() {
-      sound = cells.filter(survey => survey.is_sound)
+      sound = @cells.filter(survey => survey.is_sound)
       gusts = misfits.scatters(sound, pools, scales, best_fits(sound, scales))
         .map(scatter => scatter.factor * triangle.gust)
       for i, edit survey in surveys {
-        if roles[i].drift is not none { slowed.mark(edit survey, scales, gusts) }
+        if roles[i].wind is :drifting(_) { slowed.mark(edit survey, scales, gusts) }
       }
     }
 
@@ -109,6 +102,18 @@ fn Solution.new(
     for i, step in steps { logarithms[i] += step.clamp(-limit, limit) }
     round += 1
   }
+}
+
+// The last round of a fit. `surveys` are those that measured the sensors, and `roles` and `winds`
+// have an item for each.
+data Solution {
+  surveys: List<Survey>,
+  roles: List<Role>,
+  winds: List<Vector>,
+  pools: List<List<Size>>,
+  logarithms: List<F64>,
+  scales: List<F64>,
+  system: System,
 }
 
 // Adds the scales' margins, and the winds and the gusts of all the `cells`.

@@ -4,7 +4,7 @@ import ./courses { Course }
 import ./drift { Change }
 import ./earth { Vector }
 import ./matrix { Symmetric2 }
-import ./roles { Role }
+import ./roles { CellWind, Variances }
 import ./shear
 import ./triangle { Equation }
 import ./views { Survey }
@@ -15,23 +15,39 @@ pub data Pair { equations: List<Equation>, inverse: Symmetric2, links: Map<Size,
 // A cell's steady equations, and what could explain their misfits in place of the scales. The wind
 // and its shear come first. So views at different heights count for little beside level turns, and
 // so do those at different places and times.
-pub data Evidence { equations: List<Equation>, flown: List<Course>, causes: List<Pair> }
+pub data Evidence {
+  equations: List<Equation>,
+  flown: List<Course>,
+  levers: List<F64>,
+  causes: List<Pair>,
+}
 
-pub fn Evidence.new(survey: Survey, scales: [F64], wind: Vector, role: Role) -> Evidence {
-  flown = if role.drift is none {
-    courses.alike(survey, scales, wind)
-  } else {
-    courses.apart(survey, scales, wind)
+pub fn Evidence.new(survey: Survey, scales: [F64], unknowns: Vector, wind: CellWind) -> Evidence {
+  match wind {
+    :uniform => wind_and_shear(survey, scales, unknowns, courses.alike(survey, scales, unknowns))
+    :drifting(variances) => {
+      var found = wind_and_shear(survey, scales, unknowns, courses.apart(survey, scales, unknowns))
+      found.add_drift(survey, variances)
+      found
+    }
   }
+}
 
-  var equations = triangle.equations(survey, scales, wind)
+// The evidence with the two causes that every cell has.
+fn wind_and_shear(
+  survey: Survey,
+  scales: [F64],
+  unknowns: Vector,
+  take flown: List<Course>,
+) -> Evidence {
+  var equations = triangle.equations(survey, scales, unknowns)
   if survey.geometry == :crossed {
     for i, course in flown { equations[i].slope = course.heading }
   }
 
   of_shear = shear.equations(survey, equations)
   levers = flown.map(course => course.lever)
-  var causes: List<Pair> = [
+  causes: List<Pair> = [
     Pair {
       equations,
       inverse: triangle.information(equations).inverse(),
@@ -44,21 +60,19 @@ pub fn Evidence.new(survey: Survey, scales: [F64], wind: Vector, role: Role) -> 
     },
   ]
 
-  if role.drift is some(variances) {
-    for change in Change.all {
-      pattern = drift.pattern(survey, flown, change)
-      left = unexplained(causes, pattern)
-      var information = Symmetric2.diagonal(1.0 / variances.of(change))
-      for i, own in left { information.add_outer(own.slope, pattern[i], own.weight()) }
-      links = couplings(survey, left, levers)
-      causes.push(Pair { equations: left, inverse: information.inverse(), links })
-    }
-  }
-
-  Evidence { equations, flown, causes }
+  Evidence { equations, flown, levers, causes }
 }
 
-pub fn Evidence.levers(self) -> List<F64> { @flown.map(course => course.lever) }
+fn Evidence.add_drift(edit self, survey: Survey, variances: Variances) {
+  for change in Change.all {
+    pattern = drift.pattern(survey, @flown, change)
+    left = unexplained(@causes, pattern)
+    var information = Symmetric2.diagonal(1.0 / variances.of(change))
+    for i, own in left { information.add_outer(own.slope, pattern[i], own.weight()) }
+    links = couplings(survey, left, @levers)
+    @causes.push(Pair { equations: left, inverse: information.inverse(), links })
+  }
+}
 
 // The cell's equations for two more unknowns, whose slopes are `pattern` less the part of it that
 // `causes` would explain.

@@ -46,10 +46,10 @@ pub fn System.anchor(edit self, unknown: Size, value: F64, spread: F64) {
 
 // Adds what a cell says about the scales, less the part that its other causes would also explain.
 pub fn System.add_cell(edit self, survey: Survey, scales: [F64], wind: Vector, role: Role) {
-  Evidence { equations, flown, causes } = Evidence(survey, scales, wind, role)
+  Evidence { equations, levers, causes, .. } = Evidence(survey, scales, wind, role.wind)
   var seen = 0.0, explained = 0.0
   for i, view in survey.views {
-    (weight, lever) = (role.share * equations[i].weight(), flown[i].lever)
+    (weight, lever) = (role.share * equations[i].weight(), levers[i])
     seen += weight * lever * lever
     @information.rows[view.stint][view.stint] += weight * lever * lever
     @pull[view.stint] -= weight * lever * equations[i].misfit
@@ -69,10 +69,9 @@ pub fn System.add_cell(edit self, survey: Survey, scales: [F64], wind: Vector, r
 
   // Only rounding can explain more than was seen.
   left = max(seen - explained, 0.0)
-  heeded = if role.drift is none {
-    left
-  } else {
-    role.share * unexplained(causes, flown.map(course => vec2(course.lever, 0.0)))
+  heeded = match role.wind {
+    :uniform => left
+    :drifting(_) => role.share * unexplained(causes, levers.map(lever => vec2(lever, 0.0)))
       .sum(own => own.weight() * own.slope.length_squared())
   }
 

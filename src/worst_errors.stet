@@ -25,7 +25,7 @@ pub fn bound(
   var totals = List.filled(scales.size, Worst {})
   for cell, survey in surveys {
     (wind, role) = (winds[cell], roles[cell])
-    evidence = Evidence(survey, scales, wind, role)
+    evidence = Evidence(survey, scales, wind, role.wind)
     column = Column(survey.views.map(view => view.speeds.altitudes))
     if not column.is_level() {
       exposures = triangle.exposures(survey, scales, wind, none)
@@ -33,7 +33,7 @@ pub fn bound(
       for i, edit total in totals { total.shear += role.share * errors[i] }
     }
 
-    if role.drift is not none {
+    if role.wind is :drifting(_) {
       errors = drift_errors(survey, evidence, responses)
       for i, edit total in totals { total.drift += role.share * errors[i] }
     }
@@ -44,10 +44,10 @@ pub fn bound(
 
 // The most that one cell's drift can move each unknown.
 fn drift_errors(survey: Survey, evidence: Evidence, responses: Matrix) -> List<F64> {
-  (flown, levers) = (courses.in_place(survey, evidence.flown), evidence.levers())
+  flown = courses.in_place(survey, evidence.flown)
   [east, north, later, crosswind] = Change.all.map(change => {
     left = unexplained(evidence.causes, drift.pattern(survey, flown, change))
-    responses_to(couplings(survey, left, levers), responses)
+    responses_to(couplings(survey, left, evidence.levers), responses)
   }) else panic("there are four changes")
 
   List.filled_by(east.size, i => drift.worst_error(east[i], north[i], later[i], crosswind[i]))
@@ -66,7 +66,7 @@ fn responses_to(links: Map<Size, Vector>, responses: Matrix) -> List<Vector> {
 // For each view, how far its misfit moves each unknown.
 fn scale_moves(survey: Survey, evidence: Evidence, responses: Matrix) -> List<List<F64>> {
   var moves = List.filled_by(survey.views.size, i => {
-    lever = evidence.flown[i].lever
+    lever = evidence.levers[i]
     responses.rows[survey.views[i].stint].map(own => lever * own)
   })
 
