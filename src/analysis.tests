@@ -5,6 +5,7 @@ import vectors { vec2 }
 import ./earth { Vector }
 import ./fixtures { eight_oclock, route }
 import ./report
+import ./scoring { expect_19_in_20, holds_error, holds_wind }
 
 const true_airspeed = 28.0
 
@@ -52,9 +53,7 @@ test "each hour's wind and each sensor's fault are recovered" {
   expect findings.sensors.map(sensor => sensor.verdict)
     == [:ok, :reads_high, :reads_low, :drops_out]
   errors: List<sensors.Percent> = [0.0, 8.0, -30.0]
-  for i, error in errors {
-    expect findings.sensors[i].bias is some(bias) and (bias.error - error).abs() <= bias.margin
-  }
+  for i, error in errors { expect holds_error(findings.sensors[i].bias, error) }
 
   expect findings.placements.count(placement => placement == :unusable(:launch_or_landing))
     == 24 * 150
@@ -64,7 +63,7 @@ test "each hour's wind and each sensor's fault are recovered" {
   for estimate in findings.estimates {
     wind = winds[time.time_of_day(estimate.key.start()).hour - 8]
     expect 1 <= estimate.flights.size <= 6
-    expect holds_truth(estimate.wind, wind)
+    expect holds_wind(estimate.wind, wind)
   }
 }
 
@@ -145,14 +144,6 @@ fn analyze_day(
   analyze(logbook, network, Settings { windows, band: 100, tolerance: 3.0, cuts })
 }
 
-fn holds_truth(found: estimates.Wind, wind: Vector) -> Bool {
-  match found {
-    :full(velocity, margin) => (velocity - wind).length() <= margin
-    :tailwind(track, speed, margin) => speed.is_near(wind.dot(earth.toward(F64(track))), margin)
-    :unresolved => false
-  }
-}
-
 test "a random ground velocity in one sample of 200 changes no finding" {
   var rng = random.new(u64(each(0..4)))
   wind = earth.toward(360.0 * rng.float()).scale(5.0)
@@ -168,7 +159,7 @@ test "a random ground velocity in one sample of 200 changes no finding" {
   found = analyze_day(rows)
   expect found.estimates.map(estimate => (estimate.key, estimate.seen))
     == clean.estimates.map(estimate => (estimate.key, estimate.seen))
-  expect found.estimates.all(estimate => holds_truth(estimate.wind, wind))
+  expect found.estimates.all(estimate => holds_wind(estimate.wind, wind))
   for i, sensor in found.sensors {
     (some(bias), some(before)) = (sensor.bias, clean.sensors[i].bias) else panic("it was measured")
     expect (bias.error - before.error).abs() <= 0.2 and (bias.margin - before.margin).abs() <= 0.1
@@ -184,7 +175,7 @@ test "in any strength of wind, each kind of margin holds the truth 19 times in 2
     cells += findings.estimates.size
     for estimate in findings.estimates {
       if estimate.wind == :unresolved { continue }
-      stated.get_or_insert(estimate.seen, []).push(holds_truth(estimate.wind, wind))
+      stated.get_or_insert(estimate.seen, []).push(holds_wind(estimate.wind, wind))
     }
 
     // Nor is the wind mistaken for a faulty sensor.
@@ -192,7 +183,7 @@ test "in any strength of wind, each kind of margin holds the truth 19 times in 2
   }
 
   for seen in [estimates.Seen.turn, :both_ways, :one_way] { expect stated[seen].size >= 50 }
-  for _, held in stated { expect 20 * held.count(is_held => is_held) >= 19 * held.size }
+  for _, held in stated { expect_19_in_20(held) }
 
   // Margins that are too wide to print would hold anything.
   unresolved = cells - stated.values().sum(held => held.size)

@@ -8,6 +8,7 @@ import ./fixtures { eight_oclock, route }
 import ./flights { Windows }
 import ./logs { Logbook }
 import ./routes { Network }
+import ./scoring { expect_19_in_20, holds_error }
 import ./sensors { Percent }
 import ./stints
 
@@ -145,7 +146,7 @@ pub fn Fleet.expect_honest(self, airs: [Air], widest: Percent) {
       truth = @crafts[i].error
       for sensor in own.sensors {
         bias = sensor.bias else panic("it flew in a cell")
-        held.push((bias.error - truth).abs() <= bias.margin)
+        held.push(holds_error(bias, truth))
         expect bias.margin <= widest
 
         // Where gusts take a tailwind past 10 m/s, true readings are dropouts by the rule.
@@ -155,7 +156,7 @@ pub fn Fleet.expect_honest(self, airs: [Air], widest: Percent) {
     }
   }
 
-  expect 20 * held.count(is_held => is_held) >= 19 * held.size
+  expect_19_in_20(held)
 }
 
 // In each of those airs, every sensor gets the verdict that its error deserves.

@@ -10,7 +10,8 @@ import ./estimates
 import ./fixtures { WindPart, at_km, cruising, eight_oclock, ground_velocity }
 import ./logs { Sample }
 import ./routes { Network }
-import ./sensors { Bias, Percent }
+import ./scoring { expect_19_in_20, holds_error, holds_wind }
+import ./sensors { Percent }
 import ./views
 
 type SampleCount = Int where 8 <= it <= 60
@@ -162,9 +163,9 @@ fn Fleet.expect_margins_hold(self, widest: Percent, runs: Int = 4) {
     readings = sensors.count_readings(errors.size, @uncut(), samples, sorting.placements)
     names = List.filled_by(errors.size, i => "RW-{i}")
     for i, sensor in sensors.assess(names, readings, surveys, fit, 3.0) {
-      Bias { error, margin } = sensor.bias else panic("it was measured")
-      if (error - errors[i]).abs() <= margin { held += 1 }
-      expect margin <= widest
+      bias = sensor.bias else panic("it was measured")
+      if holds_error(bias, errors[i]) { held += 1 }
+      expect bias.margin <= widest
     }
   }
 
@@ -233,12 +234,12 @@ test "a full wind's margin holds 19 times in 20 in such fleets too" {
     (samples, sorting) = fleet.fly_all(edit rng, wind_of(run))
     (observed, fit) = fit_log(samples, sorting, fleet.uncut(), errors.size)
     for estimate in estimates.estimate_all(observed, fit) {
-      :full(velocity, margin) = estimate.wind else continue
-      held.push((velocity - wind_of(run)).length() <= margin)
+      if estimate.wind is :full(_, _) { held.push(holds_wind(estimate.wind, wind_of(run))) }
     }
   }
 
-  expect held.size >= 320 and 20 * held.count(is_held => is_held) >= 19 * held.size
+  expect held.size >= 320
+  expect_19_in_20(held)
 }
 
 // Each kind of cell that the fleet often has gets a wind, whose margin holds 19 times in 20.
@@ -249,19 +250,17 @@ fn Fleet.expect_winds_hold(self) {
     (samples, sorting) = @fly_all(edit rng, wind)
     (observed, fit) = fit_log(samples, sorting, @uncut(), errors.size)
     for estimate in estimates.estimate_all(observed, fit) {
-      edit held = stated.get_or_insert(estimate.seen, [])
-      match estimate.wind {
-        :full(velocity, margin) => held.push((velocity - wind).length() <= margin)
-        :tailwind(track, speed, margin) =>
-          held.push(speed.is_near(wind.dot(earth.toward(F64(track))), margin))
-        :unresolved => unresolved += 1
+      if estimate.wind == :unresolved {
+        unresolved += 1
+      } else {
+        stated.get_or_insert(estimate.seen, []).push(holds_wind(estimate.wind, wind))
       }
     }
   }
 
   expect 20 * unresolved <= stated.values().sum(held => held.size)
   for _, held in stated {
-    if held.size >= 100 { expect 20 * held.count(is_held => is_held) >= 19 * held.size }
+    if held.size >= 100 { expect_19_in_20(held) }
   }
 }
 
@@ -300,7 +299,7 @@ const changes: List<Percent> = [0.0, 0.0, 0.0, 5.0, -7.0, 10.0, -12.0]
 // Over runs in different winds, the margins of stints of `length` flights hold 19 times in 20, and
 // so do those of the winds. Half of the stints' are no wider than `usual`.
 fn Fleet.expect_stints_hold(self, length: Int, usual: Percent) {
-  var rng = random.new(1), margins = List<Percent>(), held = 0, winds = List<Bool>()
+  var rng = random.new(1), margins = List<Percent>(), held = List<Bool>(), winds = List<Bool>()
   of_flights = List<Size?>.filled_by(@flights, flight => flight / (8 * length) * 8 + flight % 8)
   count = @flights / length
   for run in 0..8 {
@@ -316,25 +315,22 @@ fn Fleet.expect_stints_hold(self, length: Int, usual: Percent) {
     surveys = observed.map(cell => cell.survey)
     readings = sensors.count_readings(count, of_flights, samples, sorting.placements)
     for i, sensor in sensors.assess(List<Text>.filled(count, "RW"), readings, surveys, fit, 3.0) {
-      Bias { error, margin } = sensor.bias else continue
+      bias = sensor.bias else continue
       truth = errors[i % 8] + added[i / 8 * length / 10 * 8 + i % 8]
-      if (error - truth).abs() <= margin { held += 1 }
-      margins.push(margin)
+      held.push(holds_error(bias, truth))
+      margins.push(bias.margin)
     }
 
     for estimate in estimates.estimate_all(observed, fit) {
-      match estimate.wind {
-        :full(velocity, margin) => winds.push((velocity - wind).length() <= margin)
-        :tailwind(track, speed, margin) =>
-          winds.push(speed.is_near(wind.dot(earth.toward(F64(track))), margin))
-        :unresolved => {}
-      }
+      if estimate.wind != :unresolved { winds.push(holds_wind(estimate.wind, wind)) }
     }
   }
 
-  expect margins.size >= 7 * count and 20 * held >= 19 * margins.size
+  expect margins.size >= 7 * count
+  expect_19_in_20(held)
   expect margins.sorted()[margins.size / 2] <= usual
-  expect winds.size >= 100 and 20 * winds.count(is_held => is_held) >= 19 * winds.size
+  expect winds.size >= 100
+  expect_19_in_20(winds)
 }
 
 test "stints' margins hold in a fleet that circles, whose sensors fail and are mended" {

@@ -9,6 +9,7 @@ import ./fixtures { eight_oclock, ground_velocity, route }
 import ./flights { Windows }
 import ./logs { Logbook }
 import ./routes { Network }
+import ./scoring { expect_19_in_20, holds_error, holds_wind }
 import ./sensors { Bias, Percent, Verdict }
 import ./stints
 
@@ -138,23 +139,20 @@ test "however a fleet changes height, margins hold and no sound sensor is flagge
     (found, truths) = survey_fleet(plan, Air { shape, way }, sound, u64(way))
     for sensor in found.sensors {
       expect sensor.verdict is :ok | :unsure
-      sensors_held.push(sensor.bias is some(bias) and bias.error.abs() <= bias.margin)
+      sensors_held.push(holds_error(sensor.bias, 0.0))
     }
 
     for estimate in found.estimates {
-      truth = truths[estimate.key]
+      is_held = holds_wind(estimate.wind, truths[estimate.key])
       match estimate.wind {
-        :full(velocity, margin) => full_held.push((velocity - truth).length() <= margin)
-        :tailwind(track, speed, margin) =>
-          along_held.push(speed.is_near(truth.dot(earth.toward(F64(track))), margin))
+        :full(_, _) => full_held.push(is_held)
+        :tailwind(_, _, _) => along_held.push(is_held)
         :unresolved => unresolved += 1
       }
     }
   }
 
-  for held in [sensors_held, full_held, along_held] {
-    expect 20 * held.count(is_held => is_held) >= 19 * held.size
-  }
+  for held in [sensors_held, full_held, along_held] { expect_19_in_20(held) }
 
   // Margins that are too wide to print would hold anything.
   expect 20 * unresolved <= full_held.size
@@ -178,11 +176,12 @@ test "each stint's margin allows for shear too" {
     (found, _) = survey_fleet(plan, Air { shape, way }, sound, u64(way), length: 5)
     for sensor in found.histories.flat_map(own => own.sensors) {
       expect sensor.verdict is :ok | :unsure
-      held.push(sensor.bias is some(bias) and bias.error.abs() <= bias.margin)
+      held.push(holds_error(sensor.bias, 0.0))
     }
   }
 
-  expect held.size == 80 and 20 * held.count(is_held => is_held) >= 19 * held.size
+  expect held.size == 80
+  expect_19_in_20(held)
 }
 
 test "the worst error is that of the wind that changes fastest, in the direction that does most" {
