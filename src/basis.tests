@@ -1,6 +1,7 @@
 import random
 import vectors { vec2 }
-import ./fleets { Air, Craft, Fleet, Leg, straight, turning }
+import ./fleets { Fleet }
+import ./simulator { Air, Craft, Leg, straight, turning }
 
 // Each aircraft flies its legs on one day, in still air.
 fn basis_of(plans: [List<Leg>], start_km: F64 = 1.0) -> Basis {
@@ -39,7 +40,7 @@ test "a long turn is kept apart from its legs, which still count in other cells"
 test "a bend is left out if it has a leg" {
   between_legs = both_flying([straight(10), turning(90), straight(10)])
   expect between_legs.surveys[0].views.map(view => view.track) == [0, 90, 0, 90]
-  expect both_flying([Leg { seconds: 40, turn: 110.0 }]).samples() == [2 * 20]
+  expect both_flying([Leg { lasts: 40s, turn: 110.0 }]).samples() == [2 * 20]
 }
 
 test "circles aren't all that measures aircraft which share a line" {

@@ -1,7 +1,8 @@
 // Flies aircraft of different speeds together, in steady winds of up to 10 m/s.
 import random
-import ./fleets { Air, Craft, Fleet, Leg, straight, turning }
+import ./fleets { Fleet }
 import ./sensors { Percent }
+import ./simulator { Air, Craft, Leg, straight, turning }
 
 fn winds_around(strength: F64) -> List<Air> {
   List.filled_by(8, i => Air { usual: earth.toward(45.0 * F64(i)).scale(strength) })
@@ -12,7 +13,7 @@ type Company = follows | follows_askew | goes_and_returns | crosses | circles_to
 
 fn Company.craft(self, speed: F64, error: Percent) -> Craft {
   // In a crosswind, that's about as far as the leader flies in the first section.
-  leg = straight((1500.0 / speed).to_int_clamped(1, 200))
+  leg = straight(2 * (750.0 / speed).to_int_clamped(1, 100))
   legs: List<Leg> = match self {
     :follows | :follows_askew => [leg]
     :goes_and_returns => [leg, Leg { turn: 180.0 }, leg]

@@ -2,8 +2,9 @@
 // for.
 import random
 import vectors { vec2 }
-import ./fleets { Air, Craft, Fleet, Holding, Leg, straight, turning }
+import ./fleets { Fleet }
 import ./sensors { Percent }
+import ./simulator { Air, Craft, Holding, Leg, straight, turning }
 
 table Plan          | circles: Bool {
   circles_at_drop   | true
@@ -25,7 +26,7 @@ fn Plan.legs(self) -> List<Leg> {
   match self {
     :circles_at_drop => [straight(110), turning(540), straight(110)]
     :circles_on_edge => [straight(72), turning(540), straight(72)]
-    :circles_slowly => [straight(110), Leg { seconds: 120, turn: 360.0 }, straight(60)]
+    :circles_slowly => [straight(110), Leg { lasts: 120s, turn: 360.0 }, straight(60)]
     :bends_and_circles => [
       straight(30),
       turning(90),

@@ -1,7 +1,8 @@
 // Flies fleets that a wind slows until some of their samples are too slow to use.
 import vectors { vec2 }
-import ./fleets { Air, Craft, Fleet, Leg, straight, turning }
+import ./fleets { Fleet }
 import ./sensors { Percent }
+import ./simulator { Air, Craft, Leg, straight, turning }
 import ./earth
 
 fn multirotors(legs: List<Leg>, errors: [Percent], speed: F64 = 12.0) -> Fleet {
@@ -10,7 +11,7 @@ fn multirotors(legs: List<Leg>, errors: [Percent], speed: F64 = 12.0) -> Fleet {
 }
 
 fn circling_at_drop() -> List<Leg> {
-  [straight(40), Leg { seconds: 54, turn: 540.0 }, straight(40)]
+  [straight(40), Leg { lasts: 54s, turn: 540.0 }, straight(40)]
 }
 
 test "multirotors that circle in 8 m/s with gusts don't seem to read high" {
@@ -24,7 +25,7 @@ fn Plan.legs(self) -> List<Leg> {
   corner = Leg { turn: 90.0 }
   match self {
     :circles_at_drop => circling_at_drop()
-    :circles_slowly => [Leg { seconds: 120, turn: 360.0 }]
+    :circles_slowly => [Leg { lasts: 120s, turn: 360.0 }]
     :turns_back => [straight(40), turning(180), straight(40)]
     :flies_a_square => [
       straight(10),
