@@ -1,35 +1,17 @@
 // Flies fleets through winds that change with height as fast as the margins are meant to allow for.
 import random
-import time
 import vectors { vec2 }
 import ./analysis { Findings, Settings }
 import ./cells { CellKey }
-import ./earth { Bearing, Vector }
-import ./fixtures { eight_oclock, ground_velocity, route }
+import ./earth { Vector }
+import ./fixtures { route }
 import ./flights { Windows }
 import ./logs { Logbook }
 import ./routes { Network }
 import ./scoring { expect_19_in_20, holds_error, holds_wind }
-import ./sensors { Bias, Percent, Verdict }
+import ./sensors { Percent }
+import ./simulator { Air, Craft, Leg, Shape, Shear, Takeoff }
 import ./stints
-
-// A wind may keep growing one way, peak in the middle of the band, or change ever another way.
-type Shape = even | jet | veering
-
-// Every shape changes by 4 m/s per 100 m, at first toward `way`.
-data Air { shape: Shape, way: Bearing }
-
-fn Air.wind_at(self, altitude: F64) -> Vector {
-  (above, way) = (altitude - 1950.0, F64(@way))
-  vec2(3.0, -2.0) + match @shape {
-    :even => earth.toward(way).scale(0.04 * above)
-    :jet => earth.toward(way).scale(-0.04 * above.abs())
-    :veering => earth.toward(way + (above / 25.0).to_degrees()).scale(0.04 * 25.0)
-  }
-}
-
-// For `seconds`, a flight turns by `turn` degrees and climbs by `climb` meters, both evenly.
-data Leg { seconds: Int, turn: F64 = 0.0, climb: F64 = 0.0 }
 
 table Plan                | is_level_in_turns: Bool {
   turns_back_climbing     | false
@@ -45,54 +27,31 @@ table Plan                | is_level_in_turns: Bool {
 
 // Where a flight starts, as a track and an altitude, and what it does from there.
 fn Plan.legs(self, flight: Int) -> (F64, F64, List<Leg>) {
-  (straight, circle) = (Leg { seconds: 100 }, Leg { seconds: 52, turn: 360.0 })
+  (straight, circle) = (Leg { lasts: 100s }, Leg { lasts: 52s, turn: 360.0 })
   (turn, climbing_turn) =
-    (Leg { seconds: 26, turn: 180.0 }, Leg { seconds: 26, turn: 180.0, climb: 80.0 })
+    (Leg { lasts: 26s, turn: 180.0 }, Leg { lasts: 26s, turn: 180.0, climb: 80.0 })
   match self {
     :turns_back_climbing => (0.0, 1910.0, [straight, climbing_turn, straight])
     :circles_level_first => (0.0, 1910.0, [straight, circle, climbing_turn, straight])
     :circles_at_both_heights => (0.0, 1910.0, [straight, circle, climbing_turn, circle, straight])
     :climbs_after_turning =>
-      (0.0, 1910.0, [straight, turn, Leg { seconds: 20, climb: 80.0 }, straight])
-    :spirals_up =>
-      (0.0, 1910.0, [straight, Leg { seconds: 78, turn: 540.0, climb: 80.0 }, straight])
+      (0.0, 1910.0, [straight, turn, Leg { lasts: 20s, climb: 80.0 }, straight])
+    :spirals_up => (0.0, 1910.0, [straight, Leg { lasts: 78s, turn: 540.0, climb: 80.0 }, straight])
     :keeps_own_height => (0.0, 1910.0 + 80.0 * F64(flight % 2), [straight, circle, straight])
-    :crosses => (120.0 * F64(flight % 3), 1910.0 + 40.0 * F64(flight % 3), [Leg { seconds: 30 }])
+    :crosses => (120.0 * F64(flight % 3), 1910.0 + 40.0 * F64(flight % 3), [Leg { lasts: 30s }])
   }
 }
 
+const usual_wind: Vector = vec2(3.0, -2.0)
+
 // Eight aircraft share 200 flights, six minutes apart, at 28 m/s in gusts of 0.8 m/s.
-fn fly(plan: Plan, air: Air, errors: [Percent], edit rng: random.Rng) -> Logbook {
+fn Plan.logbook(self, shear: Shear, errors: [Percent], edit rng: random.Rng) -> Logbook {
   var logbook = Logbook(is_indicated: false)
   for flight in 0..200 {
-    (first_track, first_altitude, legs) = plan.legs(flight)
-    var track = first_track, altitude = first_altitude, second = 0
-    var position = Vector.zero(), gust = vec2(rng.normal(), rng.normal()).scale(0.8)
-    for leg in legs {
-      for _ in 0..leg.seconds / 2 {
-        gust = gust.scale(0.935) + vec2(rng.normal(), rng.normal()).scale(0.283)
-        ground = ground_velocity(track, air.wind_at(altitude)) + gust
-        logbook.add(logs.Row {
-          aircraft: "RW-{flight % 8}",
-          flight: "{flight}",
-          time: time.Timestamp.of(eight_oclock + 6m * flight + 1s * second),
-          phase: :cruise,
-          lat: position.y / 111_195.0,
-          lon: 30.0 + position.x / 111_195.0,
-          alt_m: altitude,
-          east_mps: ground.x,
-          north_mps: ground.y,
-          up_mps: none,
-          airspeed_mps: 0.28 * (100.0 + F64(errors[flight % 8])) + 0.4 * rng.normal(),
-          temp_c: none,
-        })
-
-        second += 2
-        position += ground.scale(2.0)
-        track += 2.0 * leg.turn / F64(leg.seconds)
-        altitude += 2.0 * leg.climb / F64(leg.seconds)
-      }
-    }
+    (first_track, altitude, legs) = @legs(flight)
+    craft = Craft { legs, first_track, holding: :heading, error: errors[flight % 8], noise: 0.4 }
+    takeoff = Takeoff { aircraft: flight % 8, flight, start: 6m * flight, altitude }
+    for row in craft.fly(takeoff, Air { usual: usual_wind, shear }, edit rng) { logbook.add(row) }
   }
 
   logbook
@@ -101,17 +60,17 @@ fn fly(plan: Plan, air: Air, errors: [Percent], edit rng: random.Rng) -> Logbook
 // What was found, and each cell's true wind, which is the mean over its samples.
 fn survey_fleet(
   plan: Plan,
-  air: Air,
+  shear: Shear,
   errors: [Percent],
   seed: u64,
   length: stints.Length? = none,
 ) -> (Findings, Map<CellKey, Vector>) {
   var rng = random.new(seed), truths = Map<CellKey, Vector>()
-  logbook = fly(plan, air, errors, edit rng)
+  logbook = plan.logbook(shear, errors, edit rng)
   network = Network(route("North", [(0.0, 0.0), (0.0, 6.0)]), 2000)
   for key, indexes in cells.sort_samples(logbook.samples, network, 100).members {
     var total = Vector.zero()
-    for i in indexes { total += air.wind_at(logbook.samples[i].altitude) }
+    for i in indexes { total += usual_wind + shear.at(logbook.samples[i].altitude) }
     truths[key] = total.scale(1.0 / F64(indexes.size))
   }
 
@@ -136,7 +95,7 @@ test "however a fleet changes height, margins hold and no sound sensor is flagge
   var along_held = List<Bool>()
   var unresolved = 0
   for way in 0..360 by 45 {
-    (found, truths) = survey_fleet(plan, Air { shape, way }, sound, u64(way))
+    (found, truths) = survey_fleet(plan, Shear { shape, way }, sound, u64(way))
     for sensor in found.sensors {
       expect sensor.verdict is :ok | :unsure
       sensors_held.push(holds_error(sensor.bias, 0.0))
@@ -162,7 +121,7 @@ test "level turns still find the faulty sensors, and pass the rest" {
   set_time_limit(120s)
   (plan, shape) = (each(Plan.all.filter(plan => plan.is_level_in_turns)), each(Shape.all))
   for way in 0..360 by 45 {
-    (found, _) = survey_fleet(plan, Air { shape, way }, two_faulty, u64(way))
+    (found, _) = survey_fleet(plan, Shear { shape, way }, two_faulty, u64(way))
     expect found.sensors.map(sensor => sensor.verdict)
       == [:reads_high, :ok, :ok, :reads_low, :ok, :ok, :ok, :ok]
   }
@@ -173,7 +132,7 @@ test "each stint's margin allows for shear too" {
   (plan, shape) = (each(Plan.all), each(Shape.all))
   var held = List<Bool>()
   for way in [0, 90] {
-    (found, _) = survey_fleet(plan, Air { shape, way }, sound, u64(way), length: 5)
+    (found, _) = survey_fleet(plan, Shear { shape, way }, sound, u64(way), length: 5)
     for sensor in found.histories.flat_map(own => own.sensors) {
       expect sensor.verdict is :ok | :unsure
       held.push(holds_error(sensor.bias, 0.0))

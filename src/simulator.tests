@@ -2,7 +2,7 @@
 import random
 import time
 import vectors { vec2 }
-import ./earth { Vector }
+import ./earth { Bearing, Vector }
 import ./fixtures { eight_oclock }
 import ./logs { Row }
 import ./sensors { Percent }
@@ -10,21 +10,39 @@ import ./sensors { Percent }
 // Near the equator, a degree is this long both ways.
 const km_per_degree = 111.195
 
-// After `wait`, which isn't logged, a flight turns evenly by `turn` degrees for as long as the leg
-// `lasts`. One that takes no time is a sharp corner.
-pub data Leg { lasts: Duration = 0s, turn: F64 = 0.0, wait: Duration = 0s }
+// After `wait`, which isn't logged, a flight turns by `turn` degrees and climbs by `climb` meters,
+// both evenly, for as long as the leg `lasts`. One that takes no time is a sharp corner.
+pub data Leg { lasts: Duration = 0s, turn: F64 = 0.0, climb: F64 = 0.0, wait: Duration = 0s }
 
 pub fn straight(seconds: Int) -> Leg { Leg { lasts: 1s * seconds } }
 
 // At about 7 degrees a second, in a whole number of steps of 2 s.
 pub fn turning(degrees: Int) -> Leg { Leg { lasts: 2s * (degrees.abs() / 14), turn: F64(degrees) } }
 
-// The wind is `usual` at 08:30 each day, in the middle of a section of a route north.
+// A wind may keep growing one way, peak at 1,950 m, or change ever another way.
+pub type Shape = even | jet | veering
+
+// Every shape changes by 4 m/s per 100 m, at first toward `way`.
+pub data Shear { shape: Shape, way: Bearing }
+
+// What it adds to the wind.
+pub fn Shear.at(self, altitude: F64) -> Vector {
+  (above, way) = (altitude - 1950.0, F64(@way))
+  match @shape {
+    :even => earth.toward(way).scale(0.04 * above)
+    :jet => earth.toward(way).scale(-0.04 * above.abs())
+    :veering => earth.toward(way + (above / 25.0).to_degrees()).scale(0.04 * 25.0)
+  }
+}
+
+// Apart from shear, the wind is `usual` at 08:30 each day, in the middle of a section of a route
+// north.
 pub data Air {
   usual: Vector,
   per_km_east: Vector = Vector.zero(),
   per_km_north: Vector = Vector.zero(),
   per_hour: Vector = Vector.zero(),
+  shear: Shear? = none,
   // The standard deviation of a gust's east part, and of its north part.
   gusts: F64 = 0.8,
   // A gust fades to 1/e of itself in this time.
@@ -81,17 +99,20 @@ pub data Takeoff {
   altitude: F64 = 1850.0,
 }
 
-// A turn keeps the wind of the place and time that it began in.
+// A turn keeps the wind of the place and time that it began in, but still feels the shear.
 pub fn Craft.fly(self, takeoff: Takeoff, air: Air, edit rng: random.Rng) -> List<Row> {
   var rows = List<Row>(), gust = air.new_gust(edit rng)
-  var since_eight = takeoff.start, km = takeoff.km, track = @first_track, into_leg = 0s
+  var since_eight = takeoff.start, km = takeoff.km, altitude = takeoff.altitude
+  var track = @first_track, into_leg = 0s
   for leg in @legs {
     since_eight += leg.wait
     first_wind = air.wind_at(km, since_eight)
     while into_leg < leg.lasts {
       done = into_leg.float_seconds() / leg.lasts.float_seconds()
       gust = air.next_gust(gust, @logged_every, edit rng)
-      wind = if leg.turn == 0.0 { air.wind_at(km, since_eight) } else { first_wind }
+      alt_m = altitude + leg.climb * done
+      var wind = if leg.turn == 0.0 { air.wind_at(km, since_eight) } else { first_wind }
+      if air.shear is some(shear) { wind += shear.at(alt_m) }
       (ground, airspeed) = @speeds(track + leg.turn * done, wind, gust)
       rows.push(Row {
         aircraft: "RW-{takeoff.aircraft}",
@@ -100,7 +121,7 @@ pub fn Craft.fly(self, takeoff: Takeoff, air: Air, edit rng: random.Rng) -> List
         phase: :cruise,
         lat: km.y / km_per_degree,
         lon: 30.0 + km.x / km_per_degree,
-        alt_m: takeoff.altitude,
+        alt_m,
         east_mps: ground.x,
         north_mps: ground.y,
         up_mps: none,
@@ -115,6 +136,7 @@ pub fn Craft.fly(self, takeoff: Takeoff, air: Air, edit rng: random.Rng) -> List
 
     into_leg -= leg.lasts
     track += leg.turn
+    altitude += leg.climb
   }
 
   rows
