@@ -7,11 +7,12 @@ import ./calibration { Fit }
 import ./cells
 import ./earth { Bearing, Vector }
 import ./estimates
-import ./fixtures { WindPart, at_km, cruising, eight_oclock, ground_velocity }
-import ./logs { Sample }
+import ./fixtures { WindPart, cruising }
+import ./logs { Logbook, Row, Sample }
 import ./routes { Network }
 import ./scoring { expect_19_in_20, holds_error, holds_wind }
 import ./sensors { Percent }
+import ./simulator { Air, Craft, Holding, Leg, Takeoff }
 import ./views
 
 type SampleCount = Int where 8 <= it <= 60
@@ -65,21 +66,21 @@ test "scatter that keeps step with a circle moves neither the sensor nor the win
 // The errors of the fleet's eight sensors.
 const errors: List<Percent> = [0.0, 2.0, -2.0, 4.0, -4.0, 0.0, 2.5, -2.5]
 
-// An autopilot either lets a gust push it off its track, or crabs into it.
-type Holding = heading | track
+// These aircraft hold their airspeed.
+const fixed_wing: List<Holding> = [:heading, :track]
 
-// Flights are at 28 m/s in a wind of 6 m/s. Each flies straight for `leg_seconds`, turns
-// by `turn` degrees at 7 a second, and flies straight again. Gusts last about 30 seconds.
-data Fleet {
+// Flights are at 28 m/s in a wind of 6 m/s. Each flies straight for `leg`, turns
+// by `turn` degrees at 7 a second, and flies straight again.
+data Traffic {
   flights: Int,
-  logged_every: Int,
+  logged_every: Duration,
   gusts: F64,
   holding: Holding,
   apart: Duration = 6m,
   // Only one hour in this many has those gusts, and the others have 0.5 m/s.
   gusty_every: Int = 1,
   turn: F64 = 540.0,
-  leg_seconds: F64 = 90.0,
+  leg: Duration = 90s,
   // Each flight sets out on one of these tracks.
   tracks: List<F64> = [0.0],
   // Each hour's flights start together and are logged in one place, so that no drift could part
@@ -87,45 +88,40 @@ data Fleet {
   is_together: Bool = false,
 }
 
-fn Fleet.fly(self, edit rng: random.Rng, flight: Size, wind: Vector) -> List<Sample> {
-  aircraft = flight % errors.size
-  gusts = if (@apart * flight).seconds() / 3600 % @gusty_every == 0 { @gusts } else { 0.5 }
-  kept = (-F64(@logged_every) / 30.0).exp()
-  turn_start = @leg_seconds + F64(@logged_every) * rng.float()
-  first_track = @tracks[rng.below(@tracks.size)]
-  var gust = vec2(rng.normal(), rng.normal()).scale(gusts), km = Vector.zero()
-  start = if @is_together { 1h * ((@apart * flight).seconds() / 3600) } else { @apart * flight }
-  var samples = List<Sample>(), second = 0
-  while F64(second) < turn_start + @turn / 7.0 + @leg_seconds {
-    gust =
-      gust.scale(kept) + vec2(rng.normal(), rng.normal()).scale(gusts * (1.0 - kept * kept).sqrt())
-    track = first_track + (7.0 * (F64(second) - turn_start)).clamp(0.0, @turn)
-    ground = match @holding {
-      :heading => ground_velocity(track, wind) + gust
-      :track => ground_velocity(track, wind + gust)
-    }
+fn Traffic.rows(self, edit rng: random.Rng, flight: Size, wind: Vector) -> List<Row> {
+  (aircraft, hour) = (flight % errors.size, (@apart * flight).seconds() / 3600)
 
-    samples.push(Sample {
-      ..cruising(),
-      aircraft,
-      flight,
-      time: eight_oclock + start + 1s * second,
-      point: at_km(km.x, km.y),
-      ground,
-      airspeed: 0.28 * (100.0 + F64(errors[aircraft])) + 0.4 * rng.normal(),
-    })
-
-    if not @is_together { km += ground.scale(F64(@logged_every) / 1000.0) }
-    second += @logged_every
+  // The turn begins anywhere between two rows.
+  first_leg = Leg { lasts: @leg + lasting(@logged_every.float_seconds() * rng.float()) }
+  craft = Craft {
+    legs: [first_leg, Leg { lasts: lasting(@turn / 7.0), turn: @turn }, Leg { lasts: @leg }],
+    first_track: @tracks[rng.below(@tracks.size)],
+    holding: @holding,
+    error: errors[aircraft],
+    noise: 0.4,
+    logged_every: @logged_every,
   }
 
-  samples
+  air = Air { usual: wind, gusts: if hour % @gusty_every == 0 { @gusts } else { 0.5 } }
+  start = if @is_together { 1h * hour } else { @apart * flight }
+  var rows = craft.fly(Takeoff { aircraft, flight, start }, air, edit rng)
+  if @is_together {
+    for edit row in rows { (row.lat, row.lon) = (0.0, 30.0) }
+  }
+
+  rows
 }
 
-fn Fleet.fly_all(self, edit rng: random.Rng, wind: Vector) -> (List<Sample>, cells.Sorting) {
+fn lasting(seconds: F64) -> Duration { 1us * ((1e6 * seconds).to_int() else panic("it's finite")) }
+
+fn Traffic.fly_all(self, edit rng: random.Rng, wind: Vector) -> (List<Sample>, cells.Sorting) {
   network = Network(fixtures.route("North", [(0.0, 0.0), (0.0, 10.0)]), 2000)
-  var samples = List<Sample>()
-  for flight in 0..@flights { samples += @fly(edit rng, flight, wind) }
+  var logbook = Logbook(is_indicated: false)
+  for flight in 0..@flights {
+    for row in @rows(edit rng, flight, wind) { logbook.add(row) }
+  }
+
+  samples = logbook.into_samples()
   sorting = cells.sort_samples(samples, network, 100)
   (samples, sorting)
 }
@@ -145,7 +141,7 @@ fn fit_log(
 }
 
 // Each aircraft has one stint.
-fn Fleet.uncut(self) -> List<Size?> {
+fn Traffic.uncut(self) -> List<Size?> {
   List<Size?>.filled_by(@flights, flight => flight % errors.size)
 }
 
@@ -154,7 +150,7 @@ fn wind_of(run: Int) -> Vector {
 }
 
 // Over runs in different winds, at least 30 in 32 margins hold, and none is over `widest`.
-fn Fleet.expect_margins_hold(self, widest: Percent, runs: Int = 4) {
+fn Traffic.expect_margins_hold(self, widest: Percent, runs: Int = 4) {
   var rng = random.new(1), held = 0
   for run in 0..runs {
     (samples, sorting) = @fly_all(edit rng, wind_of(run))
@@ -176,63 +172,68 @@ test "a sensor's margin holds on 800 flights as on 60, however often they're log
   set_time_limit(120s)
   (flights, gusts, widest): (Int, F64, Percent) =
     each((60, 0.8, 1.6), (60, 1.8, 3.2), (800, 0.8, 0.5), (800, 1.8, 1.1))
-  fleet = Fleet { flights, logged_every: each(1, 2, 4, 10), gusts, holding: each(Holding.all) }
+  traffic = Traffic {
+    flights,
+    logged_every: each(1s, 2s, 4s, 10s),
+    gusts,
+    holding: each(fixed_wing),
+  }
 
   // These sensors go by their circles alone, and a slow log has few samples of those.
-  is_sparse = flights == 60 and fleet.logged_every == 10
-  fleet.expect_margins_hold(if is_sparse { widest + 0.7 } else { widest })
+  is_sparse = flights == 60 and traffic.logged_every == 10s
+  traffic.expect_margins_hold(if is_sparse { widest + 0.7 } else { widest })
 }
 
 test "a sensor's margin holds on a long log of flights that cross and never turn" {
   set_time_limit(120s)
-  fleet = Fleet {
+  traffic = Traffic {
     flights: 4000,
-    logged_every: 4,
+    logged_every: 4s,
     gusts: each(0.8, 1.8),
-    holding: each(Holding.all),
+    holding: each(fixed_wing),
     turn: 0.0,
-    leg_seconds: 20.0,
+    leg: 20s,
     tracks: each([0.0, 90.0], [15.0, 75.0], [0.0, 120.0], [0.0, 120.0, 240.0]),
   }
 
   // It takes a third direction to measure a sensor. Those margins have little to spare, so it takes
   // more runs to tell how often they hold.
-  if fleet.tracks.size == 2 {
-    fleet.expect_margins_hold(15.0)
+  if traffic.tracks.size == 2 {
+    traffic.expect_margins_hold(15.0)
   } else {
-    fleet.expect_margins_hold(12.0)
-    Fleet { ..fleet, is_together: true }.expect_margins_hold(1.1, runs: 32)
+    traffic.expect_margins_hold(12.0)
+    Traffic { ..traffic, is_together: true }.expect_margins_hold(1.1, runs: 32)
   }
 }
 
 test "a sensor's margin holds the error that's left when chance has averaged away" {
   set_time_limit(120s)
   (turn, widest): (F64, Percent) = each((540.0, 0.9), (360.0, 0.9), (180.0, 4.5), (90.0, 15.0))
-  fleet = Fleet {
+  traffic = Traffic {
     flights: 5000,
-    logged_every: if turn >= 360.0 { 10 } else { 4 },
+    logged_every: if turn >= 360.0 { 10s } else { 4s },
     gusts: 1.8,
-    holding: each(Holding.all),
+    holding: each(fixed_wing),
     turn,
-    leg_seconds: 20.0,
+    leg: 20s,
   }
 
-  fleet.expect_margins_hold(widest)
+  traffic.expect_margins_hold(widest)
 }
 
 test "a full wind's margin holds 19 times in 20 in such fleets too" {
   set_time_limit(120s)
-  fleet = Fleet {
+  traffic = Traffic {
     flights: 400,
-    logged_every: each(1, 4, 10),
+    logged_every: each(1s, 4s, 10s),
     gusts: each(0.8, 1.8),
-    holding: each(Holding.all),
+    holding: each(fixed_wing),
   }
 
   var rng = random.new(1), held = List<Bool>()
   for run in 0..8 {
-    (samples, sorting) = fleet.fly_all(edit rng, wind_of(run))
-    (observed, fit) = fit_log(samples, sorting, fleet.uncut(), errors.size)
+    (samples, sorting) = traffic.fly_all(edit rng, wind_of(run))
+    (observed, fit) = fit_log(samples, sorting, traffic.uncut(), errors.size)
     for estimate in estimates.estimate_all(observed, fit) {
       if estimate.wind is :full(_, _) { held.push(holds_wind(estimate.wind, wind_of(run))) }
     }
@@ -243,7 +244,7 @@ test "a full wind's margin holds 19 times in 20 in such fleets too" {
 }
 
 // Each kind of cell that the fleet often has gets a wind, whose margin holds 19 times in 20.
-fn Fleet.expect_winds_hold(self) {
+fn Traffic.expect_winds_hold(self) {
   var rng = random.new(1), stated = Map<estimates.Seen, List<Bool>>(), unresolved = 0
   for run in 0..8 {
     wind = wind_of(run)
@@ -265,32 +266,32 @@ fn Fleet.expect_winds_hold(self) {
 }
 
 test "winds' margins hold in rough air with one flight an hour" {
-  fleet = Fleet {
+  traffic = Traffic {
     flights: 60,
-    logged_every: 2,
+    logged_every: 2s,
     gusts: 1.8,
     holding: :track,
     apart: 1h,
-    leg_seconds: 200.0,
+    leg: 200s,
   }
 
-  fleet.expect_winds_hold()
+  traffic.expect_winds_hold()
 }
 
 test "winds' margins hold however sparse the flights are, and however few hours are rough" {
   set_time_limit(120s)
-  fleet = Fleet {
+  traffic = Traffic {
     flights: 120,
-    logged_every: each(2, 10),
+    logged_every: each(2s, 10s),
     gusts: each(0.8, 1.8),
-    holding: each(Holding.all),
+    holding: each(fixed_wing),
     apart: each(6m, 30m, 1h),
     gusty_every: each(1, 3),
     turn: each(180.0, 360.0, 540.0),
-    leg_seconds: 200.0,
+    leg: 200s,
   }
 
-  fleet.expect_winds_hold()
+  traffic.expect_winds_hold()
 }
 
 // What's added to a sensor's error, which changes after every ten of its flights.
@@ -298,7 +299,7 @@ const changes: List<Percent> = [0.0, 0.0, 0.0, 5.0, -7.0, 10.0, -12.0]
 
 // Over runs in different winds, the margins of stints of `length` flights hold 19 times in 20, and
 // so do those of the winds. Half of the stints' are no wider than `usual`.
-fn Fleet.expect_stints_hold(self, length: Int, usual: Percent) {
+fn Traffic.expect_stints_hold(self, length: Int, usual: Percent) {
   var rng = random.new(1), margins = List<Percent>(), held = List<Bool>(), winds = List<Bool>()
   of_flights = List<Size?>.filled_by(@flights, flight => flight / (8 * length) * 8 + flight % 8)
   count = @flights / length
@@ -337,23 +338,23 @@ test "stints' margins hold in a fleet that circles, whose sensors fail and are m
   set_time_limit(120s)
   (length, gusts, usual): (Int, F64, Percent) =
     each((10, 0.8, 1.0), (10, 1.8, 1.8), (5, 1.8, 2.4), (1, 0.8, 3.0), (1, 1.8, 5.0))
-  fleet = Fleet { flights: 160, logged_every: 4, gusts, holding: each(Holding.all) }
-  fleet.expect_stints_hold(length, usual)
+  traffic = Traffic { flights: 160, logged_every: 4s, gusts, holding: each(fixed_wing) }
+  traffic.expect_stints_hold(length, usual)
 }
 
 test "stints' margins hold in rough air, where crossing flights show few of its gusts" {
   set_time_limit(120s)
   (length, usual): (Int, Percent) = each((10, 4.6), (5, 6.5), (2, 10.0), (1, 12.0))
-  fleet = Fleet {
+  traffic = Traffic {
     flights: 240,
-    logged_every: 4,
+    logged_every: 4s,
     gusts: 1.8,
-    holding: each(Holding.all),
+    holding: each(fixed_wing),
     turn: 0.0,
-    leg_seconds: 20.0,
+    leg: 20s,
     tracks: [0.0, 120.0, 240.0],
   }
 
-  fleet.expect_stints_hold(length, 30.0)
-  Fleet { ..fleet, is_together: true }.expect_stints_hold(length, usual)
+  traffic.expect_stints_hold(length, 30.0)
+  Traffic { ..traffic, is_together: true }.expect_stints_hold(length, usual)
 }
