@@ -6,45 +6,60 @@ import ./earth { Vector }
 import ./fixtures { eight_oclock, route }
 import ./report
 import ./scoring { expect_19_in_20, holds_error, holds_wind }
+import ./sensors { Percent }
+import ./simulator { Air, Craft, Leg, Takeoff, straight }
 
 const true_airspeed = 28.0
 
-// The heading at each second: east, one and a half circles over the delivery, and back west.
-fn heading_at(second: Int) -> F64 { 90.0 + 6.0 * F64((second - 300).clamp(0, 90)) }
+// One and a half circles over the delivery.
+const circling = Leg { lasts: 90s, turn: 540.0 }
 
-fn fly(edit logbook: Logbook, edit rng: random.Rng, flight: Int, scales: [F64], wind: Vector) {
-  aircraft = flight % scales.size
-  var position: Vector = vec2(0.0, 0.0), gust: Vector = vec2(0.0, 0.0)
-  for second in 0..690 {
-    // These gusts are about 0.6 m/s, and last for about 20 seconds.
-    gust = gust.scale(0.95) + vec2(rng.normal(), rng.normal()).scale(0.2)
+// A flight that steers by its compass in light gusts. It's logged every second from its launch,
+// with no phase.
+fn by_compass(
+  craft: Craft,
+  takeoff: Takeoff,
+  wind: Vector,
+  edit rng: random.Rng,
+) -> List<logs.Row> {
+  air = Air { usual: wind, gusts: 0.64, gusts_last: 20s }
+  var rows = Craft { ..craft, holding: :compass, logged_every: 1s }.fly(
+    Takeoff { ..takeoff, is_launch: true },
+    air,
+    edit rng,
+  )
+  for edit row in rows { row.phase = none }
+  rows
+}
 
-    // The catapult's speed would spoil any fit that it got into.
-    speed = if second < 10 { 60.0 } else { true_airspeed }
-    ground = earth.toward(heading_at(second)).scale(speed) + wind + gust
-    position += ground
-    logbook.add(logs.Row {
-      aircraft: "RW-{aircraft}",
-      flight: "{flight}",
-      time: time.Timestamp.of(eight_oclock + 1h * (flight / 8) + 5m * (flight % 8) + 1s * second),
-      phase: none,
-      lat: position.y / 111_195.0,
-      lon: 30.0 + position.x / 111_195.0,
-      alt_m: 1850.0,
-      east_mps: ground.x,
-      north_mps: ground.y,
-      up_mps: none,
-      airspeed_mps: true_airspeed * scales[aircraft] + 0.3 * rng.normal(),
-      temp_c: none,
-    })
+// East from a catapult, around the delivery, and back west. There are eight flights in each hour.
+fn add_errand(
+  edit logbook: Logbook,
+  edit rng: random.Rng,
+  flight: Int,
+  errors: [Percent],
+  wind: Vector,
+) {
+  (aircraft, start) = (flight % errors.size, 1h * (flight / 8) + 5m * (flight % 8))
+  craft = Craft {
+    legs: [straight(300), circling, straight(300)],
+    first_track: 90.0,
+    error: errors[aircraft],
   }
+
+  // The catapult adds 32 m/s for 10 s, which would spoil any fit that it got into.
+  var rows =
+    by_compass(craft, Takeoff { aircraft, flight, start, km: vec2(0.32, 0.0) }, wind, edit rng)
+  for edit row in rows[..10] { row.east_mps += 32.0 }
+  for row in rows { logbook.add(row) }
 }
 
 test "each hour's wind and each sensor's fault are recovered" {
   var rng = random.new(u64(each(0..12))), logbook = Logbook(is_indicated: false)
   winds = List.filled_by(3, _ => earth.toward(360.0 * rng.float()).scale(7.0 * rng.float()))
+  errors: List<Percent> = [0.0, 8.0, -30.0, -100.0]
   for flight in 0..24 {
-    fly(edit logbook, edit rng, flight, [1.0, 1.08, 0.7, 0.0], winds[flight / 8])
+    add_errand(edit logbook, edit rng, flight, errors, winds[flight / 8])
   }
 
   network = Network(route("East", [(0.0, 0.0), (10.0, 0.0)]), 2000)
@@ -52,8 +67,7 @@ test "each hour's wind and each sensor's fault are recovered" {
   findings = analyze(logbook, network, settings)
   expect findings.sensors.map(sensor => sensor.verdict)
     == [:ok, :reads_high, :reads_low, :drops_out]
-  errors: List<sensors.Percent> = [0.0, 8.0, -30.0]
-  for i, error in errors { expect holds_error(findings.sensors[i].bias, error) }
+  for i, error in errors[..3] { expect holds_error(findings.sensors[i].bias, error) }
 
   expect findings.placements.count(placement => placement == :unusable(:launch_or_landing))
     == 24 * 150
@@ -70,8 +84,8 @@ test "each hour's wind and each sensor's fault are recovered" {
 test "a sensor that goes 12% low for the last quarter of 400 flights is flagged" {
   var rng = random.new(u64(each(0..2))), logbook = Logbook(is_indicated: false)
   for flight in 0..400 {
-    scales = [if flight < 300 { 1.0 } else { 0.88 }, 1.0, 1.0, 1.0]
-    fly(edit logbook, edit rng, flight, scales, vec2(4.0, -3.0))
+    errors: List<Percent> = [if flight < 300 { 0.0 } else { -12.0 }, 0.0, 0.0, 0.0]
+    add_errand(edit logbook, edit rng, flight, errors, vec2(4.0, -3.0))
   }
 
   network = Network(route("East", [(0.0, 0.0), (10.0, 0.0)]), 2000)
@@ -82,7 +96,7 @@ test "a sensor that goes 12% low for the last quarter of 400 flights is flagged"
   expect findings.histories[0].sensors.map(sensor => sensor.verdict) == [:ok, :ok, :ok, :reads_low]
 }
 
-const day_scales = [1.0, 1.08, 0.94, 1.0]
+const day_errors: List<Percent> = [0.0, 8.0, -6.0, 0.0]
 
 // The heading that holds a track, by crabbing into the wind.
 fn heading_for(track: F64, wind: Vector) -> F64 {
@@ -90,43 +104,33 @@ fn heading_for(track: F64, wind: Vector) -> F64 {
   air.x.atan2(air.y).to_degrees()
 }
 
-// Out along `track` for 9 km, one and a half circles, and back along the same line. On two of the
-// four routes it comes back a band higher, which leaves cells that were flown one way.
-fn deliver(edit rng: random.Rng, flight: Int, wind: Vector) -> List<logs.Row> {
+// Out along `track` for 9 km, around the delivery, and back along the same line. On two of the four
+// routes it comes back a band higher, which leaves cells that were flown one way.
+fn delivery(edit rng: random.Rng, flight: Int, wind: Vector) -> List<logs.Row> {
   (track, aircraft) = (90.0 * F64(flight % 4), flight / 2 % 4)
-  (along, out) = (earth.toward(track), heading_for(track, wind))
-  var position: Vector = vec2(0.0, 0.0), gust: Vector = vec2(0.0, 0.0)
-  var rows = List<logs.Row>(), circled = 0
-  while circled < 90 or position.dot(along) > 0.0 {
-    is_back = circled == 90
-    if not is_back and (circled > 0 or position.dot(along) > 9000.0) { circled += 1 }
-    heading = if is_back { heading_for(track + 180.0, wind) } else { out + 6.0 * F64(circled) }
-    gust = gust.scale(0.95) + vec2(rng.normal(), rng.normal()).scale(0.2)
-    ground = earth.toward(heading).scale(true_airspeed) + wind + gust
-    position += ground
-    rows.push(logs.Row {
-      aircraft: "RW-{aircraft}",
-      flight: "{flight}",
-      time: time.Timestamp.of(eight_oclock + 8m * flight + 1s * rows.size),
-      phase: none,
-      lat: position.y / 111_195.0,
-      lon: 30.0 + position.x / 111_195.0,
-      alt_m: if is_back and flight % 4 < 2 { 1950.0 } else { 1850.0 },
-      east_mps: ground.x,
-      north_mps: ground.y,
-      up_mps: none,
-      airspeed_mps: true_airspeed * day_scales[aircraft] + 0.3 * rng.normal(),
-      temp_c: none,
-    })
+  (out, back) = (heading_for(track, wind), heading_for(track + 180.0, wind))
+  seconds_out =
+    (9000.0 / fixtures.ground_velocity(track, wind).length()).to_int() else panic("it moves")
+  for_home = Leg {
+    turn: back - out - circling.turn,
+    climb: if flight % 4 < 2 { 100.0 } else { 0.0 },
   }
 
-  rows
+  legs: List<Leg> = [straight(seconds_out), circling, for_home, straight(1000)]
+  craft = Craft { legs, first_track: out, error: day_errors[aircraft] }
+  rows = by_compass(craft, Takeoff { aircraft, flight, start: 8m * flight }, wind, edit rng)
+
+  // The last leg is long enough for any headwind, so the log ends where it passes home.
+  along = earth.toward(track)
+  last = rows.find_last_where(row => vec2(row.lon - 30.0, row.lat).dot(along) > 0.0)
+    else panic("it left home")
+  rows[..last + 1]
 }
 
 // Twenty deliveries, on routes to the north, east, south and west.
 fn day_of_flights(edit rng: random.Rng, wind: Vector) -> List<logs.Row> {
   var rows = List<logs.Row>()
-  for flight in 0..20 { rows += deliver(edit rng, flight, wind) }
+  for flight in 0..20 { rows += delivery(edit rng, flight, wind) }
   rows
 }
 

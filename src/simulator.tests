@@ -74,9 +74,12 @@ fn Air.next_gust(self, gust: Vector, step: Duration, edit rng: random.Rng) -> Ve
   gust.scale(kept) + @new_gust(edit rng).scale((1.0 - kept * kept).sqrt())
 }
 
-// An autopilot holds its airspeed, and lets a gust push it off its track or crabs into it. Or it
-// holds its velocity over the ground.
-pub type Holding = heading | track | ground_speed
+// What an autopilot holds. All but the last hold their airspeed too.
+pub type Holding =
+  | compass       // It allows for no wind at all, so its legs' directions are headings.
+  | heading       // It crabs into the steady wind, but lets a gust push it off its track.
+  | track         // It crabs into gusts too.
+  | ground_speed  // It holds its velocity over the ground, as a multirotor does.
 
 // How an aircraft flies, and how it logs that.
 pub data Craft {
@@ -97,11 +100,14 @@ pub data Takeoff {
   start: Duration,
   km: Vector = Vector.zero(),
   altitude: F64 = 1850.0,
+  // Gusts build up from nothing after a launch. A log that begins in cruise begins in one.
+  is_launch: Bool = false,
 }
 
 // A turn keeps the wind of the place and time that it began in, but still feels the shear.
 pub fn Craft.fly(self, takeoff: Takeoff, air: Air, edit rng: random.Rng) -> List<Row> {
-  var rows = List<Row>(), gust = air.new_gust(edit rng)
+  var rows = List<Row>()
+  var gust = if takeoff.is_launch { Vector.zero() } else { air.new_gust(edit rng) }
   var since_eight = takeoff.start, km = takeoff.km, altitude = takeoff.altitude
   var track = @first_track, into_leg = 0s
   for leg in @legs {
@@ -146,6 +152,7 @@ pub fn Craft.fly(self, takeoff: Takeoff, air: Air, edit rng: random.Rng) -> List
 fn Craft.speeds(self, track: F64, wind: Vector, gust: Vector) -> (Vector, F64) {
   along = earth.toward(track)
   match @holding {
+    :compass => (along.scale(@speed) + wind + gust, @speed)
     :heading => (@crabbing(along, wind) + gust, @speed)
     :track => (@crabbing(along, wind + gust), @speed)
     :ground_speed => (along.scale(@speed), (along.scale(@speed) - wind - gust).length())
