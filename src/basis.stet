@@ -86,7 +86,7 @@ fn Turning.add(edit self, turn: Turn, flight: [Size], samples: [Sample], placeme
     // One that was too slow to use for part of the way isn't whole.
     within = flight[turn.within.start..turn.within.end]
     is_whole = placements[within[0]..within[within.size - 1]].all(
-      placement => placement is not :unusable(:too_slow | :slow_through_air)
+      placement => placement is not :unusable(:slow_over_ground | :slow_through_air)
     )
     for i in within { @is_circled[i] = is_whole }
   }

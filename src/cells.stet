@@ -20,11 +20,12 @@ pub fn CellKey.is_old(self, since: Moment?) -> Bool {
   since is some(at) and @hour < at.ms().floor_div(ms_per_hour)
 }
 
+// A dropout is a reading that's blank, or lower than any tailwind explains.
 pub table Unusable  | words: Str {
   launch_or_landing | "in launch or landing"
-  too_slow          | "too slow"
+  slow_over_ground  | "too slow"
   slow_through_air  | "too slow"
-  no_airspeed       | "without airspeed"
+  dropout           | "without airspeed"
   off_route         | "off the routes"
 }
 
@@ -33,8 +34,8 @@ pub type Placement = cell(CellKey) | unusable(Unusable)
 // Whether the sample's aircraft was cruising, so that its sensor should have given a reading.
 pub fn Placement.is_due(self) -> Bool {
   match self {
-    :cell(_) | :unusable(:slow_through_air | :no_airspeed | :off_route) => true
-    :unusable(:launch_or_landing) | :unusable(:too_slow) => false
+    :cell(_) | :unusable(:slow_through_air | :dropout | :off_route) => true
+    :unusable(:launch_or_landing) | :unusable(:slow_over_ground) => false
   }
 }
 
@@ -45,7 +46,7 @@ spec fn is_usable(sample: Sample) -> Bool {
     and not (speed < 5.0)
 }
 
-spec fn is_under_way(sample: Sample) -> Bool {
+spec fn is_reading_due(sample: Sample) -> Bool {
   sample.phase == :cruise and not (sample.ground.length() < 5.0)
 }
 
@@ -74,12 +75,12 @@ fn place(sample: Sample, section: Size?, band: Meters) -> Placement {
   claim if result is :cell(key) { is_in_band(sample.altitude, key.floor, band) }
 
   if sample.phase != :cruise { return :unusable(:launch_or_landing) }
-  if sample.ground.length() < lowest_speed { return :unusable(:too_slow) }
-  airspeed = sample.airspeed else return :unusable(:no_airspeed)
+  if sample.ground.length() < lowest_speed { return :unusable(:slow_over_ground) }
+  airspeed = sample.airspeed else return :unusable(:dropout)
   if airspeed < lowest_speed {
     // An aircraft that holds its ground speed really is that slow in a tailwind.
     is_believable = airspeed > 0.0 and sample.ground.length() - airspeed <= wind_limit
-    return :unusable(if is_believable { :slow_through_air } else { :no_airspeed })
+    return :unusable(if is_believable { :slow_through_air } else { :dropout })
   }
 
   index = section else return :unusable(:off_route)
@@ -128,8 +129,8 @@ pub spec fn is_gathered(members: Map<CellKey, List<Size>>, placements: [Placemen
 
 // What becomes of a sample. Being a function of the sample alone, it can't give one two cells.
 pub fn placement_of(sample: Sample, network: Network, band: Meters) -> Placement {
-  claim result.is_due() == is_under_way(sample)
-  claim (result == :unusable(:no_airspeed)) == (is_under_way(sample) and is_missed(sample))
+  claim result.is_due() == is_reading_due(sample)
+  claim (result == :unusable(:dropout)) == (is_reading_due(sample) and is_missed(sample))
   claim (result is :cell(_)) == (is_usable(sample) and network.section_at(sample.point) is not none)
   claim if result is :cell(key) {
     network.section_at(sample.point) == key.section

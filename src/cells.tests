@@ -46,6 +46,6 @@ test "no wind of up to 10 m/s makes a true reading a dropout, at any ground spee
   for degrees in 1..360 {
     (ground, wind) = (vec2(0.0, F64(speed)), earth.toward(F64(degrees)).scale(F64(strength)))
     found = place(Sample { ..cruising(), ground, airspeed: (ground - wind).length() }, 0, 100)
-    expect found.is_due() and found != :unusable(:no_airspeed)
+    expect found.is_due() and found != :unusable(:dropout)
   }
 }

@@ -35,7 +35,7 @@ spec fn moves(log: [Sample], at: Int) -> Bool {
 }
 
 // The sample is moving, or is in a stop of no more than 10 minutes.
-spec fn is_under_way(log: [Sample], at: Int) -> Bool {
+spec fn is_on_trip(log: [Sample], at: Int) -> Bool {
   any before in 0..log.size {
     any after in 0..log.size {
       before <= at <= after
@@ -83,7 +83,7 @@ spec fn is_landing(log: [Sample], sample: Sample, landing: Duration) -> Bool {
 pub spec fn is_cruising(log: [Sample], at: Int, windows: Windows) -> Bool {
   sample = log.get(at) else return false
   if sample.phase is not none { return sample.phase == :cruise }
-  is_under_way(log, at)
+  is_on_trip(log, at)
     and not is_launching(log, sample, windows.launch)
     and not is_landing(log, sample, windows.landing)
 }

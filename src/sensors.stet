@@ -116,13 +116,12 @@ pub fn count_readings(
   claim result.size == stints
   claim every own, count in result {
     count.missed == range_list(0, samples.size).count(
-      i => is_in_stint(samples.get(i), of_flights, own)
-        and placements.get(i) == :unusable(:no_airspeed)
+      i => is_in_stint(samples.get(i), of_flights, own) and placements.get(i) == :unusable(:dropout)
     )
       and count.due == range_list(0, samples.size).count(
         i => is_in_stint(samples.get(i), of_flights, own)
           and placements.get(i)
-            is some(:cell(_) | :unusable(:slow_through_air | :no_airspeed | :off_route))
+            is some(:cell(_) | :unusable(:slow_through_air | :dropout | :off_route))
       )
   }
 
@@ -132,7 +131,7 @@ pub fn count_readings(
     stint = of_flights[sample.flight] else panic("a flight that's due a reading has a start")
     edit count = counts[stint]
     count.due += 1
-    if placements[i] == :unusable(:no_airspeed) { count.missed += 1 }
+    if placements[i] == :unusable(:dropout) { count.missed += 1 }
   }
 
   counts

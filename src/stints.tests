@@ -22,10 +22,10 @@ fn cut_five(services: [Int], length: Length?) -> Text {
 test "a flight starts and ends with the samples in which a reading was due" {
   reasons: List<cells.Unusable> = [
     :launch_or_landing,
-    :no_airspeed,
-    :too_slow,
+    :dropout,
+    :slow_over_ground,
     :off_route,
-    :too_slow,
+    :slow_over_ground,
     :launch_or_landing,
   ]
   samples = List.filled_by(6, i => Sample { ..cruising(), flight: i / 5, time: minute(i) })

@@ -39,7 +39,7 @@ pub spec fn is_trip_of(log: [Sample], at: Int, trip: Trip?) -> Bool {
 // The only first and last samples that matter to a sample are those of its own trip.
 proof fn trip_has_the_edges(log: [Sample], first: Int, at: Int, last: Int, windows: Windows) {
   require is_in_order(log), first <= at <= last, is_whole_trip(log, first, last)
-  claim is_under_way(log, at)
+  claim is_on_trip(log, at)
   claim is_launching(log, log[at], windows.launch)
     == (log[at].time - log[first].time < windows.launch)
   claim is_landing(log, log[at], windows.landing)
@@ -49,7 +49,7 @@ proof fn trip_has_the_edges(log: [Sample], first: Int, at: Int, last: Int, windo
   prove is_first(log, first) and is_last(log, last)
   prove every i in first + 1..last + 1 { not is_first(log, i) }
   prove every i in first..last { not is_last(log, i) } by { prove not is_cut(log, i + 1) }
-  prove is_under_way(log, at) by {
+  prove is_on_trip(log, at) by {
     if at == first { prove not is_gap(log[first], log[first]) } else { prove not is_cut(log, at) }
   }
 }
@@ -63,7 +63,7 @@ proof fn trip_decides(log: [Sample], at: Int, trip: Trip?, windows: Windows) {
   prove every first in 0..log.size {
     every last in 0..log.size {
       if first <= at <= last and is_whole_trip(log, first, last) {
-        is_under_way(log, at)
+        is_on_trip(log, at)
           and is_launching(log, log[at], windows.launch)
             == (log[at].time - log[first].time < windows.launch)
           and is_landing(log, log[at], windows.landing)
