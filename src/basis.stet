@@ -67,7 +67,7 @@ fn Turning.new(samples: [Sample], placements: [Placement]) -> Turning {
   }
 
   for flight in fitted.chunks_by(i => samples[i].flight) {
-    for turn in turns.turns_in(flight.map(i => samples[i])) {
+    for turn in turns.unbroken_turns(flight.map(i => samples[i])) {
       if turn.degrees >= least_bend { turning.add(turn, flight, samples, placements) }
     }
   }

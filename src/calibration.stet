@@ -34,7 +34,7 @@ pub data Fit {
   winds: List<Vector>,
   // How many times the usual variance the wind showed from one pass to the next. It's at least 1.
   roughness: F64,
-  // The variance that long turns showed beyond the usual. A straight pass averages some of it out.
+  // The variance that wide sweeps showed beyond the usual. A straight pass averages some of it out.
   excess_gusts: F64,
 }
 

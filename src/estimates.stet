@@ -291,7 +291,7 @@ fn useful_margin(variance: F64, deviations: F64) -> F64? {
 
 fn how_seen(survey: Survey) -> Seen {
   match survey.geometry {
-    :crossed => if survey.has_turn { :turn } else { :crossing }
+    :crossed => if survey.is_crossed_by_one_flight { :turn } else { :crossing }
     :both_ways(_) => :both_ways
     :one_way(_) => :one_way
   }

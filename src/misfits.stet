@@ -59,12 +59,12 @@ pub fn scatters(
   found
 }
 
-// How many times the usual variance the wind showed from one pass to the next. Cells with a long
-// turn are left out, as most of their views are only seconds apart.
+// How many times the usual variance the wind showed from one pass to the next. Cells with a wide
+// sweep are left out, as most of their views are only seconds apart.
 pub fn roughness(surveys: [Survey], scales: [F64], winds: [Vector]) -> F64 {
   var cost = 0.0, expected = 0
   for i, survey in surveys {
-    if survey.has_half_circle() { continue }
+    if survey.has_wide_sweep() { continue }
     cost += triangle.cost(triangle.equations(survey, scales, winds[i]))
     expected += spare_views(survey)
   }
@@ -72,12 +72,12 @@ pub fn roughness(surveys: [Survey], scales: [F64], winds: [Vector]) -> F64 {
   max(cost / F64(max(expected, 1)), 1.0)
 }
 
-// The variance that long turns showed beyond the usual. It goes by the median misfit, so that a
+// The variance that wide sweeps showed beyond the usual. It goes by the median misfit, so that a
 // wild reading in one cell doesn't widen the others.
 pub fn excess_gusts(surveys: [Survey], scales: [F64], winds: [Vector]) -> F64 {
   var excesses = List<F64>()
   for i, survey in surveys {
-    if not survey.has_half_circle() { continue }
+    if not survey.has_wide_sweep() { continue }
     spare_share = F64(spare_views(survey)) / F64(survey.views.size)
     for equation in triangle.equations(survey, scales, winds[i]) {
       excesses.push(equation.misfit.powi(2) / (spare_share * median_square) - equation.variance)

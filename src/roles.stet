@@ -8,12 +8,12 @@ pub type Method =
   | one_wind_per_cell   // by the cells as they are, each in one wind for all of its hour
   | allowing_for_drift  // by the basis, in winds that may differ from one view to the next
 
-// A gust lasts for about three views of a turn, so they're worth one.
-const turn_share = 1.0 / 3.0
+// A gust lasts for about three views of a sweep, so they're worth one.
+const sweep_share = 1.0 / 3.0
 
-// A turn that has a wind of its own only feels how a gust changes. However long gusts last, a
+// A sweep that has a wind of its own only feels how a gust changes. However long gusts last, a
 // circle's twelve views are then worth six.
-const lone_turn_share = 0.5
+const lone_sweep_share = 0.5
 
 // Drift can be the same on every flight, so it mustn't seem to average away. Its variance in a cell
 // is this much of its limit's square for each flight. Then any number of such cells together
@@ -48,9 +48,9 @@ pub fn roles_of(surveys: [Survey], method: Method) -> List<Role> {
 
 // Drift can't mislead the fit through a cell that measures no sensor.
 fn role_in_drift(survey: Survey, usual_share: F64, flown: FlightsFlown) -> Role {
-  is_lone_turn = survey.flights().size == 1 and survey.has_half_circle()
+  is_lone_sweep = survey.flights().size == 1 and survey.has_wide_sweep()
   Role {
-    share: if is_lone_turn { lone_turn_share } else { usual_share },
+    share: if is_lone_sweep { lone_sweep_share } else { usual_share },
     wind: if triangle.can_measure(survey) { :drifting(flown.variances(survey)) } else { :uniform },
   }
 }
@@ -84,19 +84,19 @@ fn FlightsFlown.variances(self, survey: Survey) -> Variances {
   most
 }
 
-// How much of each cell's evidence about the scales counts. A turn measures a sensor within
+// How much of each cell's evidence about the scales counts. A wide sweep measures a sensor within
 // seconds, but elsewhere it's compared across flights, and the wind may have changed between them.
 // That error repeats all along a route, so all of a flight's cells of that kind together count as
 // one at most.
 fn evidence_shares(surveys: [Survey]) -> List<F64> {
   var comparisons = Map<Size, Int>()
   for survey in surveys {
-    if survey.has_half_circle() { continue }
+    if survey.has_wide_sweep() { continue }
     for flight in survey.flights() { comparisons.increment(flight) }
   }
 
   surveys.map(survey => {
-    if survey.has_half_circle() { return turn_share }
+    if survey.has_wide_sweep() { return sweep_share }
     most =
       survey.flights().map(flight => comparisons[flight]).max() else panic("a cell has a flight")
     1.0 / F64(most)

@@ -1,4 +1,11 @@
-// Finds a flight's unbroken turns.
+// Finds a flight's unbroken turns, which basis.stet measures sensors by.
+//
+// A turn here is a stretch of time, which may pass through several cells. views.stet has three
+// tests that a turn often meets too. They look at one cell, and only ask which ways a flight was
+// headed there, so separate legs can meet them just as well:
+// - `is_crossed_by_one_flight`: its tracks aren't along one line. The report calls that a turn.
+// - `level_sweep_floor`: it was headed into five sectors at one height.
+// - `has_wide_sweep`: it was headed into six, at any heights.
 import ./logs { Sample }
 
 // A track that changes by fewer degrees than this in a second is straight.
@@ -20,7 +27,7 @@ pub data Stretch { start: Int, end: Int }
 pub data Turn { within: Stretch, core: Stretch, degrees: F64 }
 
 // `samples` are one flight's, in order of time.
-pub fn turns_in(samples: [Sample]) -> List<Turn> {
+pub fn unbroken_turns(samples: [Sample]) -> List<Turn> {
   trail = Trail(samples)
   var found = List<Turn>(), start = 0
   for run in trail.senses().chunks_by(sense => sense) {

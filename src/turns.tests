@@ -12,7 +12,7 @@ fn on_tracks(tracks: [Int], apart: Duration = 1s) -> List<Sample> {
 }
 
 fn cores(samples: [Sample]) -> List<(Int, Int, F64)> {
-  turns_in(samples).map(turn => (turn.core.start, turn.core.end, turn.degrees.round()))
+  unbroken_turns(samples).map(turn => (turn.core.start, turn.core.end, turn.degrees.round()))
 }
 
 const half_circle: List<Int> = List.filled_by(19, i => 10 * i)
@@ -20,7 +20,7 @@ const half_circle: List<Int> = List.filled_by(19, i => 10 * i)
 test "a turn's core leaves out the legs on either side" {
   samples = on_tracks(List.filled(9, 0) + half_circle + List.filled(9, 180))
   expect cores(samples) == [(9, 28, 180.0)]
-  expect turns_in(samples)[0].within == Stretch { start: 7, end: 30 }
+  expect unbroken_turns(samples)[0].within == Stretch { start: 7, end: 30 }
 }
 
 test "a straight leg, or turning the other way, ends a turn" {
@@ -62,6 +62,7 @@ test "a circle is one turn in any wind, however fast and noisily it's logged" (
         earth.toward(F64(first) + step * F64(i)).scale(28.0) + vec2(F64(east), 0.0) + noise
     }
 
-    expect turns_in(samples) is [turn] and turn.within == Stretch { start: 0, end: samples.size }
+    expect unbroken_turns(samples) is [turn]
+      and turn.within == Stretch { start: 0, end: samples.size }
   }
 }

@@ -13,8 +13,9 @@ const stray_samples = 2
 
 const sector_degrees = 30
 
-// A turn is level if it's headed into this many sectors within this many meters of height. A circle
-// that's logged slowly has no more sectors than that.
+// A sweep is the sectors that one flight was headed into in a cell, in any order. It's level if
+// this many are within this many meters of height. A circle that's logged slowly has no more than
+// that.
 const level_sectors = 5
 const level_depth = 10.0
 
@@ -38,12 +39,12 @@ pub type Geometry =
   | both_ways(Bearing)
   | crossed  // by a turn, or by flights on different lines
 
-// `has_turn` says whether one flight alone saw the wind from different directions. A survey isn't
-// sound if it had only faulty samples to go by, and then it says nothing about a wind or a sensor.
+// A survey isn't sound if it had only faulty samples to go by, and then it says nothing about a
+// wind or a sensor.
 pub data Survey {
   views: List<View>,
   geometry: Geometry,
-  has_turn: Bool = false,
+  is_crossed_by_one_flight: Bool = false,
   is_sound: Bool = true,
 }
 
@@ -138,7 +139,7 @@ spec fn comes_from(view: View, samples: [Sample]) -> Bool {
 // whose readings are far apart is taken to have no usual one.
 pub fn survey(samples: [Sample], speed_may_vary: Bool = false) -> Survey {
   claim if is_along_one_line(samples) { result.geometry != :crossed }
-  claim if result.has_turn {
+  claim if result.is_crossed_by_one_flight {
     any sample in samples {
       every left in 0..180 { leaves_fan(samples, sample.flight, left) }
     }
@@ -174,10 +175,14 @@ pub fn survey(samples: [Sample], speed_may_vary: Bool = false) -> Survey {
   }
 
   if not is_crossed(views, runs) { return survey_line(views, runs) }
-  Survey { geometry: :crossed, has_turn: has_turn(views, runs), views }
+  Survey {
+    geometry: :crossed,
+    is_crossed_by_one_flight: is_crossed_by_one_flight(views, runs),
+    views,
+  }
 }
 
-fn has_turn(views: [View], runs: [Run]) -> Bool {
+fn is_crossed_by_one_flight(views: [View], runs: [Run]) -> Bool {
   claim if result {
     any view in views {
       every left in 0..180 {
@@ -221,15 +226,15 @@ fn views_of(samples: [Sample], speed_may_vary: Bool) -> List<View> {
   var usual = Map<Size, F64?>(), floors = Map<Size, F64?>()
   for flight, own in samples.group_by(sample => sample.flight) {
     usual[flight] = speeds.usual_reading(own, speed_may_vary)
-    floors[flight] = level_turn_floor(own)
+    floors[flight] = level_sweep_floor(own)
   }
 
   groups_of(samples).map(group => view_of(group, usual[group[0].flight], floors[group[0].flight]))
 }
 
-// The lowest altitude of one flight's level turn. Of several, it's the one with the most sectors,
+// The lowest altitude of one flight's level sweep. Of several, it's the one with the most sectors,
 // and then the most samples.
-fn level_turn_floor(samples: [Sample]) -> F64? {
+fn level_sweep_floor(samples: [Sample]) -> F64? {
   // A flight that's level throughout has no samples to leave out.
   if samples.all(sample => (sample.altitude - samples[0].altitude).abs() <= level_depth / 2.0) {
     return none
@@ -255,8 +260,8 @@ fn level_turn_floor(samples: [Sample]) -> F64? {
   found
 }
 
-// Just those of a view's samples that are at the height of its flight's level turn, if any are.
-// With the others, shear would bend that turn.
+// Just those of a view's samples that are at the height of its flight's level sweep, if any are.
+// With the others, shear would bend that sweep.
 fn at_level(samples: [Sample], floor: F64?) -> List<Sample> {
   low = floor else return samples
   level = samples.filter(sample => low <= sample.altitude <= low + level_depth)
@@ -357,7 +362,9 @@ fn is_in_fan(track: Bearing, left: Int) -> Bool { (track - left).floor_mod(180) 
 
 // Finds the line that the views lie along, and leaves out the strays.
 fn survey_line(views: [View], runs: [Run]) -> Survey {
-  claim result.geometry != :crossed and not result.has_turn and result.views.size > 0
+  claim result.geometry != :crossed
+    and not result.is_crossed_by_one_flight
+    and result.views.size > 0
   claim if result.geometry is :both_ways(_) {
     any view in views {
       runs.any(run => run.tracks.all(track => is_same_way(track, view.track)))
@@ -458,6 +465,6 @@ pub fn Survey.is_near_one_line(self, speed: F64) -> Bool {
 }
 
 // Whether one flight was headed into half of the compass, which is enough to measure its sensor.
-pub fn Survey.has_half_circle(self) -> Bool {
+pub fn Survey.has_wide_sweep(self) -> Bool {
   @views.group_by(view => view.flight).any((_, own) => own.size * sector_degrees >= 180)
 }

@@ -32,9 +32,9 @@ test "two stray samples are no direction, and their flight is no support" {
 
 test "a turn is one flight in two directions" {
   turn = survey(leg(7, 90) + leg(7, 0))
-  expect turn.has_turn and turn.flights().size == 1
+  expect turn.is_crossed_by_one_flight and turn.flights().size == 1
   crossing = survey(leg(7, 90) + leg(8, 0))
-  expect not crossing.has_turn and crossing.flights().size == 2
+  expect not crossing.is_crossed_by_one_flight and crossing.flights().size == 2
 }
 
 test "one wild reading doesn't move a view" {
@@ -67,7 +67,7 @@ fn twitch(flight: Size) -> List<Sample> {
 test "one stray doesn't make a crossing or a turn by speaking for its neighbors" {
   expect survey(leg(0, 350) + twitch(each(0, 1))).geometry is :one_way(_)
   crossing = survey(leg(0, 350) + twitch(0) + leg(1, 80))
-  expect crossing.geometry == :crossed and not crossing.has_turn
+  expect crossing.geometry == :crossed and not crossing.is_crossed_by_one_flight
 }
 
 test "scattered glitches add up to no direction" (glitches: List<(Bool, Bearing, Bearing)>) {
@@ -93,7 +93,7 @@ test "two strays aren't the way out, even if no view is longer" {
 
 test "a circle is a turn even if it's logged only every 60 degrees" (first: Bearing) {
   circle = [60, 120, 180, 240, 300].flat_map(turned => leg(0, first + turned, samples: 1))
-  expect survey(leg(0, first) + circle + leg(0, first)).has_turn
+  expect survey(leg(0, first) + circle + leg(0, first)).is_crossed_by_one_flight
 }
 
 test "a glitch isn't a view of the wind" {
