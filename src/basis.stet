@@ -44,9 +44,7 @@ pub fn choose(samples: [Sample], sorting: Sorting, observed: [Cell], of_flights:
     // Comparing sensors that have measured themselves would only let the wind's drift in.
     if cell.survey.views.all(view => circling.has(view.stint)) {
       for arc in turning.arcs_in(cell.key) {
-        if arc.is_circle {
-          surveys.push(views.survey(arc.samples, speed_may_vary: true))
-        }
+        if arc.is_circle { surveys.push(views.survey(arc.samples, purpose: :sensors)) }
       }
     } else if not members.any(i => turning.is_turned[i]) {
       surveys.push(cell.survey)
@@ -122,5 +120,5 @@ fn Turning.survey(self, key: CellKey, members: [Size], samples: [Sample]) -> Sur
 
   if kept.is_empty() { return none }
   kept.sort_by(sample => sample.flight)
-  views.survey(kept, speed_may_vary: true)
+  views.survey(kept, purpose: :sensors)
 }

@@ -30,8 +30,8 @@ pub data Fit {
   // The covariance of the scales' logarithms.
   covariance: Matrix,
   worst_errors: List<Worst>,
-  // Each survey's two unknowns, as triangle.stet describes them.
-  winds: List<Vector>,
+  // Each cell's two unknowns: its wind if it was crossed, or else its tailwinds out and back.
+  unknowns: List<Vector>,
   // How many times the usual variance the wind showed from one pass to the next. It's at least 1.
   roughness: F64,
   // The variance that wide sweeps showed beyond the usual. A straight pass averages some of it out.
@@ -90,12 +90,12 @@ fn Problem.solve(self, method: Method) -> Solution {
       }
     }
 
-    winds = best_fits(surveys, scales)
+    unknowns = best_fits(surveys, scales)
     var system = prior(logarithms, pools, (offset, _) => fitting_weight(offset))
-    for i, survey in surveys { system.add_cell(survey, scales, winds[i], roles[i]) }
+    for i, survey in surveys { system.add_cell(survey, scales, unknowns[i], roles[i]) }
     steps = system.steps()
     if round == most_rounds or steps.all(step => step.abs() < settled_step) {
-      return Solution { surveys, roles, winds, pools, logarithms, scales, system }
+      return Solution { surveys, roles, unknowns, pools, logarithms, scales, system }
     }
 
     limit = first_step_limit * step_limit_decay.powi(round)
@@ -104,12 +104,12 @@ fn Problem.solve(self, method: Method) -> Solution {
   }
 }
 
-// The last round of a fit. `surveys` are those that measured the sensors, and `roles` and `winds`
-// have an item for each.
+// The last round of a fit. `surveys` are those that measured the sensors, and `roles` and
+// `unknowns` have an item for each.
 data Solution {
   surveys: List<Survey>,
   roles: List<Role>,
-  winds: List<Vector>,
+  unknowns: List<Vector>,
   pools: List<List<Size>>,
   logarithms: List<F64>,
   scales: List<F64>,
@@ -123,16 +123,16 @@ fn Solution.to_fit(self, cells: [Survey]) -> Fit {
     doubting_weight(max(offset.abs(), from_fleet.abs()))
   })
 
-  for i, survey in @surveys { doubting.add_cell(survey, @scales, @winds[i], @roles[i]) }
+  for i, survey in @surveys { doubting.add_cell(survey, @scales, @unknowns[i], @roles[i]) }
   sound = cells.filter(survey => survey.is_sound)
-  winds = best_fits(sound, @scales)
+  unknowns = best_fits(sound, @scales)
   Fit {
     scales: @scales,
-    covariance: doubting.covariance(misfits.scatters(sound, @pools, @scales, winds)),
-    worst_errors: worst_errors.bound(@system.responses(), @surveys, @scales, @winds, @roles),
-    winds: best_fits(cells, @scales),
-    roughness: misfits.roughness(sound, @scales, winds),
-    excess_gusts: misfits.excess_gusts(sound, @scales, winds),
+    covariance: doubting.covariance(misfits.scatters(sound, @pools, @scales, unknowns)),
+    worst_errors: worst_errors.bound(@system.responses(), @surveys, @scales, @unknowns, @roles),
+    unknowns: best_fits(cells, @scales),
+    roughness: misfits.roughness(sound, @scales, unknowns),
+    excess_gusts: misfits.excess_gusts(sound, @scales, unknowns),
   }
 }
 

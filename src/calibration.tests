@@ -19,7 +19,7 @@ test "circles give back both the wind and the scale" (
   (wind, scale) = (vec2(F64(east), F64(north)), F64(reads) / 100.0)
   fitted = fit_cells(List.filled(30, flown(circle, wind, scale: scale)), 1)
   expect fitted.scales[0].is_near(scale, 0.001)
-  expect (fitted.winds[0] - wind).length() < 0.01
+  expect (fitted.unknowns[0] - wind).length() < 0.01
 }
 
 test "an aircraft that never turns is calibrated by one that does" {
@@ -41,7 +41,7 @@ test "a turn in one cell corrects the wind at a crossing in another" {
   wind = vec2(-2.0, 6.0)
   crossing = flown([0, 90], wind, scale: 1.1)
   fitted = fit_cells([crossing] + List.filled(30, flown(circle, vec2(5.0, 0.0), scale: 1.1)), 1)
-  expect (fitted.winds[0] - wind).length() < 0.02
+  expect (fitted.unknowns[0] - wind).length() < 0.02
 }
 
 test "a prevailing wind on one or two tracks says nothing about a sensor" {

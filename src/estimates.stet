@@ -120,7 +120,7 @@ pub fn estimate_all(cells: [Cell], fit: Fit) -> List<Estimate> {
   }
 
   shown = gusts_around(cells)
-  alone = List.filled_by(cells.size, i => estimate(cells[i], fit, fit.winds[i], Weather {
+  alone = List.filled_by(cells.size, i => estimate(cells[i], fit, fit.unknowns[i], Weather {
     gusts: shown[i],
   }))
 
@@ -128,7 +128,7 @@ pub fn estimate_all(cells: [Cell], fit: Fit) -> List<Estimate> {
   List.filled_by(cells.size, i => {
     if cells[i].survey.geometry == :crossed { return alone[i] }
     nearby = by_hour.get(cells[i].key.hour) else return alone[i]
-    estimate(cells[i], fit, fit.winds[i], Weather { gusts: shown[i], winds: nearby })
+    estimate(cells[i], fit, fit.unknowns[i], Weather { gusts: shown[i], winds: nearby })
   })
 }
 

@@ -4,7 +4,7 @@ import ./fixtures { WindPart, circle, fit_surveys, flown }
 fn estimate_alone(take samples: List<Sample>) -> Estimate {
   cell = Cell(CellKey { section: 0, floor: 0, hour: 0 }, samples)
   fit = fit_surveys([cell.survey], 1)
-  estimate(cell, fit, fit.winds[0])
+  estimate(cell, fit, fit.unknowns[0])
 }
 
 type Wobble = Int where 0 <= it < 45
@@ -57,7 +57,7 @@ test "a lone flight's margin is wider when other cells show that the air is roug
   fit = fit_surveys([cell.survey, views.survey(rough)], 1)
 
   // The variance of 3 and 5 is 2. Gusts make up 0.64 of a view's usual 0.69, and noise the rest.
-  expect estimate(cell, fit, fit.winds[0]).wind is :full(_, margin)
+  expect estimate(cell, fit, fit.unknowns[0]).wind is :full(_, margin)
     and margin.is_near(2.45 * (2.0 * 0.64 / 0.69).sqrt(), 0.001)
 }
 
@@ -74,9 +74,9 @@ test "a wind that can't be told from its mirror image is unresolved" {
   fit = fit_surveys([cell.survey] + turns, 1)
 
   // The margin alone wouldn't have stopped it.
-  variance = wind_margins.covariance(fit, cell.survey, fit.winds[0], 0.0).largest_eigenvalue()
+  variance = wind_margins.covariance(fit, cell.survey, fit.unknowns[0], 0.0).largest_eigenvalue()
   expect useful_margin(variance, vector_deviations) is not none
-  expect estimate(cell, fit, fit.winds[0]).wind == :unresolved
+  expect estimate(cell, fit, fit.unknowns[0]).wind == :unresolved
 }
 
 // What's found for `samples` in hour 0, if flights circled in `wind` elsewhere in another hour.

@@ -45,7 +45,7 @@ test "any scatter and its mirror image move a sensor and a wind by opposite amou
       sign => fit_turn(first, turned, vec2(F64(east), 0.0), offsets.map(offset => sign * offset))
     ) else panic("there are three")
     expect ((up.scales[0] + down.scales[0]) / 2.0).is_near(1.0, 0.0002)
-    expect (up.winds[0].mix(down.winds[0], 0.5) - exact.winds[0]).length() < 0.01
+    expect (up.unknowns[0].mix(down.unknowns[0], 0.5) - exact.unknowns[0]).length() < 0.01
   }
 }
 
@@ -59,7 +59,7 @@ test "scatter that keeps step with a circle moves neither the sensor nor the win
     fitted =
       fit_turn(first, 360, wind, List.filled_by(12 * pattern.size, i => pattern[i % pattern.size]))
     expect fitted.scales[0].is_near(1.0, 0.001)
-    expect (fitted.winds[0] - wind).length() < 0.1
+    expect (fitted.unknowns[0] - wind).length() < 0.1
   }
 }
 

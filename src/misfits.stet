@@ -26,13 +26,13 @@ pub fn scatters(
   surveys: [Survey],
   pools: [List<Size>],
   scales: [F64],
-  winds: [Vector],
+  unknowns: [Vector],
 ) -> List<Scatter> {
   var costs = List.filled(scales.size, 0.0), expected = List.filled(scales.size, 0.0)
   var squared_gusts = List.filled(scales.size, 0.0)
   for cell, survey in surveys {
     airspeed = triangle.mean_airspeed(survey, scales)
-    for i, equation in triangle.equations(survey, scales, winds[cell]) {
+    for i, equation in triangle.equations(survey, scales, unknowns[cell]) {
       stint = survey.views[i].stint
       costs[stint] += equation.cost()
       squared_gusts[stint] += equation.cost() * equation.variance / airspeed.powi(2)
@@ -61,11 +61,11 @@ pub fn scatters(
 
 // How many times the usual variance the wind showed from one pass to the next. Cells with a wide
 // sweep are left out, as most of their views are only seconds apart.
-pub fn roughness(surveys: [Survey], scales: [F64], winds: [Vector]) -> F64 {
+pub fn roughness(surveys: [Survey], scales: [F64], unknowns: [Vector]) -> F64 {
   var cost = 0.0, expected = 0
   for i, survey in surveys {
     if survey.has_wide_sweep() { continue }
-    cost += triangle.cost(triangle.equations(survey, scales, winds[i]))
+    cost += triangle.cost(triangle.equations(survey, scales, unknowns[i]))
     expected += spare_views(survey)
   }
 
@@ -74,12 +74,12 @@ pub fn roughness(surveys: [Survey], scales: [F64], winds: [Vector]) -> F64 {
 
 // The variance that wide sweeps showed beyond the usual. It goes by the median misfit, so that a
 // wild reading in one cell doesn't widen the others.
-pub fn excess_gusts(surveys: [Survey], scales: [F64], winds: [Vector]) -> F64 {
+pub fn excess_gusts(surveys: [Survey], scales: [F64], unknowns: [Vector]) -> F64 {
   var excesses = List<F64>()
   for i, survey in surveys {
     if not survey.has_wide_sweep() { continue }
     spare_share = F64(spare_views(survey)) / F64(survey.views.size)
-    for equation in triangle.equations(survey, scales, winds[i]) {
+    for equation in triangle.equations(survey, scales, unknowns[i]) {
       excesses.push(equation.misfit.powi(2) / (spare_share * median_square) - equation.variance)
     }
   }
@@ -90,8 +90,8 @@ pub fn excess_gusts(surveys: [Survey], scales: [F64], winds: [Vector]) -> F64 {
 }
 
 // The variance of a cell's misfits. It goes by their median, so that a wild view hardly adds to it.
-pub fn variance(survey: Survey, scales: [F64], wind: Vector) -> F64 {
-  squares = triangle.equations(survey, scales, wind).map(equation => equation.misfit.powi(2))
+pub fn variance(survey: Survey, scales: [F64], unknowns: Vector) -> F64 {
+  squares = triangle.equations(survey, scales, unknowns).map(equation => equation.misfit.powi(2))
   speeds.middle_of(squares).0 / median_square
 }
 

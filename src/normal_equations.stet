@@ -16,10 +16,10 @@ import ./views { Survey }
 pub type System { information: Matrix, pull: List<F64>, leverage: Leverage }
 
 // `fleet_spread` is the standard deviation that's assumed of the error that the fleet shares.
-pub fn System.new(unknowns: Size, fleet_spread: F64) -> System {
+pub fn System.new(size: Size, fleet_spread: F64) -> System {
   System {
-    information: Matrix.zero(unknowns),
-    pull: List.filled(unknowns, 0.0),
+    information: Matrix.zero(size),
+    pull: List.filled(size, 0.0),
     leverage: Leverage { information: 1.0 / (fleet_spread * fleet_spread) },
   }
 }
@@ -45,8 +45,8 @@ pub fn System.anchor(edit self, unknown: Size, value: F64, spread: F64) {
 }
 
 // Adds what a cell says about the scales, less the part that its other causes would also explain.
-pub fn System.add_cell(edit self, survey: Survey, scales: [F64], wind: Vector, role: Role) {
-  Evidence { equations, levers, causes, .. } = Evidence(survey, scales, wind, role.wind)
+pub fn System.add_cell(edit self, survey: Survey, scales: [F64], unknowns: Vector, role: Role) {
+  Evidence { equations, levers, causes, .. } = Evidence(survey, scales, unknowns, role.wind)
   var seen = 0.0, explained = 0.0
   for i, view in survey.views {
     (weight, lever) = (role.share * equations[i].weight(), levers[i])

@@ -21,6 +21,9 @@ pub data Speeds {
   spot: Spot = Spot {},
 }
 
+// What a survey is made for: a cell's own wind, or only measuring sensors by the turns in it.
+pub type Purpose = wind | sensors
+
 // The mean place and time of some samples. `hours` counts from 1970.
 pub data Spot { point: Point = Point.zero(), hours: F64 = 0.0 }
 
@@ -59,14 +62,14 @@ pub fn average(samples: [Sample], usual: F64?) -> Speeds {
 }
 
 // The mean of the middle half of one flight's readings in a cell. Under three readings have none.
-// An aircraft that holds its ground speed has none either, and to prefer its readings that are
-// nearer the mean would flatten its turns.
-pub fn usual_reading(samples: [Sample], speed_may_vary: Bool = false) -> F64? {
+// In measuring sensors, nor does a flight whose readings are far apart. It may be holding its
+// ground speed, and to prefer its readings that are nearer the mean would flatten its turns.
+pub fn usual_reading(samples: [Sample], purpose: Purpose) -> F64? {
   if samples.size < 3 { return none }
   readings = samples.map(airspeed_of).sorted_by(reading => reading)
   quarter = max(readings.size / 4, 1)
   middle = readings[quarter..readings.size - quarter]
-  if speed_may_vary and middle[middle.size - 1] - middle[0] > wild_reading { return none }
+  if purpose == :sensors and middle[middle.size - 1] - middle[0] > wild_reading { return none }
   middle.sum() / F64(middle.size)
 }
 

@@ -24,7 +24,7 @@ test "one wild reading is left out, whether it's high or low, among as few as th
   count = each(3..8)
   var samples = List.filled(count, cruising())
   samples[each(0..count)].airspeed = each(6.0, 18.0, 30.5, 45.0, 99.0)
-  expect average(samples, usual_reading(samples)).airspeed == 28.0
+  expect average(samples, usual_reading(samples, :wind)).airspeed == 28.0
 }
 
 test "a stretch of wild readings or ground speeds is left out" {

@@ -3,7 +3,7 @@ import vectors { vec2 }
 import ./earth { Bearing, Vector, bearing }
 import ./glitches { without_glitches }
 import ./logs { Sample }
-import ./speeds { Speeds, airspeed_of }
+import ./speeds { Purpose, Speeds, airspeed_of }
 
 // Tracks that all fit in a fan of this many degrees, or in the fan opposite, are along one line.
 const fan_degrees = 45
@@ -135,9 +135,8 @@ spec fn comes_from(view: View, samples: [Sample]) -> Bool {
   }
 }
 
-// `samples` are those of one cell, in order of flight and time. With `speed_may_vary`, a flight
-// whose readings are far apart is taken to have no usual one.
-pub fn survey(samples: [Sample], speed_may_vary: Bool = false) -> Survey {
+// `samples` are those of one cell, in order of flight and time.
+pub fn survey(samples: [Sample], purpose: Purpose = :wind) -> Survey {
   claim if is_along_one_line(samples) { result.geometry != :crossed }
   claim if result.is_crossed_by_one_flight {
     any sample in samples {
@@ -166,10 +165,10 @@ pub fn survey(samples: [Sample], speed_may_vary: Bool = false) -> Survey {
   sound = without_glitches(samples).filter(sample => not sample.is_faulty)
   runs = runs_of(samples)
   if sound.is_empty() {
-    return Survey { ..survey_line(views_of(samples, speed_may_vary), runs), is_sound: false }
+    return Survey { ..survey_line(views_of(samples, purpose), runs), is_sound: false }
   }
 
-  views = views_of(sound, speed_may_vary)
+  views = views_of(sound, purpose)
   prove every view in views {
     any sample in samples { sample.flight == view.flight }
   }
@@ -220,12 +219,12 @@ fn runs_of(samples: [Sample]) -> List<Run> {
   runs
 }
 
-fn views_of(samples: [Sample], speed_may_vary: Bool) -> List<View> {
+fn views_of(samples: [Sample], purpose: Purpose) -> List<View> {
   claim every view in result { comes_from(view, samples) }
 
   var usual = Map<Size, F64?>(), floors = Map<Size, F64?>()
   for flight, own in samples.group_by(sample => sample.flight) {
-    usual[flight] = speeds.usual_reading(own, speed_may_vary)
+    usual[flight] = speeds.usual_reading(own, purpose)
     floors[flight] = level_sweep_floor(own)
   }
 

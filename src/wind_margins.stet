@@ -11,8 +11,8 @@ import ./views { Survey }
 
 // The covariance of a cell's two unknowns, from its gusts and from the doubt about the scales.
 // `shown_gusts` is the variance that straight passes showed.
-pub fn covariance(fit: Fit, survey: Survey, wind: Vector, shown_gusts: F64) -> Symmetric2 {
-  equations = triangle.equations(survey, fit.scales, wind)
+pub fn covariance(fit: Fit, survey: Survey, unknowns: Vector, shown_gusts: F64) -> Symmetric2 {
+  equations = triangle.equations(survey, fit.scales, unknowns)
   inverse = triangle.information(equations).inverse()
 
   // Views that disagree by more than the usual gusts widen it, here or across the logs.
@@ -43,13 +43,13 @@ pub data Part { blend: Vector, along: Vector }
 pub fn shear_error(
   fit: Fit,
   survey: Survey,
-  wind: Vector,
+  unknowns: Vector,
   altitudes: [F64],
   parts: [Part],
   crosswind: F64? = none,
 ) -> F64 {
-  equations = triangle.equations(survey, fit.scales, wind)
-  exposures = triangle.exposures(survey, fit.scales, wind, crosswind)
+  equations = triangle.equations(survey, fit.scales, unknowns)
+  exposures = triangle.exposures(survey, fit.scales, unknowns, crosswind)
   inverse = triangle.information(equations).inverse()
   links = couplings(survey, equations, mean_airspeeds(survey, fit.scales))
 

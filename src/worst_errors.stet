@@ -14,21 +14,21 @@ pub data Worst { shear: F64 = 0.0, drift: F64 = 0.0 }
 
 // The most that shear and drift can have moved each scale's logarithm. A fleet can meet the same
 // ones on every flight, so the cells' errors add up, and don't average away. A pull on stint i's
-// scale moves the unknowns by `responses.rows[i]`.
+// scale moves the normal equations' unknowns by `responses.rows[i]`.
 pub fn bound(
   responses: Matrix,
   surveys: [Survey],
   scales: [F64],
-  winds: [Vector],
+  unknowns: [Vector],
   roles: [Role],
 ) -> List<Worst> {
   var totals = List.filled(scales.size, Worst {})
   for cell, survey in surveys {
-    (wind, role) = (winds[cell], roles[cell])
-    evidence = Evidence(survey, scales, wind, role.wind)
+    role = roles[cell]
+    evidence = Evidence(survey, scales, unknowns[cell], role.wind)
     column = Column(survey.views.map(view => view.speeds.altitudes))
     if not column.is_level() {
-      exposures = triangle.exposures(survey, scales, wind, none)
+      exposures = triangle.exposures(survey, scales, unknowns[cell], none)
       errors = column.worst_errors(exposures, scale_moves(survey, evidence, responses))
       for i, edit total in totals { total.shear += role.share * errors[i] }
     }
