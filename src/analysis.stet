@@ -11,7 +11,7 @@ import ./glitches
 import ./history { History }
 import ./logs { Logbook, Sample }
 import ./routes { Meters, Network }
-import ./sensors { Sensor, Tolerance }
+import ./sensors { Tolerance }
 import ./stints { Cuts }
 
 pub data Settings { windows: Windows, band: Meters, tolerance: Tolerance, cuts: Cuts = Cuts {} }
@@ -19,35 +19,13 @@ pub data Settings { windows: Windows, band: Meters, tolerance: Tolerance, cuts: 
 pub data Findings {
   network: Network,
   band: Meters,
+  tolerance: Tolerance,
   estimates: List<Estimate>,
-  // These two have an item for each aircraft, in order of name.
-  sensors: List<Sensor>,
+  // One for each aircraft, in order of name.
   histories: List<History>,
   // What became of each sample, apart from the repeats.
   placements: List<Placement>,
   repeats: Int,
-  // The cells and stints that were over before this aren't shown.
-  since: Moment? = none,
-}
-
-// Shows only what's recent. This comes after the fit, so that it can't change a figure.
-pub fn Findings.narrow(edit self, since: Moment, tolerance: Tolerance) {
-  claim identical(self, Findings { ..old self, since, sensors: @sensors })
-  claim @sensors.size == @histories.size
-    and every i, own in @histories { history.is_shown(@sensors[i], own, since) }
-
-  @since = since
-  @sensors = @histories.map(own => own.current(tolerance, since))
-}
-
-// The rows of the winds table.
-pub fn Findings.recent_estimates(self) -> List<Estimate> {
-  // Just the cells whose hour ended at or before `since` are left out, and no figure changes.
-  claim identical(result, @estimates.filter(estimate => {
-    not (@since is some(since) and (estimate.key.hour + 1) * 3_600_000_000 <= since.micros())
-  }))
-
-  @estimates.filter(estimate => not estimate.key.is_old(@since))
 }
 
 // The samples that belong to a cell, in their order.
@@ -60,7 +38,9 @@ pub fn analyze(take logbook: Logbook, take network: Network, settings: Settings)
   spec kept = flights.in_order(log)
   spec arranged = glitches.mark_faults(flights.arrange(log, settings.windows))
   claim if succeeds {
-    identical(result.network, network) and result.band == settings.band and result.since is none
+    identical(result.network, network)
+      and result.band == settings.band
+      and result.tolerance == settings.tolerance
   }
 
   // Each usable sample's cell has one estimate, which was made from just that cell's samples.
@@ -96,17 +76,16 @@ pub fn analyze(take logbook: Logbook, take network: Network, settings: Settings)
     }
   }
 
-  claim if succeeds { result.sensors.size == logbook.aircraft_names().size }
+  claim if succeeds { result.histories.size == logbook.aircraft_names().size }
   claim if succeeds {
-    every sensor in result.sensors { sensor.tolerance == settings.tolerance }
+    every own in result.histories {
+      own.sensors.all(sensor => sensor.tolerance == settings.tolerance)
+    }
   }
 
-  // Each aircraft's row is chosen from its own stints, which were cut at just its own services.
+  // Each aircraft's stints were cut at just its own services.
   claim if succeeds {
-    result.histories.size == result.sensors.size and every i, own in result.histories {
-      history.is_shown(result.sensors[i], own, none)
-        and stints.has_services(own.schedule, settings.cuts.services)
-    }
+    every own in result.histories { stints.has_services(own.schedule, settings.cuts.services) }
   }
 
   claim if settings.cuts.services.is_empty() { succeeds }
@@ -141,8 +120,8 @@ pub fn analyze(take logbook: Logbook, take network: Network, settings: Settings)
   Findings {
     network,
     band: settings.band,
+    tolerance: settings.tolerance,
     estimates: estimates.estimate_all(observed, fit),
-    sensors: histories.map(own => own.current(settings.tolerance)),
     histories,
     placements: sorting.placements,
     repeats: rows - samples.size,

@@ -5,9 +5,10 @@ import vectors { vec2 }
 import ./earth { Vector }
 import ./fixtures { eight_oclock, route }
 import ./report
-import ./scoring { expect_19_in_20, holds_error, holds_wind }
+import ./scoring { expect_19_in_20, holds_error, holds_wind, sensors_in, verdicts_in }
 import ./sensors { Percent }
 import ./simulator { Air, Craft, Leg, Takeoff, straight }
+import ./tables
 
 const true_airspeed = 28.0
 
@@ -65,9 +66,8 @@ test "each hour's wind and each sensor's fault are recovered" {
   network = Network(route("East", [(0.0, 0.0), (10.0, 0.0)]), 2000)
   settings = Settings { windows: Windows { launch: 60s, landing: 90s }, band: 100, tolerance: 3.0 }
   findings = analyze(logbook, network, settings)
-  expect findings.sensors.map(sensor => sensor.verdict)
-    == [:ok, :reads_high, :reads_low, :drops_out]
-  for i, error in errors[..3] { expect holds_error(findings.sensors[i].bias, error) }
+  expect verdicts_in(findings) == [:ok, :reads_high, :reads_low, :drops_out]
+  for i, error in errors[..3] { expect holds_error(sensors_in(findings)[i].bias, error) }
 
   expect findings.placements.count(placement => placement == :unusable(:launch_or_landing))
     == 24 * 150
@@ -92,7 +92,7 @@ test "a sensor that goes 12% low for the last quarter of 400 flights is flagged"
   cuts = Cuts { length: 25 }
   findings =
     analyze(logbook, network, Settings { windows: usual_windows, band: 100, tolerance: 3.0, cuts })
-  expect findings.sensors.map(sensor => sensor.verdict) == [:reads_low, :ok, :ok, :ok]
+  expect verdicts_in(findings) == [:reads_low, :ok, :ok, :ok]
   expect findings.histories[0].sensors.map(sensor => sensor.verdict) == [:ok, :ok, :ok, :reads_low]
 }
 
@@ -164,8 +164,9 @@ test "a random ground velocity in one sample of 200 changes no finding" {
   expect found.estimates.map(estimate => (estimate.key, estimate.seen))
     == clean.estimates.map(estimate => (estimate.key, estimate.seen))
   expect found.estimates.all(estimate => holds_wind(estimate.wind, wind))
-  for i, sensor in found.sensors {
-    (some(bias), some(before)) = (sensor.bias, clean.sensors[i].bias) else panic("it was measured")
+  for i, sensor in sensors_in(found) {
+    (some(bias), some(before)) =
+      (sensor.bias, sensors_in(clean)[i].bias) else panic("it was measured")
     expect (bias.error - before.error).abs() <= 0.2 and (bias.margin - before.margin).abs() <= 0.1
   }
 }
@@ -183,7 +184,7 @@ test "in any strength of wind, each kind of margin holds the truth 19 times in 2
     }
 
     // Nor is the wind mistaken for a faulty sensor.
-    expect findings.sensors.map(sensor => sensor.verdict) == [:ok, :reads_high, :reads_low, :ok]
+    expect verdicts_in(findings) == [:ok, :reads_high, :reads_low, :ok]
   }
 
   for seen in [estimates.Seen.turn, :both_ways, :one_way] { expect stated[seen].size >= 50 }
@@ -200,9 +201,9 @@ test "no order of the rows changes a finding" {
   day = day_of_flights(edit rng, earth.toward(360.0 * rng.float()).scale(7.0))
   var rows = List.filled_by(day.size / logged_every, i => day[i * logged_every])
   cuts = Cuts { length: each(none, 2) }
-  expected = report.text(analyze_day(rows, cuts: cuts), with_stints: true)
+  expected = report.text(tables.of(analyze_day(rows, cuts: cuts)), with_stints: true)
   rng.shuffle(edit rows)
-  expect report.text(analyze_day(rows, cuts: cuts), with_stints: true) == expected
+  expect report.text(tables.of(analyze_day(rows, cuts: cuts)), with_stints: true) == expected
 }
 
 // A flight at 28 m/s that's logged every 5 seconds, and starts east. It turns by `turn` degrees
@@ -230,7 +231,7 @@ fn flight_in_two_bands(is_high: [Bool], turn: Int, wind: Vector) -> List<logs.Ro
 // The sensor is exact, and so is every wind but one that had only the `faults` to go by.
 fn expect_unharmed(rows: [logs.Row], wind: Vector, faults: Int) {
   found = analyze_day(rows)
-  expect found.sensors[0].bias is some(bias) and bias.error == 0.0 and bias.margin <= 10.6
+  expect sensors_in(found)[0].bias is some(bias) and bias.error == 0.0 and bias.margin <= 10.6
   for estimate in found.estimates {
     match estimate.wind {
       :full(velocity, _) => expect (velocity - wind).length() < 0.01
@@ -317,8 +318,8 @@ fn standing(edge: logs.Row, rows: Rows, step: Duration, reading: F64) -> List<lo
 }
 
 // The winds and the sensors, without the line that counts the samples.
-fn tables(rows: [logs.Row], windows: Windows) -> Text {
-  found = report.text(analyze_day(rows, windows))
+fn figures(rows: [logs.Row], windows: Windows) -> Text {
+  found = report.text(tables.of(analyze_day(rows, windows)))
   found.trim_end().cut_last('\n').0
 }
 
@@ -337,7 +338,7 @@ test "time spent standing before or after a flight changes no wind and no sensor
     waits += standing(flown[length - 1], after, 5s, reading)
     for edit row in waits { row.phase = waiting }
     for windows in [usual_windows, Windows { launch: 0s, landing: 0s }] {
-      expect tables(waits + flown, windows) == tables(flown, windows)
+      expect figures(waits + flown, windows) == figures(flown, windows)
     }
   }
 }

@@ -1,6 +1,7 @@
 // Flies aircraft of different speeds together, in steady winds of up to 10 m/s.
 import random
 import ./fleets { Fleet }
+import ./scoring { sensors_in }
 import ./sensors { Percent }
 import ./simulator { Air, Craft, Leg, straight, turning }
 
@@ -43,6 +44,6 @@ test "an aircraft that's a little slower is still measured by one that it follow
   var rng = random.new(1)
   for air in winds_around(10.0) {
     found = Company.follows.fleet(24.0, -15.0).findings(air, edit rng)
-    expect found.sensors[2].verdict == :reads_low
+    expect sensors_in(found)[2].verdict == :reads_low
   }
 }

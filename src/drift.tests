@@ -3,6 +3,7 @@
 import random
 import vectors { vec2 }
 import ./fleets { Fleet }
+import ./scoring { sensors_in }
 import ./sensors { Percent }
 import ./simulator { Air, Craft, Holding, Leg, straight, turning }
 
@@ -111,7 +112,9 @@ fn only_circles(days: Int) -> Fleet {
 test "a log of whole circles has the figures that one wind in each cell gives" {
   var rng = random.new(1)
   found = only_circles(10).findings(Air { usual: vec2(3.0, -4.0) }, edit rng)
-  expect found.sensors.filter_map(sensor => sensor.bias).map(bias => "{bias.error} ±{bias.margin}")
+  expect sensors_in(found)
+      .filter_map(sensor => sensor.bias)
+      .map(bias => "{bias.error} ±{bias.margin}")
     == ["-0.7 ±1.5", "5.6 ±1.6", "-0.4 ±1.5"]
 }
 

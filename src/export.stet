@@ -1,11 +1,11 @@
 // Writes one table of the findings as CSV, for another program to read.
 import csv
 import time
-import ./analysis { Findings }
 import ./earth
 import ./estimates { Estimate, Wind }
 import ./sensors { Sensor, Verdict, is_earned }
 import ./stints { Stint }
+import ./tables { Tables }
 
 pub table Table | header: Str {
   winds         | "section,low_m,high_m,hour,seen,flights,samples,{wind_header}"
@@ -16,28 +16,22 @@ pub table Table | header: Str {
 const wind_header = "east_mps,north_mps,speed_mps,from_deg,track_deg,tailwind_mps,margin_mps"
 const sensor_header = "error_pct,margin_pct,flights,readings_missed,readings_due,verdict"
 
-pub fn text(findings: Findings, which: Table) -> Text {
+pub fn text(shown: Tables, which: Table) -> Text {
   var writer = csv.Writer.for_programs(',', line_ending: :lf)
   writer.write_row(which.header.split(',').map(name => "{name}"))
   match which {
-    :winds => for estimate in findings.recent_estimates() {
-      writer.write_row(wind_row(findings, estimate))
-    }
-    :sensors => for sensor in findings.sensors { writer.write_row(sensor_row(sensor)) }
-    :stints => for own in findings.histories {
-      for (stint, sensor) in own.recent_stints(findings.since) {
-        writer.write_row(stint_row(stint, sensor))
-      }
-    }
+    :winds => for estimate in shown.winds { writer.write_row(wind_row(shown, estimate)) }
+    :sensors => for sensor in shown.sensors { writer.write_row(sensor_row(sensor)) }
+    :stints => for (stint, sensor) in shown.stints { writer.write_row(stint_row(stint, sensor)) }
   }
 
   writer.take_text()
 }
 
-fn wind_row(findings: Findings, estimate: Estimate) -> List<Text> {
+fn wind_row(shown: Tables, estimate: Estimate) -> List<Text> {
   claim result.size == 14
-  claim result[0] == findings.network.sections[estimate.key.section].name
-  claim result[1] == "{estimate.key.floor}" and result[2] == "{estimate.key.floor + findings.band}"
+  claim result[0] == shown.network.sections[estimate.key.section].name
+  claim result[1] == "{estimate.key.floor}" and result[2] == "{estimate.key.floor + shown.band}"
   claim result[5] == "{estimate.flights.size}" and result[6] == "{estimate.samples}"
 
   // Only a full wind has an east part, a north part, a speed or a direction.
@@ -47,9 +41,9 @@ fn wind_row(findings: Findings, estimate: Estimate) -> List<Text> {
 
   key = estimate.key
   cell: List<Text> = [
-    findings.network.sections[key.section].name,
+    shown.network.sections[key.section].name,
     "{key.floor}",
-    "{key.floor + findings.band}",
+    "{key.floor + shown.band}",
     to_the_second(key.start()),
     estimate.seen.name,
     "{estimate.flights.size}",

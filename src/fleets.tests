@@ -6,7 +6,7 @@ import ./fixtures { route }
 import ./flights { Windows }
 import ./logs { Logbook }
 import ./routes { Network }
-import ./scoring { expect_19_in_20, holds_error }
+import ./scoring { expect_19_in_20, holds_error, verdicts_in }
 import ./sensors { Percent }
 import ./simulator { Air, Craft, Takeoff }
 import ./stints
@@ -75,9 +75,7 @@ pub fn Fleet.expect_honest(self, airs: [Air], widest: Percent) {
 pub fn Fleet.expect_decided(self, airs: [Air]) {
   var rng = random.new(1)
   deserved = @crafts.map(craft => deserved_by(craft.error))
-  for air in airs {
-    expect @findings(air, edit rng).sensors.map(sensor => sensor.verdict) == deserved
-  }
+  for air in airs { expect verdicts_in(@findings(air, edit rng)) == deserved }
 }
 
 fn deserved_by(error: Percent) -> sensors.Verdict {

@@ -84,7 +84,7 @@ pub spec fn is_shown(row: Sensor, history: History, since: Moment?) -> Bool {
 // The aircraft's row in the sensors table. A flag stands until the next service, since a later
 // stint that's unsure, or even one that passes, doesn't show that the fault is gone. Nor does the
 // flag's age, so that's the one case in which an old stint is shown.
-pub fn History.current(self, tolerance: Tolerance, since: Moment? = none) -> Sensor {
+pub fn History.current(self, tolerance: Tolerance, since: Moment?) -> Sensor {
   claim is_shown(result, self, since)
   claim if @sensors.all(sensor => sensor.tolerance == tolerance) { result.tolerance == tolerance }
 

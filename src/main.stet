@@ -12,6 +12,7 @@ import ./report
 import ./routes { Meters, Network, Waypoint }
 import ./sensors { Tolerance }
 import ./stints { Service, ServicedInFlight }
+import ./tables
 
 type LogFiles = List<cli.FileOrDash> where it.size > 0
 
@@ -83,15 +84,14 @@ fn run(options: Options) {
   }
 
   logbook = read_logs(options)
-  var findings = analysis.analyze(logbook, network, settings) catch ServicedInFlight(clash) {
+  findings = analysis.analyze(logbook, network, settings) catch ServicedInFlight(clash) {
     fail bad_input(options.services else panic("it had a service"), clash.message())
   }
 
-  if options.since is some(since) { findings.narrow(since.moment(), options.tolerance) }
-
+  shown = tables.of(findings, options.since.map(since => since.moment()))
   output = match options.csv {
-    some(which) => export.text(findings, which)
-    none => report.text(findings, options.services is not none or options.stint is not none)
+    some(which) => export.text(shown, which)
+    none => report.text(shown, options.services is not none or options.stint is not none)
   }
 
   io.with_stdout(add => add(output))

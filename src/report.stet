@@ -1,34 +1,33 @@
 // Writes the findings for a person to read.
 import time
 import unicode { format_table }
-import ./analysis { Findings }
 import ./cells { Unusable }
 import ./estimates { Estimate, Wind }
-import ./history { History }
 import ./sensors { Sensor, Verdict, is_earned }
 import ./stints { Stint }
+import ./tables { Tables, Tally }
 import ./earth
 
-pub fn text(findings: Findings, with_stints: Bool = false) -> Text {
-  var parts: List<Text> = [winds_table(findings), sensors_table(findings.sensors)]
-  if with_stints { parts.push(stints_table(findings.histories, findings.since)) }
-  if not findings.network.shared.is_empty() { parts.push(shared_table(findings)) }
-  parts.push(summary(findings))
+pub fn text(shown: Tables, with_stints: Bool = false) -> Text {
+  var parts: List<Text> = [winds_table(shown), sensors_table(shown.sensors)]
+  if with_stints { parts.push(stints_table(shown.stints)) }
+  if not shown.network.shared.is_empty() { parts.push(shared_table(shown)) }
+  parts.push(summary(shown.tally, shown.winds.size))
   parts.join("\n")
 }
 
-fn winds_table(findings: Findings) -> Text {
+fn winds_table(shown: Tables) -> Text {
   var rows: List<List<Text>> = [
     ["Section", "Height (m)", "Hour (UTC)", "Wind (m/s)", "Seen", "Flights", "Samples"],
   ]
-  for estimate in findings.recent_estimates() { rows.push(wind_row(findings, estimate)) }
+  for estimate in shown.winds { rows.push(wind_row(shown, estimate)) }
   format_table(rows, [:left, :left, :left, :left, :left, :right, :right])
 }
 
-fn wind_row(findings: Findings, estimate: Estimate) -> List<Text> {
+fn wind_row(shown: Tables, estimate: Estimate) -> List<Text> {
   claim result.size == 7
-  claim result[0] == findings.network.sections[estimate.key.section].name
-  claim result[1] == "{estimate.key.floor}-{estimate.key.floor + findings.band}"
+  claim result[0] == shown.network.sections[estimate.key.section].name
+  claim result[1] == "{estimate.key.floor}-{estimate.key.floor + shown.band}"
   claim result[5] == "{estimate.flights.size}" and result[6] == "{estimate.samples}"
 
   // Only a full wind is said to blow from anywhere.
@@ -40,8 +39,8 @@ fn wind_row(findings: Findings, estimate: Estimate) -> List<Text> {
 
   key = estimate.key
   [
-    findings.network.sections[key.section].name,
-    "{key.floor}-{key.floor + findings.band}",
+    shown.network.sections[key.section].name,
+    "{key.floor}-{key.floor + shown.band}",
     to_the_minute(key.start()),
     describe(estimate.wind),
     estimate.seen.words,
@@ -112,7 +111,7 @@ spec fn verdict_meant(words: Str) -> Verdict? {
   }
 }
 
-fn stints_table(histories: [History], since: Moment?) -> Text {
+fn stints_table(stints: [(Stint, Sensor)]) -> Text {
   var rows: List<List<Text>> = [
     [
       "Aircraft",
@@ -125,10 +124,7 @@ fn stints_table(histories: [History], since: Moment?) -> Text {
       "Verdict",
     ],
   ]
-  for own in histories {
-    for (stint, sensor) in own.recent_stints(since) { rows.push(stint_row(stint, sensor)) }
-  }
-
+  for (stint, sensor) in stints { rows.push(stint_row(stint, sensor)) }
   format_table(rows, [:left, :left, :left, :left, :right, :right, :right])
 }
 
@@ -142,28 +138,27 @@ fn stint_row(stint: Stint, sensor: Sensor) -> List<Text> {
   [row[0], to_the_minute(stint.from()), to_the_minute(stint.to()), serviced] + row[1..]
 }
 
-fn shared_table(findings: Findings) -> Text {
+fn shared_table(shown: Tables) -> Text {
   var rows: List<List<Text>> = [["Shared section", "Listed under"]]
-  for stretch in findings.network.shared {
-    rows.push([stretch.name, findings.network.sections[stretch.section].name])
+  for stretch in shown.network.shared {
+    rows.push([stretch.name, shown.network.sections[stretch.section].name])
   }
 
   format_table(rows, [])
 }
 
 // Accounts for every row of the logs.
-fn summary(findings: Findings) -> Text {
-  total = findings.placements.size + findings.repeats
-  used = findings.estimates.sum(estimate => estimate.samples)
-  var line = "{total.with_noun("sample", "samples")}: {used.with_commas()} in "
-  line += findings.estimates.size.with_noun("cell", "cells")
+fn summary(tally: Tally, cells_shown: Size) -> Text {
+  total = tally.placements.size + tally.repeats
+  var line = "{total.with_noun("sample", "samples")}: {tally.in_cells.with_commas()} in "
+  line += tally.cells.with_noun("cell", "cells")
   for words, reasons in Unusable.all.group_by(reason => "{reason.words}") {
-    count = findings.placements.count(placement => placement is :unusable(own) and reasons.has(own))
+    count = tally.placements.count(placement => placement is :unusable(own) and reasons.has(own))
     if count > 0 { line += ", {count.with_commas()} {words}" }
   }
 
-  if findings.repeats > 0 { line += ", {findings.repeats.with_commas()} repeated" }
-  earlier = findings.estimates.count(estimate => estimate.key.is_old(findings.since))
+  if tally.repeats > 0 { line += ", {tally.repeats.with_commas()} repeated" }
+  earlier = tally.cells - cells_shown
   if earlier > 0 {
     line += "; {earlier.with_noun("earlier cell", "earlier cells")} not shown"
   }

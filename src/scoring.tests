@@ -1,7 +1,16 @@
 // Compares what was found in simulated flights with the truth.
+import ./analysis { Findings }
 import ./earth { Vector }
 import ./estimates { Wind }
-import ./sensors { Bias, Percent }
+import ./sensors { Bias, Percent, Sensor, Verdict }
+import ./tables
+
+// The rows of the sensors table.
+pub fn sensors_in(findings: Findings) -> List<Sensor> { tables.of(findings).sensors }
+
+pub fn verdicts_in(findings: Findings) -> List<Verdict> {
+  sensors_in(findings).map(sensor => sensor.verdict)
+}
 
 // A wind that's unresolved has no margin, so it holds nothing.
 pub fn holds_wind(found: Wind, truth: Vector) -> Bool {

@@ -8,7 +8,7 @@ import ./fixtures { route }
 import ./flights { Windows }
 import ./logs { Logbook }
 import ./routes { Network }
-import ./scoring { expect_19_in_20, holds_error, holds_wind }
+import ./scoring { expect_19_in_20, holds_error, holds_wind, sensors_in, verdicts_in }
 import ./sensors { Percent }
 import ./simulator { Air, Craft, Leg, Shape, Shear, Takeoff }
 import ./stints
@@ -96,7 +96,7 @@ test "however a fleet changes height, margins hold and no sound sensor is flagge
   var unresolved = 0
   for way in 0..360 by 45 {
     (found, truths) = survey_fleet(plan, Shear { shape, way }, sound, u64(way))
-    for sensor in found.sensors {
+    for sensor in sensors_in(found) {
       expect sensor.verdict is :ok | :unsure
       sensors_held.push(holds_error(sensor.bias, 0.0))
     }
@@ -122,8 +122,7 @@ test "level turns still find the faulty sensors, and pass the rest" {
   (plan, shape) = (each(Plan.all.filter(plan => plan.is_level_in_turns)), each(Shape.all))
   for way in 0..360 by 45 {
     (found, _) = survey_fleet(plan, Shear { shape, way }, two_faulty, u64(way))
-    expect found.sensors.map(sensor => sensor.verdict)
-      == [:reads_high, :ok, :ok, :reads_low, :ok, :ok, :ok, :ok]
+    expect verdicts_in(found) == [:reads_high, :ok, :ok, :reads_low, :ok, :ok, :ok, :ok]
   }
 }
 
