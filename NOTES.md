@@ -83,7 +83,7 @@ A sample that's left out by these rules stays in its cell, and is counted there.
   That goes by the mean speeds in each direction, and not by how flights on one track differ.
 
 ### Measuring sensors
-These choose what measures a sensor. Winds use the samples that they leave out too.
+A sample that these rules leave out is still used for its cell's wind.
 - It takes three directions in a cell to tell a sensor's error from the wind. Tracks within 20° of each
   other count as one direction, since gusts can push them that far apart. So a fleet that never turns past
   a right angle may stay `unsure`.
